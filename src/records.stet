@@ -1,0 +1,119 @@
+// What the roster clerk supplies, and the check that it makes sense.
+import time { Date }
+import unicode
+
+pub type Name = Text where not it.is_blank(), "can't be blank"
+
+// Shed credit is counted in hours of shed work.
+pub type Hours = Decimal(2)
+pub type HoursInDay = Hours where 0 <= it <= 24
+
+pub type Grade = driver | fireman
+
+// A duty for one crew. Its date and its name identify it.
+pub data Turn { date: Date, name: Name, engine: Name }
+
+// A day on which a volunteer has offered to work.
+pub data Offer { name: Name, date: Date }
+
+// Lets a volunteer work one grade on one engine. Both dates are included.
+pub data Qualification {
+  name: Name,
+  engine: Name,
+  grade: Grade,
+  from: Date,
+  until: Date,
+  is_instructor: Bool = false,
+}
+
+// `turns` is the length of the whole course, including the turns that are already published.
+pub data TrainingNeed { name: Name, engine: Name, grade: Grade, turns: Size }
+
+pub data ShedWork { name: Name, date: Date, hours: HoursInDay, job: Text }
+
+pub data Records {
+  volunteers: List<Name> = [],
+  turns: List<Turn> = [],  // On a day that's short of people, earlier ones are crewed first.
+  offers: List<Offer> = [],
+  qualifications: List<Qualification> = [],
+  training: List<TrainingNeed> = [],
+  shed: List<ShedWork> = [],
+}
+
+pub type Mistake =
+  | repeated_volunteer(Text)
+  | unknown_volunteer(name: Text, list: Text)
+  | repeated_turn(Turn)
+  | repeated_qualification(Qualification)
+  | ends_before_start(Qualification)
+  | repeated_training(TrainingNeed)
+  | repeated_shed_work(ShedWork)
+
+Mistake is Shown {
+  fn text(self) -> Text {
+    match self {
+      :repeated_volunteer(name) => "{name} is listed twice as a volunteer"
+      :unknown_volunteer(name, list) => "{name} is in the {list}, but isn't listed as a volunteer"
+      :repeated_turn(turn) => "there are two turns called {turn.name} on {turn.date}"
+      :repeated_qualification(held) =>
+        "{held.name} has two qualifications as {held.grade.name} on {held.engine}"
+      :ends_before_start(held) =>
+        "{held.name}'s qualification as {held.grade.name} on {held.engine} ends before it starts"
+      :repeated_training(need) =>
+        "{need.name} has two training needs as {need.grade.name} on {need.engine}"
+      :repeated_shed_work(work) => "{work.name}'s shed work on {work.date} lists {work.job} twice"
+    }
+  }
+}
+
+// Fails with the first mistake that it finds. A misspelled name could put one person on two turns
+// in a day, and a row of shed work that was entered twice would be spent twice.
+pub fn Records.check(self) {
+  if first_repeat(@volunteers, name => unicode.name_key(name)) is some(name) {
+    fail Mistake.repeated_volunteer(name)
+  }
+
+  known = Set.of(@volunteers)
+  for offer in @offers { check_known(known, offer.name, "availability") }
+  for held in @qualifications { check_known(known, held.name, "qualifications") }
+  for need in @training { check_known(known, need.name, "training needs") }
+  for work in @shed { check_known(known, work.name, "shed work") }
+
+  if first_repeat(@turns, turn => (turn.date, turn.name)) is some(turn) {
+    fail Mistake.repeated_turn(turn)
+  }
+
+  if first_repeat(@qualifications, held => (held.name, held.engine, held.grade)) is some(held) {
+    fail Mistake.repeated_qualification(held)
+  }
+
+  if @qualifications.first_where(held => held.until < held.from) is some(held) {
+    fail Mistake.ends_before_start(held)
+  }
+
+  if first_repeat(@training, need => (need.name, need.engine, need.grade)) is some(need) {
+    fail Mistake.repeated_training(need)
+  }
+
+  if first_repeat(@shed, work => (work.name, work.date, unicode.name_key(work.job))) is some(work) {
+    fail Mistake.repeated_shed_work(work)
+  }
+}
+
+fn check_known(known: Set<Name>, name: Name, list: Str) {
+  if not known.has(name) { fail Mistake.unknown_volunteer(name, list) }
+}
+
+// Returns the first row whose key an earlier row has.
+fn first_repeat<T: Copy + Owned, K: Key + Copy + Owned>(rows: [T], key_of: fn(T) -> K) -> T? {
+  var seen = Set<K>()
+  for row in rows {
+    if not seen.add(key_of(row)) { return row }
+  }
+
+  none
+}
+
+pub fn Records.earned(self, name: Str) -> Hours {
+  @shed.sum(work => if work.name == name { work.hours } else { 0 })
+}

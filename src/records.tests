@@ -1,0 +1,68 @@
+import ./samples { offer, qualified, shed_work, turn }
+
+fn mistake_in(records: Records) -> Text {
+  records.check() catch mistake { return "{mistake}" }
+  "none"
+}
+
+fn ann() -> Records { Records { volunteers: ["Ann"] } }
+
+fn course(name: Str) -> TrainingNeed {
+  TrainingNeed { name, engine: "Jinty", grade: :fireman, turns: 3 }
+}
+
+test "rows that differ in any part of their key are accepted" {
+  expect mistake_in(Records {}) == "none"
+  expect mistake_in(Records {
+    ..ann(),
+    turns: [turn(1, "Early"), turn(1, "Late"), turn(2, "Early")],
+    offers: [offer("Ann", 1), offer("Ann", 1)],
+    qualifications: [
+      qualified("Ann", :driver, from: 1, until: 1),
+      qualified("Ann", :fireman),
+      qualified("Ann", :driver, "Manor"),
+    ],
+    shed: [shed_work("Ann", 2), shed_work("Ann", 2, "ash pit")],
+  }) == "none"
+}
+
+test "one person can't be listed under two spellings" {
+  expect mistake_in(Records { volunteers: ["Ann", "ANN"] }) == "ANN is listed twice as a volunteer"
+}
+
+test "every list names only volunteers" {
+  expect mistake_in(Records { ..ann(), offers: [offer("ann", 1)] })
+    == "ann is in the availability, but isn't listed as a volunteer"
+  expect mistake_in(Records { ..ann(), qualifications: [qualified("Bob", :driver)] })
+    == "Bob is in the qualifications, but isn't listed as a volunteer"
+  expect mistake_in(Records { ..ann(), training: [course("Bob")] })
+    == "Bob is in the training needs, but isn't listed as a volunteer"
+  expect mistake_in(Records { ..ann(), shed: [shed_work("Bob", 1)] })
+    == "Bob is in the shed work, but isn't listed as a volunteer"
+}
+
+test "a row that's entered twice is refused" {
+  expect mistake_in(Records { turns: [turn(1, "Early"), turn(1, "Early", "Manor")] })
+    == "there are two turns called Early on 2027-06-01"
+  twice = [qualified("Ann", :driver), qualified("Ann", :driver, until: 5)]
+  expect mistake_in(Records { ..ann(), qualifications: twice })
+    == "Ann has two qualifications as driver on Jinty"
+  expect mistake_in(Records { ..ann(), training: [course("Ann"), course("Ann")] })
+    == "Ann has two training needs as fireman on Jinty"
+  expect mistake_in(Records {
+    ..ann(),
+    shed: [shed_work("Ann", 2), shed_work("Ann", 3, "Cleaning")],
+  }) == "Ann's shed work on 2027-05-31 lists Cleaning twice"
+}
+
+test "a qualification can't end before it starts" {
+  backward = qualified("Ann", :driver, from: 2, until: 1)
+  expect mistake_in(Records { ..ann(), qualifications: [backward] })
+    == "Ann's qualification as driver on Jinty ends before it starts"
+}
+
+test "a volunteer earns the hours of their own shed work" {
+  shed = [shed_work("Ann", 2.5), shed_work("Bob", 7), shed_work("Ann", 24, "ash pit")]
+  expect Records { shed }.earned("Ann") == 26.5
+  expect Records { shed }.earned("Cy") == 0
+}

@@ -1,0 +1,28 @@
+// Short ways for tests to write records. Days are numbered so that day 1 is 1 June 2027.
+import time { Date }
+import ./records { Grade, HoursInDay, Offer, Qualification, ShedWork, Turn }
+
+pub fn day(number: Int) -> Date {
+  Date.of(2027, 5, 31)?.plus_days(number) else panic("a test's day is in the calendar")
+}
+
+pub fn turn(number: Int, name: Str, engine: Str = "Jinty") -> Turn {
+  Turn { date: day(number), name, engine }
+}
+
+pub fn offer(name: Str, number: Int) -> Offer { Offer { name, date: day(number) } }
+
+pub fn qualified(
+  name: Str,
+  grade: Grade,
+  engine: Str = "Jinty",
+  from: Int = -1000,
+  until: Int = 1000,
+  is_instructor: Bool = false,
+) -> Qualification {
+  Qualification { name, engine, grade, from: day(from), until: day(until), is_instructor }
+}
+
+pub fn shed_work(name: Str, hours: HoursInDay, job: Str = "cleaning") -> ShedWork {
+  ShedWork { name, date: day(0), hours, job }
+}

@@ -1,5 +1,6 @@
 // Short ways for tests to write records. Days are numbered so that day 1 is 1 June 2027.
 import time { Date }
+import ./crews { Award, Crew, Price, Trainee }
 import ./records { Grade, HoursInDay, Offer, Qualification, ShedWork, Turn }
 
 pub fn day(number: Int) -> Date {
@@ -25,4 +26,16 @@ pub fn qualified(
 
 pub fn shed_work(name: Str, hours: HoursInDay, job: Str = "cleaning") -> ShedWork {
   ShedWork { name, date: day(0), hours, job }
+}
+
+pub fn free(name: Str) -> Award { Award { name, reason: :spare } }
+
+pub fn paying(name: Str, price: Price) -> Award { Award { name, reason: :credit(price) } }
+
+pub fn crew(duty: Turn, driver: Str, fireman: Str) -> Crew {
+  Crew { turn: duty, driver: free(driver), fireman: free(fireman) }
+}
+
+pub fn with_trainee(base: Crew, name: Str, grade: Grade) -> Crew {
+  Crew { ..base, trainee: Trainee { award: free(name), grade } }
 }

@@ -1,0 +1,143 @@
+// A crew, and the rules that say whether it may work its turn.
+import ./records { Grade, Hours, Name, Qualification, Records, Turn }
+
+pub type Price = Hours where 0 < it <= 1_000_000, "must be more than 0, and at most a million"
+
+// Why a volunteer was given a seat. Only `credit` costs them anything.
+pub type Reason = qualification | credit(Price) | training | spare
+
+pub data Award { name: Name, reason: Reason }
+pub data Trainee { award: Award, grade: Grade }
+
+// There's no such thing as half a crew, so nobody can pay for a turn that can't run.
+pub data Crew { turn: Turn, driver: Award, fireman: Award, trainee: Trainee? = none }
+
+pub type Fault =
+  | not_on_timetable
+  | two_seats
+  | unqualified(name: Text, grade: Grade)
+  | no_instructor(trainee: Text)
+  | unavailable(name: Text)
+
+Fault is Shown {
+  fn text(self) -> Text {
+    match self {
+      :not_on_timetable => "the timetable has no such turn with that engine"
+      :two_seats => "one person has two of its seats"
+      :unqualified(name, grade) => "{name} isn't qualified as its {grade.name} on that date"
+      :no_instructor(trainee) => "{trainee} has no instructor"
+      :unavailable(name) => "{name} isn't available"
+    }
+  }
+}
+
+pub fn Crew.working_as(self, grade: Grade) -> read Award {
+  match grade {
+    :driver => @driver
+    :fireman => @fireman
+  }
+}
+
+pub fn Crew.awards(self) -> List<Award> {
+  if @trainee is some(trainee) { [@driver, @fireman, trainee.award] } else { [@driver, @fireman] }
+}
+
+pub fn Crew.has(self, name: Str) -> Bool {
+  claim result == rides(self, name)
+
+  @driver.name == name
+    or @fireman.name == name
+    or (@trainee is some(trainee) and trainee.award.name == name)
+}
+
+pub fn Crew.charge_to(self, name: Str) -> Hours {
+  // Nobody pays for a turn that they aren't on, and no turn earns credit.
+  claim 0 <= result <= 3_000_000
+  claim result == 0 or rides(self, name)
+
+  trainee_charge = if @trainee is some(trainee) { trainee.award.charge_to(name) } else { 0 }
+  @driver.charge_to(name) + @fireman.charge_to(name) + trainee_charge
+}
+
+fn Award.charge_to(self, name: Str) -> Hours {
+  if @name == name and @reason is :credit(price) { price } else { 0 }
+}
+
+pub fn covers(held: Qualification, turn: Turn) -> Bool {
+  held.engine == turn.engine and held.from <= turn.date <= held.until
+}
+
+// Says why this crew may not work its turn, or returns none if it may.
+pub fn Crew.fault(self, records: Records) -> Fault? {
+  claim (result is none) == may_work(self, records)
+
+  if not records.turns.has(@turn) { return :not_on_timetable }
+  if @driver.name == @fireman.name { return :two_seats }
+  if not @is_qualified(:driver, records) { return :unqualified(@driver.name, :driver) }
+  if not @is_qualified(:fireman, records) { return :unqualified(@fireman.name, :fireman) }
+  if not @has_offered(@driver, records) { return :unavailable(@driver.name) }
+  if not @has_offered(@fireman, records) { return :unavailable(@fireman.name) }
+
+  trainee = try @trainee
+  name = trainee.award.name
+  if name == @driver.name or name == @fireman.name { return :two_seats }
+  if not @can_teach(trainee.grade, records) { return :no_instructor(name) }
+  if not @has_offered(trainee.award, records) { return :unavailable(name) }
+  none
+}
+
+fn Crew.is_qualified(self, grade: Grade, records: Records) -> Bool {
+  records.qualifications.any(held => @relies_on(held, grade))
+}
+
+fn Crew.can_teach(self, grade: Grade, records: Records) -> Bool {
+  records.qualifications.any(held => held.is_instructor and @relies_on(held, grade))
+}
+
+fn Crew.relies_on(self, held: Qualification, grade: Grade) -> Bool {
+  held.grade == grade and held.name == @working_as(grade).name and covers(held, @turn)
+}
+
+fn Crew.has_offered(self, award: Award, records: Records) -> Bool {
+  records.offers.any(offer => offer.date == @turn.date and offer.name == award.name)
+}
+
+// The rules as the claims state them. They share no code with the checks above, on purpose.
+
+pub spec fn rides(crew: Crew, name: Str) -> Bool {
+  name == crew.driver.name
+    or name == crew.fireman.name
+    or (crew.trainee is some(trainee) and name == trainee.award.name)
+}
+
+pub spec fn may_work(crew: Crew, records: Records) -> Bool {
+  records.turns.has(crew.turn)
+    and crew.driver.name != crew.fireman.name
+    and (any held in records.qualifications { licenses(held, crew.driver, :driver, crew.turn) })
+    and (any held in records.qualifications { licenses(held, crew.fireman, :fireman, crew.turn) })
+    and offered(records, crew.driver, crew.turn)
+    and offered(records, crew.fireman, crew.turn)
+    and (if crew.trainee is some(trainee) { may_ride(trainee, crew, records) } else { true })
+}
+
+spec fn may_ride(trainee: Trainee, crew: Crew, records: Records) -> Bool {
+  teacher = if trainee.grade == :driver { crew.driver } else { crew.fireman }
+  trainee.award.name != crew.driver.name
+    and trainee.award.name != crew.fireman.name
+    and offered(records, trainee.award, crew.turn)
+    and any held in records.qualifications {
+      held.is_instructor and licenses(held, teacher, trainee.grade, crew.turn)
+    }
+}
+
+spec fn licenses(held: Qualification, award: Award, grade: Grade, turn: Turn) -> Bool {
+  held.name == award.name
+    and held.grade == grade
+    and held.engine == turn.engine
+    and not turn.date < held.from
+    and not turn.date > held.until
+}
+
+spec fn offered(records: Records, award: Award, turn: Turn) -> Bool {
+  any offer in records.offers { offer.name == award.name and offer.date == turn.date }
+}

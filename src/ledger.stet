@@ -1,0 +1,152 @@
+// The crews that have been awarded. This is also the only account of spent credit: what a volunteer
+// has spent is the sum of what their seats cost, so there's no balance to get out of step.
+import time { Date }
+import ./crews { Crew, Fault, may_work, rides }
+import ./records { Hours, Records, Turn }
+
+pub type Ledger { pub readonly crews: List<Crew> = [] }
+  // No turn is awarded twice, and nobody works two turns in one day.
+  claim every later in 0..@crews.size {
+    every earlier in 0..later { compatible(@crews[earlier], @crews[later]) }
+  }
+
+pub type Objection = fault(Fault) | already_awarded | double_booked(Text) | overspent(Text)
+
+pub data Refusal { turn: Turn, objection: Objection }
+
+Refusal is Shown {
+  fn text(self) -> Text {
+    why = match @objection {
+      :fault(fault) => "{fault}"
+      :already_awarded => "the turn already has a crew"
+      :double_booked(name) => "{name} has another turn that day"
+      :overspent(name) => "{name} hasn't enough credit"
+    }
+
+    "the crew of {@turn.name} on {@turn.date} can't stand: {why}"
+  }
+}
+
+pub fn Ledger.new() -> Ledger {
+  claim result.crews.is_empty()
+
+  Ledger {}
+}
+
+// Rebuilds a ledger from its crews. They aren't compared with the records, which have moved on.
+pub fn Ledger.restore(saved: [Crew]) -> Ledger {
+  claim if succeeds { result.crews == saved }
+
+  var ledger = Ledger {}
+  for at, crew in saved {
+    invariant ledger.crews == saved[..at]
+
+    if ledger.clash(crew) is some(objection) { fail Refusal { turn: crew.turn, objection } }
+    ledger.crews.push(crew)
+  }
+
+  ledger
+}
+
+// Awards a turn and charges for it, or does neither.
+pub fn Ledger.award(edit self, crew: Crew, records: Records) {
+  claim succeeds
+    == (may_work(crew, records)
+      and (every other in old @crews { compatible(other, crew) })
+      and every award in crew.awards() { (old self).can_afford(crew, award.name, records) })
+  claim @crews == if succeeds { old @crews + [crew] } else { old @crews }
+
+  // Each charge is made once, and nobody spends hours that they haven't earned.
+  claim if succeeds {
+    every name: Text {
+      total(@crews, name) == total(old @crews, name) + crew.charge_to(name)
+    }
+  }
+
+  claim every name: Text { within_means(old @crews, @crews, records, name) }
+
+  if @objection(crew, records) is some(objection) { fail Refusal { turn: crew.turn, objection } }
+  @crews.push(crew)
+}
+
+// Takes back a turn, and so refunds its crew. Returns none if that turn wasn't awarded.
+pub fn Ledger.cancel(edit self, date: Date, turn_name: Str) -> Crew? {
+  claim (result is none) == every crew in old @crews { not is_for(crew, date, turn_name) }
+  claim every crew in @crews { not is_for(crew, date, turn_name) }
+  claim every crew in old @crews { is_for(crew, date, turn_name) or @crews.has(crew) }
+  claim if result is some(crew) {
+    is_for(crew, date, turn_name) and every name: Text {
+      total(@crews, name) == total(old @crews, name) - crew.charge_to(name)
+    }
+  } else {
+    @crews == old @crews
+  }
+
+  at = try @crews.find_where(crew => crew.turn.date == date and crew.turn.name == turn_name)
+  @crews.remove(at)
+}
+
+pub fn Ledger.spent(self, name: Str) -> Hours {
+  claim result == total(@crews, name)
+
+  @crews.sum(crew => crew.charge_to(name))
+}
+
+// This is negative if the clerk has corrected shed hours that were already spent.
+pub fn Ledger.balance(self, name: Str, records: Records) -> Hours {
+  records.earned(name) - @spent(name)
+}
+
+fn Ledger.objection(self, crew: Crew, records: Records) -> Objection? {
+  if crew.fault(records) is some(fault) { return :fault(fault) }
+  if @clash(crew) is some(objection) { return objection }
+  for award in crew.awards() {
+    if not @can_afford(crew, award.name, records) { return :overspent(award.name) }
+  }
+
+  none
+}
+
+fn Ledger.can_afford(self, crew: Crew, name: Str, records: Records) -> Bool {
+  charge = crew.charge_to(name)
+  charge == 0 or charge <= @balance(name, records)
+}
+
+fn Ledger.clash(self, crew: Crew) -> Objection? {
+  claim (result is none) == every other in @crews { compatible(other, crew) }
+
+  for other in @crews {
+    if other.turn.date != crew.turn.date { continue }
+    if other.turn.name == crew.turn.name { return :already_awarded }
+    if other.has(crew.driver.name) { return :double_booked(crew.driver.name) }
+    if other.has(crew.fireman.name) { return :double_booked(crew.fireman.name) }
+    if crew.trainee is some(trainee) and other.has(trainee.award.name) {
+      return :double_booked(trainee.award.name)
+    }
+  }
+
+  none
+}
+
+// The terms that the claims use.
+
+pub spec fn compatible(a: Crew, b: Crew) -> Bool {
+  a.turn.date != b.turn.date
+    or (a.turn.name != b.turn.name
+      and not rides(a, b.driver.name)
+      and not rides(a, b.fireman.name)
+      and not (b.trainee is some(trainee) and rides(a, trainee.award.name)))
+}
+
+pub spec fn total(awarded: [Crew], name: Str) -> Hours { awarded.sum(crew => crew.charge_to(name)) }
+
+// Either this volunteer has spent nothing more, or they've earned all that they've spent.
+pub spec fn within_means(before: [Crew], after: [Crew], records: Records, name: Str) -> Bool {
+  total(after, name) == total(before, name)
+    or total(after, name)
+      <= records.shed.sum(work => if work.name == name { work.hours } else { 0 })
+}
+
+spec fn is_for(crew: Crew, date: Date, turn_name: Str) -> Bool {
+  crew.turn.date == date and crew.turn.name == turn_name
+}

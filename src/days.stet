@@ -1,0 +1,137 @@
+// One running day while it's being planned. People are booked one at a time, but only in ways that
+// leave somebody for every other seat, so no booking can cost a train its crew.
+import ./crews { covers }
+import ./records { Grade, Qualification, Turn }
+
+// A volunteer's position in the planner's list.
+pub type Person = Size
+
+pub type Role = crew(Grade) | trainee(Grade)
+
+// `duty` is a position in the day's duties. `wish` means nothing here, and is kept for the caller.
+pub data Booking { person: Person, duty: Size, role: Role, wish: Size }
+
+// Those who are free to work one seat.
+data Pool { qualified: List<Person>, instructors: List<Person> }
+
+pub type Duty { pub readonly turn: Turn, drivers: Pool, firemen: Pool }
+
+pub type Day {
+  pub readonly duties: List<Duty> = [],
+  pub readonly uncrewed: List<Turn> = [],
+  pub readonly bookings: List<Booking> = [],
+}
+
+// Takes on each turn that can be crewed together with those before it. `on_hand` has the
+// qualifications of those who are free that day.
+pub fn Day.new(turns: [Turn], on_hand: [(Person, Qualification)]) -> Day {
+  var day = Day {}
+  for turn in turns {
+    drivers = pool_for(turn, :driver, on_hand)
+    firemen = pool_for(turn, :fireman, on_hand)
+    day.duties.push(Duty { turn, drivers, firemen })
+    if not day.can_be_crewed() {
+      _ = day.duties.pop()
+      day.uncrewed.push(turn)
+    }
+  }
+
+  day
+}
+
+fn pool_for(turn: Turn, grade: Grade, on_hand: [(Person, Qualification)]) -> Pool {
+  var pool = Pool { qualified: [], instructors: [] }
+  for (person, held) in on_hand {
+    if held.grade != grade or not covers(held, turn) { continue }
+    pool.qualified.push(person)
+    if held.is_instructor { pool.instructors.push(person) }
+  }
+
+  pool
+}
+
+fn Duty.pool(self, grade: Grade) -> read Pool {
+  match grade {
+    :driver => @drivers
+    :fireman => @firemen
+  }
+}
+
+// Makes a booking if it disturbs nobody. The caller knows that the person suits the seat.
+pub fn Day.book(edit self, booking: Booking) -> Bool {
+  if @bookings.any(other => @clash(booking, other)) { return false }
+  @bookings.push(booking)
+  if @can_be_crewed() { return true }
+  _ = @bookings.pop()
+  false
+}
+
+pub fn Day.booked(self, duty: Size, role: Role) -> Booking? {
+  @bookings.first_where(booking => booking.duty == duty and booking.role == role)
+}
+
+pub fn Day.is_fully_crewed(self) -> Bool {
+  @bookings.count(booking => booking.role is :crew(_)) == 2 * @duties.size
+}
+
+fn Day.clash(self, a: Booking, b: Booking) -> Bool {
+  if a.person == b.person { return true }
+  if a.duty != b.duty { return false }
+  match (a.role, b.role) {
+    (:crew(first), :crew(second)) => first == second
+    (:trainee(_), :trainee(_)) => true
+    (:crew(grade), :trainee(learning)) => grade == learning and not @can_teach(a, grade)
+    (:trainee(learning), :crew(grade)) => grade == learning and not @can_teach(b, grade)
+  }
+}
+
+fn Day.can_teach(self, booking: Booking, grade: Grade) -> Bool {
+  @duties[booking.duty].pool(grade).instructors.has(booking.person)
+}
+
+// Whether every empty driver's and fireman's seat could go to a different person who isn't booked.
+// That's a bipartite matching, found by augmenting paths.
+fn Day.can_be_crewed(self) -> Bool {
+  var empty_seats = List<[Person]>()
+  for at, duty in @duties {
+    for grade in Grade.all {
+      if @booked(at, :crew(grade)) is not none { continue }
+      has_trainee = @booked(at, :trainee(grade)) is not none
+      pool = duty.pool(grade)
+      empty_seats.push(if has_trainee { pool.instructors[..] } else { pool.qualified[..] })
+    }
+  }
+
+  var stand_ins = List<Person>()
+  for seat in 0..empty_seats.size {
+    var asked = List.filled(seat, false)
+    person = @find_stand_in(empty_seats, seat, edit stand_ins, edit asked) else return false
+    stand_ins.push(person)
+  }
+
+  true
+}
+
+// Finds somebody for a seat, perhaps by taking another seat's stand-in and replacing them there.
+fn Day.find_stand_in(
+  self,
+  seats: [[Person]],
+  seat: Size,
+  edit stand_ins: List<Person>,
+  edit asked: List<Bool>,
+) -> Person? {
+  for person in seats[seat] {
+    is_busy = stand_ins.has(person) or @bookings.any(booking => booking.person == person)
+    if not is_busy { return person }
+  }
+
+  for person in seats[seat] {
+    other = stand_ins.find(person) else continue
+    if asked[other] { continue }
+    asked[other] = true
+    stand_ins[other] = @find_stand_in(seats, other, edit stand_ins, edit asked) else continue
+    return person
+  }
+
+  none
+}

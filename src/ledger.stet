@@ -2,7 +2,7 @@
 // has spent is the sum of what their seats cost, so there's no balance to get out of step.
 import time { Date }
 import ./crews { Crew, Fault, may_work, rides }
-import ./records { Hours, Records, Turn }
+import ./records { Hours, Mistake, Records, Turn }
 
 pub type Ledger { pub readonly crews: List<Crew> = [] }
   // No turn is awarded twice, and nobody works two turns in one day.
@@ -84,6 +84,16 @@ pub fn Ledger.cancel(edit self, date: Date, turn_name: Str) -> Crew? {
 
   at = try @crews.find_where(crew => crew.turn.date == date and crew.turn.name == turn_name)
   @crews.remove(at)
+}
+
+// Somebody who was renamed in the records alone would get back all that they'd spent.
+pub fn Ledger.check_names(self, records: Records) {
+  known = Set.of(records.volunteers)
+  for award in @crews.flat_map(crew => crew.awards()) {
+    if not known.has(award.name) {
+      fail Mistake.unknown_volunteer(award.name, "published crews")
+    }
+  }
 }
 
 pub fn Ledger.spent(self, name: Str) -> Hours {

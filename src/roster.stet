@@ -1,0 +1,88 @@
+// The library's entry point. `plan` turns the clerk's records into a roster, and uses no files.
+import ./crews { Crew, may_work }
+import ./ledger { Ledger, Refusal, within_means }
+import ./planner
+import ./policy { Policy }
+import ./records { Mistake, Records, Turn }
+
+pub type Roster {
+  pub readonly policy: Policy,
+
+  // The earlier ledger with this roster's new crews added. Keep it to publish the roster, or drop
+  // it and nothing has been spent.
+  pub readonly ledger: Ledger,
+  pub readonly crews: List<Crew>,  // Those of the roster's days, both old and new, by date.
+  pub readonly uncrewed: List<Turn>,
+}
+
+// Crews the turns on the policy's days. A crew that's already in the ledger stays as it is, and the
+// call fails if the records no longer allow it to work.
+pub fn plan(records: Records, earlier: Ledger, policy: Policy) -> Roster fails Mistake | Refusal {
+  // The roster is just the ledger's crews for its days, so the ledger's claims hold of it too.
+  claim if succeeds {
+    is_permutation(
+      result.crews,
+      result.ledger.crews.filter(crew => policy.includes(crew.turn.date)),
+    )
+  }
+
+  claim if succeeds {
+    every crew in result.crews { may_work(crew, records) }
+  }
+
+  // Earlier awards stand, and every new one is on the roster, so nobody pays for an unseen turn.
+  claim if succeeds {
+    result.ledger.crews.size >= earlier.crews.size
+      and result.ledger.crews[..earlier.crews.size] == earlier.crews
+      and every crew in result.ledger.crews[earlier.crews.size..] {
+        policy.includes(crew.turn.date)
+      }
+  }
+
+  claim if succeeds {
+    every name: Text {
+      within_means(earlier.crews, result.ledger.crews, records, name)
+    }
+  }
+
+  records.check()
+  earlier.check_names(records)
+  check_published(earlier, records, policy)
+
+  proposal = planner.propose(records, earlier, policy)
+  ledger = with_awards(earlier, proposal.crews, records, policy)
+  crews = ledger.crews.filter(crew => policy.includes(crew.turn.date))
+  Roster {
+    policy,
+    ledger,
+    crews: crews.sorted_by(crew => crew.turn.date),
+    uncrewed: proposal.uncrewed,
+  }
+}
+
+fn check_published(ledger: Ledger, records: Records, policy: Policy) {
+  claim succeeds == every crew in ledger.crews {
+    if policy.includes(crew.turn.date) { may_work(crew, records) }
+  }
+
+  for crew in ledger.crews {
+    if policy.includes(crew.turn.date) and crew.fault(records) is some(fault) {
+      fail Refusal { turn: crew.turn, objection: :fault(fault) }
+    }
+  }
+}
+
+// Only a bug in the planner can make this panic.
+fn with_awards(earlier: Ledger, proposed: [Crew], records: Records, policy: Policy) -> Ledger {
+  claim result.crews == earlier.crews + proposed
+  claim every crew in proposed { may_work(crew, records) and policy.includes(crew.turn.date) }
+  claim every name: Text { within_means(earlier.crews, result.crews, records, name) }
+
+  var ledger = copy earlier
+  for crew in proposed {
+    if not policy.includes(crew.turn.date) { panic("the planner went outside the roster's days") }
+    ledger.award(crew, records) catch refusal { panic("the planner broke a rule: {refusal}") }
+  }
+
+  ledger
+}

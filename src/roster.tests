@@ -1,0 +1,72 @@
+import ./records { Offer, Qualification }
+import ./samples { crew, day, offer, qualified, shed_work, turn }
+
+fn june() -> Policy { Policy { first: day(1), last: day(30) } }
+
+// A railway whose volunteers are those with these qualifications, and can come on every running
+// day.
+fn railway(turns: [Turn], qualifications: [Qualification]) -> Records {
+  var records = Records { turns: copy turns, qualifications: copy qualifications }
+  for held in qualifications { records.volunteers.push_unique(held.name) }
+  for name in records.volunteers {
+    for running in turns {
+      records.offers.push_unique(Offer { name, date: running.date })
+    }
+  }
+
+  records
+}
+
+// Ann and Bob compete to drive one turn on each of these days, and Fay always fires.
+fn two_drivers(days: [Int]) -> Records {
+  railway(days.map(number => turn(number, "Early")), [
+    qualified("Ann", :driver),
+    qualified("Bob", :driver),
+    qualified("Fay", :fireman),
+  ])
+}
+
+fn drivers(records: Records, earlier: Ledger = Ledger.new(), policy: Policy = june()) -> Text {
+  plan(records, earlier, policy).crews.map(each => each.driver.name).join(" ")
+}
+
+test "empty records make an empty roster" { expect drivers(Records {}) == "" }
+
+test "spare seats are shared evenly, in date order, within the roster's days" {
+  expect drivers(two_drivers([30, 2, 0, 1, 31, 3])) == "Ann Bob Ann Bob"
+}
+
+test "a spare seat goes to whoever has waited longest, and then to more shed work" {
+  records = Records { ..two_drivers([1]), shed: [shed_work("Bob", 1)] }
+  expect drivers(records) == "Bob"
+  history = [crew(turn(-9, "Early"), "Ann", "Fay"), crew(turn(-2, "Early"), "Bob", "Fay")]
+  expect drivers(records, Ledger.restore(history)) == "Ann"
+}
+
+test "a turn has no crew unless both seats can be filled" {
+  var records = two_drivers([1, 2])
+  records.offers.retain(each => each != offer("Fay", 1))
+  roster = plan(records, Ledger.new(), june())
+  expect roster.uncrewed == [turn(1, "Early")] and roster.crews.size == 1
+}
+
+test "a published crew stays, counts toward its share, and takes up its day" {
+  var records = two_drivers([1, 2])
+  records.turns.push(turn(2, "Late"))
+  roster = plan(records, Ledger.restore([crew(turn(2, "Early"), "Ann", "Fay")]), june())
+  expect roster.crews.map(each => each.driver.name) == ["Bob", "Ann"]
+  expect roster.uncrewed == [turn(2, "Late")]
+}
+
+test "a published crew that the records no longer allow is refused" {
+  var records = two_drivers([2])
+  earlier = plan(records, Ledger.new(), june()).ledger
+  records.qualifications[0].until = day(1)
+  expect plan(records, earlier, june()) fails Refusal { objection: :fault(:unqualified(..)), .. }
+  expect drivers(records, earlier, Policy { first: day(3), last: day(30) }) == ""
+}
+
+test "renaming a volunteer can't hide what they've spent" {
+  earlier = Ledger.restore([crew(turn(-9, "Early"), "Anne", "Fay")])
+  expect plan(two_drivers([1]), earlier, june()) fails Mistake.unknown_volunteer(..)
+}

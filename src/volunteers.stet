@@ -1,0 +1,43 @@
+// The records and the ledger, gathered by volunteer.
+import time { Date }
+import ./ledger { Ledger }
+import ./policy { Policy }
+import ./records { Hours, Name, Qualification, Records }
+
+pub data Volunteer {
+  name: Name,
+  credit: Hours,
+  qualifications: List<Qualification> = [],
+  free_days: Set<Date> = Set(),  // Days in this roster that they've offered, and have no turn on.
+  turns: Int = 0,                // How many they have in this roster.
+  latest_turn: Date? = none,
+}
+
+// Returns everyone in order of name. The records and the ledger may only name volunteers.
+pub fn gather(records: Records, ledger: Ledger, policy: Policy) -> List<Volunteer> {
+  var people = Map.of(records.volunteers.sorted(), name => {
+    (name, Volunteer { name, credit: ledger.balance(name, records) })
+  })
+
+  for held in records.qualifications { people[held.name].qualifications.push(held) }
+  for offer in records.offers {
+    if policy.includes(offer.date) { people[offer.name].free_days.add(offer.date) }
+  }
+
+  for crew in ledger.crews {
+    date = crew.turn.date
+    for award in crew.awards() {
+      edit person = people[award.name]
+      _ = person.free_days.swap_remove(date)
+      if policy.includes(date) { person.turns += 1 }
+      person.latest_turn = max(date, person.latest_turn else date)
+    }
+  }
+
+  people.values()
+}
+
+// A sort key that puts first those who've waited longest for a turn.
+pub fn Volunteer.wait_rank(self) -> Int {
+  if @latest_turn is some(date) { date.day_number() } else { Int.min_value() }
+}

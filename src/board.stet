@@ -12,6 +12,12 @@ pub data Wish { person: Person, name: Name, reason: Reason, seats: List<Seat> }
 
 pub type Board { days: List<Day>, wishes: List<Wish> = [] }
 
+// A day's bookings as they were before a search changed them.
+data Change { day: Size, before: List<Booking> }
+
+// A wish that's looking for a seat. The journal had `start` changes before it lost its last one.
+data Link { wish: Size, start: Size, seats_tried: Size = 0 }
+
 pub fn Board.new(take days: List<Day>) -> Board { Board { days } }
 
 // Returns the seats in this role on the turns that will run and that pass `suits`, earliest first.
@@ -32,17 +38,71 @@ pub fn Board.add_wish(edit self, take wish: Wish) -> Size {
   @wishes.size - 1
 }
 
-// Finds a seat for one more turn, or returns false and changes nothing.
+// Finds a seat for one more turn, or returns false and changes nothing. It may move others, but
+// only to seats that meet their wishes too, so a wish that's been granted stays granted.
 pub fn Board.grant(edit self, wish: Size) -> Bool {
+  var journal = List<Change>()
+  @seat_directly(wish, edit journal) or @seat_by_moving_others(wish, edit journal)
+}
+
+fn Board.seat_directly(edit self, wish: Size, edit journal: List<Change>) -> Bool {
   for seat in @wishes[wish].seats {
-    if @days[seat.day].book(@booking(wish, seat)) { return true }
+    edit day = @days[seat.day]
+    if day.book(booking(@wishes, wish, seat)) {
+      journal.push(Change { day: seat.day, before: copy day.bookings[..day.bookings.size - 1] })
+      return true
+    }
   }
 
   false
 }
 
-fn Board.booking(self, wish: Size, seat: Seat) -> Booking {
-  Booking { person: @wishes[wish].person, duty: seat.duty, role: seat.role, wish }
+// Searches depth first for a chain in which each person takes a seat from the next, and the last
+// finds an empty one. As with an augmenting path, no chain goes on from the same seat twice, which
+// keeps the search short.
+fn Board.seat_by_moving_others(edit self, wish: Size, edit journal: List<Change>) -> Bool {
+  var chain: List<Link> = [Link { wish, start: 0 }]
+  var explored = Set<Seat>()
+  while chain.last() is some(link) {
+    seat = @wishes[link.wish].seats.get(link.seats_tried) else {
+      @undo(edit journal, link.start)
+      _ = chain.pop()
+      continue
+    }
+
+    chain[chain.size - 1].seats_tried += 1
+    if explored.has(seat) { continue }
+
+    start = journal.size
+    before = copy @days[seat.day].bookings
+    displaced = @days[seat.day].book_over(booking(@wishes, link.wish, seat)) else continue
+    journal.push(Change { day: seat.day, before })
+
+    var unseated = List<Size>()
+    for other in displaced {
+      if not @seat_directly(other.wish, edit journal) { unseated.push(other.wish) }
+    }
+
+    match unseated[..] {
+      [] => return true
+      [next] => {
+        explored.add(seat)
+        chain.push(Link { wish: next, start })
+      }
+      else => @undo(edit journal, start)
+    }
+  }
+
+  false
+}
+
+// Undoes all but the first `kept` changes.
+fn Board.undo(edit self, edit journal: List<Change>, kept: Size) {
+  for change in reverse journal.split_off(kept) { @days[change.day].restore(change.before) }
+}
+
+fn booking(wishes: [Wish], wish: Size, seat: Seat) -> Booking {
+  Booking { person: wishes[wish].person, duty: seat.duty, role: seat.role, wish }
 }
 
 pub fn Board.is_fully_crewed(self) -> Bool { @days.all(day => day.is_fully_crewed()) }

@@ -66,6 +66,28 @@ pub fn Day.book(edit self, booking: Booking) -> Bool {
   false
 }
 
+// Makes a booking at others' expense, and returns the bookings that it displaced. Those are the
+// ones that clash with it, and perhaps one more, whose person is now needed in another seat. If
+// that isn't enough, it returns none and changes nothing.
+pub fn Day.book_over(edit self, booking: Booking) -> List<Booking>? {
+  before = copy @bookings
+  displaced = before.filter(other => @clash(booking, other))
+  @bookings = before.filter(other => not @clash(booking, other)) + [booking]
+  if @can_be_crewed() { return displaced }
+
+  for at in 0..@bookings.size - 1 {
+    other = @bookings.remove(at)
+    if @can_be_crewed() { return displaced + [other] }
+    @bookings.insert(at, other)
+  }
+
+  @bookings = before
+  none
+}
+
+// Undoes changes, given the bookings that this day had before them.
+pub fn Day.restore(edit self, take earlier: List<Booking>) { @bookings = earlier }
+
 pub fn Day.booked(self, duty: Size, role: Role) -> Booking? {
   @bookings.first_where(booking => booking.duty == duty and booking.role == role)
 }

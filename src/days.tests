@@ -61,3 +61,37 @@ test "a trainee keeps a seat for an instructor, and can't join a crew that has n
   var other = Day.new([turn(1, "Early")], on_hand)
   expect other.book(seat(bob, :crew(:fireman))) and not other.book(seat(di, :trainee(:fireman)))
 }
+
+test "booking over others displaces the seat's holder, and whoever is then needed elsewhere" {
+  var day = Day.new(
+    [turn(1, "Early")],
+    [
+      can(ann, :driver),
+      can(ann, :fireman),
+      can(bob, :driver),
+      can(bob, :fireman),
+      can(cy, :driver),
+    ],
+  )
+
+  expect day.book(seat(ann, :crew(:driver)))
+  expect day.book_over(seat(bob, :crew(:driver))) == [seat(ann, :crew(:driver))]
+  expect day.book_over(seat(di, :trainee(:fireman))) is none
+  expect day.bookings == [seat(bob, :crew(:driver))]
+
+  // Ann and Bob are the only drivers of the two turns besides Cy, so they can't both fire.
+  var busy = Day.new(
+    [turn(1, "Early"), turn(1, "Late")],
+    [
+      can(ann, :driver),
+      can(ann, :fireman),
+      can(bob, :driver),
+      can(bob, :fireman),
+      can(cy, :driver),
+      can(di, :fireman),
+    ],
+  )
+
+  expect busy.book(seat(ann, :crew(:fireman)))
+  expect busy.book_over(seat(bob, :crew(:fireman), duty: 1)) == [seat(ann, :crew(:fireman))]
+}

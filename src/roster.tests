@@ -70,3 +70,19 @@ test "renaming a volunteer can't hide what they've spent" {
   earlier = Ledger.restore([crew(turn(-9, "Early"), "Anne", "Fay")])
   expect plan(two_drivers([1]), earlier, june()) fails Mistake.unknown_volunteer(..)
 }
+
+test "people move along a chain of days, so that everyone gets a turn" {
+  var records = railway(
+    [turn(1, "Early"), turn(2, "Early"), turn(3, "Early")],
+    [
+      qualified("Ann", :driver),
+      qualified("Bob", :driver),
+      qualified("Cy", :driver),
+      qualified("Fay", :fireman),
+    ],
+  )
+
+  away = [offer("Ann", 3), offer("Bob", 1), offer("Cy", 2), offer("Cy", 3)]
+  records.offers.retain(each => not away.has(each))
+  expect drivers(records) == "Cy Ann Bob"
+}

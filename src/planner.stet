@@ -2,7 +2,8 @@
 import time { Date }
 import ./board { Board, Seat, Wish }
 import ./crews { Crew, Reason, covers }
-import ./days { Day, Person }
+import ./days { Day, Person, Role }
+import ./lapses
 import ./ledger { Ledger }
 import ./policy { Policy }
 import ./records { Qualification, Records, Turn }
@@ -12,13 +13,17 @@ pub data Proposal { crews: List<Crew>, uncrewed: List<Turn> }
 
 type Planner { people: List<Volunteer>, board: Board }
 
-// A place in a queue, which lasts for as long as its wish can be granted.
-data Request { person: Person, wish: Size }
+// What a turn is wanted for.
+type Aim = keep(Qualification) | work
+
+// A place in a queue, which lasts until its aim is met or its wish can't be granted.
+data Request { person: Person, aim: Aim, wish: Size }
 
 // Proposes crews for the roster's turns that don't have one yet.
 pub fn propose(records: Records, ledger: Ledger, policy: Policy) -> Proposal {
   people = volunteers.gather(records, ledger, policy)
   var planner = Planner { board: Board.new(open_days(records, ledger, policy, people)), people }
+  planner.keep_qualifications(ledger, policy)
 
   // Somebody who left the queue may be needed after all, once others have been moved. Each pass
   // fills a seat, because a day always keeps somebody for each of its empty ones.
@@ -49,9 +54,26 @@ fn on_hand(people: [Volunteer], date: Date) -> List<(Person, Qualification)> {
   found
 }
 
+fn Planner.keep_qualifications(edit self, ledger: Ledger, policy: Policy) {
+  var queue = List<Request>()
+  for person in 0..@people.size {
+    for held in @people[person].qualifications.filter(
+      held => lapses.needs_turn(held, ledger, policy)
+    ) {
+      seats = @free_seats(person, :crew(held.grade), turn => lapses.would_keep(turn, held, policy))
+      queue.push(@request(person, :keep(held), :qualification, seats))
+    }
+  }
+
+  @serve(queue)
+}
+
 fn Planner.share_spare_seats(edit self) {
   var queue = List<Request>()
-  for person in 0..@people.size { queue.push(@request(person, :spare, @crew_seats(person))) }
+  for person in 0..@people.size {
+    queue.push(@request(person, :work, :spare, @crew_seats(person)))
+  }
+
   @serve(queue)
 }
 
@@ -59,35 +81,45 @@ fn Planner.share_spare_seats(edit self) {
 fn Planner.serve(edit self, take queue: List<Request>) {
   while queue.find_min_by(request => @rank(request)) is some(front) {
     request = queue[front]
-    if @board.grant(request.wish) {
-      @people[request.person].turns += 1
-    } else {
-      _ = queue.remove(front)
-    }
+    is_granted = @board.grant(request.wish)
+    if is_granted { @people[request.person].turns += 1 }
+    if not is_granted or request.aim is :keep(_) { _ = queue.remove(front) }
   }
 }
 
-// The lowest rank is at the front, so nobody has a second turn while another could have a first.
-fn Planner.rank(self, request: Request) -> (Int, Int, Int) {
+// The lowest rank is at the front. Unless a qualification is at stake, the number of turns comes
+// first, so that nobody has a second while another in the queue could have a first.
+fn Planner.rank(self, request: Request) -> (Int, Int, Int, Int) {
   volunteer = @people[request.person]
-  (volunteer.turns, volunteer.wait_rank(), -volunteer.credit.units)
+  most_credit = -volunteer.credit.units
+  longest_wait = volunteer.wait_rank()
+  match request.aim {
+    :keep(held) => (held.until.day_number(), volunteer.turns, most_credit, longest_wait)
+    :work => (0, volunteer.turns, longest_wait, most_credit)
+  }
 }
 
-fn Planner.request(edit self, person: Person, reason: Reason, take seats: List<Seat>) -> Request {
+fn Planner.request(
+  edit self,
+  person: Person,
+  take aim: Aim,
+  reason: Reason,
+  take seats: List<Seat>,
+) -> Request {
   wish = @board.add_wish(Wish { person, name: @people[person].name, reason, seats })
-  Request { person, wish }
+  Request { person, aim, wish }
 }
 
 // Every seat that this person is qualified and free to work, earliest first.
 fn Planner.crew_seats(self, person: Person) -> List<Seat> {
-  volunteer = @people[person]
-  var seats = volunteer.qualifications.flat_map(held => {
-    @board.seats(
-      :crew(held.grade),
-      turn => covers(held, turn) and volunteer.free_days.has(turn.date),
-    )
+  var seats = @people[person].qualifications.flat_map(held => {
+    @free_seats(person, :crew(held.grade), turn => covers(held, turn))
   })
 
   seats.sort_by(seat => (seat.day, seat.duty, seat.role != :crew(:driver)))
   seats
+}
+
+fn Planner.free_seats(self, person: Person, role: Role, suits: fn(Turn) -> Bool) -> List<Seat> {
+  @board.seats(role, turn => suits(turn) and @people[person].free_days.has(turn.date))
 }

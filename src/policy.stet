@@ -1,6 +1,16 @@
 // The clerk's choices for one roster.
 import time { Date }
 
-pub data Policy { first: Date, last: Date } where first <= last, "the first day is after the last"
+pub type NoticeDays = Int where 1 <= it
+
+pub const usual_notice_days = 60
+
+pub data Policy {
+  first: Date,
+  last: Date,
+
+  // A qualification needs a turn within this many days, ending on the last day that it's valid.
+  notice_days: NoticeDays = usual_notice_days,
+} where first <= last, "the first day is after the last"
 
 pub fn Policy.includes(self, date: Date) -> Bool { @first <= date <= @last }

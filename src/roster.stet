@@ -1,5 +1,6 @@
 // The library's entry point. `plan` turns the clerk's records into a roster, and uses no files.
 import ./crews { Crew, may_work }
+import ./lapses { Renewal, Risk, lists_every_risk }
 import ./ledger { Ledger, Refusal, within_means }
 import ./planner
 import ./policy { Policy }
@@ -13,6 +14,8 @@ pub type Roster {
   pub readonly ledger: Ledger,
   pub readonly crews: List<Crew>,  // Those of the roster's days, both old and new, by date.
   pub readonly uncrewed: List<Turn>,
+  pub readonly at_risk: List<Risk>,
+  pub readonly renewals: List<Renewal>,
 }
 
 // Crews the turns on the policy's days. A crew that's already in the ledger stays as it is, and the
@@ -45,6 +48,10 @@ pub fn plan(records: Records, earlier: Ledger, policy: Policy) -> Roster fails M
     }
   }
 
+  claim if succeeds {
+    lists_every_risk(result.at_risk, records, result.ledger, policy)
+  }
+
   records.check()
   earlier.check_names(records)
   check_published(earlier, records, policy)
@@ -57,6 +64,8 @@ pub fn plan(records: Records, earlier: Ledger, policy: Policy) -> Roster fails M
     ledger,
     crews: crews.sorted_by(crew => crew.turn.date),
     uncrewed: proposal.uncrewed,
+    at_risk: lapses.risks(records, ledger, policy),
+    renewals: lapses.renewals(records, ledger, policy),
   }
 }
 

@@ -86,3 +86,62 @@ test "people move along a chain of days, so that everyone gets a turn" {
   records.offers.retain(each => not away.has(each))
   expect drivers(records) == "Cy Ann Bob"
 }
+
+// As `two_drivers`, with the last days of their qualifications.
+fn lapsing(days: [Int], ann_until: Int, bob_until: Int) -> Records {
+  var records = two_drivers(days)
+  records.qualifications[0].until = day(ann_until)
+  records.qualifications[1].until = day(bob_until)
+  records
+}
+
+fn risks(records: Records, earlier: Ledger = Ledger.new()) -> Text {
+  at_risk = plan(records, earlier, june()).at_risk
+  at_risk.map(risk => "{risk.held.name} {risk.obstacle.name}").join(", ")
+}
+
+test "the qualification that lapses soonest comes first, and the other is reported" {
+  expect drivers(lapsing([1], 1000, 20)) == "Bob" and risks(lapsing([1], 1000, 20)) == ""
+  expect drivers(lapsing([1], 21, 20)) == "Bob" and risks(lapsing([1], 21, 20)) == "Ann no_seat"
+}
+
+test "a turn keeps a qualification only in its last 60 days" {
+  expect drivers(lapsing([1], 1000, 60)) == "Bob"
+  expect drivers(lapsing([1], 1000, 61)) == "Ann" and risks(lapsing([1], 1000, 61)) == "Bob no_turn"
+  expect risks(lapsing([1], 1000, 89)) == "Bob no_turn" and risks(lapsing([1], 1000, 90)) == ""
+
+  forever = Policy { ..june(), notice_days: Int.max_value() }
+  expect drivers(lapsing([1], 1000, 999), policy: forever) == "Bob"
+}
+
+test "an awarded turn doesn't extend a qualification" {
+  expect drivers(lapsing([1, 2, 3, 4], 1000, 1)) == "Bob Ann Ann Ann"
+}
+
+test "somebody who could come on either day makes way for somebody who can't" {
+  var records = lapsing([1, 2], 10, 20)
+  records.offers.retain(each => each != offer("Bob", 2))
+  expect drivers(records) == "Bob Ann" and risks(records) == ""
+}
+
+test "a turn on an earlier roster keeps a qualification, and the clerk is reminded to renew it" {
+  earlier = Ledger.restore([crew(turn(-3, "Early"), "Bob", "Fay")])
+  roster = plan(lapsing([1], 1000, 20), earlier, june())
+  expect roster.crews[0].driver.name == "Ann" and roster.at_risk.is_empty()
+  expect roster.renewals.map(renewal => renewal.turn) == [turn(-3, "Early")]
+}
+
+test "each risk says what stood in the way" {
+  var records = lapsing([1], 20, 0)
+  records.offers.retain(each => each.name != "Ann")
+  expect risks(records) == "Bob lapsed, Ann unavailable"
+}
+
+test "a train isn't left without a driver so that somebody can fire" {
+  records = railway(
+    [turn(1, "Early")],
+    [qualified("Ann", :driver), qualified("Ann", :fireman, until: 5), qualified("Fay", :fireman)],
+  )
+
+  expect drivers(records) == "Ann" and risks(records) == "Ann no_seat"
+}

@@ -1,0 +1,103 @@
+// Which qualifications need a turn, and which of those have one.
+import time
+import ./crews { Crew, covers }
+import ./ledger { Ledger }
+import ./policy { Policy }
+import ./records { Qualification, Records, Turn }
+
+// Why a qualification has no turn to keep it.
+pub type Obstacle = lapsed | no_turn | unavailable | no_seat
+
+pub data Risk { held: Qualification, obstacle: Obstacle }
+
+// Once `turn` has been worked, the clerk can extend the qualification.
+pub data Renewal { held: Qualification, turn: Turn }
+
+// Whether this qualification's notice has begun by the end of the roster.
+fn is_due(held: Qualification, policy: Policy) -> Bool {
+  held.from <= policy.last and time.days_between(policy.last, held.until) < policy.notice_days
+}
+
+pub fn would_keep(turn: Turn, held: Qualification, policy: Policy) -> Bool {
+  covers(held, turn) and time.days_between(turn.date, held.until) < policy.notice_days
+}
+
+fn keeping_turn(held: Qualification, ledger: Ledger, policy: Policy) -> Turn? {
+  claim (result is none) == every crew in ledger.crews { not keeps(crew, held, policy) }
+
+  for crew in ledger.crews {
+    if crew.working_as(held.grade).name == held.name and would_keep(crew.turn, held, policy) {
+      return crew.turn
+    }
+  }
+
+  none
+}
+
+pub fn needs_turn(held: Qualification, ledger: Ledger, policy: Policy) -> Bool {
+  claim result == is_at_risk(held, ledger, policy)
+
+  is_due(held, policy) and keeping_turn(held, ledger, policy) is none
+}
+
+// Returns the qualifications that need a turn and have none, soonest to lapse first.
+pub fn risks(records: Records, ledger: Ledger, policy: Policy) -> List<Risk> {
+  claim lists_every_risk(result, records, ledger, policy)
+
+  records.qualifications
+    .filter(held => needs_turn(held, ledger, policy))
+    .sorted_by(held => lapse_order(held))
+    .map(held => Risk { held, obstacle: obstacle(held, records, policy) })
+}
+
+pub fn renewals(records: Records, ledger: Ledger, policy: Policy) -> List<Renewal> {
+  records.qualifications
+    .filter(held => is_due(held, policy))
+    .sorted_by(held => lapse_order(held))
+    .filter_map(held => Renewal { held, turn: try keeping_turn(held, ledger, policy) })
+}
+
+fn lapse_order(held: Qualification) -> (time.Date, Text, Text, Int) {
+  (held.until, held.name, held.engine, Int(held.grade))
+}
+
+fn obstacle(held: Qualification, records: Records, policy: Policy) -> Obstacle {
+  if held.until < policy.first { return :lapsed }
+
+  turns =
+    records.turns.filter(turn => policy.includes(turn.date) and would_keep(turn, held, policy))
+  if turns.is_empty() { return :no_turn }
+
+  dates = Set.of(turns.map(turn => turn.date))
+  has_offered = records.offers.any(offer => offer.name == held.name and dates.has(offer.date))
+  if has_offered { :no_seat } else { :unavailable }
+}
+
+// The rule as the claims state it. It shares no code with the functions above, on purpose.
+
+pub spec fn lists_every_risk(
+  listed: [Risk],
+  records: Records,
+  ledger: Ledger,
+  policy: Policy,
+) -> Bool {
+  (every held in records.qualifications {
+    if is_at_risk(held, ledger, policy) {
+      any risk in listed { risk.held == held }
+    }
+  }) and every risk in listed { is_at_risk(risk.held, ledger, policy) }
+}
+
+pub spec fn is_at_risk(held: Qualification, ledger: Ledger, policy: Policy) -> Bool {
+  held.from <= policy.last
+    and Int(held.until.day_number()) < Int(policy.last.day_number()) + policy.notice_days
+    and every crew in ledger.crews { not keeps(crew, held, policy) }
+}
+
+spec fn keeps(crew: Crew, held: Qualification, policy: Policy) -> Bool {
+  worker = if held.grade == :driver { crew.driver } else { crew.fireman }
+  worker.name == held.name
+    and crew.turn.engine == held.engine
+    and held.from <= crew.turn.date <= held.until
+    and Int(crew.turn.date.day_number()) > Int(held.until.day_number()) - policy.notice_days
+}

@@ -1,7 +1,7 @@
 // Decides who gets a turn. It only proposes crews, and the ledger tests each one against the rules.
 import time { Date }
 import ./board { Board, Seat, Wish }
-import ./crews { Crew, Reason, covers }
+import ./crews { Crew, Price, Reason, covers }
 import ./days { Day, Person, Role }
 import ./lapses
 import ./ledger { Ledger }
@@ -17,13 +17,14 @@ type Planner { people: List<Volunteer>, board: Board }
 type Aim = keep(Qualification) | work
 
 // A place in a queue, which lasts until its aim is met or its wish can't be granted.
-data Request { person: Person, aim: Aim, wish: Size }
+data Request { person: Person, aim: Aim, reason: Reason, wish: Size }
 
 // Proposes crews for the roster's turns that don't have one yet.
 pub fn propose(records: Records, ledger: Ledger, policy: Policy) -> Proposal {
   people = volunteers.gather(records, ledger, policy)
   var planner = Planner { board: Board.new(open_days(records, ledger, policy, people)), people }
   planner.keep_qualifications(ledger, policy)
+  planner.reward_shed_work(policy.price)
 
   // Somebody who left the queue may be needed after all, once others have been moved. Each pass
   // fills a seat, because a day always keeps somebody for each of its empty ones.
@@ -68,6 +69,15 @@ fn Planner.keep_qualifications(edit self, ledger: Ledger, policy: Policy) {
   @serve(queue)
 }
 
+fn Planner.reward_shed_work(edit self, price: Price) {
+  var queue = List<Request>()
+  for person in 0..@people.size {
+    queue.push(@request(person, :work, :credit(price), @crew_seats(person)))
+  }
+
+  @serve(queue)
+}
+
 fn Planner.share_spare_seats(edit self) {
   var queue = List<Request>()
   for person in 0..@people.size {
@@ -81,21 +91,35 @@ fn Planner.share_spare_seats(edit self) {
 fn Planner.serve(edit self, take queue: List<Request>) {
   while queue.find_min_by(request => @rank(request)) is some(front) {
     request = queue[front]
-    is_granted = @board.grant(request.wish)
-    if is_granted { @people[request.person].turns += 1 }
+    is_granted = @is_entitled(request) and @board.grant(request.wish)
+    if is_granted { @count_turn(request) }
     if not is_granted or request.aim is :keep(_) { _ = queue.remove(front) }
   }
+}
+
+fn Planner.is_entitled(self, request: Request) -> Bool {
+  not (request.reason is :credit(price) and @people[request.person].credit < price)
+}
+
+fn Planner.count_turn(edit self, request: Request) {
+  edit volunteer = @people[request.person]
+  volunteer.count_turn(request.reason)
+  if request.reason is :credit(price) { volunteer.credit -= price }
 }
 
 // The lowest rank is at the front. Unless a qualification is at stake, the number of turns comes
 // first, so that nobody has a second while another in the queue could have a first.
 fn Planner.rank(self, request: Request) -> (Int, Int, Int, Int) {
   volunteer = @people[request.person]
+  deadline = if request.aim is :keep(held) { Int(held.until.day_number()) } else { 0 }
   most_credit = -volunteer.credit.units
   longest_wait = volunteer.wait_rank()
-  match request.aim {
-    :keep(held) => (held.until.day_number(), volunteer.turns, most_credit, longest_wait)
-    :work => (0, volunteer.turns, longest_wait, most_credit)
+  match request.reason {
+    :qualification | :credit(_) => (deadline, volunteer.turns, most_credit, longest_wait)
+
+    // Paid turns come on top of a fair share, or they'd be no reward. Leftover credit isn't spent
+    // here, so it would win every roster if it came before waiting.
+    :training | :spare => (volunteer.unpaid_turns, volunteer.turns, longest_wait, most_credit)
   }
 }
 
@@ -107,7 +131,7 @@ fn Planner.request(
   take seats: List<Seat>,
 ) -> Request {
   wish = @board.add_wish(Wish { person, name: @people[person].name, reason, seats })
-  Request { person, aim, wish }
+  Request { person, aim, reason, wish }
 }
 
 // Every seat that this person is qualified and free to work, earliest first.

@@ -1,4 +1,4 @@
-import ./records { Offer, Qualification }
+import ./records { Hours, Offer, Qualification }
 import ./samples { crew, day, offer, qualified, shed_work, turn }
 
 fn june() -> Policy { Policy { first: day(1), last: day(30) } }
@@ -144,4 +144,42 @@ test "a train isn't left without a driver so that somebody can fire" {
   )
 
   expect drivers(records) == "Ann" and risks(records) == "Ann no_seat"
+}
+
+fn spent(records: Records, name: Str, policy: Policy = june()) -> Hours {
+  plan(records, Ledger.new(), policy).ledger.spent(name)
+}
+
+test "the most credit wins a turn, and only the winner pays" {
+  records = Records { ..two_drivers([1]), shed: [shed_work("Ann", 8), shed_work("Bob", 9)] }
+  expect drivers(records) == "Bob" and spent(records, "Bob") == 8 and spent(records, "Ann") == 0
+}
+
+test "credit buys turns until it runs out, on top of an even share of the spare seats" {
+  records = Records { ..two_drivers([1, 2, 3, 4, 5, 6]), shed: [shed_work("Bob", 23.99)] }
+  expect drivers(records) == "Bob Bob Ann Bob Ann Bob" and spent(records, "Bob") == 16
+  expect spent(records, "Bob", Policy { ..june(), price: 4.5 }) == 22.5
+}
+
+test "everyone who can pay has one turn before anybody has two" {
+  records = Records { ..two_drivers([1, 2]), shed: [shed_work("Ann", 8), shed_work("Bob", 24)] }
+  expect drivers(records) == "Bob Ann"
+}
+
+test "a lapsing qualification beats any credit, and its turn is free" {
+  records = Records { ..lapsing([1], 1000, 9), shed: [shed_work("Ann", 24), shed_work("Bob", 8)] }
+  expect drivers(records) == "Bob" and spent(records, "Bob") == 0 and spent(records, "Ann") == 0
+}
+
+test "credit that one roster spent can't be spent by the next" {
+  records = Records { ..two_drivers([1, 31]), shed: [shed_work("Bob", 8)] }
+  earlier = plan(records, Ledger.new(), june()).ledger
+  july = plan(records, earlier, Policy { first: day(31), last: day(61) })
+  expect july.crews[0].driver.name == "Ann" and july.ledger.spent("Bob") == 8
+}
+
+test "nobody pays for a turn that has no crew" {
+  var records = Records { ..two_drivers([1]), shed: [shed_work("Bob", 8)] }
+  records.offers.retain(each => each.name != "Fay")
+  expect spent(records, "Bob") == 0
 }

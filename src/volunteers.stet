@@ -1,5 +1,6 @@
 // The records and the ledger, gathered by volunteer.
 import time { Date }
+import ./crews { Reason }
 import ./ledger { Ledger }
 import ./policy { Policy }
 import ./records { Hours, Name, Qualification, Records }
@@ -10,6 +11,7 @@ pub data Volunteer {
   qualifications: List<Qualification> = [],
   free_days: Set<Date> = Set(),  // Days in this roster that they've offered, and have no turn on.
   turns: Int = 0,                // How many they have in this roster.
+  unpaid_turns: Int = 0,         // How many of those cost them nothing.
   latest_turn: Date? = none,
 }
 
@@ -29,12 +31,17 @@ pub fn gather(records: Records, ledger: Ledger, policy: Policy) -> List<Voluntee
     for award in crew.awards() {
       edit person = people[award.name]
       _ = person.free_days.swap_remove(date)
-      if policy.includes(date) { person.turns += 1 }
+      if policy.includes(date) { person.count_turn(award.reason) }
       person.latest_turn = max(date, person.latest_turn else date)
     }
   }
 
   people.values()
+}
+
+pub fn Volunteer.count_turn(edit self, reason: Reason) {
+  @turns += 1
+  if reason is not :credit(_) { @unpaid_turns += 1 }
 }
 
 // A sort key that puts first those who've waited longest for a turn.

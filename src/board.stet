@@ -1,8 +1,8 @@
 // All the days of a roster while it's being planned. The board knows where people fit, and the
 // planner knows who deserves a turn.
-import ./crews { Award, Crew, Reason }
+import ./crews { Award, Crew, Reason, Trainee }
 import ./days { Booking, Day, Person, Role }
-import ./records { Name, Turn }
+import ./records { Grade, Name, Turn }
 
 // `day` is a position in the board's days, and `duty` in that day's duties.
 pub data Seat { day: Size, duty: Size, role: Role }
@@ -117,11 +117,19 @@ pub fn Board.crews(self) -> List<Crew> {
     for at, duty in day.duties {
       driver = @award(day, at, :crew(:driver)) else panic("every duty has a driver")
       fireman = @award(day, at, :crew(:fireman)) else panic("every duty has a fireman")
-      crews.push(Crew { turn: duty.turn, driver, fireman })
+      crews.push(Crew { turn: duty.turn, driver, fireman, trainee: @trainee(day, at) })
     }
   }
 
   crews
+}
+
+fn Board.trainee(self, day: Day, duty: Size) -> Trainee? {
+  for grade in Grade.all {
+    if @award(day, duty, :trainee(grade)) is some(award) { return Trainee { award, grade } }
+  }
+
+  none
 }
 
 fn Board.award(self, day: Day, duty: Size, role: Role) -> Award? {

@@ -13,8 +13,8 @@ pub data Proposal { crews: List<Crew>, uncrewed: List<Turn> }
 
 type Planner { people: List<Volunteer>, board: Board }
 
-// What a turn is wanted for.
-type Aim = keep(Qualification) | work
+// What a turn is wanted for. `course` is a position in the volunteer's courses.
+type Aim = keep(Qualification) | learn(course: Size) | work
 
 // A place in a queue, which lasts until its aim is met or its wish can't be granted.
 data Request { person: Person, aim: Aim, reason: Reason, wish: Size }
@@ -25,6 +25,7 @@ pub fn propose(records: Records, ledger: Ledger, policy: Policy) -> Proposal {
   var planner = Planner { board: Board.new(open_days(records, ledger, policy, people)), people }
   planner.keep_qualifications(ledger, policy)
   planner.reward_shed_work(policy.price)
+  planner.place_trainees()
 
   // Somebody who left the queue may be needed after all, once others have been moved. Each pass
   // fills a seat, because a day always keeps somebody for each of its empty ones.
@@ -69,12 +70,20 @@ fn Planner.keep_qualifications(edit self, ledger: Ledger, policy: Policy) {
   @serve(queue)
 }
 
+// A trainee's credit goes on their training before it goes on ordinary turns.
 fn Planner.reward_shed_work(edit self, price: Price) {
   var queue = List<Request>()
   for person in 0..@people.size {
+    queue += @training_requests(person, :credit(price))
     queue.push(@request(person, :work, :credit(price), @crew_seats(person)))
   }
 
+  @serve(queue)
+}
+
+fn Planner.place_trainees(edit self) {
+  var queue = List<Request>()
+  for person in 0..@people.size { queue += @training_requests(person, :training) }
   @serve(queue)
 }
 
@@ -98,13 +107,16 @@ fn Planner.serve(edit self, take queue: List<Request>) {
 }
 
 fn Planner.is_entitled(self, request: Request) -> Bool {
-  not (request.reason is :credit(price) and @people[request.person].credit < price)
+  volunteer = @people[request.person]
+  if request.reason is :credit(price) and volunteer.credit < price { return false }
+  not (request.aim is :learn(course) and volunteer.courses[course].is_finished())
 }
 
 fn Planner.count_turn(edit self, request: Request) {
   edit volunteer = @people[request.person]
   volunteer.count_turn(request.reason)
   if request.reason is :credit(price) { volunteer.credit -= price }
+  if request.aim is :learn(course) { volunteer.courses[course].rostered += 1 }
 }
 
 // The lowest rank is at the front. Unless a qualification is at stake, the number of turns comes
@@ -132,6 +144,16 @@ fn Planner.request(
 ) -> Request {
   wish = @board.add_wish(Wish { person, name: @people[person].name, reason, seats })
   Request { person, aim, reason, wish }
+}
+
+fn Planner.training_requests(edit self, person: Person, reason: Reason) -> List<Request> {
+  var requests = List<Request>()
+  for course, need in @people[person].courses.map(course => course.need) {
+    seats = @free_seats(person, :trainee(need.grade), turn => turn.engine == need.engine)
+    requests.push(@request(person, :learn(course), reason, seats))
+  }
+
+  requests
 }
 
 // Every seat that this person is qualified and free to work, earliest first.

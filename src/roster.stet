@@ -5,6 +5,7 @@ import ./ledger { Ledger, Refusal, within_means }
 import ./planner
 import ./policy { Policy }
 import ./records { Mistake, Records, Turn }
+import ./volunteers { Volunteer }
 
 pub type Roster {
   pub readonly policy: Policy,
@@ -16,6 +17,7 @@ pub type Roster {
   pub readonly uncrewed: List<Turn>,
   pub readonly at_risk: List<Risk>,
   pub readonly renewals: List<Renewal>,
+  pub readonly volunteers: List<Volunteer>,  // Their credit and training after this roster.
 }
 
 // Crews the turns on the policy's days. A crew that's already in the ledger stays as it is, and the
@@ -66,6 +68,7 @@ pub fn plan(records: Records, earlier: Ledger, policy: Policy) -> Roster fails M
     uncrewed: proposal.uncrewed,
     at_risk: lapses.risks(records, ledger, policy),
     renewals: lapses.renewals(records, ledger, policy),
+    volunteers: volunteers.gather(records, ledger, policy),
   }
 }
 

@@ -1,4 +1,4 @@
-import ./records { Hours, Offer, Qualification }
+import ./records { Hours, Offer, Qualification, TrainingNeed }
 import ./samples { crew, day, offer, qualified, shed_work, turn }
 
 fn june() -> Policy { Policy { first: day(1), last: day(30) } }
@@ -182,4 +182,51 @@ test "nobody pays for a turn that has no crew" {
   var records = Records { ..two_drivers([1]), shed: [shed_work("Bob", 8)] }
   records.offers.retain(each => each.name != "Fay")
   expect spent(records, "Bob") == 0
+}
+
+// Tom is learning to drive the Jinty, and Bob can teach him.
+fn with_learner(take records: Records, turns: Size) -> Records {
+  records.qualifications[1].is_instructor = true
+  records.volunteers.push("Tom")
+  records.training.push(TrainingNeed { name: "Tom", engine: "Jinty", grade: :driver, turns })
+  for running in records.turns {
+    records.offers.push(Offer { name: "Tom", date: running.date })
+  }
+
+  records
+}
+
+fn lessons(records: Records, earlier: Ledger = Ledger.new()) -> List<Text> {
+  plan(records, earlier, june()).crews
+    .filter_map(each => { "{(try each.trainee).award.name} with {each.driver.name}" })
+}
+
+test "a trainee brings in an instructor, for as many turns as the course has left" {
+  records = with_learner(two_drivers([1, 2, 3]), turns: 2)
+  expect lessons(records) == ["Tom with Bob", "Tom with Bob"] and drivers(records) == "Bob Bob Ann"
+
+  past = samples.with_trainee(crew(turn(-1, "Early"), "Bob", "Fay"), "Tom", :driver)
+  expect lessons(records, Ledger.restore([past])) == ["Tom with Bob"]
+  expect plan(records, Ledger.restore([past]), june()).volunteers[3].courses[0].rostered == 2
+}
+
+test "a trainee stays behind if there's no instructor, and pays nothing" {
+  var records = Records { ..with_learner(two_drivers([1]), turns: 1), shed: [shed_work("Tom", 8)] }
+  records.qualifications[1].is_instructor = false
+  expect lessons(records).is_empty() and spent(records, "Tom") == 0
+}
+
+test "a trainee and a driver who can't teach are ranked by their credit" {
+  var records = Records { ..with_learner(two_drivers([1]), turns: 1), shed: [shed_work("Ann", 8)] }
+  expect drivers(records) == "Ann" and lessons(records).is_empty()
+  records.shed.push(shed_work("Tom", 9))
+  expect lessons(records) == ["Tom with Bob"] and spent(records, "Tom") == 8
+}
+
+test "a trainee can't displace a lapsing qualification, but can move it to another day" {
+  var records = with_learner(lapsing([1, 2], 9, 1000), turns: 2)
+  records.offers.retain(each => each != offer("Bob", 2))
+  expect drivers(records) == "Bob Ann" and lessons(records) == ["Tom with Bob"]
+  records.offers.retain(each => each != offer("Ann", 2))
+  expect drivers(records) == "Ann" and lessons(records).is_empty()
 }

@@ -1,14 +1,18 @@
 // The records and the ledger, gathered by volunteer.
 import time { Date }
-import ./crews { Reason }
+import ./crews { Crew, Reason }
 import ./ledger { Ledger }
 import ./policy { Policy }
-import ./records { Hours, Name, Qualification, Records }
+import ./records { Hours, Name, Qualification, Records, TrainingNeed }
+
+// How far a trainee has got. `rostered` counts the training turns that they've been awarded.
+pub data Course { need: TrainingNeed, rostered: Int }
 
 pub data Volunteer {
   name: Name,
   credit: Hours,
   qualifications: List<Qualification> = [],
+  courses: List<Course> = [],
   free_days: Set<Date> = Set(),  // Days in this roster that they've offered, and have no turn on.
   turns: Int = 0,                // How many they have in this roster.
   unpaid_turns: Int = 0,         // How many of those cost them nothing.
@@ -22,6 +26,11 @@ pub fn gather(records: Records, ledger: Ledger, policy: Policy) -> List<Voluntee
   })
 
   for held in records.qualifications { people[held.name].qualifications.push(held) }
+  for need in records.training {
+    rostered = ledger.crews.count(crew => is_lesson(crew, need))
+    people[need.name].courses.push(Course { need, rostered })
+  }
+
   for offer in records.offers {
     if policy.includes(offer.date) { people[offer.name].free_days.add(offer.date) }
   }
@@ -38,6 +47,15 @@ pub fn gather(records: Records, ledger: Ledger, policy: Policy) -> List<Voluntee
 
   people.values()
 }
+
+fn is_lesson(crew: Crew, need: TrainingNeed) -> Bool {
+  crew.trainee is some(trainee)
+    and trainee.award.name == need.name
+    and trainee.grade == need.grade
+    and crew.turn.engine == need.engine
+}
+
+pub fn Course.is_finished(self) -> Bool { @rostered >= @need.turns }
 
 pub fn Volunteer.count_turn(edit self, reason: Reason) {
   @turns += 1

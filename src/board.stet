@@ -101,6 +101,19 @@ fn Board.undo(edit self, edit journal: List<Change>, kept: Size) {
   for change in reverse journal.split_off(kept) { @days[change.day].restore(change.before) }
 }
 
+// Gives this wish a seat whose holder passes `may_lose`, and returns the wish that lost it.
+pub fn Board.take_over(edit self, wish: Size, may_lose: fn(Size) -> Bool) -> Size? {
+  for seat in @wishes[wish].seats {
+    edit day = @days[seat.day]
+    holder = day.booked(seat.duty, seat.role) else continue
+    if may_lose(holder.wish) and day.hand_over(holder, booking(@wishes, wish, seat)) {
+      return holder.wish
+    }
+  }
+
+  none
+}
+
 fn booking(wishes: [Wish], wish: Size, seat: Seat) -> Booking {
   Booking { person: wishes[wish].person, duty: seat.duty, role: seat.role, wish }
 }

@@ -85,6 +85,15 @@ pub fn Day.book_over(edit self, booking: Booking) -> List<Booking>? {
   none
 }
 
+// Gives a booked seat to somebody else, if that disturbs nobody but its holder.
+pub fn Day.hand_over(edit self, holder: Booking, booking: Booking) -> Bool {
+  require @is_fully_crewed()
+
+  if @bookings.any(other => other != holder and @clash(booking, other)) { return false }
+  @bookings = @bookings.map(other => if other == holder { booking } else { other })
+  true
+}
+
 // Undoes changes, given the bookings that this day had before them.
 pub fn Day.restore(edit self, take earlier: List<Booking>) { @bookings = earlier }
 

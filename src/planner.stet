@@ -11,13 +11,13 @@ import ./volunteers { Volunteer }
 
 pub data Proposal { crews: List<Crew>, uncrewed: List<Turn> }
 
-type Planner { people: List<Volunteer>, board: Board }
+type Planner { people: List<Volunteer>, board: Board, requests: List<Request> = [] }
 
 // What a turn is wanted for. `course` is a position in the volunteer's courses.
 type Aim = keep(Qualification) | learn(course: Size) | work
 
-// A place in a queue, which lasts until its aim is met or its wish can't be granted.
-data Request { person: Person, aim: Aim, reason: Reason, wish: Size }
+// A claim to turns. Its position in the planner's requests is also its wish's number on the board.
+data Request { person: Person, aim: Aim, reason: Reason, granted: Int = 0 }
 
 // Proposes crews for the roster's turns that don't have one yet.
 pub fn propose(records: Records, ledger: Ledger, policy: Policy) -> Proposal {
@@ -30,6 +30,7 @@ pub fn propose(records: Records, ledger: Ledger, policy: Policy) -> Proposal {
   // Somebody who left the queue may be needed after all, once others have been moved. Each pass
   // fills a seat, because a day always keeps somebody for each of its empty ones.
   while not planner.board.is_fully_crewed() { planner.share_spare_seats() }
+  while planner.uphold_an_appeal() {}
 
   Proposal { crews: planner.board.crews(), uncrewed: planner.board.uncrewed() }
 }
@@ -57,7 +58,7 @@ fn on_hand(people: [Volunteer], date: Date) -> List<(Person, Qualification)> {
 }
 
 fn Planner.keep_qualifications(edit self, ledger: Ledger, policy: Policy) {
-  var queue = List<Request>()
+  var queue = List<Size>()
   for person in 0..@people.size {
     for held in @people[person].qualifications.filter(
       held => lapses.needs_turn(held, ledger, policy)
@@ -72,7 +73,7 @@ fn Planner.keep_qualifications(edit self, ledger: Ledger, policy: Policy) {
 
 // A trainee's credit goes on their training before it goes on ordinary turns.
 fn Planner.reward_shed_work(edit self, price: Price) {
-  var queue = List<Request>()
+  var queue = List<Size>()
   for person in 0..@people.size {
     queue += @training_requests(person, :credit(price))
     queue.push(@request(person, :work, :credit(price), @crew_seats(person)))
@@ -82,13 +83,13 @@ fn Planner.reward_shed_work(edit self, price: Price) {
 }
 
 fn Planner.place_trainees(edit self) {
-  var queue = List<Request>()
+  var queue = List<Size>()
   for person in 0..@people.size { queue += @training_requests(person, :training) }
   @serve(queue)
 }
 
 fn Planner.share_spare_seats(edit self) {
-  var queue = List<Request>()
+  var queue = List<Size>()
   for person in 0..@people.size {
     queue.push(@request(person, :work, :spare, @crew_seats(person)))
   }
@@ -96,38 +97,75 @@ fn Planner.share_spare_seats(edit self) {
   @serve(queue)
 }
 
-// Grants one turn at a time to whoever is then at the front, until no request can be met.
-fn Planner.serve(edit self, take queue: List<Request>) {
-  while queue.find_min_by(request => @rank(request)) is some(front) {
-    request = queue[front]
-    is_granted = @is_entitled(request) and @board.grant(request.wish)
-    if is_granted { @count_turn(request) }
-    if not is_granted or request.aim is :keep(_) { _ = queue.remove(front) }
+// Grants one turn at a time to the request that's then at the front, until none can be met.
+fn Planner.serve(edit self, take queue: List<Size>) {
+  while queue.find_min_by(id => @rank(@requests[id])) is some(front) {
+    id = queue[front]
+    if @is_entitled(@requests[id]) and @board.grant(id) {
+      @count_turns(id, 1)
+    } else {
+      _ = queue.remove(front)
+    }
   }
+}
+
+// The board's search can miss a way to seat somebody, which later moves then open up. So once every
+// seat is filled, a request may take one from a weaker request. Each appeal makes one seat's claim
+// stronger, so they come to an end.
+fn Planner.uphold_an_appeal(edit self) -> Bool {
+  strengths = @requests.map(request => request.strength())
+  for id in 0..@requests.size {
+    if not @is_entitled(@requests[id]) { continue }
+    loser = @board.take_over(id, holder => strengths[holder] < strengths[id]) else continue
+    @count_turns(loser, -1)
+    @count_turns(id, 1)
+    return true
+  }
+
+  false
+}
+
+fn Request.strength(self) -> (Int, Int) {
+  match @reason {
+    :qualification => (3, -@deadline())
+    :credit(_) => (2, 0)
+    :training => (1, 0)
+    :spare => (0, 0)
+  }
+}
+
+fn Request.deadline(self) -> Int {
+  if @aim is :keep(held) { held.until.day_number() } else { 0 }
 }
 
 fn Planner.is_entitled(self, request: Request) -> Bool {
   volunteer = @people[request.person]
   if request.reason is :credit(price) and volunteer.credit < price { return false }
-  not (request.aim is :learn(course) and volunteer.courses[course].is_finished())
+  match request.aim {
+    :keep(_) => request.granted == 0
+    :learn(course) => not volunteer.courses[course].is_finished()
+    :work => true
+  }
 }
 
-fn Planner.count_turn(edit self, request: Request) {
+// `change` is 1 for a turn that's granted, and -1 for one that's taken back.
+fn Planner.count_turns(edit self, id: Size, change: Int) {
+  edit request = @requests[id]
   edit volunteer = @people[request.person]
-  volunteer.count_turn(request.reason)
-  if request.reason is :credit(price) { volunteer.credit -= price }
-  if request.aim is :learn(course) { volunteer.courses[course].rostered += 1 }
+  request.granted += change
+  volunteer.count_turns(request.reason, change)
+  if request.reason is :credit(price) { volunteer.credit -= price * change }
+  if request.aim is :learn(course) { volunteer.courses[course].rostered += change }
 }
 
 // The lowest rank is at the front. Unless a qualification is at stake, the number of turns comes
 // first, so that nobody has a second while another in the queue could have a first.
 fn Planner.rank(self, request: Request) -> (Int, Int, Int, Int) {
   volunteer = @people[request.person]
-  deadline = if request.aim is :keep(held) { Int(held.until.day_number()) } else { 0 }
   most_credit = -volunteer.credit.units
   longest_wait = volunteer.wait_rank()
   match request.reason {
-    :qualification | :credit(_) => (deadline, volunteer.turns, most_credit, longest_wait)
+    :qualification | :credit(_) => (request.deadline(), volunteer.turns, most_credit, longest_wait)
 
     // Paid turns come on top of a fair share, or they'd be no reward. Leftover credit isn't spent
     // here, so it would win every roster if it came before waiting.
@@ -141,13 +179,13 @@ fn Planner.request(
   take aim: Aim,
   reason: Reason,
   take seats: List<Seat>,
-) -> Request {
-  wish = @board.add_wish(Wish { person, name: @people[person].name, reason, seats })
-  Request { person, aim, reason, wish }
+) -> Size {
+  @requests.push(Request { person, aim, reason })
+  @board.add_wish(Wish { person, name: @people[person].name, reason, seats })
 }
 
-fn Planner.training_requests(edit self, person: Person, reason: Reason) -> List<Request> {
-  var requests = List<Request>()
+fn Planner.training_requests(edit self, person: Person, reason: Reason) -> List<Size> {
+  var requests = List<Size>()
   for course, need in @people[person].courses.map(course => course.need) {
     seats = @free_seats(person, :trainee(need.grade), turn => turn.engine == need.engine)
     requests.push(@request(person, :learn(course), reason, seats))

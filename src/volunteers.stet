@@ -40,7 +40,7 @@ pub fn gather(records: Records, ledger: Ledger, policy: Policy) -> List<Voluntee
     for award in crew.awards() {
       edit person = people[award.name]
       _ = person.free_days.swap_remove(date)
-      if policy.includes(date) { person.count_turn(award.reason) }
+      if policy.includes(date) { person.count_turns(award.reason, 1) }
       person.latest_turn = max(date, person.latest_turn else date)
     }
   }
@@ -57,9 +57,9 @@ fn is_lesson(crew: Crew, need: TrainingNeed) -> Bool {
 
 pub fn Course.is_finished(self) -> Bool { @rostered >= @need.turns }
 
-pub fn Volunteer.count_turn(edit self, reason: Reason) {
-  @turns += 1
-  if reason is not :credit(_) { @unpaid_turns += 1 }
+pub fn Volunteer.count_turns(edit self, reason: Reason, change: Int) {
+  @turns += change
+  if reason is not :credit(_) { @unpaid_turns += change }
 }
 
 // A sort key that puts first those who've waited longest for a turn.

@@ -1,0 +1,245 @@
+// Plans small, crowded railways that are drawn at random, and judges each roster by the rules in
+// NOTES.md. Nothing here calls the code's own tests of those rules.
+import random
+import time
+import ./crews { Award, Crew }
+import ./ledger { Ledger }
+import ./policy { Policy }
+import ./records { Grade, Hours, Offer, Qualification, Records, TrainingNeed, Turn }
+import ./roster { Roster, plan }
+import ./samples { day, offer, qualified, shed_work, turn }
+
+const engines: List<Text> = ["Jinty", "Manor"]
+
+// The notice is short, so that it begins and ends among the running days.
+fn week() -> Policy { Policy { first: day(1), last: day(4), notice_days: 3 } }
+
+fn draw_railway(seed: Int) -> Records {
+  var rng = random.new(u64(seed)), drawn = Records {}
+  for number in 0..=4 {
+    for at in 0..rng.below(4) {
+      drawn.turns.push(turn(number, "T{at}", engines[rng.below(2)]))
+    }
+  }
+
+  for person in 0..3 + rng.below(10) {
+    name = "V{person}"
+    drawn.volunteers.push(name)
+    drawn.shed.push(shed_work(name, Hours(4 * rng.below(6))))
+    for number in 0..=4 {
+      if rng.below(4) > 0 { drawn.offers.push(offer(name, number)) }
+    }
+
+    for engine in engines {
+      for grade in Grade.all {
+        if rng.below(2) == 0 {
+          from = rng.below(6) - 3
+          until = from + rng.below(12)
+          drawn.qualifications.push(qualified(name, grade, engine, from, until, rng.below(3) == 0))
+        } else if rng.below(4) == 0 {
+          drawn.training.push(TrainingNeed { name, engine, grade, turns: rng.below(3) })
+        }
+      }
+    }
+  }
+
+  rng.shuffle(edit drawn.turns)
+  drawn
+}
+
+// In these railways, the board's search misses a seat that only an appeal then wins.
+const appeal_seeds: List<Int> = [4786, 19028]
+
+// Some railways have already published a day before the week, and some a day inside it too.
+fn for_each_roster(judge: fn(Records, Ledger, Roster)) {
+  for seed in appeal_seeds + List.filled_by(1500, seed => seed) {
+    drawn = draw_railway(seed)
+    var earlier = Ledger.new()
+    for number in [0, 4][..seed % 3] {
+      earlier =
+        plan(drawn, earlier, Policy { ..week(), first: day(number), last: day(number) }).ledger
+    }
+
+    judge(drawn, earlier, plan(drawn, earlier, week()))
+  }
+}
+
+fn worker(crew: Crew, grade: Grade) -> Award {
+  if grade == :driver { crew.driver } else { crew.fireman }
+}
+
+fn everyone(crew: Crew) -> List<Award> {
+  var awards: List<Award> = [crew.driver, crew.fireman]
+  if crew.trainee is some(trainee) { awards.push(trainee.award) }
+  awards
+}
+
+fn holds(drawn: Records, name: Str, grade: Grade, duty: Turn, as_instructor: Bool = false) -> Bool {
+  drawn.qualifications.any(held => {
+    (held.name, held.grade, held.engine) == (name, grade, duty.engine)
+      and held.from <= duty.date <= held.until
+      and (held.is_instructor or not as_instructor)
+  })
+}
+
+fn turns_on(crews: [Crew], name: Str, date: time.Date) -> Int {
+  crews
+    .filter(crew => crew.turn.date == date)
+    .sum(crew => everyone(crew).count(award => award.name == name))
+}
+
+fn credit_left(drawn: Records, crews: [Crew], name: Str) -> Hours {
+  var left: Hours = 0
+  for work in drawn.shed {
+    if work.name == name { left += work.hours }
+  }
+
+  for award in crews.flat_map(crew => everyone(crew)) {
+    if award.name == name and award.reason is :credit(price) { left -= price }
+  }
+
+  left
+}
+
+fn is_in_notice(duty: Turn, held: Qualification) -> Bool {
+  duty.engine == held.engine
+    and held.from <= duty.date
+    and 0 <= time.days_between(duty.date, held.until) < 3
+}
+
+// Whether this person could take over a seat with nothing else on the roster changing.
+fn could_take(drawn: Records, planned: Roster, name: Str, crew: Crew, grade: Grade) -> Bool {
+  drawn.offers.has(Offer { name, date: crew.turn.date })
+    and turns_on(planned.crews, name, crew.turn.date) == 0
+    and holds(drawn, name, grade, crew.turn, as_instructor: crew.trainee?.grade == grade)
+}
+
+test "every roster keeps the rules on safety and credit" {
+  for_each_roster((drawn, _, planned) => {
+    for crew in planned.crews {
+      for grade in Grade.all {
+        expect holds(drawn, worker(crew, grade).name, grade, crew.turn)
+      }
+
+      if crew.trainee is some(trainee) {
+        expect holds(drawn, worker(crew, trainee.grade).name, trainee.grade, crew.turn, true)
+      }
+
+      for award in everyone(crew) {
+        expect turns_on(planned.crews, award.name, crew.turn.date) == 1
+        expect drawn.offers.has(Offer { name: award.name, date: crew.turn.date })
+      }
+    }
+
+    for volunteer in planned.volunteers {
+      expect volunteer.credit == credit_left(drawn, planned.ledger.crews, volunteer.name)
+      expect volunteer.credit >= 0
+      for course in volunteer.courses { expect course.rostered <= course.need.turns }
+    }
+  })
+}
+
+test "planning a published roster again changes nothing" {
+  for_each_roster((drawn, _, planned) => {
+    again = plan(drawn, planned.ledger, week())
+    expect again.ledger.crews == planned.ledger.crews and again.uncrewed == planned.uncrewed
+  })
+}
+
+// Tries every way of filling the seats of these turns from `at` on.
+fn can_fill(drawn: Records, turns: [Turn], at: Size, busy: [Text]) -> Bool {
+  duty = turns.get(at / 2) else return true
+  drawn.volunteers.any(name => {
+    not busy.has(name)
+      and drawn.offers.has(Offer { name, date: duty.date })
+      and holds(drawn, name, Grade.all[at % 2], duty)
+      and can_fill(drawn, turns, at + 1, busy + [name])
+  })
+}
+
+test "a turn has a crew exactly if it can be crewed along with the day's earlier turns" {
+  for_each_roster((drawn, _, planned) => {
+    for number in 1..=4 {
+      var running = List<Turn>()
+      for duty in drawn.turns.filter(duty => duty.date == day(number)) {
+        if can_fill(drawn, running + [duty], 0, []) {
+          running.push(duty)
+        } else {
+          expect planned.uncrewed.has(duty)
+        }
+      }
+
+      expect planned.crews.map(crew => crew.turn).filter(duty => duty.date == day(number))
+        == running
+    }
+  })
+}
+
+test "nobody is left at risk while a seat that they could take goes to a lesser need" {
+  for_each_roster((drawn, earlier, planned) => {
+    for risk in planned.at_risk {
+      held = risk.held
+      for crew in planned.crews {
+        if earlier.crews.has(crew) or not is_in_notice(crew.turn, held) { continue }
+        if not could_take(drawn, planned, held.name, crew, held.grade) { continue }
+        expect planned.renewals.any(renewal => {
+          renewal.turn == crew.turn
+            and renewal.held.grade == held.grade
+            and renewal.held.until <= held.until
+        })
+      }
+    }
+  })
+}
+
+test "nobody who could pay for a seat sees it go to somebody else as a spare" {
+  for_each_roster((drawn, earlier, planned) => {
+    for name in drawn.volunteers {
+      if credit_left(drawn, planned.ledger.crews, name) < 8 { continue }
+      for crew in planned.crews.filter(crew => not earlier.crews.has(crew)) {
+        for grade in Grade.all {
+          expect not (worker(crew, grade).reason == :spare
+            and could_take(drawn, planned, name, crew, grade))
+        }
+      }
+    }
+  })
+}
+
+test "a qualification is kept by a turn that costs nothing" {
+  for_each_roster((_, _, planned) => {
+    for renewal in planned.renewals {
+      held = renewal.held
+      expect planned.ledger.crews.any(crew => {
+        is_in_notice(crew.turn, held)
+          and worker(crew, held.grade) == Award { name: held.name, reason: :qualification }
+      })
+    }
+  })
+}
+
+// The most of these qualifications that can each have a different seat, by trying every way.
+fn most_kept(drawn: Records, due: [Qualification], running: [Turn], taken: [(Turn, Grade)]) -> Int {
+  held = due.first() else return 0
+  var best = most_kept(drawn, due[1..], running, taken)
+  for duty in running {
+    if taken.has((duty, held.grade)) or not is_in_notice(duty, held) { continue }
+    if not drawn.offers.has(Offer { name: held.name, date: duty.date }) { continue }
+    best = max(best, 1 + most_kept(drawn, due[1..], running, taken + [(duty, held.grade)]))
+  }
+
+  best
+}
+
+test "if everyone has just one qualification, as many are kept as possibly could be" {
+  for seed in 0..1500 {
+    var drawn = draw_railway(seed)
+    drawn.qualifications = drawn.qualifications
+      .chunks_by(held => held.name)
+      .map(own => { Qualification { ..own[seed % own.size], engine: "Jinty" } })
+
+    planned = plan(drawn, Ledger.new(), week())
+    running = planned.crews.map(crew => crew.turn)
+    expect planned.renewals.size == most_kept(drawn, drawn.qualifications, running, [])
+  }
+}

@@ -243,3 +243,23 @@ test "if everyone has just one qualification, as many are kept as possibly could
     expect planned.renewals.size == most_kept(drawn, drawn.qualifications, running, [])
   }
 }
+
+test "the reserves are just those who are qualified, available and not working that day" {
+  for_each_roster((drawn, _, planned) => {
+    for duty in drawn.turns.filter(duty => duty.date >= day(1)) {
+      for grade in Grade.all {
+        expected = drawn.volunteers.filter(name => {
+          drawn.offers.has(Offer { name, date: duty.date })
+            and turns_on(planned.crews, name, duty.date) == 0
+            and holds(drawn, name, grade, duty)
+        })
+
+        reserves = planned.reserves(duty, grade)
+        expect reserves.map(reserve => reserve.name).sorted() == expected.sorted()
+        expect reserves.all(
+          each => each.is_instructor == holds(drawn, each.name, grade, duty, true)
+        )
+      }
+    }
+  })
+}

@@ -1,10 +1,10 @@
 // The library's entry point. `plan` turns the clerk's records into a roster, and uses no files.
-import ./crews { Crew, may_work }
+import ./crews { Crew, covers, may_work }
 import ./lapses { Renewal, Risk, lists_every_risk }
 import ./ledger { Ledger, Refusal, within_means }
 import ./planner
 import ./policy { Policy }
-import ./records { Mistake, Records, Turn }
+import ./records { Grade, Mistake, Name, Records, Turn }
 import ./volunteers { Volunteer }
 
 pub type Roster {
@@ -19,6 +19,8 @@ pub type Roster {
   pub readonly renewals: List<Renewal>,
   pub readonly volunteers: List<Volunteer>,  // Their credit and training after this roster.
 }
+
+pub data Reserve { name: Name, is_instructor: Bool }
 
 // Crews the turns on the policy's days. A crew that's already in the ledger stays as it is, and the
 // call fails if the records no longer allow it to work.
@@ -70,6 +72,25 @@ pub fn plan(records: Records, earlier: Ledger, policy: Policy) -> Roster fails M
     renewals: lapses.renewals(records, ledger, policy),
     volunteers: volunteers.gather(records, ledger, policy),
   }
+}
+
+// Returns all who are qualified for a seat, have offered its day and have no turn on it. They're in
+// the order to ask them: those at risk whom it would help, then by credit, then by fewest turns.
+pub fn Roster.reserves(self, turn: Turn, grade: Grade) -> List<Reserve> {
+  helped = @at_risk
+    .filter(risk => risk.held.grade == grade and lapses.would_keep(turn, risk.held, @policy))
+    .map(risk => risk.held.name)
+
+  var ranked = List<((Int, Int, Int), Reserve)>()
+  for volunteer in @volunteers {
+    if not volunteer.free_days.has(turn.date) { continue }
+    held = volunteer.qualifications.first_where(held => held.grade == grade and covers(held, turn))
+      else continue
+    rank = (helped.find(volunteer.name) else helped.size, -volunteer.credit.units, volunteer.turns)
+    ranked.push((rank, Reserve { name: volunteer.name, is_instructor: held.is_instructor }))
+  }
+
+  ranked.sorted_by(((rank, _)) => rank).map(((_, reserve)) => reserve)
 }
 
 fn check_published(ledger: Ledger, records: Records, policy: Policy) {

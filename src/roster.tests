@@ -230,3 +230,23 @@ test "a trainee can't displace a lapsing qualification, but can move it to anoth
   records.offers.retain(each => each != offer("Ann", 2))
   expect drivers(records) == "Ann" and lessons(records).is_empty()
 }
+
+test "reserves who are at risk come first, and then those with more credit" {
+  var records = lapsing([1], 5, 1000)
+  for name in ["Cy", "Di", "Ed"] {
+    records.volunteers.push(name)
+    records.offers.push(offer(name, 1))
+  }
+
+  records.qualifications += [
+    qualified("Cy", :driver),
+    qualified("Di", :driver, until: 20),
+    qualified("Ed", :driver, until: 10),
+  ]
+
+  records.shed = [shed_work("Cy", 24), shed_work("Di", 1)]
+  roster = plan(records, Ledger.new(), june())
+  expect roster.reserves(turn(1, "Early"), :driver).map(each => each.name)
+    == ["Ed", "Di", "Cy", "Bob"]
+  expect roster.reserves(turn(1, "Early"), :fireman).is_empty()
+}

@@ -1,4 +1,5 @@
 // What the roster clerk supplies, and the check that it makes sense.
+import csv { Csv }
 import time { Date }
 import unicode
 
@@ -14,7 +15,7 @@ pub type Grade = driver | fireman
 pub data Turn { date: Date, name: Name, engine: Name }
 
 // A day on which a volunteer has offered to work.
-pub data Offer { name: Name, date: Date }
+pub data Offer is Csv { name: Name, date: Date }
 
 // Lets a volunteer work one grade on one engine. Both dates are included.
 pub data Qualification {
@@ -27,9 +28,9 @@ pub data Qualification {
 }
 
 // `turns` is the length of the whole course, including the turns that are already published.
-pub data TrainingNeed { name: Name, engine: Name, grade: Grade, turns: Size }
+pub data TrainingNeed is Csv { name: Name, engine: Name, grade: Grade, turns: Size }
 
-pub data ShedWork { name: Name, date: Date, hours: HoursInDay, job: Text }
+pub data ShedWork is Csv { name: Name, date: Date, hours: HoursInDay, job: Text }
 
 pub data Records {
   volunteers: List<Name> = [],

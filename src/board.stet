@@ -106,6 +106,8 @@ pub fn Board.take_over(edit self, wish: Size, may_lose: fn(Size) -> Bool) -> Siz
   for seat in @wishes[wish].seats {
     edit day = @days[seat.day]
     holder = day.booked(seat.duty, seat.role) else continue
+
+    // allow(slow-guard): the check only counts one day's bookings.
     if may_lose(holder.wish) and day.hand_over(holder, booking(@wishes, wish, seat)) {
       return holder.wish
     }

@@ -1,0 +1,2 @@
+name,engine,grade,turns
+Tom Ash,Jinty,fireman,6

@@ -1,0 +1,140 @@
+// Lays a roster out as text for the notice board.
+import time { Date }
+import unicode
+import zone
+import ./crews { Award, Reason }
+import ./lapses { Obstacle }
+import ./records { Grade, Qualification, Turn }
+import ./roster { Roster }
+
+pub const usual_reserves_shown = 3
+
+type Row = List<Text>
+
+pub fn render(planned: Roster, reserves_shown: Size = usual_reserves_shown) -> Text {
+  turns = (planned.crews.map(crew => crew.turn) + planned.uncrewed).sorted_by(turn => turn.date)
+  sections = [
+    section("CREWS", ["Date", "Turn", "Engine", "Seat", "Name", "Why"], crew_rows(planned)),
+    section(
+      "TURNS WITHOUT A CREW",
+      ["Date", "Turn", "Engine"],
+      planned.uncrewed.map(turn => turn_cells(turn)),
+    ),
+    section(
+      "RESERVES",
+      ["Date", "Turn", "Engine", "Seat", "Ask"],
+      turns.flat_map(turn => reserve_rows(planned, turn, reserves_shown)),
+    ),
+    section("STILL AT RISK", ["Name", "Engine", "Grade", "Valid until", "Why"], risk_rows(planned)),
+    section(
+      "TO RENEW ONCE THE TURN IS WORKED",
+      ["Name", "Engine", "Grade", "Valid until", "Turn"],
+      renewal_rows(planned),
+    ),
+    section("TRAINING", ["Name", "Engine", "Grade", "Turns awarded"], training_rows(planned)),
+    section("SHED CREDIT IN HOURS", ["Name", "Spent here", "Left"], credit_rows(planned), [
+      :left,
+      :right,
+      :right,
+    ]),
+  ]
+
+  sections.join("\n")
+}
+
+fn section(title: Str, headings: Row, rows: [Row], alignments: [unicode.Align] = []) -> Text {
+  if rows.is_empty() { return "{title}\nNone.\n" }
+  "{title}\n{unicode.format_table([headings] + rows, alignments)}"
+}
+
+fn crew_rows(planned: Roster) -> List<Row> {
+  var rows = List<Row>()
+  for crew in planned.crews {
+    rows.push(turn_cells(crew.turn) + seat_cells("driver", crew.driver))
+    rows.push(same_turn() + seat_cells("fireman", crew.fireman))
+    if crew.trainee is some(trainee) {
+      rows.push(same_turn() + seat_cells("trainee {trainee.grade.name}", trainee.award))
+    }
+  }
+
+  rows
+}
+
+fn seat_cells(seat: Str, award: Award) -> Row { [seat, award.name, reason_text(award.reason)] }
+
+fn reason_text(reason: Reason) -> Text {
+  match reason {
+    :qualification => "to stay qualified"
+    :credit(price) => "{price.text().without_trailing_zeros()} h of shed credit"
+    :training => "training"
+    :spare => "spare seat"
+  }
+}
+
+fn reserve_rows(planned: Roster, turn: Turn, shown: Size) -> List<Row> {
+  trainee = planned.crews.first_where(crew => crew.turn == turn)?.trainee
+  Grade.all.map(grade => {
+    reserves = planned.reserves(turn, grade)
+    var names = reserves.first_items(shown).map(reserve => {
+      must_teach = trainee?.grade == grade
+      if must_teach and not reserve.is_instructor {
+        "{reserve.name} (without the trainee)"
+      } else {
+        "{reserve.name}"
+      }
+    })
+
+    if reserves.size > shown { names.push("{reserves.size - shown} more") }
+    start = if grade == :driver { turn_cells(turn) } else { same_turn() }
+    start + ["{grade.name}", if names.is_empty() { "nobody" } else { names.join(", ") }]
+  })
+}
+
+fn risk_rows(planned: Roster) -> List<Row> {
+  planned.at_risk.map(risk => qualification_cells(risk.held) + ["{obstacle_text(risk.obstacle)}"])
+}
+
+table obstacle_text(obstacle: Obstacle) -> Str {
+  :lapsed      => "already lapsed"
+  :no_turn     => "no turn on this roster would count"
+  :unavailable => "not available for a turn that would count"
+  :no_seat     => "available, but no seat was found"
+}
+
+fn renewal_rows(planned: Roster) -> List<Row> {
+  planned.renewals.map(renewal => {
+    qualification_cells(renewal.held) + ["{renewal.turn.name}, {day_text(renewal.turn.date)}"]
+  })
+}
+
+fn training_rows(planned: Roster) -> List<Row> {
+  var rows = List<Row>()
+  for course in planned.volunteers.flat_map(volunteer => volunteer.courses) {
+    need = course.need
+    rows.push([need.name, need.engine, need.grade.name, "{course.rostered} of {need.turns}"])
+  }
+
+  rows
+}
+
+fn credit_rows(planned: Roster) -> List<Row> {
+  var rows = List<Row>()
+  for volunteer in planned.volunteers {
+    spent = planned.crews.sum(crew => crew.charge_to(volunteer.name))
+    if spent != 0 or volunteer.credit != 0 {
+      rows.push([volunteer.name, "{spent}", "{volunteer.credit}"])
+    }
+  }
+
+  rows
+}
+
+fn turn_cells(turn: Turn) -> Row { [day_text(turn.date), turn.name, turn.engine] }
+
+fn same_turn() -> Row { ["", "", ""] }
+
+fn qualification_cells(held: Qualification) -> Row {
+  [held.name, held.engine, held.grade.name, "{held.until}"]
+}
+
+fn day_text(date: Date) -> Text { zone.format("%a %F", date.start_of_day()) }

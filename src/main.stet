@@ -3,6 +3,7 @@ import cli
 import io
 import system
 import time { Date }
+import ./archive
 import ./crews { Price }
 import ./ledger { Ledger }
 import ./policy { NoticeDays, Policy }
@@ -12,7 +13,8 @@ import ./sheets
 
 // Shares a heritage railway's footplate turns among its volunteers.
 type Command =
-  | plan(Options)  // print a draft roster, and change nothing
+  | plan(Options)     // print a draft roster, and change nothing
+  | publish(Options)  // award the roster's turns, spend the credit, and print it
 
 data Options {
   folder: cli.File,                   // the folder that has the clerk's CSV sheets
@@ -45,12 +47,24 @@ fn main() -> u8 {
 }
 
 fn run(command: Command) -> Text {
+  // A draft spends nothing.
+  claim if command is :plan(_) { change_ledger never called }
+  claim never uses files except [files.read, change_ledger]
+
   match command {
-    :plan(options) => printout("Draft roster", draft(options), options)
+    :plan(options) => {
+      earlier = archive.decode(read_if_present(ledger_path(options.folder)))
+      printout("Draft roster", draft(options, earlier), options)
+    }
+    :publish(options) => change_ledger(options.folder, (edit ledger) => {
+      planned = draft(options, ledger)
+      ledger = planned.ledger
+      printout("Roster", planned, options)
+    })
   }
 }
 
-fn draft(options: Options) -> Roster {
+fn draft(options: Options, earlier: Ledger) -> Roster {
   folder = options.folder.path()
   records = sheets.read(file => io.read_text("{folder}/{file}"))
   rules = Policy {
@@ -60,9 +74,28 @@ fn draft(options: Options) -> Roster {
     notice_days: options.notice,
   }
 
-  roster.plan(records, Ledger.new(), rules)
+  roster.plan(records, earlier, rules)
 }
 
 fn printout(title: Str, planned: Roster, options: Options) -> Text {
   "{title}, {options.first} to {options.last}\n\n{report.render(planned, options.reserves)}"
+}
+
+// Changes the ledger while other runs wait, and returns what `change` has to say once it's saved.
+// Awards and their charges are in the one file, so a crash can't keep one without the other.
+fn change_ledger<E>(folder: cli.File, change: readonly fn(edit Ledger) -> Text fails E) -> Text {
+  var output = ""
+  io.update(ledger_path(folder), saved => {
+    var ledger = archive.decode(saved)
+    output = change(edit ledger)
+    archive.encode(ledger)
+  })
+
+  output
+}
+
+fn ledger_path(folder: cli.File) -> Path { "{folder.path()}/published.json" }
+
+fn read_if_present(path: Path) -> List<u8>? {
+  io.read(path) catch io.Error { reason: :missing, .. } { return none }
 }

@@ -1,5 +1,7 @@
 // These tests run the real command on a simulated machine that has the demo railway.
-import server/scenarios { CommandResult, read_file, run_command, write_file }
+import server/scenarios {
+  CommandResult, check_all_or_nothing, check_concurrent, read_file, run_command, write_file,
+}
 
 const demo = embed "../demo/"
 const draft_roster: [u8] = embed "../test/demo.out"
@@ -53,4 +55,50 @@ test "a mistake in the records is reported, and no roster is printed" with scena
     expect run_command("plan nowhere 2027-06-01 2027-06-30")
       == refusal("\"nowhere/volunteers.csv\": no such file or folder")
   })
+}
+
+test "publishing awards the draft, and doing it again spends nothing more" with scenarios {
+  with_demo(() => {
+    published = CommandResult {
+      stdout: draft_roster.utf8_lossy().replace("Draft roster", "Roster"),
+    }
+
+    _ = run_command("plan {june}")
+    expect read_file("demo/published.json") is none
+    expect run_command("publish {june}") == published
+    saved = read_file("demo/published.json")
+    expect run_command("publish {june}") == published
+    expect read_file("demo/published.json") == saved
+  })
+}
+
+test "a later roster starts from the credit that's left" with scenarios {
+  with_demo(() => {
+    _ = run_command("publish {june} --price 7")
+    expect run_command("plan demo 2027-07-01 2027-07-31").stdout
+      .contains("Bob Okafor        0.00  2.50")
+  })
+}
+
+test "a damaged ledger is refused and left as it is" with scenarios {
+  with_demo(() => {
+    _ = run_command("publish {june}")
+    (part, damage) = each(("]", ""), ("Cyril Webb", "Bob Okafor"), ("8.00", "-8.00"))
+    replace_in("published.json", part, damage)
+    damaged = read_file("demo/published.json")
+    outcome = run_command("publish {june}")
+    expect outcome.exit_code == 1 and outcome.stderr.contains("published.json is damaged")
+    expect read_file("demo/published.json") == damaged
+  })
+}
+
+test "two clerks who publish at once can't spend the same credit" with scenarios {
+  with_demo(() => {
+    second = each("publish demo 2027-06-06 2027-06-30", "plan {june}")
+    check_concurrent("publish demo 2027-06-01 2027-06-06 --price 9", second)
+  })
+}
+
+test "whatever fails, a roster is published whole or not at all" with scenarios {
+  with_demo(() => check_all_or_nothing("publish {june}"))
 }

@@ -5,7 +5,7 @@ import system
 import time { Date }
 import ./archive
 import ./crews { Price }
-import ./ledger { Ledger }
+import ./ledger { Ledger, Refusal }
 import ./policy { NoticeDays, Policy }
 import ./report
 import ./roster { Roster }
@@ -13,8 +13,9 @@ import ./sheets
 
 // Shares a heritage railway's footplate turns among its volunteers.
 type Command =
-  | plan(Options)     // print a draft roster, and change nothing
-  | publish(Options)  // award the roster's turns, spend the credit, and print it
+  | plan(Options)         // print a draft roster, and change nothing
+  | publish(Options)      // award the roster's turns, spend the credit, and print it
+  | cancel(Cancellation)  // take back a published turn, and refund its crew
 
 data Options {
   folder: cli.File,                   // the folder that has the clerk's CSV sheets
@@ -26,7 +27,14 @@ data Options {
   reserves: Size = report.usual_reserves_shown,  // how many reserves to name for each seat
 } where first <= last, "the first day is after the last"
 
+data Cancellation {
+  folder: cli.File,  // the folder that has published.json
+  date: Date,        // the turn's date
+  turn: Text,        // its name
+}
+
 Command is cli.Cli
+Cancellation is cli.Cli { folder as "FOLDER", date as "DATE", turn as "TURN" }
 
 Options is cli.Cli {
   folder as "FOLDER"
@@ -34,6 +42,12 @@ Options is cli.Cli {
   last as "LAST"
   price as "--price HOURS"
   notice as "--notice DAYS"
+}
+
+data Advice { message: Text }
+
+Advice is Shown {
+  fn text(self) -> Text { @message }
 }
 
 fn main() -> u8 {
@@ -61,6 +75,11 @@ fn run(command: Command) -> Text {
       ledger = planned.ledger
       printout("Roster", planned, options)
     })
+    :cancel(target) => change_ledger(target.folder, (edit ledger) => {
+      crew = ledger.cancel(target.date, target.turn)
+        else fail Advice { message: "no crew is published for {target.turn} on {target.date}" }
+      report.render_cancellation(crew)
+    })
   }
 }
 
@@ -74,7 +93,9 @@ fn draft(options: Options, earlier: Ledger) -> Roster {
     notice_days: options.notice,
   }
 
-  roster.plan(records, earlier, rules)
+  roster.plan(records, earlier, rules) catch Refusal(refusal) {
+    fail Advice { message: "{refusal}. Correct the records, or cancel that turn to crew it again." }
+  }
 }
 
 fn printout(title: Str, planned: Roster, options: Options) -> Text {

@@ -102,3 +102,51 @@ test "two clerks who publish at once can't spend the same credit" with scenarios
 test "whatever fails, a roster is published whole or not at all" with scenarios {
   with_demo(() => check_all_or_nothing("publish {june}"))
 }
+
+test "canceling a turn refunds its crew once" with scenarios {
+  with_demo(() => {
+    _ = run_command("publish {june}")
+    expect run_command("cancel demo 2027-06-05 Diner").stdout == """
+      CANCELED  Sat 2027-06-05  Diner  Manor
+      Name        Hours refunded
+      Cyril Webb            0.00
+      Hana Novak            8.00
+
+      """
+    expect run_command("cancel demo 2027-06-05 Diner")
+      == refusal("no crew is published for Diner on 2027-06-05")
+    july = run_command("plan demo 2027-07-01 2027-07-31").stdout
+    expect july.contains("Hana Novak        0.00  10.00")
+  })
+}
+
+test "when somebody drops out, their turn has to be canceled, and only it changes" with scenarios {
+  with_demo(() => {
+    _ = run_command("publish {june}")
+    replace_in("availability.csv", "Cyril Webb,2027-06-05\n", "")
+    expect run_command("publish {june}") == refusal(
+      "the crew of Diner on 2027-06-05 can't stand: Cyril Webb isn't available. "
+        + "Correct the records, or cancel that turn to crew it again."
+    )
+
+    _ = run_command("cancel demo 2027-06-05 Diner")
+    crews = run_command("publish {june}").stdout.cut_text("RESERVES").0
+    expect crews
+      == draft_roster.utf8_lossy()
+        .cut_text("RESERVES").0
+        .replace("Draft roster", "Roster")
+        .replace("Cyril Webb  to stay qualified", "Ann Lee     spare seat")
+  })
+}
+
+test "a cancellation is safe beside other runs, and whatever fails" with scenarios {
+  cancel = "cancel demo 2027-06-05 Diner"
+  with_demo(() => {
+    _ = run_command("publish {june}")
+    match each(0, 1, 2) {
+      0 => check_concurrent(cancel, cancel)
+      1 => check_concurrent(cancel, "publish {june}")
+      else => check_all_or_nothing(cancel)
+    }
+  })
+}

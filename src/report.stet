@@ -2,7 +2,7 @@
 import time { Date }
 import unicode
 import zone
-import ./crews { Award, Reason }
+import ./crews { Award, Crew, Reason }
 import ./lapses { Obstacle }
 import ./records { Grade, Qualification, Turn }
 import ./roster { Roster }
@@ -40,6 +40,12 @@ pub fn render(planned: Roster, reserves_shown: Size = usual_reserves_shown) -> T
   ]
 
   sections.join("\n")
+}
+
+pub fn render_cancellation(crew: Crew) -> Text {
+  refunds: List<Row> = crew.awards().map(award => [award.name, "{crew.charge_to(award.name)}"])
+  title = unicode.format_table([["CANCELED"] + turn_cells(crew.turn)], [])
+  title + unicode.format_table([["Name", "Hours refunded"]] + refunds, [:left, :right])
 }
 
 fn section(title: Str, headings: Row, rows: [Row], alignments: [unicode.Align] = []) -> Text {

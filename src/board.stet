@@ -58,11 +58,13 @@ fn Board.seat_directly(edit self, wish: Size, edit journal: List<Change>) -> Boo
 }
 
 // Searches depth first for a chain in which each person takes a seat from the next, and the last
-// finds an empty one. As with an augmenting path, no chain goes on from the same seat twice, which
-// keeps the search short.
+// finds an empty one. As with an augmenting path, a wish that has been searched from isn't
+// displaced again. That keeps the search short, though it can miss a chain.
 fn Board.seat_by_moving_others(edit self, wish: Size, edit journal: List<Change>) -> Bool {
   var chain: List<Link> = [Link { wish, start: 0 }]
-  var explored = Set<Seat>()
+  var is_searched = List.filled(@wishes.size, false)
+  var lacks_empty_seat = List.filled(@wishes.size, false)  // So that each wish looks only once.
+  is_searched[wish] = true
   while chain.last() is some(link) {
     seat = @wishes[link.wish].seats.get(link.seats_tried) else {
       @undo(edit journal, link.start)
@@ -71,22 +73,26 @@ fn Board.seat_by_moving_others(edit self, wish: Size, edit journal: List<Change>
     }
 
     chain[chain.size - 1].seats_tried += 1
-    if explored.has(seat) { continue }
+    wanted = booking(@wishes, link.wish, seat)
+    if @days[seat.day].clashes_with(wanted, other => is_searched[other.wish]) { continue }
 
     start = journal.size
     before = copy @days[seat.day].bookings
-    displaced = @days[seat.day].book_over(booking(@wishes, link.wish, seat)) else continue
+    displaced = @days[seat.day].book_over(wanted) else continue
     journal.push(Change { day: seat.day, before })
 
     var unseated = List<Size>()
     for other in displaced {
-      if not @seat_directly(other.wish, edit journal) { unseated.push(other.wish) }
+      if lacks_empty_seat[other.wish] or not @seat_directly(other.wish, edit journal) {
+        lacks_empty_seat[other.wish] = true
+        unseated.push(other.wish)
+      }
     }
 
     match unseated[..] {
       [] => return true
-      [next] => {
-        explored.add(seat)
+      [next] if not is_searched[next] => {
+        is_searched[next] = true
         chain.push(Link { wish: next, start })
       }
       else => @undo(edit journal, start)

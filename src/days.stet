@@ -1,5 +1,6 @@
 // One running day while it's being planned. People are booked one at a time, but only in ways that
 // leave somebody for every other seat, so no booking can cost a train its crew.
+import bitset { BitSet }
 import ./crews { covers }
 import ./records { Grade, Qualification, Turn }
 
@@ -89,7 +90,7 @@ pub fn Day.book_over(edit self, booking: Booking) -> List<Booking>? {
 pub fn Day.hand_over(edit self, holder: Booking, booking: Booking) -> Bool {
   require @is_fully_crewed()
 
-  if @bookings.any(other => other != holder and @clash(booking, other)) { return false }
+  if @clashes_with(booking, other => other != holder) { return false }
   @bookings = @bookings.map(other => if other == holder { booking } else { other })
   true
 }
@@ -103,6 +104,11 @@ pub fn Day.booked(self, duty: Size, role: Role) -> Booking? {
 
 pub fn Day.is_fully_crewed(self) -> Bool {
   @bookings.count(booking => booking.role is :crew(_)) == 2 * @duties.size
+}
+
+// Whether this booking would displace one that passes `matters`.
+pub fn Day.clashes_with(self, booking: Booking, matters: fn(Booking) -> Bool) -> Bool {
+  @bookings.any(other => @clash(booking, other) and matters(other))
 }
 
 fn Day.clash(self, a: Booking, b: Booking) -> Bool {
@@ -120,23 +126,41 @@ fn Day.can_teach(self, booking: Booking, grade: Grade) -> Bool {
   @duties[booking.duty].pool(grade).instructors.has(booking.person)
 }
 
-// Whether every empty driver's and fireman's seat could go to a different person who isn't booked.
-// That's a bipartite matching, found by augmenting paths.
-fn Day.can_be_crewed(self) -> Bool {
-  var empty_seats = List<[Person]>()
-  for at, duty in @duties {
-    for grade in Grade.all {
-      if @booked(at, :crew(grade)) is not none { continue }
-      has_trainee = @booked(at, :trainee(grade)) is not none
-      pool = duty.pool(grade)
-      empty_seats.push(if has_trainee { pool.instructors[..] } else { pool.qualified[..] })
+// For each empty driver's and fireman's seat, those who could work it. If a trainee is booked to
+// learn that job, it's only the instructors.
+fn Day.empty_seats(self) -> List<[Person]> {
+  var is_filled = List.filled(@duties.size, [false; 2]), has_trainee = copy is_filled
+  for booking in @bookings {
+    match booking.role {
+      :crew(grade) => is_filled[booking.duty][Int(grade)] = true
+      :trainee(grade) => has_trainee[booking.duty][Int(grade)] = true
     }
   }
 
-  var stand_ins = List<Person>()
+  var seats = List<[Person]>()
+  for at, duty in @duties {
+    for grade in Grade.all {
+      if is_filled[at][Int(grade)] { continue }
+      pool = duty.pool(grade)
+      seats.push(
+        if has_trainee[at][Int(grade)] { pool.instructors[..] } else { pool.qualified[..] }
+      )
+    }
+  }
+
+  seats
+}
+
+// Whether every empty seat could go to a different person who isn't booked. That's a bipartite
+// matching, found by augmenting paths.
+fn Day.can_be_crewed(self) -> Bool {
+  empty_seats = @empty_seats()
+  var stand_ins = List<Person>(), busy = BitSet.new()
+  for booking in @bookings { busy.add(booking.person) }
   for seat in 0..empty_seats.size {
-    var asked = List.filled(seat, false)
-    person = @find_stand_in(empty_seats, seat, edit stand_ins, edit asked) else return false
+    var asked = BitSet.new()
+    person =
+      find_stand_in(empty_seats, seat, edit stand_ins, edit busy, edit asked) else return false
     stand_ins.push(person)
   }
 
@@ -144,23 +168,23 @@ fn Day.can_be_crewed(self) -> Bool {
 }
 
 // Finds somebody for a seat, perhaps by taking another seat's stand-in and replacing them there.
-fn Day.find_stand_in(
-  self,
+// `busy` has everyone who's booked or standing in, and `asked` the seats that were already tried.
+fn find_stand_in(
   seats: [[Person]],
   seat: Size,
   edit stand_ins: List<Person>,
-  edit asked: List<Bool>,
+  edit busy: BitSet,
+  edit asked: BitSet,
 ) -> Person? {
   for person in seats[seat] {
-    is_busy = stand_ins.has(person) or @bookings.any(booking => booking.person == person)
-    if not is_busy { return person }
+    if busy.add(person) { return person }
   }
 
   for person in seats[seat] {
     other = stand_ins.find(person) else continue
-    if asked[other] { continue }
-    asked[other] = true
-    stand_ins[other] = @find_stand_in(seats, other, edit stand_ins, edit asked) else continue
+    if not asked.add(other) { continue }
+    stand_ins[other] =
+      find_stand_in(seats, other, edit stand_ins, edit busy, edit asked) else continue
     return person
   }
 

@@ -47,8 +47,8 @@ fn draw_railway(seed: Int) -> Records {
   drawn
 }
 
-// In these railways, the board's search misses a seat that only an appeal then wins.
-const appeal_seeds: List<Int> = [4786, 19028]
+// Railways in which the board's search has missed a seat that only an appeal then won.
+const appeal_seeds: List<Int> = [4786, 7113, 19028, 96418]
 
 // Some railways have already published a day before the week, and some a day inside it too.
 fn for_each_roster(judge: fn(Records, Ledger, Roster)) {

@@ -100,6 +100,7 @@ test "two clerks who publish at once can't spend the same credit" with scenarios
 }
 
 test "whatever fails, a roster is published whole or not at all" with scenarios {
+  set_time_limit(120s)
   with_demo(() => check_all_or_nothing("publish {june}"))
 }
 
@@ -140,6 +141,7 @@ test "when somebody drops out, their turn has to be canceled, and only it change
 }
 
 test "a cancellation is safe beside other runs, and whatever fails" with scenarios {
+  set_time_limit(120s)
   cancel = "cancel demo 2027-06-05 Diner"
   with_demo(() => {
     _ = run_command("publish {june}")

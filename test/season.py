@@ -1,0 +1,87 @@
+#!/usr/bin/env python3
+"""Publishes a very large railway's year with the built program, and audits what it saved."""
+import csv
+import json
+import os
+import random
+import subprocess
+from collections import Counter
+from datetime import date, timedelta
+from decimal import Decimal
+
+VOLUNTEERS, ENGINES, TURNS_A_DAY = 500, 8, 6
+rng = random.Random(1)
+
+
+def day(number):
+    return str(date(2027, 1, 1) + timedelta(number))
+
+
+def write(file, headings, rows):
+    with open(file, "w", newline="") as sheet:
+        csv.writer(sheet).writerows([headings.split(), *rows])
+
+
+def run(*arguments):
+    command = [os.environ["PROGRAM"], *arguments]
+    return subprocess.run(command, check=True, stdout=subprocess.PIPE, text=True).stdout
+
+
+def published():
+    with open("published.json") as file:
+        return json.load(file, parse_float=Decimal)["crews"]
+
+
+names = [f"Volunteer {n}" for n in range(VOLUNTEERS)]
+engines = [f"Engine {n}" for n in range(ENGINES)]
+turns = [(day(d), f"Turn {n}", rng.choice(engines)) for d in range(365) for n in range(TURNS_A_DAY)]
+offers = [(name, day(d)) for name in names for d in rng.sample(range(365), rng.randint(5, 150))]
+shed = [(name, day(-d), rng.randint(1, 8), "ash") for name in names for d in range(rng.randrange(20))]
+held, training = {}, []
+for name in names:
+    for engine in rng.sample(engines, rng.randint(1, 4)):
+        for grade in ["driver", "fireman"]:
+            if rng.random() < 0.6:
+                teaches = "yes" if rng.random() < 0.1 else "no"
+                held[name, engine, grade] = (day(-400), day(rng.randrange(1000)), teaches)
+            elif rng.random() < 0.2:
+                training.append((name, engine, grade, rng.randint(1, 12)))
+
+write("volunteers.csv", "name", [[name] for name in names])
+write("turns.csv", "date turn engine", turns)
+write("availability.csv", "name date", offers)
+write("qualifications.csv", "name engine grade from until instructor", [k + v for k, v in held.items()])
+write("training.csv", "name engine grade turns", training)
+write("shed.csv", "name date hours job", shed)
+
+roster = run("publish", ".", day(0), day(364))
+crews = published()
+assert len(crews) > 0.99 * len(turns), "this railway has people for nearly every turn"
+
+credit, working, offered = Counter(), set(), set(offers)
+for name, _, hours, _ in shed:
+    credit[name] += hours
+
+for crew in crews:
+    when, engine = crew["turn"]["date"], crew["turn"]["engine"]
+    awards = [crew["driver"], crew["fireman"]]
+    for grade in ["driver", "fireman"]:
+        start, end, _ = held[crew[grade]["name"], engine, grade]
+        assert start <= when <= end, crew
+
+    if trainee := crew.get("trainee"):
+        assert held[crew[trainee["grade"]]["name"], engine, trainee["grade"]][2] == "yes", crew
+        awards.append(trainee["award"])
+
+    for award in awards:
+        shift = (award["name"], when)
+        assert shift in offered and shift not in working, crew
+        working.add(shift)
+        if isinstance(award["reason"], dict):
+            credit[award["name"]] -= award["reason"]["credit"]
+
+assert min(credit.values()) >= 0
+printed = [line.rsplit(None, 2) for line in roster.split("SHED CREDIT IN HOURS\n")[1].splitlines()[1:]]
+assert +Counter({name: Decimal(left) for name, _, left in printed}) == +credit
+
+assert run("publish", ".", day(0), day(364)) == roster and published() == crews

@@ -51,6 +51,11 @@ pub fn Crew.has(self, name: Str) -> Bool {
 }
 
 pub fn Crew.charge_to(self, name: Str) -> Hours {
+  claim result
+    == price_paid(@driver, name)
+      + price_paid(@fireman, name)
+      + (if @trainee is some(trainee) { price_paid(trainee.award, name) } else { 0 })
+
   // Nobody pays for a turn that they aren't on, and no turn earns credit.
   claim 0 <= result <= 3_000_000
   claim result == 0 or rides(self, name)
@@ -108,6 +113,13 @@ pub spec fn rides(crew: Crew, name: Str) -> Bool {
   name == crew.driver.name
     or name == crew.fireman.name
     or (crew.trainee is some(trainee) and name == trainee.award.name)
+}
+
+spec fn price_paid(award: Award, name: Str) -> Hours {
+  match award.reason {
+    :credit(price) => if award.name == name { price } else { 0 }
+    :qualification | :training | :spare => 0
+  }
 }
 
 pub spec fn may_work(crew: Crew, records: Records) -> Bool {

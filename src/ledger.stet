@@ -138,6 +138,13 @@ fn Ledger.clash(self, crew: Crew) -> Objection? {
   none
 }
 
+// The ledger's claim from a volunteer's side: they're never expected on two engines in one day.
+pub proof fn nobody_works_twice(ledger: Ledger, name: Text, one: Size, another: Size) {
+  require one < ledger.crews.size, another < ledger.crews.size, one != another
+  require ledger.crews[one].turn.date == ledger.crews[another].turn.date
+  claim not (rides(ledger.crews[one], name) and rides(ledger.crews[another], name))
+}
+
 // The terms that the claims use.
 
 pub spec fn compatible(a: Crew, b: Crew) -> Bool {

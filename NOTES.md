@@ -22,3 +22,32 @@ SPEC.md is a short brief, so these were decided without the owner.
 5. Nobody is rostered on a day that they didn't offer.
 6. People who need a turn to stay qualified come first, and then those who've done shed work.
 7. No qualification lapses without a warning.
+
+## Other rules
+- Among those who can pay, whoever has the fewest turns on this roster goes first, and then whoever
+  has the most credit. They pay even if nobody else wanted the seat, and can't choose to save up.
+- A trainee spends credit on training turns before ordinary ones, and so can claim an instructor's
+  seat ahead of people with less credit. A trainee with too little credit rides for free, if an
+  instructor already has the seat or it's still open.
+- Training and spare seats go to whoever has the fewest free turns on this roster, then the fewest
+  turns, the longest wait and the most credit. A tie that's left goes by name.
+- A turn has both a driver and a fireman, or no crew at all. It carries at most one trainee.
+- A driver's qualification doesn't allow firing. Each grade on each engine has one row, and both of
+  its dates are included.
+- Every published training turn counts toward that course, and none is given beyond its length.
+- A qualification that has lapsed stays on the at-risk list until its row is changed or removed.
+- Reserves are qualified, available and have no turn that day. Those at risk whom the turn would
+  help come first, then the most credit, then the fewest turns. Being a reserve costs nothing, and
+  one person may be a reserve for several seats. A swap on the day isn't recorded.
+- A published crew never changes by itself. If it's on the roster's days and the records no longer
+  allow it, the roster is refused until they're corrected or the turn is canceled.
+- Canceling releases and refunds the whole crew, even for a date in the past. The turn is crewed
+  again at the next `publish`, perhaps by others, unless it's removed from turns.csv.
+- All recorded shed work counts, whatever its date, and credit doesn't expire. A row has at most 24
+  hours. Two rows with the same name, date and job are refused as a double entry.
+- If shed hours are corrected after they were spent, the balance is negative. That volunteer can
+  still have free turns.
+- Volunteers' names are spelled everywhere just as in volunteers.csv, or the records are refused.
+  That includes published.json, so a change of name has to be made there too. Two volunteers' names
+  can't differ only in case.
+- Engines' names aren't checked against a list, so a misspelled one is a different engine.

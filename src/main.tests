@@ -8,7 +8,8 @@ const draft_roster: [u8] = embed "../test/demo.out"
 const june = "demo 2027-06-01 2027-06-30"
 
 fn with_demo(scene: fn()) {
-  files = demo.map(((name, contents)) => ("demo/{name}", contents))
+  sheet_files = demo.filter(((name, _)) => name.ends_with(".csv"))
+  files = sheet_files.map(((name, contents)) => ("demo/{name}", contents))
   scenarios.run(
     main,
     autostart: false,

@@ -38,9 +38,7 @@ pub fn Ledger.restore(saved: [Crew]) -> Ledger {
   claim if succeeds { result.crews == saved }
 
   var ledger = Ledger {}
-  for at, crew in saved {
-    invariant ledger.crews == saved[..at]
-
+  for crew in saved {
     if ledger.clash(crew) is some(objection) { fail Refusal { turn: crew.turn, objection } }
     ledger.crews.push(crew)
   }

@@ -21,8 +21,7 @@ data Request { person: Person, aim: Aim, reason: Reason, granted: Int = 0 }
 
 // Proposes crews for the roster's turns that don't have one yet.
 pub fn propose(records: Records, ledger: Ledger, policy: Policy) -> Proposal {
-  people = volunteers.gather(records, ledger, policy)
-  var planner = Planner { board: Board.new(open_days(records, ledger, policy, people)), people }
+  var planner = Planner.new(records, ledger, policy)
   planner.keep_qualifications(ledger, policy)
   planner.reward_shed_work(policy.price)
   planner.place_trainees()
@@ -33,6 +32,11 @@ pub fn propose(records: Records, ledger: Ledger, policy: Policy) -> Proposal {
   while planner.uphold_an_appeal() {}
 
   Proposal { crews: planner.board.crews(), uncrewed: planner.board.uncrewed() }
+}
+
+fn Planner.new(records: Records, ledger: Ledger, policy: Policy) -> Planner {
+  people = volunteers.gather(records, ledger, policy)
+  Planner { board: Board.new(open_days(records, ledger, policy, people)), people }
 }
 
 fn open_days(records: Records, ledger: Ledger, policy: Policy, people: [Volunteer]) -> List<Day> {
@@ -131,6 +135,19 @@ fn Request.strength(self) -> (Int, Int) {
     :credit(_) => (2, 0)
     :training => (1, 0)
     :spare => (0, 0)
+  }
+}
+
+// The order of need, as README.md gives it.
+pub proof fn strength_follows_need(a: Request, b: Request) {
+  claim (a.strength() > b.strength()) == match (a.reason, b.reason) {
+    (:qualification, :qualification) => a.deadline() < b.deadline()
+    (:qualification, _) | (:credit(_), :training | :spare) | (:training, :spare) => true
+    else => false
+  }
+
+  claim if a.aim is :keep(mine) and b.aim is :keep(theirs) {
+    (a.deadline() < b.deadline()) == (mine.until < theirs.until)
   }
 }
 

@@ -1,0 +1,70 @@
+// Drawn railways seldom need an appeal, so these tests give a seat to the wrong person on purpose.
+import ./samples { day, offer, qualified, shed_work, turn }
+
+const ann = 0
+const bob = 1
+const fay = 3
+
+// Ann, Bob and Cy can drive the one turn, and pay for it. Fay fires.
+fn railway() -> Records {
+  var records = Records { turns: [turn(1, "Early")] }
+  for name in ["Ann", "Bob", "Cy", "Fay"] {
+    records.volunteers.push(name)
+    records.offers.push(offer(name, 1))
+    records.qualifications.push(qualified(name, if name == "Fay" { :fireman } else { :driver }))
+    records.shed.push(shed_work(name, 8))
+  }
+
+  records
+}
+
+fn planner_for(records: Records) -> Planner {
+  Planner.new(records, Ledger.new(), Policy { first: day(1), last: day(30) })
+}
+
+// From the least need to the greatest.
+type Need = spare | training | credit | lapses_later | lapses_sooner
+
+fn Planner.ask(edit self, person: Person, need: Need) -> Size {
+  held = @people[person].qualifications[0]
+  seats = @crew_seats(person)
+  match need {
+    :spare => @request(person, :work, :spare, seats)
+    :training => @request(person, :work, :training, seats)
+    :credit => @request(person, :work, :credit(8), seats)
+    :lapses_later =>
+      @request(person, :keep(Qualification { ..held, until: day(21) }), :qualification, seats)
+    :lapses_sooner =>
+      @request(person, :keep(Qualification { ..held, until: day(20) }), :qualification, seats)
+  }
+}
+
+fn Planner.seat(edit self, person: Person, need: Need) {
+  id = @ask(person, need)
+  @serve([id])
+}
+
+test "an appeal wins a seat exactly if its need is greater, and only the winner pays" {
+  (holder, appellant) = each((ann, bob), (bob, ann))
+  held_for = each(Need.all)
+  wanted_for = each(Need.all)
+  var planner = planner_for(railway())
+  planner.seat(fay, :spare)
+  planner.seat(holder, held_for)
+  _ = planner.ask(appellant, wanted_for)
+
+  wins = Int(wanted_for) > Int(held_for)
+  expect planner.uphold_an_appeal() == wins
+  expect not planner.uphold_an_appeal()
+
+  (winner, loser, need) = if wins {
+    (appellant, holder, wanted_for)
+  } else {
+    (holder, appellant, held_for)
+  }
+
+  expect planner.board.crews()[0].driver.name == planner.people[winner].name
+  expect planner.people[winner].credit == if need == :credit { 0 } else { 8 }
+  expect planner.people[winner].turns == 1
+  expect planner.people[loser] == planner_for(railway()).people[loser]
+}

@@ -45,6 +45,12 @@ pub fn Board.grant(edit self, wish: Size) -> Bool {
   @seat_directly(wish, edit journal) or @seat_by_moving_others(wish, edit journal)
 }
 
+// As `grant`, but it moves nobody.
+pub fn Board.grant_empty_seat(edit self, wish: Size) -> Bool {
+  var journal = List<Change>()
+  @seat_directly(wish, edit journal)
+}
+
 fn Board.seat_directly(edit self, wish: Size, edit journal: List<Change>) -> Bool {
   for seat in @wishes[wish].seats {
     edit day = @days[seat.day]

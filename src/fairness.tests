@@ -50,9 +50,12 @@ fn draw_railway(seed: Int) -> Records {
 // Railways in which the board's search has missed a seat that only an appeal then won.
 const appeal_seeds: List<Int> = [4786, 7113, 19028, 96418]
 
+// Railways in which a trainee was once left behind, beside an empty seat and an instructor.
+const empty_seat_seeds: List<Int> = [29721, 55315, 94508, 108272, 110344]
+
 // Some railways have already published a day before the week, and some a day inside it too.
 fn for_each_roster(judge: fn(Records, Ledger, Roster)) {
-  for seed in appeal_seeds + List.filled_by(1500, seed => seed) {
+  for seed in appeal_seeds + empty_seat_seeds + List.filled_by(1500, seed => seed) {
     drawn = draw_railway(seed)
     var earlier = Ledger.new()
     for number in [0, 4][..seed % 3] {
@@ -107,10 +110,13 @@ fn is_in_notice(duty: Turn, held: Qualification) -> Bool {
     and 0 <= time.days_between(duty.date, held.until) < 3
 }
 
+fn is_free(drawn: Records, planned: Roster, name: Str, date: time.Date) -> Bool {
+  drawn.offers.has(Offer { name, date }) and turns_on(planned.crews, name, date) == 0
+}
+
 // Whether this person could take over a seat with nothing else on the roster changing.
 fn could_take(drawn: Records, planned: Roster, name: Str, crew: Crew, grade: Grade) -> Bool {
-  drawn.offers.has(Offer { name, date: crew.turn.date })
-    and turns_on(planned.crews, name, crew.turn.date) == 0
+  is_free(drawn, planned, name, crew.turn.date)
     and holds(drawn, name, grade, crew.turn, as_instructor: crew.trainee?.grade == grade)
 }
 
@@ -201,6 +207,30 @@ test "nobody who could pay for a seat sees it go to somebody else as a spare" {
           expect not (worker(crew, grade).reason == :spare
             and could_take(drawn, planned, name, crew, grade))
         }
+      }
+    }
+  })
+}
+
+fn lessons_had(crews: [Crew], need: TrainingNeed) -> Int {
+  crews.count(crew => {
+    crew.trainee is some(trainee)
+      and (trainee.award.name, crew.turn.engine, trainee.grade)
+        == (need.name, need.engine, need.grade)
+  })
+}
+
+test "no trainee is left behind while an instructor has no trainee, or one with a lesser claim" {
+  for_each_roster((drawn, earlier, planned) => {
+    for need in drawn.training {
+      if lessons_had(planned.ledger.crews, need) >= need.turns { continue }
+      for crew in planned.crews {
+        if earlier.crews.has(crew) or crew.turn.engine != need.engine { continue }
+        if not is_free(drawn, planned, need.name, crew.turn.date) { continue }
+        if not holds(drawn, worker(crew, need.grade).name, need.grade, crew.turn, true) { continue }
+        expect crew.trainee is some(other)
+          and (other.award.reason is :credit(_)
+            or credit_left(drawn, planned.ledger.crews, need.name) < 8)
       }
     }
   })

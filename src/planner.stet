@@ -114,19 +114,29 @@ fn Planner.serve(edit self, take queue: List<Size>) {
 }
 
 // The board's search can miss a way to seat somebody, which later moves then open up. So once every
-// seat is filled, a request may take one from a weaker request. Each appeal makes one seat's claim
-// stronger, so they come to an end.
+// turn is crewed, a request may take an empty trainee's seat, or any seat from a weaker request.
+// Each appeal fills a seat or makes its claim stronger, so they come to an end.
 fn Planner.uphold_an_appeal(edit self) -> Bool {
   strengths = @requests.map(request => request.strength())
-  for id in 0..@requests.size {
+  for id in @appeal_order() {
     if not @is_entitled(@requests[id]) { continue }
-    loser = @board.take_over(id, holder => strengths[holder] < strengths[id]) else continue
-    @count_turns(loser, -1)
+    if not @board.grant_empty_seat(id) {
+      loser = @board.take_over(id, holder => strengths[holder] < strengths[id]) else continue
+      @count_turns(loser, -1)
+    }
+
     @count_turns(id, 1)
     return true
   }
 
   false
+}
+
+// A seat can't be won back by an equal need, so those are heard in the order of their queue.
+fn Planner.appeal_order(self) -> List<Size> {
+  var ids = List<Size>()
+  for id in 0..@requests.size { ids.push(id) }
+  ids.sorted_by(id => (-@requests[id].strength().0, @rank(@requests[id])))
 }
 
 fn Request.strength(self) -> (Int, Int) {

@@ -1,8 +1,10 @@
 // Drawn railways seldom need an appeal, so these tests give a seat to the wrong person on purpose.
+import ./records { TrainingNeed }
 import ./samples { day, offer, qualified, shed_work, turn }
 
 const ann = 0
 const bob = 1
+const cy = 2
 const fay = 3
 
 // Ann, Bob and Cy can drive the one turn, and pay for it. Fay fires.
@@ -67,4 +69,39 @@ test "an appeal wins a seat exactly if its need is greater, and only the winner 
   expect planner.people[winner].credit == if need == :credit { 0 } else { 8 }
   expect planner.people[winner].turns == 1
   expect planner.people[loser] == planner_for(railway()).people[loser]
+}
+
+fn Planner.hear_appeals(edit self) -> Crew {
+  while @uphold_an_appeal() {}
+  @board.crews()[0]
+}
+
+test "of two equal needs, an appeal goes to whoever is ahead in the queue" {
+  var records = railway()
+  keener = each("Bob", "Cy")
+  records.shed.push(shed_work(keener, 1, "ash pit"))
+  var planner = planner_for(records)
+  planner.seat(fay, :spare)
+  planner.seat(ann, :spare)
+  for person in [bob, cy] { _ = planner.ask(person, :credit) }
+  expect planner.hear_appeals().driver.name == keener
+}
+
+// Ann drives, and Fay can teach Bob to fire. His course has one turn.
+fn crewed_for_a_lesson() -> Planner {
+  var records = railway()
+  records.qualifications[fay].is_instructor = true
+  records.training.push(TrainingNeed { name: "Bob", engine: "Jinty", grade: :fireman, turns: 1 })
+  var planner = planner_for(records)
+  planner.seat(fay, :spare)
+  planner.seat(ann, :spare)
+  planner
+}
+
+test "an appeal fills an empty trainee's seat, and a trainee who can pay does" {
+  var planner = crewed_for_a_lesson()
+  _ = planner.training_requests(bob, :training)
+  _ = planner.training_requests(bob, :credit(8))
+  expect planner.hear_appeals().trainee?.award == samples.paying("Bob", 8)
+  expect planner.people[bob].credit == 0 and planner.people[bob].courses[0].rostered == 1
 }

@@ -53,9 +53,13 @@ const appeal_seeds: List<Int> = [4786, 7113, 19028, 96418]
 // Railways in which a trainee was once left behind, beside an empty seat and an instructor.
 const empty_seat_seeds: List<Int> = [29721, 55315, 94508, 108272, 110344]
 
+// Railways in which a trainee who could pay once had the last turn of their course for free.
+const free_lesson_seeds: List<Int> = [23882, 58128, 189984, 251202]
+
 // Some railways have already published a day before the week, and some a day inside it too.
 fn for_each_roster(judge: fn(Records, Ledger, Roster)) {
-  for seed in appeal_seeds + empty_seat_seeds + List.filled_by(1500, seed => seed) {
+  rare_seeds = appeal_seeds + empty_seat_seeds + free_lesson_seeds
+  for seed in rare_seeds + List.filled_by(1500, seed => seed) {
     drawn = draw_railway(seed)
     var earlier = Ledger.new()
     for number in [0, 4][..seed % 3] {
@@ -207,6 +211,16 @@ test "nobody who could pay for a seat sees it go to somebody else as a spare" {
           expect not (worker(crew, grade).reason == :spare
             and could_take(drawn, planned, name, crew, grade))
         }
+      }
+    }
+  })
+}
+
+test "nobody who could pay has a spare seat or a lesson for free" {
+  for_each_roster((drawn, earlier, planned) => {
+    for crew in planned.crews.filter(crew => not earlier.crews.has(crew)) {
+      for award in everyone(crew).filter(award => award.reason is :spare | :training) {
+        expect credit_left(drawn, planned.ledger.crews, award.name) < 8
       }
     }
   })

@@ -105,7 +105,7 @@ fn Planner.share_spare_seats(edit self) {
 fn Planner.serve(edit self, take queue: List<Size>) {
   while queue.find_min_by(id => @rank(@requests[id])) is some(front) {
     id = queue[front]
-    if @is_entitled(@requests[id]) and @board.grant(id) {
+    if @can_pay(@requests[id]) and @wants_more(@requests[id]) and @board.grant(id) {
       @count_turns(id, 1)
     } else {
       _ = queue.remove(front)
@@ -117,11 +117,18 @@ fn Planner.serve(edit self, take queue: List<Size>) {
 // turn is crewed, a request may take an empty trainee's seat, or any seat from a weaker request.
 // Each appeal fills a seat or makes its claim stronger, so they come to an end.
 fn Planner.uphold_an_appeal(edit self) -> Bool {
-  strengths = @requests.map(request => request.strength())
   for id in @appeal_order() {
-    if not @is_entitled(@requests[id]) { continue }
-    if not @board.grant_empty_seat(id) {
-      loser = @board.take_over(id, holder => strengths[holder] < strengths[id]) else continue
+    request = @requests[id]
+    if not @can_pay(request) { continue }
+    wants_more = @wants_more(request)
+    if not (wants_more and @board.grant_empty_seat(id)) {
+      // A course that's full can't have another turn, but a free one of its own can be paid for.
+      loser = @board.take_over(id, holder => {
+        other = @requests[holder]
+        other.strength() < request.strength()
+          and (wants_more or (other.person == request.person and other.aim == request.aim))
+      }) else continue
+
       @count_turns(loser, -1)
     }
 
@@ -165,12 +172,14 @@ fn Request.deadline(self) -> Int {
   if @aim is :keep(held) { held.until.day_number() } else { 0 }
 }
 
-fn Planner.is_entitled(self, request: Request) -> Bool {
-  volunteer = @people[request.person]
-  if request.reason is :credit(price) and volunteer.credit < price { return false }
+fn Planner.can_pay(self, request: Request) -> Bool {
+  if request.reason is :credit(price) { price <= @people[request.person].credit } else { true }
+}
+
+fn Planner.wants_more(self, request: Request) -> Bool {
   match request.aim {
     :keep(_) => request.granted == 0
-    :learn(course) => not volunteer.courses[course].is_finished()
+    :learn(course) => not @people[request.person].courses[course].is_finished()
     :work => true
   }
 }

@@ -105,3 +105,12 @@ test "an appeal fills an empty trainee's seat, and a trainee who can pay does" {
   expect planner.hear_appeals().trainee?.award == samples.paying("Bob", 8)
   expect planner.people[bob].credit == 0 and planner.people[bob].courses[0].rostered == 1
 }
+
+test "a trainee who can pay does so even for the last turn of their course" {
+  var planner = crewed_for_a_lesson()
+  free_lesson = planner.training_requests(bob, :training)
+  planner.serve(free_lesson)
+  _ = planner.training_requests(bob, :credit(8))
+  expect planner.hear_appeals().trainee?.award == samples.paying("Bob", 8)
+  expect planner.people[bob].credit == 0 and planner.people[bob].courses[0].rostered == 1
+}

@@ -39,6 +39,10 @@ pub fn Crew.working_as(self, grade: Grade) -> read Award {
 }
 
 pub fn Crew.awards(self) -> List<Award> {
+  claim every name: Text {
+    rides(self, name) == any award in result { award.name == name }
+  }
+
   if @trainee is some(trainee) { [@driver, @fireman, trainee.award] } else { [@driver, @fireman] }
 }
 

@@ -35,6 +35,10 @@ pub fn Ledger.new() -> Ledger {
 
 // Rebuilds a ledger from its crews. They aren't compared with the records, which have moved on.
 pub fn Ledger.restore(saved: [Crew]) -> Ledger {
+  claim succeeds == every later in 0..saved.size {
+    every earlier in 0..later { compatible(saved[earlier], saved[later]) }
+  }
+
   claim if succeeds { result.crews == saved }
 
   var ledger = Ledger {}
@@ -51,7 +55,7 @@ pub fn Ledger.award(edit self, crew: Crew, records: Records) {
   claim succeeds
     == (may_work(crew, records)
       and (every other in old @crews { compatible(other, crew) })
-      and every award in crew.awards() { (old self).can_afford(crew, award.name, records) })
+      and every name: Text { affords(old @crews, crew, records, name) })
   claim @crews == if succeeds { old @crews + [crew] } else { old @crews }
 
   // Each charge is made once, and nobody spends hours that they haven't earned.
@@ -70,10 +74,9 @@ pub fn Ledger.award(edit self, crew: Crew, records: Records) {
 // Takes back a turn, and so refunds its crew. Returns none if that turn wasn't awarded.
 pub fn Ledger.cancel(edit self, date: Date, turn_name: Str) -> Crew? {
   claim (result is none) == every crew in old @crews { not is_for(crew, date, turn_name) }
-  claim every crew in @crews { not is_for(crew, date, turn_name) }
-  claim every crew in old @crews { is_for(crew, date, turn_name) or @crews.has(crew) }
+  claim @crews == (old @crews).filter(crew => not is_for(crew, date, turn_name))
   claim if result is some(crew) {
-    is_for(crew, date, turn_name) and every name: Text {
+    (old @crews).has(crew) and is_for(crew, date, turn_name) and every name: Text {
       total(@crews, name) == total(old @crews, name) - crew.charge_to(name)
     }
   } else {
@@ -102,10 +105,17 @@ pub fn Ledger.spent(self, name: Str) -> Hours {
 
 // This is negative if the clerk has corrected shed hours that were already spent.
 pub fn Ledger.balance(self, name: Str, records: Records) -> Hours {
+  claim result == hours_left(@crews, records, name)
+
   records.earned(name) - @spent(name)
 }
 
 fn Ledger.objection(self, crew: Crew, records: Records) -> Objection? {
+  claim (result is none)
+    == (may_work(crew, records)
+      and (every other in @crews { compatible(other, crew) })
+      and every name: Text { affords(@crews, crew, records, name) })
+
   if crew.fault(records) is some(fault) { return :fault(fault) }
   if @clash(crew) is some(objection) { return objection }
   for award in crew.awards() {
@@ -116,6 +126,8 @@ fn Ledger.objection(self, crew: Crew, records: Records) -> Objection? {
 }
 
 fn Ledger.can_afford(self, crew: Crew, name: Str, records: Records) -> Bool {
+  claim result == affords(@crews, crew, records, name)
+
   charge = crew.charge_to(name)
   charge == 0 or charge <= @balance(name, records)
 }
@@ -155,11 +167,18 @@ pub spec fn compatible(a: Crew, b: Crew) -> Bool {
 
 pub spec fn total(awarded: [Crew], name: Str) -> Hours { awarded.sum(crew => crew.charge_to(name)) }
 
+// Hours earned less hours spent.
+pub spec fn hours_left(awarded: [Crew], records: Records, name: Str) -> Hours {
+  records.shed.sum(work => if work.name == name { work.hours } else { 0 }) - total(awarded, name)
+}
+
+spec fn affords(awarded: [Crew], crew: Crew, records: Records, name: Str) -> Bool {
+  crew.charge_to(name) == 0 or crew.charge_to(name) <= hours_left(awarded, records, name)
+}
+
 // Either this volunteer has spent nothing more, or they've earned all that they've spent.
 pub spec fn within_means(before: [Crew], after: [Crew], records: Records, name: Str) -> Bool {
-  total(after, name) == total(before, name)
-    or total(after, name)
-      <= records.shed.sum(work => if work.name == name { work.hours } else { 0 })
+  total(after, name) == total(before, name) or hours_left(after, records, name) >= 0
 }
 
 spec fn is_for(crew: Crew, date: Date, turn_name: Str) -> Bool {

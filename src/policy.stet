@@ -16,4 +16,8 @@ pub data Policy {
   notice_days: NoticeDays = usual_notice_days,
 } where first <= last, "the first day is after the last"
 
-pub fn Policy.includes(self, date: Date) -> Bool { @first <= date <= @last }
+pub fn Policy.includes(self, date: Date) -> Bool {
+  claim result == not (date < @first or date > @last)
+
+  @first <= date <= @last
+}

@@ -89,6 +89,8 @@ pub fn Ledger.cancel(edit self, date: Date, turn_name: Str) -> Crew? {
 
 // Somebody who was renamed in the records alone would get back all that they'd spent.
 pub fn Ledger.check_names(self, records: Records) {
+  claim succeeds == all_are_volunteers(@crews, records)
+
   known = Set.of(records.volunteers)
   for award in @crews.flat_map(crew => crew.awards()) {
     if not known.has(award.name) {
@@ -179,6 +181,18 @@ spec fn affords(awarded: [Crew], crew: Crew, records: Records, name: Str) -> Boo
 // Either this volunteer has spent nothing more, or they've earned all that they've spent.
 pub spec fn within_means(before: [Crew], after: [Crew], records: Records, name: Str) -> Bool {
   total(after, name) == total(before, name) or hours_left(after, records, name) >= 0
+}
+
+pub spec fn all_are_volunteers(awarded: [Crew], records: Records) -> Bool {
+  every crew in awarded {
+    records.volunteers.has(crew.driver.name)
+      and records.volunteers.has(crew.fireman.name)
+      and (if crew.trainee is some(trainee) {
+        records.volunteers.has(trainee.award.name)
+      } else {
+        true
+      })
+  }
 }
 
 spec fn is_for(crew: Crew, date: Date, turn_name: Str) -> Bool {

@@ -70,6 +70,8 @@ Mistake is Shown {
 // Fails with the first mistake that it finds. A misspelled name could put one person on two turns
 // in a day, and a row of shed work that was entered twice would be spent twice.
 pub fn Records.check(self) {
+  claim succeeds == is_sound(self)
+
   if first_repeat(@volunteers, name => unicode.name_key(name)) is some(name) {
     fail Mistake.repeated_volunteer(name)
   }
@@ -99,6 +101,13 @@ pub fn Records.check(self) {
   if first_repeat(@shed, work => (work.name, work.date, unicode.name_key(work.job))) is some(work) {
     fail Mistake.repeated_shed_work(work)
   }
+
+  prove names_only_volunteers(self)
+  prove no_two(@volunteers, same_person)
+  prove no_two(@turns, same_turn)
+  prove no_two(@qualifications, same_qualification)
+  prove no_two(@training, same_course)
+  prove no_two(@shed, same_job)
 }
 
 fn check_known(known: Set<Name>, name: Name, list: Str) {
@@ -107,6 +116,10 @@ fn check_known(known: Set<Name>, name: Name, list: Str) {
 
 // Returns the first row whose key an earlier row has.
 fn first_repeat<T: Copy + Owned, K: Key + Copy + Owned>(rows: [T], key_of: fn(T) -> K) -> T? {
+  claim (result is none) == every later in 0..rows.size {
+    every earlier in 0..later { key_of(rows[earlier]) != key_of(rows[later]) }
+  }
+
   var seen = Set<K>()
   for row in rows {
     if not seen.add(key_of(row)) { return row }
@@ -117,4 +130,45 @@ fn first_repeat<T: Copy + Owned, K: Key + Copy + Owned>(rows: [T], key_of: fn(T)
 
 pub fn Records.earned(self, name: Str) -> Hours {
   @shed.sum(work => if work.name == name { work.hours } else { 0 })
+}
+
+// What `check` asks of the records, as the claims state it.
+
+pub spec fn is_sound(records: Records) -> Bool {
+  names_only_volunteers(records)
+    and (every held in records.qualifications { held.from <= held.until })
+    and no_two(records.volunteers, same_person)
+    and no_two(records.turns, same_turn)
+    and no_two(records.qualifications, same_qualification)
+    and no_two(records.training, same_course)
+    and no_two(records.shed, same_job)
+}
+
+spec fn names_only_volunteers(records: Records) -> Bool {
+  (every offer in records.offers { records.volunteers.has(offer.name) })
+    and (every held in records.qualifications { records.volunteers.has(held.name) })
+    and (every need in records.training { records.volunteers.has(need.name) })
+    and (every work in records.shed { records.volunteers.has(work.name) })
+}
+
+spec fn no_two<T: Exact>(rows: [T], are_alike: fn(T, T) -> Bool) -> Bool {
+  every later in 0..rows.size {
+    every earlier in 0..later { not are_alike(rows[earlier], rows[later]) }
+  }
+}
+
+spec fn same_person(a: Name, b: Name) -> Bool { unicode.name_key(a) == unicode.name_key(b) }
+
+spec fn same_turn(a: Turn, b: Turn) -> Bool { a.date == b.date and a.name == b.name }
+
+spec fn same_qualification(a: Qualification, b: Qualification) -> Bool {
+  a.name == b.name and a.engine == b.engine and a.grade == b.grade
+}
+
+spec fn same_course(a: TrainingNeed, b: TrainingNeed) -> Bool {
+  a.name == b.name and a.engine == b.engine and a.grade == b.grade
+}
+
+spec fn same_job(a: ShedWork, b: ShedWork) -> Bool {
+  a.name == b.name and a.date == b.date and unicode.name_key(a.job) == unicode.name_key(b.job)
 }

@@ -1,10 +1,10 @@
 // The library's entry point. `plan` turns the clerk's records into a roster, and uses no files.
 import ./crews { Crew, covers, may_work }
 import ./lapses { Renewal, Risk, lists_every_risk }
-import ./ledger { Ledger, Refusal, within_means }
+import ./ledger { Ledger, Refusal, all_are_volunteers, within_means }
 import ./planner
 import ./policy { Policy }
-import ./records { Grade, Mistake, Name, Records, Turn }
+import ./records { Grade, Mistake, Name, Records, Turn, is_sound }
 import ./volunteers { Volunteer }
 
 pub type Roster {
@@ -25,6 +25,14 @@ pub data Reserve { name: Name, is_instructor: Bool }
 // Crews the turns on the policy's days. A crew that's already in the ledger stays as it is, and the
 // call fails if the records no longer allow it to work.
 pub fn plan(records: Records, earlier: Ledger, policy: Policy) -> Roster fails Mistake | Refusal {
+  // It refuses for these reasons, and no others.
+  claim succeeds
+    == (is_sound(records)
+      and all_are_volunteers(earlier.crews, records)
+      and every crew in earlier.crews {
+        if policy.includes(crew.turn.date) { may_work(crew, records) }
+      })
+
   // The roster is just the ledger's crews for its days, so the ledger's claims hold of it too.
   claim if succeeds {
     is_permutation(

@@ -24,6 +24,9 @@ pub fn would_keep(turn: Turn, held: Qualification, policy: Policy) -> Bool {
 
 fn keeping_turn(held: Qualification, ledger: Ledger, policy: Policy) -> Turn? {
   claim (result is none) == every crew in ledger.crews { not keeps(crew, held, policy) }
+  claim if result is some(turn) {
+    any crew in ledger.crews { crew.turn == turn and keeps(crew, held, policy) }
+  }
 
   for crew in ledger.crews {
     if crew.working_as(held.grade).name == held.name and would_keep(crew.turn, held, policy) {
@@ -43,6 +46,9 @@ pub fn needs_turn(held: Qualification, ledger: Ledger, policy: Policy) -> Bool {
 // Returns the qualifications that need a turn and have none, soonest to lapse first.
 pub fn risks(records: Records, ledger: Ledger, policy: Policy) -> List<Risk> {
   claim lists_every_risk(result, records, ledger, policy)
+  claim every later in 0..result.size {
+    every earlier in 0..later { result[earlier].held.until <= result[later].held.until }
+  }
 
   records.qualifications
     .filter(held => needs_turn(held, ledger, policy))
@@ -51,6 +57,13 @@ pub fn risks(records: Records, ledger: Ledger, policy: Policy) -> List<Risk> {
 }
 
 pub fn renewals(records: Records, ledger: Ledger, policy: Policy) -> List<Renewal> {
+  claim are_earned(result, records, ledger, policy)
+  claim every held in records.qualifications {
+    if is_due(held, policy) and not is_at_risk(held, ledger, policy) {
+      any renewal in result { renewal.held == held }
+    }
+  }
+
   records.qualifications
     .filter(held => is_due(held, policy))
     .sorted_by(held => lapse_order(held))
@@ -75,17 +88,31 @@ fn obstacle(held: Qualification, records: Records, policy: Policy) -> Obstacle {
 
 // The rule as the claims state it. It shares no code with the functions above, on purpose.
 
+// The list has each row of the records that's at risk, once, and nothing else.
 pub spec fn lists_every_risk(
   listed: [Risk],
   records: Records,
   ledger: Ledger,
   policy: Policy,
 ) -> Bool {
-  (every held in records.qualifications {
-    if is_at_risk(held, ledger, policy) {
-      any risk in listed { risk.held == held }
+  is_permutation(
+    listed.map(risk => risk.held),
+    records.qualifications.filter(held => is_at_risk(held, ledger, policy)),
+  )
+}
+
+// Each renewal names a qualification in the records, and an awarded turn that keeps it.
+pub spec fn are_earned(
+  listed: [Renewal],
+  records: Records,
+  ledger: Ledger,
+  policy: Policy,
+) -> Bool {
+  every renewal in listed {
+    records.qualifications.has(renewal.held) and any crew in ledger.crews {
+      crew.turn == renewal.turn and keeps(crew, renewal.held, policy)
     }
-  }) and every risk in listed { is_at_risk(risk.held, ledger, policy) }
+  }
 }
 
 pub spec fn is_at_risk(held: Qualification, ledger: Ledger, policy: Policy) -> Bool {

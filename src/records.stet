@@ -103,11 +103,6 @@ pub fn Records.check(self) {
   }
 
   prove names_only_volunteers(self)
-  prove no_two(@volunteers, same_person)
-  prove no_two(@turns, same_turn)
-  prove no_two(@qualifications, same_qualification)
-  prove no_two(@training, same_course)
-  prove no_two(@shed, same_job)
 }
 
 fn check_known(known: Set<Name>, name: Name, list: Str) {
@@ -137,11 +132,11 @@ pub fn Records.earned(self, name: Str) -> Hours {
 pub spec fn is_sound(records: Records) -> Bool {
   names_only_volunteers(records)
     and (every held in records.qualifications { held.from <= held.until })
-    and no_two(records.volunteers, same_person)
-    and no_two(records.turns, same_turn)
-    and no_two(records.qualifications, same_qualification)
-    and no_two(records.training, same_course)
-    and no_two(records.shed, same_job)
+    and records.volunteers.all_distinct(name => unicode.name_key(name))
+    and records.turns.all_distinct(turn => (turn.date, turn.name))
+    and records.qualifications.all_distinct(held => (held.name, held.engine, held.grade))
+    and records.training.all_distinct(need => (need.name, need.engine, need.grade))
+    and records.shed.all_distinct(work => (work.name, work.date, unicode.name_key(work.job)))
 }
 
 spec fn names_only_volunteers(records: Records) -> Bool {
@@ -149,26 +144,4 @@ spec fn names_only_volunteers(records: Records) -> Bool {
     and (every held in records.qualifications { records.volunteers.has(held.name) })
     and (every need in records.training { records.volunteers.has(need.name) })
     and (every work in records.shed { records.volunteers.has(work.name) })
-}
-
-spec fn no_two<T: Exact>(rows: [T], are_alike: fn(T, T) -> Bool) -> Bool {
-  every later in 0..rows.size {
-    every earlier in 0..later { not are_alike(rows[earlier], rows[later]) }
-  }
-}
-
-spec fn same_person(a: Name, b: Name) -> Bool { unicode.name_key(a) == unicode.name_key(b) }
-
-spec fn same_turn(a: Turn, b: Turn) -> Bool { a.date == b.date and a.name == b.name }
-
-spec fn same_qualification(a: Qualification, b: Qualification) -> Bool {
-  a.name == b.name and a.engine == b.engine and a.grade == b.grade
-}
-
-spec fn same_course(a: TrainingNeed, b: TrainingNeed) -> Bool {
-  a.name == b.name and a.engine == b.engine and a.grade == b.grade
-}
-
-spec fn same_job(a: ShedWork, b: ShedWork) -> Bool {
-  a.name == b.name and a.date == b.date and unicode.name_key(a.job) == unicode.name_key(b.job)
 }

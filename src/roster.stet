@@ -1,6 +1,6 @@
 // The library's entry point. `plan` turns the clerk's records into a roster, and uses no files.
 import ./crews { Crew, covers, may_work }
-import ./lapses { Renewal, Risk, lists_every_risk }
+import ./lapses { Renewal, Risk, are_earned, lists_every_risk }
 import ./ledger { Ledger, Refusal, all_are_volunteers, within_means }
 import ./planner
 import ./policy { Policy }
@@ -62,6 +62,21 @@ pub fn plan(records: Records, earlier: Ledger, policy: Policy) -> Roster fails M
 
   claim if succeeds {
     lists_every_risk(result.at_risk, records, result.ledger, policy)
+      and are_earned(result.renewals, records, result.ledger, policy)
+  }
+
+  // Nobody is warned twice about one qualification.
+  claim if succeeds {
+    result.at_risk.map(risk => risk.held).all_distinct(held => (held.name, held.engine, held.grade))
+  }
+
+  // No qualification runs out by the roster's last day without the clerk being told.
+  claim if succeeds {
+    every held in records.qualifications {
+      held.until > policy.last
+        or (any risk in result.at_risk { risk.held == held })
+        or (any renewal in result.renewals { renewal.held == held })
+    }
   }
 
   records.check()

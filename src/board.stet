@@ -134,8 +134,6 @@ fn booking(wishes: [Wish], wish: Size, seat: Seat) -> Booking {
 
 pub fn Board.is_fully_crewed(self) -> Bool { @days.all(day => day.is_fully_crewed()) }
 
-pub fn Board.uncrewed(self) -> List<Turn> { @days.flat_map(day => day.uncrewed) }
-
 pub fn Board.crews(self) -> List<Crew> {
   require @is_fully_crewed()
 

@@ -17,11 +17,7 @@ data Pool { qualified: List<Person>, instructors: List<Person> }
 
 pub type Duty { pub readonly turn: Turn, drivers: Pool, firemen: Pool }
 
-pub type Day {
-  pub readonly duties: List<Duty> = [],
-  pub readonly uncrewed: List<Turn> = [],
-  pub readonly bookings: List<Booking> = [],
-}
+pub type Day { pub readonly duties: List<Duty> = [], pub readonly bookings: List<Booking> = [] }
 
 // Takes on each turn that can be crewed together with those before it. `on_hand` has the
 // qualifications of those who are free that day.
@@ -31,10 +27,7 @@ pub fn Day.new(turns: [Turn], on_hand: [(Person, Qualification)]) -> Day {
     drivers = pool_for(turn, :driver, on_hand)
     firemen = pool_for(turn, :fireman, on_hand)
     day.duties.push(Duty { turn, drivers, firemen })
-    if not day.can_be_crewed() {
-      _ = day.duties.pop()
-      day.uncrewed.push(turn)
-    }
+    if not day.can_be_crewed() { _ = day.duties.pop() }
   }
 
   day

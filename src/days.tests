@@ -19,13 +19,13 @@ fn seat(person: Person, role: Role, duty: Size = 0) -> Booking {
 
 test "one person can't be a whole crew" {
   day = Day.new([turn(1, "Early")], [can(ann, :driver), can(ann, :fireman)])
-  expect day.duties.is_empty() and day.uncrewed == [turn(1, "Early")]
+  expect day.duties.is_empty()
 }
 
 test "a short-handed day runs its earlier turns, and passes over one that it can't crew" {
   turns = [turn(1, "Diner", "Manor"), turn(1, "Early"), turn(1, "Late")]
   day = Day.new(turns, [can(ann, :driver), can(bob, :fireman), can(cy, :fireman)])
-  expect day.uncrewed.map(each => each.name) == ["Diner", "Late"]
+  expect day.duties.map(duty => duty.turn.name) == ["Early"]
 }
 
 test "every turn runs if there's any way to crew them all" {
@@ -41,7 +41,7 @@ test "every turn runs if there's any way to crew them all" {
     ],
   )
 
-  expect day.uncrewed.is_empty()
+  expect day.duties.map(duty => duty.turn.name) == ["Early", "Diner"]
 }
 
 test "the only driver can't be booked to fire" {

@@ -169,19 +169,22 @@ fn can_fill(drawn: Records, turns: [Turn], at: Size, busy: [Text]) -> Bool {
 
 test "a turn has a crew exactly if it can be crewed along with the day's earlier turns" {
   for_each_roster((drawn, _, planned) => {
+    var left_out = List<Turn>()
     for number in 1..=4 {
       var running = List<Turn>()
       for duty in drawn.turns.filter(duty => duty.date == day(number)) {
         if can_fill(drawn, running + [duty], 0, []) {
           running.push(duty)
         } else {
-          expect planned.uncrewed.has(duty)
+          left_out.push(duty)
         }
       }
 
       expect planned.crews.map(crew => crew.turn).filter(duty => duty.date == day(number))
         == running
     }
+
+    expect planned.uncrewed == left_out
   })
 }
 

@@ -9,8 +9,6 @@ import ./policy { Policy }
 import ./records { Qualification, Records, Turn }
 import ./volunteers { Volunteer }
 
-pub data Proposal { crews: List<Crew>, uncrewed: List<Turn> }
-
 type Planner { people: List<Volunteer>, board: Board, requests: List<Request> = [] }
 
 // What a turn is wanted for. `course` is a position in the volunteer's courses.
@@ -20,7 +18,7 @@ type Aim = keep(Qualification) | learn(course: Size) | work
 data Request { person: Person, aim: Aim, reason: Reason, granted: Int = 0 }
 
 // Proposes crews for the roster's turns that don't have one yet.
-pub fn propose(records: Records, ledger: Ledger, policy: Policy) -> Proposal {
+pub fn propose(records: Records, ledger: Ledger, policy: Policy) -> List<Crew> {
   var planner = Planner.new(records, ledger, policy)
   planner.keep_qualifications(ledger, policy)
   planner.reward_shed_work(policy.price)
@@ -31,7 +29,7 @@ pub fn propose(records: Records, ledger: Ledger, policy: Policy) -> Proposal {
   while not planner.board.is_fully_crewed() { planner.share_spare_seats() }
   while planner.uphold_an_appeal() {}
 
-  Proposal { crews: planner.board.crews(), uncrewed: planner.board.uncrewed() }
+  planner.board.crews()
 }
 
 fn Planner.new(records: Records, ledger: Ledger, policy: Policy) -> Planner {

@@ -45,6 +45,14 @@ pub fn plan(records: Records, earlier: Ledger, policy: Policy) -> Roster fails M
     every crew in result.crews { may_work(crew, records) }
   }
 
+  // Each turn of the roster's days either has a crew or is listed as without one, and never both.
+  claim if succeeds {
+    is_permutation(
+      result.uncrewed,
+      records.turns.filter(turn => policy.includes(turn.date) and not has_crew(turn, result.crews)),
+    )
+  }
+
   // Earlier awards stand, and every new one is on the roster, so nobody pays for an unseen turn.
   claim if succeeds {
     result.ledger.crews.size >= earlier.crews.size
@@ -83,14 +91,14 @@ pub fn plan(records: Records, earlier: Ledger, policy: Policy) -> Roster fails M
   earlier.check_names(records)
   check_published(earlier, records, policy)
 
-  proposal = planner.propose(records, earlier, policy)
-  ledger = with_awards(earlier, proposal.crews, records, policy)
-  crews = ledger.crews.filter(crew => policy.includes(crew.turn.date))
+  ledger = with_awards(earlier, planner.propose(records, earlier, policy), records, policy)
+  crews =
+    ledger.crews.filter(crew => policy.includes(crew.turn.date)).sorted_by(crew => crew.turn.date)
   Roster {
     policy,
     ledger,
-    crews: crews.sorted_by(crew => crew.turn.date),
-    uncrewed: proposal.uncrewed,
+    crews,
+    uncrewed: uncrewed_turns(records, crews, policy),
     at_risk: lapses.risks(records, ledger, policy),
     renewals: lapses.renewals(records, ledger, policy),
     volunteers: volunteers.gather(records, ledger, policy),
@@ -128,6 +136,18 @@ fn check_published(ledger: Ledger, records: Records, policy: Policy) {
   }
 }
 
+fn uncrewed_turns(records: Records, crews: [Crew], policy: Policy) -> List<Turn> {
+  claim is_permutation(
+    result,
+    records.turns.filter(turn => policy.includes(turn.date) and not has_crew(turn, crews)),
+  )
+
+  crewed = Set.of(crews.map(crew => crew.turn))
+  records.turns
+    .filter(turn => policy.includes(turn.date) and not crewed.has(turn))
+    .sorted_by(turn => turn.date)
+}
+
 // Only a bug in the planner can make this panic.
 fn with_awards(earlier: Ledger, proposed: [Crew], records: Records, policy: Policy) -> Ledger {
   claim result.crews == earlier.crews + proposed
@@ -141,4 +161,8 @@ fn with_awards(earlier: Ledger, proposed: [Crew], records: Records, policy: Poli
   }
 
   ledger
+}
+
+spec fn has_crew(turn: Turn, crews: [Crew]) -> Bool {
+  any crew in crews { crew.turn == turn }
 }

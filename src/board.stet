@@ -1,6 +1,6 @@
 // All the days of a roster while it's being planned. The board knows where people fit, and the
 // planner knows who deserves a turn.
-import ./crews { Award, Crew, Reason, Trainee }
+import ./crews { Award, Crew, Price, Reason, Trainee, is_free_or, pays_only }
 import ./days { Booking, Day, Person, Role }
 import ./records { Grade, Name, Turn }
 
@@ -136,6 +136,11 @@ pub fn Board.is_fully_crewed(self) -> Bool { @days.all(day => day.is_fully_crewe
 
 pub fn Board.crews(self) -> List<Crew> {
   require @is_fully_crewed()
+  claim every price: Price {
+    if @asks_only(price) {
+      every crew in result { pays_only(crew, price) }
+    }
+  }
 
   var crews = List<Crew>()
   for day in @days {
@@ -160,4 +165,9 @@ fn Board.trainee(self, day: Day, duty: Size) -> Trainee? {
 fn Board.award(self, day: Day, duty: Size, role: Role) -> Award? {
   wish = @wishes[(try day.booked(duty, role)).wish]
   Award { name: wish.name, reason: wish.reason }
+}
+
+// No wish has any price but this one.
+pub spec fn Board.asks_only(self, price: Price) -> Bool {
+  every wish in @wishes { is_free_or(wish.reason, price) }
 }

@@ -126,6 +126,17 @@ spec fn price_paid(award: Award, name: Str) -> Hours {
   }
 }
 
+// Each seat on this crew is either free or costs exactly `price`.
+pub spec fn pays_only(crew: Crew, price: Price) -> Bool {
+  is_free_or(crew.driver.reason, price)
+    and is_free_or(crew.fireman.reason, price)
+    and (if crew.trainee is some(trainee) { is_free_or(trainee.award.reason, price) } else { true })
+}
+
+pub spec fn is_free_or(reason: Reason, price: Price) -> Bool {
+  if reason is :credit(charged) { charged == price } else { true }
+}
+
 pub spec fn may_work(crew: Crew, records: Records) -> Bool {
   records.turns.has(crew.turn)
     and crew.driver.name != crew.fireman.name

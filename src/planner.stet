@@ -1,7 +1,7 @@
 // Decides who gets a turn. It only proposes crews, and the ledger tests each one against the rules.
 import time { Date }
 import ./board { Board, Seat, Wish }
-import ./crews { Crew, Price, Reason, covers }
+import ./crews { Crew, Price, Reason, covers, is_free_or, pays_only }
 import ./days { Day, Person, Role }
 import ./lapses
 import ./ledger { Ledger }
@@ -9,7 +9,8 @@ import ./policy { Policy }
 import ./records { Qualification, Records, Turn }
 import ./volunteers { Volunteer }
 
-type Planner { people: List<Volunteer>, board: Board, requests: List<Request> = [] }
+type Planner { price: Price, people: List<Volunteer>, board: Board, requests: List<Request> = [] }
+  claim @board.asks_only(@price)
 
 // What a turn is wanted for. `course` is a position in the volunteer's courses.
 type Aim = keep(Qualification) | learn(course: Size) | work
@@ -19,9 +20,11 @@ data Request { person: Person, aim: Aim, reason: Reason, granted: Int = 0 }
 
 // Proposes crews for the roster's turns that don't have one yet.
 pub fn propose(records: Records, ledger: Ledger, policy: Policy) -> List<Crew> {
+  claim every crew in result { pays_only(crew, policy.price) }
+
   var planner = Planner.new(records, ledger, policy)
   planner.keep_qualifications(ledger, policy)
-  planner.reward_shed_work(policy.price)
+  planner.reward_shed_work()
   planner.place_trainees()
 
   // Somebody who left the queue may be needed after all, once others have been moved. Each pass
@@ -34,7 +37,11 @@ pub fn propose(records: Records, ledger: Ledger, policy: Policy) -> List<Crew> {
 
 fn Planner.new(records: Records, ledger: Ledger, policy: Policy) -> Planner {
   people = volunteers.gather(records, ledger, policy)
-  Planner { board: Board.new(open_days(records, ledger, policy, people)), people }
+  Planner {
+    price: policy.price,
+    board: Board.new(open_days(records, ledger, policy, people)),
+    people,
+  }
 }
 
 fn open_days(records: Records, ledger: Ledger, policy: Policy, people: [Volunteer]) -> List<Day> {
@@ -74,11 +81,11 @@ fn Planner.keep_qualifications(edit self, ledger: Ledger, policy: Policy) {
 }
 
 // A trainee's credit goes on their training before it goes on ordinary turns.
-fn Planner.reward_shed_work(edit self, price: Price) {
+fn Planner.reward_shed_work(edit self) {
   var queue = List<Size>()
   for person in 0..@people.size {
-    queue += @training_requests(person, :credit(price))
-    queue.push(@request(person, :work, :credit(price), @crew_seats(person)))
+    queue += @training_requests(person, :credit(@price))
+    queue.push(@request(person, :work, :credit(@price), @crew_seats(person)))
   }
 
   @serve(queue)
@@ -214,11 +221,15 @@ fn Planner.request(
   reason: Reason,
   take seats: List<Seat>,
 ) -> Size {
+  proved require is_free_or(reason, @price)
+
   @requests.push(Request { person, aim, reason })
   @board.add_wish(Wish { person, name: @people[person].name, reason, seats })
 }
 
 fn Planner.training_requests(edit self, person: Person, reason: Reason) -> List<Size> {
+  proved require is_free_or(reason, @price)
+
   var requests = List<Size>()
   for course, need in @people[person].courses.map(course => course.need) {
     seats = @free_seats(person, :trainee(need.grade), turn => turn.engine == need.engine)

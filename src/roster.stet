@@ -1,7 +1,7 @@
 // The library's entry point. `plan` turns the clerk's records into a roster, and uses no files.
-import ./crews { Crew, covers, may_work }
+import ./crews { Crew, covers, may_work, pays_only }
 import ./lapses { Renewal, Risk, are_earned, lists_every_risk }
-import ./ledger { Ledger, Refusal, all_are_volunteers, within_means }
+import ./ledger { Ledger, Refusal, all_are_volunteers, hours_left, within_means }
 import ./planner
 import ./policy { Policy }
 import ./records { Grade, Mistake, Name, Records, Turn, is_sound }
@@ -59,6 +59,19 @@ pub fn plan(records: Records, earlier: Ledger, policy: Policy) -> Roster fails M
       and result.ledger.crews[..earlier.crews.size] == earlier.crews
       and every crew in result.ledger.crews[earlier.crews.size..] {
         policy.includes(crew.turn.date)
+      }
+  }
+
+  // A new seat is either free or costs the clerk's price.
+  claim if succeeds {
+    every crew in result.ledger.crews[earlier.crews.size..] { pays_only(crew, policy.price) }
+  }
+
+  // Each volunteer is listed once, with the hours that they've earned less all that they've spent.
+  claim if succeeds {
+    is_permutation(result.volunteers.map(volunteer => volunteer.name), records.volunteers)
+      and every volunteer in result.volunteers {
+        volunteer.credit == hours_left(result.ledger.crews, records, volunteer.name)
       }
   }
 

@@ -1,9 +1,9 @@
 // The records and the ledger, gathered by volunteer.
 import time { Date }
 import ./crews { Crew, Reason }
-import ./ledger { Ledger }
+import ./ledger { Ledger, hours_left }
 import ./policy { Policy }
-import ./records { Hours, Name, Qualification, Records, TrainingNeed }
+import ./records { Hours, Name, Qualification, Records, TrainingNeed, is_sound }
 
 // How far a trainee has got. `rostered` counts the training turns that they've been awarded.
 pub data Course { need: TrainingNeed, rostered: Int }
@@ -21,9 +21,15 @@ pub data Volunteer {
 
 // Returns everyone in order of name. The records and the ledger may only name volunteers.
 pub fn gather(records: Records, ledger: Ledger, policy: Policy) -> List<Volunteer> {
-  var people = Map.of(records.volunteers.sorted(), name => {
-    (name, Volunteer { name, credit: ledger.balance(name, records) })
-  })
+  claim if is_sound(records) {
+    result.map(volunteer => volunteer.name) == records.volunteers.sorted()
+  }
+
+  claim every volunteer in result {
+    volunteer.credit == hours_left(ledger.crews, records, volunteer.name)
+  }
+
+  var people = Map.of(records.volunteers.sorted(), name => (name, Volunteer { name, credit: 0 }))
 
   for held in records.qualifications { people[held.name].qualifications.push(held) }
   for need in records.training {
@@ -45,7 +51,9 @@ pub fn gather(records: Records, ledger: Ledger, policy: Policy) -> List<Voluntee
     }
   }
 
-  people.values()
+  var gathered = people.values()
+  for edit person in gathered { person.credit = ledger.balance(person.name, records) }
+  gathered
 }
 
 fn is_lesson(crew: Crew, need: TrainingNeed) -> Bool {

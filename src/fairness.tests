@@ -1,85 +1,14 @@
-// Plans small, crowded railways that are drawn at random, and judges each roster by the rules in
-// NOTES.md. Nothing here calls the code's own tests of those rules.
-import random
+// Judges the rosters of drawn railways by the rules in NOTES.md. Nothing here calls the code's own
+// tests of those rules.
 import time
 import ./crews { Award, Crew }
 import ./ledger { Ledger }
-import ./policy { Policy }
-import ./records { Grade, Hours, Offer, Qualification, Records, TrainingNeed, Turn }
+import ./railways {
+  credit_left, draw_railway, everyone, for_each_roster, lessons_had, week, worker,
+}
+import ./records { Grade, Offer, Qualification, Records, Turn }
 import ./roster { Roster, plan }
-import ./samples { day, offer, qualified, shed_work, turn }
-
-const engines: List<Text> = ["Jinty", "Manor"]
-
-// The notice is short, so that it begins and ends among the running days.
-fn week() -> Policy { Policy { first: day(1), last: day(4), notice_days: 3 } }
-
-fn draw_railway(seed: Int) -> Records {
-  var rng = random.new(u64(seed)), drawn = Records {}
-  for number in 0..=4 {
-    for at in 0..rng.below(4) {
-      drawn.turns.push(turn(number, "T{at}", engines[rng.below(2)]))
-    }
-  }
-
-  for person in 0..3 + rng.below(10) {
-    name = "V{person}"
-    drawn.volunteers.push(name)
-    drawn.shed.push(shed_work(name, Hours(4 * rng.below(6))))
-    for number in 0..=4 {
-      if rng.below(4) > 0 { drawn.offers.push(offer(name, number)) }
-    }
-
-    for engine in engines {
-      for grade in Grade.all {
-        if rng.below(2) == 0 {
-          from = rng.below(6) - 3
-          until = from + rng.below(12)
-          drawn.qualifications.push(qualified(name, grade, engine, from, until, rng.below(3) == 0))
-        } else if rng.below(4) == 0 {
-          drawn.training.push(TrainingNeed { name, engine, grade, turns: rng.below(3) })
-        }
-      }
-    }
-  }
-
-  rng.shuffle(edit drawn.turns)
-  drawn
-}
-
-// Railways in which the board's search has missed a seat that only an appeal then won.
-const appeal_seeds: List<Int> = [4786, 7113, 19028, 96418]
-
-// Railways in which a trainee was once left behind, beside an empty seat and an instructor.
-const empty_seat_seeds: List<Int> = [29721, 55315, 94508, 108272, 110344]
-
-// Railways in which a trainee who could pay once had the last turn of their course for free.
-const free_lesson_seeds: List<Int> = [23882, 58128, 189984, 251202]
-
-// Some railways have already published a day before the week, and some a day inside it too.
-fn for_each_roster(judge: fn(Records, Ledger, Roster)) {
-  rare_seeds = appeal_seeds + empty_seat_seeds + free_lesson_seeds
-  for seed in rare_seeds + List.filled_by(1500, seed => seed) {
-    drawn = draw_railway(seed)
-    var earlier = Ledger.new()
-    for number in [0, 4][..seed % 3] {
-      earlier =
-        plan(drawn, earlier, Policy { ..week(), first: day(number), last: day(number) }).ledger
-    }
-
-    judge(drawn, earlier, plan(drawn, earlier, week()))
-  }
-}
-
-fn worker(crew: Crew, grade: Grade) -> Award {
-  if grade == :driver { crew.driver } else { crew.fireman }
-}
-
-fn everyone(crew: Crew) -> List<Award> {
-  var awards: List<Award> = [crew.driver, crew.fireman]
-  if crew.trainee is some(trainee) { awards.push(trainee.award) }
-  awards
-}
+import ./samples { day }
 
 fn holds(drawn: Records, name: Str, grade: Grade, duty: Turn, as_instructor: Bool = false) -> Bool {
   drawn.qualifications.any(held => {
@@ -93,19 +22,6 @@ fn turns_on(crews: [Crew], name: Str, date: time.Date) -> Int {
   crews
     .filter(crew => crew.turn.date == date)
     .sum(crew => everyone(crew).count(award => award.name == name))
-}
-
-fn credit_left(drawn: Records, crews: [Crew], name: Str) -> Hours {
-  var left: Hours = 0
-  for work in drawn.shed {
-    if work.name == name { left += work.hours }
-  }
-
-  for award in crews.flat_map(crew => everyone(crew)) {
-    if award.name == name and award.reason is :credit(price) { left -= price }
-  }
-
-  left
 }
 
 fn is_in_notice(duty: Turn, held: Qualification) -> Bool {
@@ -146,6 +62,8 @@ test "every roster keeps the rules on safety and credit" {
       expect volunteer.credit >= 0
       for course in volunteer.courses { expect course.rostered <= course.need.turns }
     }
+
+    for need in drawn.training { expect lessons_had(planned.ledger.crews, need) <= need.turns }
   })
 }
 
@@ -226,14 +144,6 @@ test "nobody who could pay has a spare seat or a lesson for free" {
         expect credit_left(drawn, planned.ledger.crews, award.name) < 8
       }
     }
-  })
-}
-
-fn lessons_had(crews: [Crew], need: TrainingNeed) -> Int {
-  crews.count(crew => {
-    crew.trainee is some(trainee)
-      and (trainee.award.name, crew.turn.engine, trainee.grade)
-        == (need.name, need.engine, need.grade)
   })
 }
 

@@ -30,6 +30,10 @@ fn is_in_notice(duty: Turn, held: Qualification) -> Bool {
     and 0 <= time.days_between(duty.date, held.until) < 3
 }
 
+fn would_count(crew: Crew, held: Qualification) -> Bool {
+  worker(crew, held.grade).name == held.name and is_in_notice(crew.turn, held)
+}
+
 fn is_free(drawn: Records, planned: Roster, name: Str, date: time.Date) -> Bool {
   drawn.offers.has(Offer { name, date }) and turns_on(planned.crews, name, date) == 0
 }
@@ -175,6 +179,22 @@ test "a qualification is kept by a turn that costs nothing" {
   })
 }
 
+test "a seat is given to stay qualified only if that qualification has no other turn" {
+  for_each_roster((drawn, earlier, planned) => {
+    for crew in planned.crews.filter(crew => not earlier.crews.has(crew)) {
+      for grade in Grade.all.filter(grade => worker(crew, grade).reason == :qualification) {
+        held =
+          drawn.qualifications.first_where(held => would_count(crew, held) and held.grade == grade)
+        expect held is some(kept) and planned.ledger.crews.all(other => {
+          other == crew
+            or not would_count(other, kept)
+            or (not earlier.crews.has(other) and worker(other, grade).reason != :qualification)
+        })
+      }
+    }
+  })
+}
+
 // The most of these qualifications that can each have a different seat, by trying every way.
 fn most_kept(drawn: Records, due: [Qualification], running: [Turn], taken: [(Turn, Grade)]) -> Int {
   held = due.first() else return 0
@@ -198,6 +218,13 @@ test "if everyone has just one qualification, as many are kept as possibly could
     planned = plan(drawn, Ledger.new(), week())
     running = planned.crews.map(crew => crew.turn)
     expect planned.renewals.size == most_kept(drawn, drawn.qualifications, running, [])
+
+    // Nor is one kept at the cost of another that lapses sooner.
+    for deadline in 1..=6 {
+      sooner = drawn.qualifications.filter(held => held.until <= day(deadline))
+      expect planned.renewals.count(renewal => sooner.has(renewal.held))
+        == most_kept(drawn, sooner, running, [])
+    }
   }
 }
 
@@ -216,6 +243,44 @@ test "the reserves are just those who are qualified, available and not working t
         expect reserves.all(
           each => each.is_instructor == holds(drawn, each.name, grade, duty, true)
         )
+      }
+    }
+  })
+}
+
+test "reserves are asked in order of risk, credit, turns and name" {
+  for_each_roster((drawn, _, planned) => {
+    for duty in drawn.turns.filter(duty => duty.date >= day(1)) {
+      for grade in Grade.all {
+        ranks = planned.reserves(duty, grade).map(reserve => {
+          name = reserve.name
+          risk = planned.at_risk.first_where(risk => {
+            risk.held.name == name and risk.held.grade == grade and is_in_notice(duty, risk.held)
+          })
+
+          if risk is some(helped) { return (helped.held.until, 0, 0, name) }
+          turns = planned.crews.count(crew => everyone(crew).any(award => award.name == name))
+          (day(1000), -credit_left(drawn, planned.ledger.crews, name).units, turns, name)
+        })
+
+        expect ranks.is_sorted()
+      }
+    }
+  })
+}
+
+test "each risk names what stood in its way" {
+  for_each_roster((drawn, _, planned) => {
+    for risk in planned.at_risk {
+      held = risk.held
+      chances = drawn.turns.filter(duty => duty.date >= day(1) and is_in_notice(duty, held))
+      has_offered =
+        chances.any(duty => drawn.offers.has(Offer { name: held.name, date: duty.date }))
+      expect match risk.obstacle {
+        :lapsed => held.until < day(1)
+        :no_turn => held.until >= day(1) and chances.is_empty()
+        :unavailable => not chances.is_empty() and not has_offered
+        :no_seat => has_offered
       }
     }
   })

@@ -69,6 +69,9 @@ test "an appeal wins a seat exactly if its need is greater, and only the winner 
   expect planner.people[winner].credit == if need == :credit { 0 } else { 8 }
   expect planner.people[winner].turns == 1
   expect planner.people[loser] == planner_for(railway()).people[loser]
+  expect planner.requests.all(
+    request => request.granted == if request.person == loser { 0 } else { 1 }
+  )
 }
 
 fn Planner.hear_appeals(edit self) -> Crew {
@@ -113,4 +116,17 @@ test "a trainee who can pay does so even for the last turn of their course" {
   _ = planner.training_requests(bob, :credit(8))
   expect planner.hear_appeals().trainee?.award == samples.paying("Bob", 8)
   expect planner.people[bob].credit == 0 and planner.people[bob].courses[0].rostered == 1
+}
+
+test "a trainee's appeal doesn't keep the instructor in a seat that a lapsing qualification needs" {
+  var records = railway()
+  records.qualifications[ann].is_instructor = true
+  records.training.push(TrainingNeed { name: "Bob", engine: "Jinty", grade: :driver, turns: 1 })
+  var planner = planner_for(records)
+  planner.seat(fay, :spare)
+  planner.seat(ann, :spare)
+  _ = planner.training_requests(bob, :credit(8))
+  _ = planner.ask(cy, :lapses_later)
+  crew = planner.hear_appeals()
+  expect crew.driver.name == "Cy" and crew.trainee is none
 }

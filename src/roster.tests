@@ -105,6 +105,21 @@ test "the qualification that lapses soonest comes first, and the other is report
   expect drivers(lapsing([1], 21, 20)) == "Bob" and risks(lapsing([1], 21, 20)) == "Ann no_seat"
 }
 
+test "a later lapse gives way even if somebody has to change days to make the room" {
+  var records = railway(
+    [turn(1, "Early"), turn(2, "Early")],
+    [
+      qualified("Ann", :driver, until: 30),
+      qualified("Bob", :driver, until: 10),
+      qualified("Cy", :driver, until: 20),
+      qualified("Fay", :fireman),
+    ],
+  )
+
+  records.offers.retain(each => each != offer("Ann", 2) and each != offer("Cy", 1))
+  expect drivers(records) == "Bob Cy" and risks(records) == "Ann no_seat"
+}
+
 test "a turn keeps a qualification only in its last 60 days" {
   expect drivers(lapsing([1], 1000, 60)) == "Bob"
   expect drivers(lapsing([1], 1000, 61)) == "Ann" and risks(lapsing([1], 1000, 61)) == "Bob no_turn"
@@ -153,6 +168,14 @@ fn spent(records: Records, name: Str, policy: Policy = june()) -> Hours {
 test "the most credit wins a turn, and only the winner pays" {
   records = Records { ..two_drivers([1]), shed: [shed_work("Ann", 8), shed_work("Bob", 9)] }
   expect drivers(records) == "Bob" and spent(records, "Bob") == 8 and spent(records, "Ann") == 0
+}
+
+test "the longest wait wins a paid turn only if the credit is equal" {
+  earlier = Ledger.restore([crew(turn(-2, "Early"), "Ann", "Fay")])
+  var records = Records { ..two_drivers([1]), shed: [shed_work("Ann", 8), shed_work("Bob", 8)] }
+  expect drivers(records, earlier) == "Bob"
+  records.shed.push(shed_work("Ann", 0.01, "ash pit"))
+  expect drivers(records, earlier) == "Ann"
 }
 
 test "credit buys turns until it runs out, on top of an even share of the spare seats" {
@@ -220,6 +243,12 @@ test "a trainee and a driver who can't teach are ranked by their credit" {
   var records = Records { ..with_learner(two_drivers([1]), turns: 1), shed: [shed_work("Ann", 8)] }
   expect drivers(records) == "Ann" and lessons(records).is_empty()
   records.shed.push(shed_work("Tom", 9))
+  expect lessons(records) == ["Tom with Bob"] and spent(records, "Tom") == 8
+}
+
+test "a trainee's credit goes on a lesson before an ordinary turn" {
+  var records = Records { ..with_learner(two_drivers([1]), turns: 1), shed: [shed_work("Tom", 8)] }
+  records.qualifications.push(qualified("Tom", :fireman))
   expect lessons(records) == ["Tom with Bob"] and spent(records, "Tom") == 8
 }
 

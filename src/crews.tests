@@ -55,6 +55,13 @@ test "the turn is on the timetable, and everyone has offered its day" {
     == "Cy isn't available"
 }
 
+test "a refusal names whoever is away" {
+  away = each("Ann", "Bob")
+  var records = railway()
+  records.offers.retain(offered => offered.name != away)
+  expect crew(turn(2, "Early"), "Ann", "Bob").fault(records) == :unavailable(away)
+}
+
 test "a crew charges only those who pay" {
   paid = Crew {
     ..crew(turn(2, "Early"), "Ann", "Bob"),

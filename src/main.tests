@@ -2,6 +2,7 @@
 import server/scenarios {
   CommandResult, check_all_or_nothing, check_concurrent, read_file, run_command, write_file,
 }
+import ./samples
 
 const demo = embed "../demo/"
 const draft_roster: [u8] = embed "../test/demo.out"
@@ -81,15 +82,38 @@ test "a later roster starts from the credit that's left" with scenarios {
   })
 }
 
+test "each roster's awards are saved, and a later one adds to them" with scenarios {
+  with_demo(() => {
+    var expected = Ledger.new()
+    records = sheets.read(file => read_file("demo/{file}") else panic("the demo has that file"))
+    for date in [samples.day(12), samples.day(5), samples.day(6)] {
+      expect run_command("publish demo {date} {date}").exit_code == 0
+      expected = roster.plan(records, expected, Policy { first: date, last: date }).ledger
+      expect read_file("demo/published.json") == archive.encode(expected).utf8_lossy()
+    }
+
+    expect expected.crews.size == 4
+  })
+}
+
 test "a damaged ledger is refused and left as it is" with scenarios {
   with_demo(() => {
     _ = run_command("publish {june}")
     (part, damage) = each(("]", ""), ("Cyril Webb", "Bob Okafor"), ("8.00", "-8.00"))
     replace_in("published.json", part, damage)
     damaged = read_file("demo/published.json")
-    outcome = run_command("publish {june}")
+    outcome = run_command(each("publish {june}", "plan {june}", "cancel demo 2027-06-05 Diner"))
     expect outcome.exit_code == 1 and outcome.stderr.contains("published.json is damaged")
     expect read_file("demo/published.json") == damaged
+  })
+}
+
+test "a ledger that's empty or can't be read isn't taken for a fresh start" with scenarios {
+  with_demo(() => {
+    write_file(each("demo/published.json", "demo/published.json/makes it a folder"), "")
+    outcome = run_command("{each("plan", "publish")} {june}")
+    expect outcome.exit_code == 1 and outcome.stdout == ""
+    expect outcome.stderr.contains("published.json")
   })
 }
 

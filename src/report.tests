@@ -29,6 +29,10 @@ fn printed_qualification(held: Qualification) -> Text {
   "{held.name} {held.engine} {held.grade.name} {held.until}"
 }
 
+test "a section with no rows says so" {
+  expect render(plan(Records {}, Ledger.new(), week())).contains("STILL AT RISK\nNone.\n")
+}
+
 test "the credit table shows somebody who's overdrawn, even if they spent nothing here" {
   past = Crew { turn: turn(-9, "Early"), driver: paying("Ann", 8), fireman: paying("Bob", 8) }
   corrected = Records {
@@ -125,6 +129,7 @@ test "the first reserves for each seat are named, with a warning if they can't t
 
     rows = rows_of(render(planned, 2), "RESERVES")
     expect rows.chunks(2).map(pair => pair.join(" ")).sorted() == expected.sorted()
+    expect rows.chunks(2).map(pair => pair[0].words().list()[1]).is_sorted()
   })
 }
 

@@ -28,6 +28,13 @@ test "sheets are read as a spreadsheet saves them" {
   }
 }
 
+test "only a yes makes somebody an instructor" {
+  answer = each("yes", "no", "")
+  sheet = sample("qualifications.csv").replace("yes", answer)
+  records = read(name => if name == "qualifications.csv" { sheet[..] } else { sample(name) })
+  expect records.qualifications[0].is_instructor == (answer == "yes")
+}
+
 test "a bad cell is refused with its file, line and column" {
   expect problem_with("turns.csv", "date,turn,engine\n2027-02-30,Early,Jinty\n")
     == "turns.csv: date: must be a date, such as 2026-01-02, on line 2"

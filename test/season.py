@@ -78,6 +78,7 @@ for crew in crews:
         assert shift in offered and shift not in working, crew
         working.add(shift)
         if isinstance(award["reason"], dict):
+            assert award["reason"]["credit"] == 8, crew
             credit[award["name"]] -= award["reason"]["credit"]
 
 assert min(credit.values()) >= 0
@@ -85,3 +86,9 @@ printed = [line.rsplit(None, 2) for line in roster.split("SHED CREDIT IN HOURS\n
 assert +Counter({name: Decimal(left) for name, _, left in printed}) == +credit
 
 assert run("publish", ".", day(0), day(364)) == roster and published() == crews
+
+if os.path.exists("/dev/full"):
+    with open("/dev/full", "w") as full:
+        command = [os.environ["PROGRAM"], "plan", ".", day(0), day(0)]
+        lost = subprocess.run(command, stdout=full, stderr=subprocess.PIPE, text=True)
+    assert lost.returncode == 3 and "output was lost" in lost.stderr, lost

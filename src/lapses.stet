@@ -59,7 +59,7 @@ pub fn risks(records: Records, ledger: Ledger, policy: Policy) -> List<Risk> {
 pub fn renewals(records: Records, ledger: Ledger, policy: Policy) -> List<Renewal> {
   claim are_earned(result, records, ledger, policy)
   claim every held in records.qualifications {
-    if is_due(held, policy) and not is_at_risk(held, ledger, policy) {
+    if is_running_out(held, policy) and not is_at_risk(held, ledger, policy) {
       any renewal in result { renewal.held == held }
     }
   }
@@ -101,7 +101,7 @@ pub spec fn lists_every_risk(
   )
 }
 
-// Each renewal names a qualification in the records, and an awarded turn that keeps it.
+// Each renewal names a row of the records that's running out, and an awarded turn that keeps it.
 pub spec fn are_earned(
   listed: [Renewal],
   records: Records,
@@ -109,16 +109,21 @@ pub spec fn are_earned(
   policy: Policy,
 ) -> Bool {
   every renewal in listed {
-    records.qualifications.has(renewal.held) and any crew in ledger.crews {
-      crew.turn == renewal.turn and keeps(crew, renewal.held, policy)
-    }
+    records.qualifications.has(renewal.held)
+      and is_running_out(renewal.held, policy)
+      and any crew in ledger.crews {
+        crew.turn == renewal.turn and keeps(crew, renewal.held, policy)
+      }
   }
 }
 
 pub spec fn is_at_risk(held: Qualification, ledger: Ledger, policy: Policy) -> Bool {
+  is_running_out(held, policy) and every crew in ledger.crews { not keeps(crew, held, policy) }
+}
+
+spec fn is_running_out(held: Qualification, policy: Policy) -> Bool {
   held.from <= policy.last
     and Int(held.until.day_number()) < Int(policy.last.day_number()) + policy.notice_days
-    and every crew in ledger.crews { not keeps(crew, held, policy) }
 }
 
 spec fn keeps(crew: Crew, held: Qualification, policy: Policy) -> Bool {

@@ -146,6 +146,11 @@ test "a turn on an earlier roster keeps a qualification, and the clerk is remind
   expect roster.renewals.map(renewal => renewal.turn) == [turn(-3, "Early")]
 }
 
+test "a turn that's published far ahead doesn't bring its reminder forward" {
+  ahead = Ledger.restore([crew(turn(95, "Early"), "Bob", "Fay")])
+  expect plan(lapsing([1], 1000, 100), ahead, june()).renewals.is_empty()
+}
+
 test "each risk says what stood in the way" {
   var records = lapsing([1], 20, 0)
   records.offers.retain(each => each.name != "Ann")

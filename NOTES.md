@@ -29,13 +29,16 @@ SPEC.md is a short brief, so these were decided without the owner.
 - A trainee spends credit on training turns before ordinary ones, and so can claim an instructor's
   seat ahead of people with less credit. A trainee with too little credit rides for free, if an
   instructor already has the seat or it's still open.
+- A trainee who's free, with turns left on their course, isn't left behind while a new crew has an
+  instructor for them and no trainee.
 - Training and spare seats go to whoever has the fewest free turns on this roster, then the fewest
   turns, the longest wait and the most credit. A tie that's left goes by name.
 - A turn has both a driver and a fireman, or no crew at all. It carries at most one trainee.
 - A driver's qualification doesn't allow firing. Each grade on each engine has one row, and both of
   its dates are included.
 - Every published training turn counts toward that course, and none is given beyond its length.
-- A qualification that has lapsed stays on the at-risk list until its row is changed or removed.
+- A qualification that has lapsed stays on the at-risk list until its row is changed or removed. If
+  it had a turn that keeps it, it stays on the list to renew instead.
 - Reserves are qualified, available and have no turn that day. Those at risk whom the turn would
   help come first, then the most credit, then the fewest turns. Being a reserve costs nothing, and
   one person may be a reserve for several seats. A swap on the day isn't recorded.

@@ -78,21 +78,42 @@ program stops without a roster if one fails. It's proved that no roster gets pas
 - No turn is awarded twice, earlier awards stand, and every new charge is for a seat on the roster.
 - Nobody is charged beyond the shed hours that they've earned.
 
-**Proved.**
+**Proved,** for every call that returns.
 
-- An award adds its charges once, and a refused one changes nothing.
-- Canceling a turn refunds just what it charged, and keeps every other crew.
-- A qualification is in the roster's at-risk list exactly if it needs a turn and has none.
+- A roster is refused exactly if the records have a repeated row, an unknown name or a qualification
+  that ends before it starts, if they lack somebody who's in the ledger, or if they no longer allow
+  a crew that's published for its days. A day that's offered twice isn't a mistake.
+- Each turn of the roster's days either has a crew or is listed as without one, and never both.
+- A new seat is either free or costs the clerk's price. Which seats are free is only tested.
+- The roster has each volunteer once, and their credit is the hours that they've earned less all
+  that the ledger has charged them.
+- The ledger accepts a crew exactly if its turn is on the timetable and it passes the checks above.
+  An award adds its charges once, and a refused one changes nothing.
+- Canceling a turn removes its crew, refunds just what it charged, and changes nothing else.
+- The at-risk list has each qualification in the records that needs a turn and has none. It has each
+  one once, and nothing else.
+- A qualification that runs out by the roster's last day is either on that list, or is listed for
+  renewal with an awarded turn that keeps it.
+- An appeal, the planner's last step, ranks two needs in the order at the top of this page. That the
+  greater need then gets the seat is only tested.
 - The `plan` command writes no file.
 
-**Only tested.** That the planner finds crews, who gets which seat and at what price, the reserves,
-training progress, reading the sheets, saving the ledger and the printed text. The tests judge 1,500
-random railways against plain models, and try crashes and simultaneous runs on `publish` and
-`cancel`.
+But for the last, these proofs begin at the records and the ledger in memory, and end at the
+`Roster` or the ledger that comes back. They don't say that the planner always finishes, or that it
+never proposes a crew that stops the program.
+
+**Only tested.** That the planner finds crews, who gets which seat and who pays, the reserves,
+training progress, the reason given for a risk, reading the sheets, saving the ledger and the
+printed text. The tests judge 1,500 random railways against plain models, check each one's printed
+tables and saved ledger, and try crashes and simultaneous runs on `publish` and `cancel`.
 
 The search for seats isn't exhaustive. Where people hold several qualifications, some elaborate
-reshuffle might keep one more. The tests do show that nobody stays at risk while a seat that they
-could simply take goes to a lesser need.
+reshuffle might keep one more. On the random railways, the tests do show that:
+
+- nobody stays at risk while a seat that they could simply take goes to a lesser need;
+- no trainee who's free and has turns left stays behind while a new crew has their instructor and no
+  trainee;
+- nobody who could still pay has a new spare seat or lesson for free.
 
 With 500 volunteers and six turns every day, a month takes about a second to plan, and a whole year
 under 20 seconds.

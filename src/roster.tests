@@ -284,3 +284,63 @@ test "reserves who are at risk come first, and then those with more credit" {
     == ["Ed", "Di", "Cy", "Bob"]
   expect roster.reserves(turn(1, "Early"), :fireman).is_empty()
 }
+
+// Takes back the offers of these people on these days.
+fn without_offers(take records: Records, away: [(Str, Int)]) -> Records {
+  for (name, number) in away { records.offers.retain(each => each != offer(name, number)) }
+  records
+}
+
+test "every qualification is kept, even if several people have to change seats at once" {
+  records = railway(
+    [turn(2, "Early"), turn(3, "Early"), turn(4, "Early")],
+    [
+      qualified("Ann", :driver, until: 51),
+      qualified("Ann", :fireman, until: 51),
+      qualified("Bob", :fireman, until: 62),
+      qualified("Cy", :driver, until: 7),
+      qualified("Di", :driver, until: 8),
+      qualified("Di", :fireman, until: 8),
+      qualified("Ed", :fireman),
+    ],
+  )
+
+  away = [("Ann", 4), ("Bob", 2), ("Bob", 3), ("Cy", 3), ("Di", 2), ("Ed", 3), ("Ed", 4)]
+  expect risks(without_offers(records, away)) == ""
+}
+
+test "credit buys a second turn, even if the first has to move to make room" {
+  var records = railway(
+    [turn(1, "Early", "Manor"), turn(3, "Early", "Manor"), turn(3, "Late")],
+    [
+      qualified("Ann", :fireman),
+      qualified("Ann", :driver, "Manor"),
+      qualified("Bob", :fireman, "Manor"),
+      qualified("Cy", :driver),
+      qualified("Di", :driver, "Manor", until: 16),
+      qualified("Ed", :fireman),
+    ],
+  )
+
+  records.shed = [shed_work("Ann", 16)]
+  expect spent(records, "Ann") == 16 and risks(records) == ""
+}
+
+test "nobody has a second spare seat that somebody with none could take" {
+  var records = railway(
+    [turn(1, "Early"), turn(1, "Late", "Manor"), turn(3, "Early")],
+    [
+      qualified("Ann", :fireman),
+      qualified("Ann", :driver, "Manor"),
+      qualified("Bob", :driver),
+      qualified("Bob", :driver, "Manor"),
+      qualified("Cy", :driver),
+      qualified("Di", :fireman, "Manor"),
+      qualified("Ed", :fireman),
+    ],
+  )
+
+  records.shed = [shed_work("Ann", 8), shed_work("Ed", 4)]
+  roster = plan(without_offers(records, [("Cy", 3)]), Ledger.new(), june())
+  expect roster.volunteers.map(volunteer => volunteer.unpaid_turns) == [1, 1, 1, 1, 1]
+}

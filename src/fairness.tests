@@ -4,19 +4,11 @@ import time
 import ./crews { Award, Crew }
 import ./ledger { Ledger }
 import ./railways {
-  credit_left, draw_railway, everyone, for_each_roster, lessons_had, week, worker,
+  credit_left, draw_railway, everyone, for_each_roster, holds, lessons_had, week, worker,
 }
 import ./records { Grade, Offer, Qualification, Records, Turn }
 import ./roster { Roster, plan }
 import ./samples { day }
-
-fn holds(drawn: Records, name: Str, grade: Grade, duty: Turn, as_instructor: Bool = false) -> Bool {
-  drawn.qualifications.any(held => {
-    (held.name, held.grade, held.engine) == (name, grade, duty.engine)
-      and held.from <= duty.date <= held.until
-      and (held.is_instructor or not as_instructor)
-  })
-}
 
 fn turns_on(crews: [Crew], name: Str, date: time.Date) -> Int {
   crews

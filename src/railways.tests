@@ -3,7 +3,7 @@ import random
 import ./crews { Award, Crew }
 import ./ledger { Ledger }
 import ./policy { Policy }
-import ./records { Grade, Hours, Records, TrainingNeed }
+import ./records { Grade, Hours, Records, TrainingNeed, Turn }
 import ./roster { Roster, plan }
 import ./samples { day, offer, qualified, shed_work, turn }
 
@@ -67,6 +67,20 @@ pub fn for_each_roster(judge: fn(Records, Ledger, Roster)) {
 
     judge(drawn, earlier, plan(drawn, earlier, week()))
   }
+}
+
+pub fn holds(
+  drawn: Records,
+  name: Str,
+  grade: Grade,
+  duty: Turn,
+  as_instructor: Bool = false,
+) -> Bool {
+  drawn.qualifications.any(held => {
+    (held.name, held.grade, held.engine) == (name, grade, duty.engine)
+      and held.from <= duty.date <= held.until
+      and (held.is_instructor or not as_instructor)
+  })
 }
 
 pub fn worker(crew: Crew, grade: Grade) -> Award {

@@ -1,0 +1,190 @@
+// Judges the order of need against every roster that could have been made, by trying them all.
+import random
+import time { Date }
+import ./crews { Award, Reason }
+import ./ledger { Ledger }
+import ./policy { Policy }
+import ./railways { credit_left, everyone, holds, lessons_had, worker }
+import ./records { Grade, Hours, Offer, Qualification, Records, TrainingNeed, Turn }
+import ./roster { Roster, plan }
+import ./samples { day, offer, qualified, shed_work, turn }
+
+// A few people who each hold several qualifications, so that one's seat depends on another's.
+fn draw_club(seed: Int) -> Records {
+  var rng = random.new(u64(seed)), drawn = Records {}
+  engines: List<Text> = ["Jinty", "Manor"]
+  for number in 1..=3 {
+    for at in 0..=rng.below(2) {
+      drawn.turns.push(turn(number, "T{at}", engines[rng.below(2)]))
+    }
+  }
+
+  for person in 0..4 + rng.below(4) {
+    name = "V{person}"
+    drawn.volunteers.push(name)
+    drawn.shed.push(shed_work(name, Hours(4 * rng.below(5))))
+    for number in 1..=3 {
+      if rng.below(4) > 0 { drawn.offers.push(offer(name, number)) }
+    }
+
+    for engine in engines {
+      for grade in Grade.all {
+        if rng.below(3) > 0 {
+          until = rng.below(150)
+          drawn.qualifications.push(qualified(name, grade, engine, -9, until, rng.below(3) == 0))
+        } else if rng.below(4) == 0 {
+          drawn.training.push(TrainingNeed { name, engine, grade, turns: 1 + rng.below(2) })
+        }
+      }
+    }
+  }
+
+  drawn
+}
+
+fn for_each_club(judge: fn(Records, Roster)) {
+  for seed in 0..1500 {
+    drawn = draw_club(seed)
+    judge(drawn, plan(drawn, Ledger.new(), Policy { first: day(1), last: day(3) }))
+  }
+}
+
+// Somebody working a grade on a turn, or else learning it.
+data Place { name: Text, duty: Turn, grade: Grade, is_lesson: Bool = false }
+
+// Any one of `places` would meet this need. A lower rank is a greater need.
+data Need { rank: (Int, Date), places: List<Place> }
+
+fn rank_of(reason: Reason) -> Int {
+  match reason {
+    :qualification => 1
+    :credit(_) => 2
+    :training => 3
+    :spare => 4
+  }
+}
+
+fn offered_turns(drawn: Records, planned: Roster, name: Str) -> List<Turn> {
+  planned.crews
+    .map(crew => crew.turn)
+    .filter(duty => drawn.offers.has(Offer { name, date: duty.date }))
+}
+
+fn to_work(drawn: Records, planned: Roster, award: Award) -> Need {
+  places = Grade.all.flat_map(grade => {
+    offered_turns(drawn, planned, award.name)
+      .filter(duty => holds(drawn, award.name, grade, duty))
+      .map(duty => Place { name: award.name, duty, grade })
+  })
+
+  Need { rank: (rank_of(award.reason), day(0)), places }
+}
+
+fn to_keep(drawn: Records, planned: Roster, held: Qualification) -> Need {
+  places = offered_turns(drawn, planned, held.name)
+    .filter(
+      duty => duty.engine == held.engine and 0 <= time.days_between(duty.date, held.until) < 60
+    )
+    .map(duty => Place { name: held.name, duty, grade: held.grade })
+  Need { rank: (rank_of(:qualification), held.until), places }
+}
+
+fn to_learn(drawn: Records, planned: Roster, award: Award, engine: Str, grade: Grade) -> Need {
+  places = offered_turns(drawn, planned, award.name)
+    .filter(duty => duty.engine == engine)
+    .map(duty => Place { name: award.name, duty, grade, is_lesson: true })
+  Need { rank: (rank_of(award.reason), day(0)), places }
+}
+
+fn needs_met(drawn: Records, planned: Roster) -> List<Need> {
+  var needs = planned.renewals.map(renewal => to_keep(drawn, planned, renewal.held))
+  for crew in planned.crews {
+    for award in [crew.driver, crew.fireman] {
+      if award.reason is :credit(_) { needs.push(to_work(drawn, planned, award)) }
+    }
+
+    if crew.trainee is some(trainee) {
+      needs.push(to_learn(drawn, planned, trainee.award, crew.turn.engine, trainee.grade))
+    }
+  }
+
+  needs
+}
+
+fn needs_left(drawn: Records, planned: Roster) -> List<Need> {
+  var needs = planned.at_risk.map(risk => to_keep(drawn, planned, risk.held))
+  payers = drawn.volunteers.filter(name => credit_left(drawn, planned.crews, name) >= 8)
+  for name in payers { needs.push(to_work(drawn, planned, samples.paying(name, 8))) }
+  for course in drawn.training {
+    if lessons_had(planned.crews, course) == course.turns { continue }
+    reason: Reason = if payers.has(course.name) { :credit(8) } else { :training }
+    award = Award { name: course.name, reason }
+    needs.push(to_learn(drawn, planned, award, course.engine, course.grade))
+  }
+
+  needs
+}
+
+fn collide(a: Place, b: Place) -> Bool {
+  (a.name == b.name and a.duty.date == b.duty.date)
+    or (a.duty == b.duty and a.is_lesson == b.is_lesson and (a.is_lesson or a.grade == b.grade))
+}
+
+// Whether these turns' seats from `at` on can all be filled, around the places that are taken.
+fn can_crew(drawn: Records, turns: [Turn], at: Size, taken: [Place]) -> Bool {
+  duty = turns.get(at / 2) else return true
+  grade = Grade.all[at % 2]
+  must_teach = taken.any(place => place.is_lesson and place.duty == duty and place.grade == grade)
+  drawn.volunteers.any(name => {
+    place = Place { name, duty, grade }
+    taken.all(other => other == place or not collide(other, place))
+      and drawn.offers.has(Offer { name, date: duty.date })
+      and holds(drawn, name, grade, duty, must_teach)
+      and can_crew(drawn, turns, at + 1, taken + [place])
+  })
+}
+
+// Whether some roster that runs the same turns meets all of these needs.
+fn can_meet(drawn: Records, running: [Turn], needs: [Need], taken: [Place]) -> Bool {
+  need = needs.first() else return true
+  need.places.any(place => {
+    not taken.any(other => collide(other, place))
+      and can_crew(drawn, running.filter(duty => duty.date == place.duty.date), 0, taken + [place])
+      and can_meet(drawn, running, needs[1..], taken + [place])
+  })
+}
+
+test "a need goes unmet only if no roster could meet it beside the equal and greater ones" {
+  for_each_club((drawn, planned) => {
+    running = planned.crews.map(crew => crew.turn)
+    met = needs_met(drawn, planned)
+    expect can_meet(drawn, running, met, [])
+    for unmet in needs_left(drawn, planned) {
+      needs = [unmet] + met.filter(need => need.rank <= unmet.rank)
+      expect not can_meet(drawn, running, needs.sorted_by(need => need.places.size), [])
+    }
+  })
+}
+
+fn free_turns(planned: Roster, name: Str) -> Int {
+  awards = planned.crews.flat_map(crew => everyone(crew))
+  awards.count(award => award.name == name and award.reason is not :credit(_))
+}
+
+test "no roster could give a spare seat to somebody with two fewer free turns than its holder" {
+  for_each_club((drawn, planned) => {
+    running = planned.crews.map(crew => crew.turn)
+    spares = planned.crews
+      .flat_map(crew => Grade.all.map(grade => worker(crew, grade)))
+      .filter(award => award.reason == :spare)
+
+    for at, spare in spares {
+      others = (spares[..at] + spares[at + 1..]).map(award => to_work(drawn, planned, award))
+      for name in drawn.volunteers {
+        if free_turns(planned, name) > free_turns(planned, spare.name) - 2 { continue }
+        needs = [to_work(drawn, planned, samples.free(name))] + needs_met(drawn, planned) + others
+        expect not can_meet(drawn, running, needs.sorted_by(need => need.places.size), [])
+      }
+    }
+  })
+}

@@ -107,8 +107,15 @@ training progress, the reason given for a risk, reading the sheets, saving the l
 printed text. The tests judge 1,500 random railways against plain models, check each one's printed
 tables and saved ledger, and try crashes and simultaneous runs on `publish` and `cancel`.
 
-The search for seats isn't exhaustive. Where people hold several qualifications, some elaborate
-reshuffle might keep one more. On the random railways, the tests do show that:
+Before the planner turns somebody down, it tries ways to reshuffle everyone who has a seat, from the
+shortest to the longest. It gives up after a fixed number of tries, so on a large or crowded railway
+it can still miss one. On 1,500 clubs of up to seven people, the tests compare it with every
+possible roster, and show that:
+
+- no need goes unmet if it could be met beside all the equal and greater ones;
+- no spare seat could go to somebody who has two fewer free turns than its holder.
+
+On the other random railways, they show that:
 
 - nobody stays at risk while a seat that they could simply take goes to a lesser need;
 - no trainee who's free and has turns left stays behind while a new crew has their instructor and no

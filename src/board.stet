@@ -18,6 +18,17 @@ data Change { day: Size, before: List<Booking> }
 // A wish that's looking for a seat. The journal had `start` changes before it lost its last one.
 data Link { wish: Size, start: Size, seats_tried: Size = 0 }
 
+// The state of a search through every reshuffle. It doesn't move the same booking twice, so
+// `settled` has the day and the person of each one that it has made.
+data Reshuffle {
+  tries_left: Int,
+  settled: List<(Size, Person)> = [],
+  wants_more_moves: Bool = true,
+}
+
+// Trying every reshuffle could take years, so the wishes have equal shares of this many tries.
+const reshuffle_tries = 500_000
+
 pub fn Board.new(take days: List<Day>) -> Board { Board { days } }
 
 // Returns the seats in this role on the turns that will run and that pass `suits`, earliest first.
@@ -42,7 +53,9 @@ pub fn Board.add_wish(edit self, take wish: Wish) -> Size {
 // only to seats that meet their wishes too, so a wish that's been granted stays granted.
 pub fn Board.grant(edit self, wish: Size) -> Bool {
   var journal = List<Change>()
-  @seat_directly(wish, edit journal) or @seat_by_moving_others(wish, edit journal)
+  if @seat_directly(wish, edit journal) { return true }
+  if not @leads_to_empty_seat(wish) { return false }
+  @seat_by_moving_others(wish, edit journal) or @seat_by_reshuffling(wish)
 }
 
 // As `grant`, but it moves nobody.
@@ -57,6 +70,20 @@ fn Board.seat_directly(edit self, wish: Size, edit journal: List<Change>) -> Boo
     if day.book(booking(@wishes, wish, seat)) {
       journal.push(Change { day: seat.day, before: copy day.bookings[..day.bookings.size - 1] })
       return true
+    }
+  }
+
+  false
+}
+
+// Whether an empty seat would suit this wish, or one that holds a seat that would, and so on. If
+// not, no search could succeed.
+fn Board.leads_to_empty_seat(self, wish: Size) -> Bool {
+  var reached = Set.of([wish]), waiting: List<Size> = [wish]
+  while waiting.pop() is some(next) {
+    for seat in @wishes[next].seats {
+      holder = @days[seat.day].booked(seat.duty, seat.role) else return true
+      if reached.add(holder.wish) { waiting.push(holder.wish) }
     }
   }
 
@@ -84,7 +111,7 @@ fn Board.seat_by_moving_others(edit self, wish: Size, edit journal: List<Change>
 
     start = journal.size
     before = copy @days[seat.day].bookings
-    displaced = @days[seat.day].book_over(wanted) else continue
+    displaced = @days[seat.day].book_over(wanted, _ => false) else continue
     journal.push(Change { day: seat.day, before })
 
     var unseated = List<Size>()
@@ -103,6 +130,51 @@ fn Board.seat_by_moving_others(edit self, wish: Size, edit journal: List<Change>
       }
       else => @undo(edit journal, start)
     }
+  }
+
+  false
+}
+
+// Finds what a chain can't, such as two people who both have to move. It tries short reshuffles
+// first, and misses one only if it runs out of tries.
+fn Board.seat_by_reshuffling(edit self, wish: Size) -> Bool {
+  var search = Reshuffle { tries_left: reshuffle_tries / @wishes.size }, moves = 1
+  while search.wants_more_moves {
+    search.wants_more_moves = false
+    moves += 1
+    if @reseat([wish], moves, edit search) { return true }
+  }
+
+  false
+}
+
+// Seats all these wishes, and any that they displace, in at most `moves` bookings. Otherwise it
+// returns false and changes nothing.
+fn Board.reseat(edit self, unseated: [Size], moves: Int, edit search: Reshuffle) -> Bool {
+  wish = unseated.first() else return true
+  if unseated.size > moves {
+    search.wants_more_moves = true
+    return false
+  }
+
+  for seat in copy @wishes[wish].seats {
+    if search.tries_left == 0 { return false }
+    search.tries_left -= 1
+
+    wanted = booking(@wishes, wish, seat)
+    before = copy @days[seat.day].bookings
+    displaced = @days[seat.day].book_over(
+      wanted,
+      other => search.settled.has((seat.day, other.person)),
+    ) else continue
+
+    search.settled.push((seat.day, wanted.person))
+    rest = unseated[1..] + displaced.map(other => other.wish)
+    hardest_first = rest.sorted_by(other => @wishes[other].seats.size)
+    if @reseat(hardest_first, moves - 1, edit search) { return true }
+
+    _ = search.settled.pop()
+    @days[seat.day].restore(before)
   }
 
   false

@@ -61,22 +61,33 @@ pub fn Day.book(edit self, booking: Booking) -> Bool {
 }
 
 // Makes a booking at others' expense, and returns the bookings that it displaced. Those are the
-// ones that clash with it, and perhaps one more, whose person is now needed in another seat. If
-// that isn't enough, it returns none and changes nothing.
-pub fn Day.book_over(edit self, booking: Booking) -> List<Booking>? {
-  before = copy @bookings
-  displaced = before.filter(other => @clash(booking, other))
-  @bookings = before.filter(other => not @clash(booking, other)) + [booking]
-  if @can_be_crewed() { return displaced }
+// ones that clash with it, and any whose people are now needed in other seats. If it doesn't fit
+// beside the bookings that pass `must_stay`, it returns none and changes nothing.
+pub fn Day.book_over(
+  edit self,
+  booking: Booking,
+  must_stay: fn(Booking) -> Bool,
+) -> List<Booking>? {
+  if @clashes_with(booking, must_stay) { return none }
 
-  for at in 0..@bookings.size - 1 {
-    other = @bookings.remove(at)
-    if @can_be_crewed() { return displaced + [other] }
-    @bookings.insert(at, other)
+  before = copy @bookings
+  var displaced = before.filter(other => @clash(booking, other))
+  @bookings = before.filter(other => not @clash(booking, other))
+  if @book(booking) { return displaced }
+
+  // Somebody is needed in another seat. So all who may move make way, and return if they still fit.
+  movable = @bookings.filter(other => not must_stay(other))
+  @bookings.retain(must_stay)
+  if not @book(booking) {
+    @bookings = before
+    return none
   }
 
-  @bookings = before
-  none
+  for other in movable {
+    if not @book(other) { displaced.push(other) }
+  }
+
+  displaced
 }
 
 // Gives a booked seat to somebody else, if that disturbs nobody but its holder.

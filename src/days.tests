@@ -75,8 +75,8 @@ test "booking over others displaces the seat's holder, and whoever is then neede
   )
 
   expect day.book(seat(ann, :crew(:driver)))
-  expect day.book_over(seat(bob, :crew(:driver))) == [seat(ann, :crew(:driver))]
-  expect day.book_over(seat(di, :trainee(:fireman))) is none
+  expect day.book_over(seat(bob, :crew(:driver)), _ => false) == [seat(ann, :crew(:driver))]
+  expect day.book_over(seat(di, :trainee(:fireman)), _ => false) is none
   expect day.bookings == [seat(bob, :crew(:driver))]
 
   // Ann and Bob are the only drivers of the two turns besides Cy, so they can't both fire.
@@ -93,5 +93,8 @@ test "booking over others displaces the seat's holder, and whoever is then neede
   )
 
   expect busy.book(seat(ann, :crew(:fireman)))
-  expect busy.book_over(seat(bob, :crew(:fireman), duty: 1)) == [seat(ann, :crew(:fireman))]
+  expect busy.book_over(seat(bob, :crew(:fireman), duty: each(0, 1)), _ => true) is none
+  expect busy.bookings == [seat(ann, :crew(:fireman))]
+  expect busy.book_over(seat(bob, :crew(:fireman), duty: 1), _ => false)
+    == [seat(ann, :crew(:fireman))]
 }

@@ -118,7 +118,7 @@ fn Planner.serve(edit self, take queue: List<Size>) {
   }
 }
 
-// The board's search can miss a way to seat somebody, which later moves then open up. So once every
+// The board's search can give up on somebody whom later moves then make room for. So once every
 // turn is crewed, a request may take an empty trainee's seat, or any seat from a weaker request.
 // Each appeal fills a seat or makes its claim stronger, so they come to an end.
 fn Planner.uphold_an_appeal(edit self) -> Bool {

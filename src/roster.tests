@@ -151,6 +151,21 @@ test "a turn that's published far ahead doesn't bring its reminder forward" {
   expect plan(lapsing([1], 1000, 100), ahead, june()).renewals.is_empty()
 }
 
+test "a later turn that can no longer be worked doesn't keep a qualification" {
+  var records = lapsing([1, 35], 1000, 40)
+  ahead = Ledger.restore([crew(turn(35, "Early"), "Bob", "Fay")])
+  expect drivers(records, ahead) == "Ann" and risks(records, ahead) == ""
+
+  match each(0, 1, 2) {
+    0 => records.turns = [turn(1, "Early")]
+    1 => records = without_offers(records, [("Bob", 35)])
+    else => records = without_offers(records, [("Fay", 35)])
+  }
+
+  expect drivers(records, ahead) == "Bob"
+  expect risks(without_offers(records, [("Bob", 1)]), ahead) == "Bob unavailable"
+}
+
 test "each risk says what stood in the way" {
   var records = lapsing([1], 20, 0)
   records.offers.retain(each => each.name != "Ann")

@@ -100,6 +100,14 @@ pub fn plan(records: Records, earlier: Ledger, policy: Policy) -> Roster fails M
     }
   }
 
+  // Nobody's qualification is left to a turn to come that the records rule out.
+  claim if succeeds {
+    every renewal in result.renewals {
+      renewal.turn.date < policy.first
+        or any crew in result.ledger.crews { crew.turn == renewal.turn and may_work(crew, records) }
+    }
+  }
+
   records.check()
   earlier.check_names(records)
   check_published(earlier, records, policy)

@@ -43,7 +43,8 @@ SPEC.md is a short brief, so these were decided without the owner.
   help come first, then the most credit, then the fewest turns. Being a reserve costs nothing, and
   one person may be a reserve for several seats. A swap on the day isn't recorded.
 - A published crew never changes by itself. If it's on the roster's days and the records no longer
-  allow it, the roster is refused until they're corrected or the turn is canceled.
+  allow it, the roster is refused until they're corrected or the turn is canceled. If it's on a
+  later day, the roster goes ahead, but that turn doesn't keep anybody's qualification.
 - Canceling releases and refunds the whole crew, even for a date in the past. The turn is crewed
   again at the next `publish`, perhaps by others, unless it's removed from turns.csv.
 - All recorded shed work counts, whatever its date, and credit doesn't expire. A row has at most 24

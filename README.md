@@ -93,7 +93,8 @@ program stops without a roster if one fails. It's proved that no roster gets pas
 - The at-risk list has each qualification in the records that needs a turn and has none. It has each
   one once, and nothing else.
 - A qualification that runs out by the roster's last day is either on that list, or is listed for
-  renewal with an awarded turn that keeps it.
+  renewal with an awarded turn that keeps it. The records still allow that turn's crew, unless it's
+  from before the roster's first day.
 - An appeal, the planner's last step, ranks two needs in the order at the top of this page. That the
   greater need then gets the seat is only tested.
 - The `plan` command writes no file.

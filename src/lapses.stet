@@ -1,6 +1,6 @@
 // Which qualifications need a turn, and which of those have one.
 import time
-import ./crews { Crew, covers }
+import ./crews { Crew, covers, may_work }
 import ./ledger { Ledger }
 import ./policy { Policy }
 import ./records { Qualification, Records, Turn }
@@ -22,25 +22,27 @@ pub fn would_keep(turn: Turn, held: Qualification, policy: Policy) -> Bool {
   covers(held, turn) and time.days_between(turn.date, held.until) < policy.notice_days
 }
 
-fn keeping_turn(held: Qualification, ledger: Ledger, policy: Policy) -> Turn? {
-  claim (result is none) == every crew in ledger.crews { not keeps(crew, held, policy) }
+fn keeping_turn(held: Qualification, records: Records, ledger: Ledger, policy: Policy) -> Turn? {
+  claim (result is none) == every crew in ledger.crews { not keeps(crew, held, records, policy) }
   claim if result is some(turn) {
-    any crew in ledger.crews { crew.turn == turn and keeps(crew, held, policy) }
+    any crew in ledger.crews { crew.turn == turn and keeps(crew, held, records, policy) }
   }
 
   for crew in ledger.crews {
-    if crew.working_as(held.grade).name == held.name and would_keep(crew.turn, held, policy) {
-      return crew.turn
-    }
+    if crew.working_as(held.grade).name != held.name { continue }
+    if not would_keep(crew.turn, held, policy) { continue }
+
+    // An earlier crew is taken on trust, since the clerk may have cleared its day from the records.
+    if crew.turn.date < policy.first or crew.fault(records) is none { return crew.turn }
   }
 
   none
 }
 
-pub fn needs_turn(held: Qualification, ledger: Ledger, policy: Policy) -> Bool {
-  claim result == is_at_risk(held, ledger, policy)
+pub fn needs_turn(held: Qualification, records: Records, ledger: Ledger, policy: Policy) -> Bool {
+  claim result == is_at_risk(held, records, ledger, policy)
 
-  is_due(held, policy) and keeping_turn(held, ledger, policy) is none
+  is_due(held, policy) and keeping_turn(held, records, ledger, policy) is none
 }
 
 // Returns the qualifications that need a turn and have none, soonest to lapse first.
@@ -51,7 +53,7 @@ pub fn risks(records: Records, ledger: Ledger, policy: Policy) -> List<Risk> {
   }
 
   records.qualifications
-    .filter(held => needs_turn(held, ledger, policy))
+    .filter(held => needs_turn(held, records, ledger, policy))
     .sorted_by(held => lapse_order(held))
     .map(held => Risk { held, obstacle: obstacle(held, records, policy) })
 }
@@ -59,7 +61,7 @@ pub fn risks(records: Records, ledger: Ledger, policy: Policy) -> List<Risk> {
 pub fn renewals(records: Records, ledger: Ledger, policy: Policy) -> List<Renewal> {
   claim are_earned(result, records, ledger, policy)
   claim every held in records.qualifications {
-    if is_running_out(held, policy) and not is_at_risk(held, ledger, policy) {
+    if is_running_out(held, policy) and not is_at_risk(held, records, ledger, policy) {
       any renewal in result { renewal.held == held }
     }
   }
@@ -67,7 +69,7 @@ pub fn renewals(records: Records, ledger: Ledger, policy: Policy) -> List<Renewa
   records.qualifications
     .filter(held => is_due(held, policy))
     .sorted_by(held => lapse_order(held))
-    .filter_map(held => Renewal { held, turn: try keeping_turn(held, ledger, policy) })
+    .filter_map(held => Renewal { held, turn: try keeping_turn(held, records, ledger, policy) })
 }
 
 fn lapse_order(held: Qualification) -> (time.Date, Text, Text, Int) {
@@ -97,7 +99,7 @@ pub spec fn lists_every_risk(
 ) -> Bool {
   is_permutation(
     listed.map(risk => risk.held),
-    records.qualifications.filter(held => is_at_risk(held, ledger, policy)),
+    records.qualifications.filter(held => is_at_risk(held, records, ledger, policy)),
   )
 }
 
@@ -112,13 +114,19 @@ pub spec fn are_earned(
     records.qualifications.has(renewal.held)
       and is_running_out(renewal.held, policy)
       and any crew in ledger.crews {
-        crew.turn == renewal.turn and keeps(crew, renewal.held, policy)
+        crew.turn == renewal.turn and keeps(crew, renewal.held, records, policy)
       }
   }
 }
 
-pub spec fn is_at_risk(held: Qualification, ledger: Ledger, policy: Policy) -> Bool {
-  is_running_out(held, policy) and every crew in ledger.crews { not keeps(crew, held, policy) }
+pub spec fn is_at_risk(
+  held: Qualification,
+  records: Records,
+  ledger: Ledger,
+  policy: Policy,
+) -> Bool {
+  is_running_out(held, policy)
+    and every crew in ledger.crews { not keeps(crew, held, records, policy) }
 }
 
 spec fn is_running_out(held: Qualification, policy: Policy) -> Bool {
@@ -126,10 +134,11 @@ spec fn is_running_out(held: Qualification, policy: Policy) -> Bool {
     and Int(held.until.day_number()) < Int(policy.last.day_number()) + policy.notice_days
 }
 
-spec fn keeps(crew: Crew, held: Qualification, policy: Policy) -> Bool {
+spec fn keeps(crew: Crew, held: Qualification, records: Records, policy: Policy) -> Bool {
   worker = if held.grade == :driver { crew.driver } else { crew.fireman }
   worker.name == held.name
     and crew.turn.engine == held.engine
     and held.from <= crew.turn.date <= held.until
     and Int(crew.turn.date.day_number()) > Int(held.until.day_number()) - policy.notice_days
+    and (crew.turn.date < policy.first or may_work(crew, records))
 }

@@ -23,7 +23,7 @@ pub fn propose(records: Records, ledger: Ledger, policy: Policy) -> List<Crew> {
   claim every crew in result { pays_only(crew, policy.price) }
 
   var planner = Planner.new(records, ledger, policy)
-  planner.keep_qualifications(ledger, policy)
+  planner.keep_qualifications(records, ledger, policy)
   planner.reward_shed_work()
   planner.place_trainees()
 
@@ -66,11 +66,11 @@ fn on_hand(people: [Volunteer], date: Date) -> List<(Person, Qualification)> {
   found
 }
 
-fn Planner.keep_qualifications(edit self, ledger: Ledger, policy: Policy) {
+fn Planner.keep_qualifications(edit self, records: Records, ledger: Ledger, policy: Policy) {
   var queue = List<Size>()
   for person in 0..@people.size {
     for held in @people[person].qualifications.filter(
-      held => lapses.needs_turn(held, ledger, policy)
+      held => lapses.needs_turn(held, records, ledger, policy)
     ) {
       seats = @free_seats(person, :crew(held.grade), turn => lapses.would_keep(turn, held, policy))
       queue.push(@request(person, :keep(held), :qualification, seats))

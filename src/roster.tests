@@ -148,7 +148,7 @@ test "a turn on an earlier roster keeps a qualification, and the clerk is remind
 
 test "a turn that's published far ahead doesn't bring its reminder forward" {
   ahead = Ledger.restore([crew(turn(95, "Early"), "Bob", "Fay")])
-  expect plan(lapsing([1], 1000, 100), ahead, june()).renewals.is_empty()
+  expect plan(lapsing([1, 95], 1000, 100), ahead, june()).renewals.is_empty()
 }
 
 test "a later turn that can no longer be worked doesn't keep a qualification" {

@@ -66,3 +66,14 @@ test "a volunteer earns the hours of their own shed work" {
   expect Records { shed }.earned("Ann") == 26.5
   expect Records { shed }.earned("Cy") == 0
 }
+
+test "a row that's entered twice is refused, whatever its capitals" {
+  expect mistake_in(Records { turns: [turn(1, "Early"), turn(1, "early")] })
+    == "there are two turns called early on 2027-06-01"
+  twice = [qualified("Ann", :driver), qualified("Ann", :driver, "JINTY")]
+  expect mistake_in(Records { ..ann(), qualifications: twice })
+    == "Ann has two qualifications as driver on JINTY"
+  again = TrainingNeed { ..course("Ann"), engine: "jinty" }
+  expect mistake_in(Records { ..ann(), training: [course("Ann"), again] })
+    == "Ann has two training needs as fireman on jinty"
+}

@@ -54,4 +54,6 @@ SPEC.md is a short brief, so these were decided without the owner.
 - Volunteers' names are spelled everywhere just as in volunteers.csv, or the records are refused.
   That includes published.json, so a change of name has to be made there too. Two volunteers' names
   can't differ only in case.
+- A turn, a qualification, a course or a job in the shed is a double entry even if its capitals
+  differ.
 - Engines' names aren't checked against a list, so a misspelled one is a different engine.

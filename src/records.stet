@@ -1,7 +1,7 @@
 // What the roster clerk supplies, and the check that it makes sense.
 import csv { Csv }
 import time { Date }
-import unicode
+import unicode { name_key }
 
 pub type Name = Text where not it.is_blank(), "can't be blank"
 
@@ -72,7 +72,7 @@ Mistake is Shown {
 pub fn Records.check(self) {
   claim succeeds == is_sound(self)
 
-  if first_repeat(@volunteers, name => unicode.name_key(name)) is some(name) {
+  if first_repeat(@volunteers, name => name_key(name)) is some(name) {
     fail Mistake.repeated_volunteer(name)
   }
 
@@ -82,11 +82,12 @@ pub fn Records.check(self) {
   for need in @training { check_known(known, need.name, "training needs") }
   for work in @shed { check_known(known, work.name, "shed work") }
 
-  if first_repeat(@turns, turn => (turn.date, turn.name)) is some(turn) {
+  if first_repeat(@turns, turn => (turn.date, name_key(turn.name))) is some(turn) {
     fail Mistake.repeated_turn(turn)
   }
 
-  if first_repeat(@qualifications, held => (held.name, held.engine, held.grade)) is some(held) {
+  if first_repeat(@qualifications, held => (held.name, name_key(held.engine), held.grade))
+      is some(held) {
     fail Mistake.repeated_qualification(held)
   }
 
@@ -94,11 +95,11 @@ pub fn Records.check(self) {
     fail Mistake.ends_before_start(held)
   }
 
-  if first_repeat(@training, need => (need.name, need.engine, need.grade)) is some(need) {
+  if first_repeat(@training, need => (need.name, name_key(need.engine), need.grade)) is some(need) {
     fail Mistake.repeated_training(need)
   }
 
-  if first_repeat(@shed, work => (work.name, work.date, unicode.name_key(work.job))) is some(work) {
+  if first_repeat(@shed, work => (work.name, work.date, name_key(work.job))) is some(work) {
     fail Mistake.repeated_shed_work(work)
   }
 
@@ -132,11 +133,11 @@ pub fn Records.earned(self, name: Str) -> Hours {
 pub spec fn is_sound(records: Records) -> Bool {
   names_only_volunteers(records)
     and (every held in records.qualifications { held.from <= held.until })
-    and records.volunteers.all_distinct(name => unicode.name_key(name))
-    and records.turns.all_distinct(turn => (turn.date, turn.name))
-    and records.qualifications.all_distinct(held => (held.name, held.engine, held.grade))
-    and records.training.all_distinct(need => (need.name, need.engine, need.grade))
-    and records.shed.all_distinct(work => (work.name, work.date, unicode.name_key(work.job)))
+    and records.volunteers.all_distinct(name => name_key(name))
+    and records.turns.all_distinct(turn => (turn.date, name_key(turn.name)))
+    and records.qualifications.all_distinct(held => (held.name, name_key(held.engine), held.grade))
+    and records.training.all_distinct(need => (need.name, name_key(need.engine), need.grade))
+    and records.shed.all_distinct(work => (work.name, work.date, name_key(work.job)))
 }
 
 spec fn names_only_volunteers(records: Records) -> Bool {

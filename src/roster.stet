@@ -1,4 +1,5 @@
 // The library's entry point. `plan` turns the clerk's records into a roster, and uses no files.
+import unicode { name_key }
 import ./crews { Crew, covers, may_work, pays_only }
 import ./lapses { Renewal, Risk, are_earned, lists_every_risk }
 import ./ledger { Ledger, Refusal, all_are_volunteers, hours_left, within_means }
@@ -88,7 +89,9 @@ pub fn plan(records: Records, earlier: Ledger, policy: Policy) -> Roster fails M
 
   // Nobody is warned twice about one qualification.
   claim if succeeds {
-    result.at_risk.map(risk => risk.held).all_distinct(held => (held.name, held.engine, held.grade))
+    result.at_risk
+      .map(risk => risk.held)
+      .all_distinct(held => (held.name, name_key(held.engine), held.grade))
   }
 
   // No qualification runs out by the roster's last day without the clerk being told.

@@ -1,0 +1,38 @@
+// Uses the library as another project does, which sees only what footplate.stet makes public.
+import footplate { Ledger, Offer, Policy, Qualification, Records, Turn }
+import time { Date }
+
+const demo = embed "../demo/"
+const draft_roster: [u8] = embed "../test/demo.out"
+
+fn june(number: Int) -> Date { Date.of(2027, 6, number) else panic("that's a date") }
+
+fn demo_sheet(file: Str) -> Text {
+  (_, contents) = demo.first_where(((name, _)) => name == file) else panic("the demo has that file")
+  contents.utf8_lossy()
+}
+
+test "a caller can build the records, and read the crews and refusals" {
+  date = june(5)
+  ann = Qualification { name: "Ann", engine: "Jinty", grade: :driver, from: date, until: date }
+  railway = Records {
+    volunteers: ["Ann", "Bob"],
+    turns: [Turn { date, name: "Branch", engine: "Jinty" }],
+    offers: [Offer { name: "Ann", date }, Offer { name: "Bob", date }],
+    qualifications: [ann, Qualification { ..ann, name: "Bob", grade: :fireman }],
+  }
+
+  policy = Policy { first: date, last: date }
+  planned = footplate.plan(railway, Ledger.new(), policy)
+  expect planned.crews.map(crew => (crew.driver.name, crew.fireman.name)) == [("Ann", "Bob")]
+  expect footplate.plan(Records { ..railway, offers: [] }, planned.ledger, policy)
+    fails footplate.Refusal { objection: :fault(:unavailable("Ann")), .. }
+}
+
+test "a caller can read the sheets, print the roster and keep its ledger" {
+  records = footplate.read_sheets(file => demo_sheet(file))
+  planned = footplate.plan(records, Ledger.new(), Policy { first: june(1), last: june(30) })
+  expect footplate.render(planned) == draft_roster.utf8_lossy().lines()[2..].join("\n") + "\n"
+  expect footplate.decode_ledger(footplate.encode_ledger(planned.ledger)[..]).crews
+    == planned.ledger.crews
+}

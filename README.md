@@ -41,16 +41,14 @@ it. Publishing the same days again leaves their crews alone, and fills only turn
 
 ## The library
 
-`roster.plan` takes the records, the ledger of earlier awards and a policy, and touches no files.
-Keep the roster's `ledger` to publish it. `sheets` reads CSV, and `archive` encodes a ledger.
+Add it to a Stet project with `stet add DIR rail/footplate`. [footplate.stet](footplate.stet) lists
+what it offers. `plan` takes the records, the ledger of earlier awards and a policy, and touches no
+files. Keep the roster's `ledger` to publish it. `read_sheets` reads CSV, and `encode_ledger` and
+`decode_ledger` save and restore a ledger.
 
 ```stet
 import time { Date }
-import /src/ledger { Ledger }
-import /src/policy { Policy }
-import /src/records { Offer, Qualification, Records, Turn }
-import /src/report
-import /src/roster
+import rail/footplate { Ledger, Offer, Policy, Qualification, Records, Turn }
 
 fn main() {
   date = Date.of(2027, 6, 5) else panic("that's a date")
@@ -62,8 +60,8 @@ fn main() {
     qualifications: [ann, Qualification { ..ann, name: "Bob", grade: :fireman }],
   }
 
-  planned = roster.plan(railway, Ledger.new(), Policy { first: date, last: date })
-  Console.print(report.render(planned))
+  planned = footplate.plan(railway, Ledger.new(), Policy { first: date, last: date })
+  Console.print(footplate.render(planned))
 }
 ```
 

@@ -34,7 +34,7 @@ pub fn Ledger.new() -> Ledger {
 }
 
 // Rebuilds a ledger from its crews. They aren't compared with the records, which have moved on.
-pub fn Ledger.restore(saved: [Crew]) -> Ledger {
+pub fn Ledger.restore(saved: [Crew]) -> Ledger fails Refusal {
   claim succeeds == every later in 0..saved.size {
     every earlier in 0..later { compatible(saved[earlier], saved[later]) }
   }
@@ -51,7 +51,7 @@ pub fn Ledger.restore(saved: [Crew]) -> Ledger {
 }
 
 // Awards a turn and charges for it, or does neither.
-pub fn Ledger.award(edit self, crew: Crew, records: Records) {
+pub fn Ledger.award(edit self, crew: Crew, records: Records) fails Refusal {
   claim succeeds
     == (may_work(crew, records)
       and (every other in old @crews { compatible(other, crew) })
@@ -88,7 +88,7 @@ pub fn Ledger.cancel(edit self, date: Date, turn_name: Str) -> Crew? {
 }
 
 // Somebody who was renamed in the records alone would get back all that they'd spent.
-pub fn Ledger.check_names(self, records: Records) {
+pub fn Ledger.check_names(self, records: Records) fails Mistake {
   claim succeeds == all_are_volunteers(@crews, records)
 
   known = Set.of(records.volunteers)

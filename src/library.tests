@@ -25,8 +25,11 @@ test "a caller can build the records, and read the crews and refusals" {
   policy = Policy { first: date, last: date }
   planned = footplate.plan(railway, Ledger.new(), policy)
   expect planned.crews.map(crew => (crew.driver.name, crew.fireman.name)) == [("Ann", "Bob")]
-  expect footplate.plan(Records { ..railway, offers: [] }, planned.ledger, policy)
-    fails footplate.Refusal { objection: :fault(:unavailable("Ann")), .. }
+  expect footplate.plan(
+    Records { ..railway, offers: [] },
+    planned.ledger,
+    policy,
+  ) fails footplate.Refusal { objection: :fault(:unavailable("Ann")), .. }
 }
 
 test "a caller can read the sheets, print the roster and keep its ledger" {

@@ -69,7 +69,7 @@ Mistake is Shown {
 
 // Fails with the first mistake that it finds. A misspelled name could put one person on two turns
 // in a day, and a row of shed work that was entered twice would be spent twice.
-pub fn Records.check(self) {
+pub fn Records.check(self) fails Mistake {
   claim succeeds == is_sound(self)
 
   if first_repeat(@volunteers, name => name_key(name)) is some(name) {

@@ -65,12 +65,12 @@ fn is_lesson(crew: Crew, need: TrainingNeed) -> Bool {
 
 pub fn Course.is_finished(self) -> Bool { @rostered >= @need.turns }
 
-pub fn Volunteer.count_turns(edit self, reason: Reason, change: Int) {
+internal fn Volunteer.count_turns(edit self, reason: Reason, change: Int) {
   @turns += change
   if reason is not :credit(_) { @unpaid_turns += change }
 }
 
 // A sort key that puts first those who've waited longest for a turn.
-pub fn Volunteer.wait_rank(self) -> Int {
+internal fn Volunteer.wait_rank(self) -> Int {
   if @latest_turn is some(date) { date.day_number() } else { Int.min_value() }
 }

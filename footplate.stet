@@ -1,0 +1,72 @@
+// Shares a heritage railway's footplate turns among its volunteers. This is all that another
+// project sees, and the modules in src/ say more about each name.
+
+pub module
+
+import ./src/archive
+import ./src/crews
+import ./src/lapses
+import ./src/ledger
+import ./src/policy
+import ./src/records
+import ./src/report
+import ./src/roster
+import ./src/sheets
+import ./src/volunteers
+
+// What the clerk supplies.
+pub type Records = records.Records
+pub type Turn = records.Turn
+pub type Offer = records.Offer
+pub type Qualification = records.Qualification
+pub type TrainingNeed = records.TrainingNeed
+pub type ShedWork = records.ShedWork
+pub type Grade = records.Grade
+pub type Name = records.Name
+pub type Hours = records.Hours
+pub type HoursInDay = records.HoursInDay
+pub type Policy = policy.Policy
+pub type NoticeDays = policy.NoticeDays
+pub type Price = crews.Price
+
+// What comes back.
+pub type Roster = roster.Roster
+pub type Reserve = roster.Reserve
+pub type Ledger = ledger.Ledger
+pub type Crew = crews.Crew
+pub type Award = crews.Award
+pub type Reason = crews.Reason
+pub type Trainee = crews.Trainee
+pub type Risk = lapses.Risk
+pub type Obstacle = lapses.Obstacle
+pub type Renewal = lapses.Renewal
+pub type Volunteer = volunteers.Volunteer
+pub type Course = volunteers.Course
+
+// Why a call can fail.
+pub type Mistake = records.Mistake
+pub type Refusal = ledger.Refusal
+pub type Objection = ledger.Objection
+pub type Fault = crews.Fault
+pub type BadSheet = sheets.BadSheet
+pub type Damaged = archive.Damaged
+
+// Crews the turns on the policy's days. Keep the roster's ledger to publish it.
+pub fn plan(railway: Records, earlier: Ledger, rules: Policy) -> Roster fails Mistake | Refusal {
+  roster.plan(railway, earlier, rules)
+}
+
+// Lays a roster out as text for the notice board.
+pub fn render(planned: Roster, reserves_shown: Size = report.usual_reserves_shown) -> Text {
+  report.render(planned, reserves_shown)
+}
+
+// Reads the six CSV sheets. `text_of` is given each one's file name, such as turns.csv.
+pub fn read_sheets<E>(text_of: fn(Str) -> Text fails E) -> Records fails BadSheet | E {
+  sheets.read(text_of)
+}
+
+pub fn encode_ledger(awarded: Ledger) -> List<u8> { archive.encode(awarded) }
+
+// `saved` is none if nothing has been published yet.
+pub fn decode_ledger(saved: [u8]?) -> Ledger fails Damaged { archive.decode(saved) }

@@ -10,7 +10,7 @@ pub data Seat { day: Size, duty: Size, role: Role }
 // A request for a turn, which any one of `seats` would meet.
 pub data Wish { person: Person, name: Name, reason: Reason, seats: List<Seat> }
 
-pub type Board { days: List<Day>, wishes: List<Wish> = [] }
+pub type Board { days: List<Day>, reshuffle_tries: Size, wishes: List<Wish> = [] }
 
 // A day's bookings as they were before a search changed them.
 data Change { day: Size, before: List<Booking> }
@@ -26,10 +26,12 @@ data Reshuffle {
   wants_more_moves: Bool = true,
 }
 
-// Trying every reshuffle could take years, so the wishes have equal shares of this many tries.
-const reshuffle_tries = 500_000
+pub const usual_reshuffle_tries = 500_000
 
-pub fn Board.new(take days: List<Day>) -> Board { Board { days } }
+// Trying every reshuffle could take years, so the wishes have equal shares of `reshuffle_tries`.
+pub fn Board.new(take days: List<Day>, reshuffle_tries: Size) -> Board {
+  Board { days, reshuffle_tries }
+}
 
 // Returns the seats in this role on the turns that will run and that pass `suits`, earliest first.
 pub fn Board.seats(self, role: Role, suits: fn(Turn) -> Bool) -> List<Seat> {
@@ -138,7 +140,7 @@ fn Board.seat_by_moving_others(edit self, wish: Size, edit journal: List<Change>
 // Finds what a chain can't, such as two people who both have to move. It tries short reshuffles
 // first, and misses one only if it runs out of tries.
 fn Board.seat_by_reshuffling(edit self, wish: Size) -> Bool {
-  var search = Reshuffle { tries_left: reshuffle_tries / @wishes.size }, moves = 1
+  var search = Reshuffle { tries_left: @reshuffle_tries / @wishes.size }, moves = 1
   while search.wants_more_moves {
     search.wants_more_moves = false
     moves += 1

@@ -19,10 +19,15 @@ type Aim = keep(Qualification) | learn(course: Size) | work
 data Request { person: Person, aim: Aim, reason: Reason, granted: Int = 0 }
 
 // Proposes crews for the roster's turns that don't have one yet.
-pub fn propose(records: Records, ledger: Ledger, policy: Policy) -> List<Crew> {
+pub fn propose(
+  records: Records,
+  ledger: Ledger,
+  policy: Policy,
+  reshuffle_tries: Size = board.usual_reshuffle_tries,
+) -> List<Crew> {
   claim every crew in result { pays_only(crew, policy.price) }
 
-  var planner = Planner.new(records, ledger, policy)
+  var planner = Planner.new(records, ledger, policy, reshuffle_tries)
   planner.keep_qualifications(records, ledger, policy)
   planner.reward_shed_work()
   planner.place_trainees()
@@ -35,11 +40,11 @@ pub fn propose(records: Records, ledger: Ledger, policy: Policy) -> List<Crew> {
   planner.board.crews()
 }
 
-fn Planner.new(records: Records, ledger: Ledger, policy: Policy) -> Planner {
+fn Planner.new(records: Records, ledger: Ledger, policy: Policy, reshuffle_tries: Size) -> Planner {
   people = volunteers.gather(records, ledger, policy)
   Planner {
     price: policy.price,
-    board: Board.new(open_days(records, ledger, policy, people)),
+    board: Board.new(open_days(records, ledger, policy, people), reshuffle_tries),
     people,
   }
 }

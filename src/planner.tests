@@ -21,7 +21,7 @@ fn railway() -> Records {
 }
 
 fn planner_for(records: Records) -> Planner {
-  Planner.new(records, Ledger.new(), Policy { first: day(1), last: day(30) })
+  Planner.new(records, Ledger.new(), Policy { first: day(1), last: day(30) }, reshuffle_tries: 0)
 }
 
 // From the least need to the greatest.

@@ -2,6 +2,7 @@
 import random
 import ./crews { Award, Crew }
 import ./ledger { Ledger }
+import ./planner
 import ./policy { Policy }
 import ./records { Grade, Hours, Records, TrainingNeed, Turn }
 import ./roster { Roster, plan }
@@ -66,6 +67,13 @@ pub fn for_each_roster(judge: fn(Records, Ledger, Roster)) {
     }
 
     judge(drawn, earlier, plan(drawn, earlier, week()))
+
+    // On a large railway, the search for a reshuffle runs out of tries and leaves it to the
+    // appeals.
+    if rare_seeds.has(seed) {
+      hurried = earlier.crews + planner.propose(drawn, earlier, week(), reshuffle_tries: 0)
+      judge(drawn, earlier, plan(drawn, Ledger.restore(hurried), week()))
+    }
   }
 }
 

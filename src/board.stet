@@ -28,7 +28,8 @@ data Reshuffle {
 
 pub const usual_reshuffle_tries = 500_000
 
-// Trying every reshuffle could take years, so the wishes have equal shares of `reshuffle_tries`.
+// Trying every reshuffle could take years, so the wishes that have any seats to choose from have
+// equal shares of `reshuffle_tries`.
 pub fn Board.new(take days: List<Day>, reshuffle_tries: Size) -> Board {
   Board { days, reshuffle_tries }
 }
@@ -140,7 +141,8 @@ fn Board.seat_by_moving_others(edit self, wish: Size, edit journal: List<Change>
 // Finds what a chain can't, such as two people who both have to move. It tries short reshuffles
 // first, and misses one only if it runs out of tries.
 fn Board.seat_by_reshuffling(edit self, wish: Size) -> Bool {
-  var search = Reshuffle { tries_left: @reshuffle_tries / @wishes.size }, moves = 1
+  sharers = @wishes.count(other => not other.seats.is_empty())
+  var search = Reshuffle { tries_left: @reshuffle_tries / sharers }, moves = 1
   while search.wants_more_moves {
     search.wants_more_moves = false
     moves += 1

@@ -3,9 +3,10 @@ import random
 import time { Date }
 import ./crews { Award, Reason }
 import ./ledger { Ledger }
+import ./planner
 import ./policy { Policy }
 import ./railways { credit_left, everyone, holds, lessons_had, worker }
-import ./records { Grade, Hours, Offer, Qualification, Records, TrainingNeed, Turn }
+import ./records { Grade, Hours, Name, Offer, Qualification, Records, TrainingNeed, Turn }
 import ./roster { Roster, plan }
 import ./samples { day, offer, qualified, shed_work, turn }
 
@@ -187,4 +188,20 @@ test "no roster could give a spare seat to somebody with two fewer free turns th
       }
     }
   })
+}
+
+test "volunteers who've left don't use up anybody's tries" {
+  policy = Policy { first: day(1), last: day(3) }
+  left: List<Name> = List.filled_by(50, number => "Former {number}")
+  for seed in 0..500 {
+    drawn = draw_club(seed)
+    with_history = Records {
+      ..drawn,
+      volunteers: drawn.volunteers + left,
+      qualifications: drawn.qualifications + left.map(name => qualified(name, :driver, until: -1)),
+    }
+
+    expect planner.propose(with_history, Ledger.new(), policy, reshuffle_tries: 500)
+      == planner.propose(drawn, Ledger.new(), policy, reshuffle_tries: 500)
+  }
 }

@@ -45,6 +45,7 @@ test "every roster keeps the rules on safety and credit" {
 
       if crew.trainee is some(trainee) {
         expect holds(drawn, worker(crew, trainee.grade).name, trainee.grade, crew.turn, true)
+        expect drawn.training.any(need => lessons_had([crew], need) == 1)
       }
 
       for award in everyone(crew) {

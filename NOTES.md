@@ -13,6 +13,20 @@ SPEC.md is a short brief, so these were decided without the owner.
    settled first. When a day is short of people, turns that are listed earlier come first.
 5. **Who counts as a trainee's instructor?** The person doing the job that the trainee is learning,
    who must be an instructor in that grade on that engine.
+6. **Does a turn before the roster's first day count if the records no longer allow it?** Yes, until
+   it's canceled, since old rows may just have been cleared. So if somebody withdraws from a June
+   turn and it isn't canceled, July's roster doesn't list them as at risk. The alternative is to
+   check those turns too, and have the clerk keep the old rows.
+7. **Can one turn renew a qualification twice?** Yes, if the new end date is still within the notice
+   of that turn. With `--notice 90` and a qualification that's extended to the 90th day counting
+   from its turn, the holder is never put first again. The alternative is a column for the date of
+   the last renewal.
+8. **Should engines be checked against a list?** They aren't, so a misspelled one is a different
+   engine, and its drivers and trainees get no turns on the real one. A list would be a seventh
+   sheet.
+9. **Should a missing published.json be refused?** It's taken as a first roster, so losing the file
+   gives everyone back the credit that they've spent. The alternative is a command that starts a
+   ledger, which the clerk runs once.
 
 ## Rules that must always hold
 1. Every driver and fireman is qualified for that engine on that date.
@@ -56,4 +70,3 @@ SPEC.md is a short brief, so these were decided without the owner.
   can't differ only in case.
 - A turn, a qualification, a course or a job in the shed is a double entry even if its capitals
   differ.
-- Engines' names aren't checked against a list, so a misspelled one is a different engine.

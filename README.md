@@ -23,9 +23,10 @@ the finer rules.
 
 `plan` and `publish` take `--price HOURS` (8), `--notice DAYS` (60) and `--reserves N` (3). The exit
 code is 1 for a problem with the files or a refused change, 2 for a bad command line, and 3 if the
-output was lost.
+output was lost. After a 3, `publish` or `cancel` has still made its change.
 
-The folder holds six CSV sheets. Each needs its headings, and other columns are ignored.
+The folder holds six CSV sheets. Each needs its headings, and other columns are ignored. No two
+columns may have the same heading.
 
 | Sheet | Columns | |
 |-|-|-|
@@ -121,5 +122,5 @@ On the other random railways, they show that:
   trainee;
 - nobody who could still pay has a new spare seat or lesson for free.
 
-With 500 volunteers and six turns every day, a month takes about a second to plan, and a whole year
-under 20 seconds.
+With 500 volunteers and six turns every day, a month takes about two seconds to plan. A whole year at
+once takes from 15 to 90 seconds, depending on how many days and courses people ask for.

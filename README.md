@@ -110,7 +110,7 @@ tables and saved ledger, and try crashes and simultaneous runs on `publish` and 
 Before the planner turns somebody down, it tries ways to reshuffle everyone who has a seat, from the
 shortest to the longest. It gives up after a fixed number of tries, so on a large or crowded railway
 it can still miss one. On 1,500 clubs of up to seven people, the tests compare it with every
-possible roster, and show that:
+possible roster that runs the same turns, and show that:
 
 - no need goes unmet if it could be met beside all the equal and greater ones;
 - no spare seat could go to somebody who has two fewer free turns than its holder.

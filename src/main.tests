@@ -1,12 +1,14 @@
 // These tests run the real command on a simulated machine that has the demo railway.
 import server/scenarios {
-  CommandResult, check_all_or_nothing, check_concurrent, read_file, run_command, write_file,
+  CommandResult, check_all_or_nothing, check_concurrent, read_file, remove_file, run_command,
+  write_file,
 }
 import ./samples
 
 const demo = embed "../demo/"
 const draft_roster: [u8] = embed "../test/demo.out"
 const june = "demo 2027-06-01 2027-06-30"
+const july = "demo 2027-07-01 2027-07-31"
 
 fn with_demo(scene: fn()) {
   sheet_files = demo.filter(((name, _)) => name.ends_with(".csv"))
@@ -22,6 +24,11 @@ fn with_demo(scene: fn()) {
 fn replace_in(file: Str, old_text: Str, new_text: Str) {
   text = read_file("demo/{file}") else panic("the demo has that file")
   write_file("demo/{file}", text.replace(old_text, new_text))
+}
+
+fn add_rows(file: Str, rows: Str) {
+  text = read_file("demo/{file}") else panic("the demo has that file")
+  write_file("demo/{file}", text + rows)
 }
 
 fn refusal(message: Str) -> CommandResult {
@@ -77,8 +84,7 @@ test "publishing awards the draft, and doing it again spends nothing more" with 
 test "a later roster starts from the credit that's left" with scenarios {
   with_demo(() => {
     _ = run_command("publish {june} --price 7")
-    expect run_command("plan demo 2027-07-01 2027-07-31").stdout
-      .contains("Bob Okafor        0.00  2.50")
+    expect run_command("plan {july}").stdout.contains("Bob Okafor        0.00  2.50")
   })
 }
 
@@ -117,6 +123,27 @@ test "a ledger that's empty or can't be read isn't taken for a fresh start" with
   })
 }
 
+test "credit isn't spent again when the ledger is lost" with scenarios {
+  with_demo(() => {
+    _ = run_command("publish {june}")
+    add_rows("turns.csv", "2027-07-03,Branch,Jinty\n")
+    add_rows("availability.csv", "Bob Okafor,2027-07-03\nEd Marsh,2027-07-03\n")
+    saved = read_file("demo/published.json") else panic("June is published")
+    remove_file("demo/published.json")
+    expect run_command("publish {july}") == refusal(
+      "demo has no published.json. Restore it, or add --new if this is the railway's first roster."
+    )
+
+    expect read_file("demo/published.json") is none
+
+    write_file("demo/published.json", saved)
+    outcome = run_command("publish {july}")
+    expect outcome.exit_code == 0 and outcome.stdout.contains("Bob Okafor        0.00  0.50")
+    expect outcome.stdout.contains("Bob Okafor  spare seat")
+    expect outcome.stdout.contains("Ed Marsh    spare seat")
+  })
+}
+
 test "two clerks who publish at once can't spend the same credit" with scenarios {
   with_demo(() => {
     second = each("publish demo 2027-06-06 2027-06-30", "plan {june}")
@@ -141,8 +168,7 @@ test "canceling a turn refunds its crew once" with scenarios {
       """
     expect run_command("cancel demo 2027-06-05 Diner")
       == refusal("no crew is published for Diner on 2027-06-05")
-    july = run_command("plan demo 2027-07-01 2027-07-31").stdout
-    expect july.contains("Hana Novak        0.00  10.00")
+    expect run_command("plan {july}").stdout.contains("Hana Novak        0.00  10.00")
   })
 }
 

@@ -105,6 +105,9 @@ fn printout(title: Str, planned: Roster, options: Options) -> Text {
 // Changes the ledger while other runs wait, and returns what `change` has to say once it's saved.
 // Awards and their charges are in the one file, so a crash can't keep one without the other.
 fn change_ledger<E>(folder: cli.File, change: readonly fn(edit Ledger) -> Text fails E) -> Text {
+  // What's saved carries on from a ledger that was found, so no spending is forgotten.
+  claim before archive.encode(_) { last archive.decode(saved) returned _ and saved is not none }
+
   var output = ""
   io.update(ledger_path(folder), saved => {
     var ledger = archive.decode(saved)

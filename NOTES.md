@@ -24,9 +24,6 @@ SPEC.md is a short brief, so these were decided without the owner.
 8. **Should engines be checked against a list?** They aren't, so a misspelled one is a different
    engine, and its drivers and trainees get no turns on the real one. A list would be a seventh
    sheet.
-9. **Should a missing published.json be refused?** It's taken as a first roster, so losing the file
-   gives everyone back the credit that they've spent. The alternative is a command that starts a
-   ledger, which the clerk runs once.
 
 ## Rules that must always hold
 1. Every driver and fireman is qualified for that engine on that date.
@@ -36,6 +33,9 @@ SPEC.md is a short brief, so these were decided without the owner.
 5. Nobody is rostered on a day that they didn't offer.
 6. People who need a turn to stay qualified come first, and then those who've done shed work.
 7. No qualification lapses without a warning.
+8. Shed credit is never spent a second time because published.json is missing, unless the clerk says
+   `--new`.
+9. A refused run prints no roster, and neither creates nor changes published.json.
 
 ## Other rules
 - Among those who can pay, whoever has the fewest turns on this roster goes first, and then whoever

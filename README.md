@@ -17,9 +17,10 @@ the finer rules.
 
     stet build
     cp -r demo tmp/railway
-    tmp/main plan tmp/railway 2027-06-01 2027-06-30      # a draft, which changes nothing
-    tmp/main publish tmp/railway 2027-06-01 2027-06-30   # awards the turns and spends the credit
-    tmp/main cancel tmp/railway 2027-06-05 Diner         # takes back one turn and refunds its crew
+    tmp/main plan tmp/railway 2027-06-01 2027-06-30           # a draft, which changes nothing
+    tmp/main publish --new tmp/railway 2027-06-01 2027-06-30  # awards turns and spends credit
+    tmp/main publish tmp/railway 2027-07-01 2027-07-31        # only the first roster takes --new
+    tmp/main cancel tmp/railway 2027-06-05 Diner              # takes back a turn and refunds it
 
 `plan` and `publish` take `--price HOURS` (8), `--notice DAYS` (60) and `--reserves N` (3). The exit
 code is 1 for a problem with the files or a refused change, 2 for a bad command line, and 3 if the
@@ -37,8 +38,12 @@ columns may have the same heading.
 | training.csv | name, engine, grade, turns | `turns` is the length of the whole course. |
 | shed.csv | name, date, hours, job | Keep every row, even once it's spent. |
 
-`publish` adds published.json, which is the only record of awarded turns and spent credit, so keep
-it. Publishing the same days again leaves their crews alone, and fills only turns that have none.
+`publish --new` adds published.json, even if no turn gets a crew, and is refused if the file is
+already there. It's the only record of awarded turns and spent credit, so keep it with the sheets.
+Without it, `publish` is refused, and `plan` drafts as if nothing had been published. If it's lost,
+restore the latest copy: an older one, or `--new`, lets credit be spent again.
+
+Publishing the same days again leaves their crews alone, and fills only turns that have none.
 
 ## The library
 
@@ -97,8 +102,10 @@ program stops without a roster if one fails. It's proved that no roster gets pas
 - An appeal, the planner's last step, ranks two needs in the order at the top of this page. That the
   greater need then gets the seat is only tested.
 - The `plan` command writes no file.
+- No command saves a ledger if it found no published.json, except `publish --new`, which saves none
+  if it found one. That two runs at once take turns is only tested.
 
-But for the last, these proofs begin at the records and the ledger in memory, and end at the
+But for the last two, these proofs begin at the records and the ledger in memory, and end at the
 `Roster` or the ledger that comes back. They don't say that the planner always finishes, or that it
 never proposes a crew that stops the program.
 

@@ -13,9 +13,9 @@ import ./sheets
 
 // Shares a heritage railway's footplate turns among its volunteers.
 type Command =
-  | plan(Options)         // print a draft roster, and change nothing
-  | publish(Options)      // award the roster's turns, spend the credit, and print it
-  | cancel(Cancellation)  // take back a published turn, and refund its crew
+  | plan(Options)            // print a draft roster, and change nothing
+  | publish(Options, Start)  // award the roster's turns, spend the credit, and print it
+  | cancel(Cancellation)     // take back a published turn, and refund its crew
 
 data Options {
   folder: cli.File,                   // the folder that has the clerk's CSV sheets
@@ -27,6 +27,10 @@ data Options {
   reserves: Size = report.usual_reserves_shown,  // how many reserves to name for each seat
 } where first <= last, "the first day is after the last"
 
+data Start {
+  is_new: Bool,  // this is the railway's first roster, so there's no published.json yet
+}
+
 data Cancellation {
   folder: cli.File,  // the folder that has published.json
   date: Date,        // the turn's date
@@ -34,6 +38,7 @@ data Cancellation {
 }
 
 Command is cli.Cli
+Start is cli.Cli { is_new as "--new" }
 Cancellation is cli.Cli { folder as "FOLDER", date as "DATE", turn as "TURN" }
 
 Options is cli.Cli {
@@ -48,6 +53,15 @@ data Advice { message: Text }
 
 Advice is Shown {
   fn text(self) -> Text { @message }
+}
+
+data NoLedger { folder: Text }
+
+NoLedger is Shown {
+  fn text(self) -> Text {
+    "{@folder} has no published.json. "
+      + "Restore it, or add --new if this is the railway's first roster."
+  }
 }
 
 fn main() -> u8 {
@@ -65,22 +79,32 @@ fn run(command: Command) -> Text {
   claim if command is :plan(_) { change_ledger never called }
   claim never uses files except [files.read, change_ledger]
 
+  // Only the clerk's --new starts a ledger.
+  claim before change_ledger(_, is_new, _) {
+    is_new == (command is :publish(_, start) and start.is_new)
+  }
+
   match command {
     :plan(options) => {
       earlier = archive.decode(read_if_present(ledger_path(options.folder)))
       printout("Draft roster", draft(options, earlier), options)
     }
-    :publish(options) => change_ledger(options.folder, (edit ledger) => {
+    :publish(options, start) => change_ledger(options.folder, start.is_new, (edit ledger) => {
       planned = draft(options, ledger)
       ledger = planned.ledger
       printout("Roster", planned, options)
     })
-    :cancel(target) => change_ledger(target.folder, (edit ledger) => {
-      crew = ledger.cancel(target.date, target.turn)
-        else fail Advice { message: "no crew is published for {target.turn} on {target.date}" }
+    :cancel(target) => change_ledger(target.folder, is_new: false, (edit ledger) => {
+      crew = ledger.cancel(target.date, target.turn) else fail not_published(target)
       report.render_cancellation(crew)
-    })
+    }) catch NoLedger(_) {
+      fail not_published(target)
+    }
   }
+}
+
+fn not_published(target: Cancellation) -> Advice {
+  Advice { message: "no crew is published for {target.turn} on {target.date}" }
 }
 
 fn draft(options: Options, earlier: Ledger) -> Roster {
@@ -104,13 +128,25 @@ fn printout(title: Str, planned: Roster, options: Options) -> Text {
 
 // Changes the ledger while other runs wait, and returns what `change` has to say once it's saved.
 // Awards and their charges are in the one file, so a crash can't keep one without the other.
-fn change_ledger<E>(folder: cli.File, change: readonly fn(edit Ledger) -> Text fails E) -> Text {
-  // What's saved carries on from a ledger that was found, so no spending is forgotten.
-  claim before archive.encode(_) { last archive.decode(saved) returned _ and saved is not none }
+fn change_ledger<E>(
+  folder: cli.File,
+  is_new: Bool,
+  change: readonly fn(edit Ledger) -> Text fails E,
+) -> Text {
+  // What's saved carries on from a ledger that was found, so no spending is forgotten. The
+  // exception is a new ledger, which is only saved if none was found.
+  claim before archive.encode(_) {
+    last archive.decode(saved) returned _ and (saved is none) == is_new
+  }
 
   var output = ""
   io.update(ledger_path(folder), saved => {
     var ledger = archive.decode(saved)
+    if saved is none and not is_new { fail NoLedger { folder: folder.text() } }
+    if saved is not none and is_new {
+      fail Advice { message: "{folder.text()} already has published.json, so leave out --new" }
+    }
+
     output = change(edit ledger)
     archive.encode(ledger)
   })

@@ -35,6 +35,17 @@ fn refusal(message: Str) -> CommandResult {
   CommandResult { exit_code: 1, stderr: "footplate: {message}\n" }
 }
 
+fn no_ledger() -> CommandResult {
+  refusal(
+    "demo has no published.json. Restore it, or add --new if this is the railway's first roster."
+  )
+}
+
+// Starts the ledger with a month in which no trains run.
+fn publish_january() {
+  expect run_command("publish --new demo 2027-01-01 2027-01-31").exit_code == 0
+}
+
 test "the demo's draft roster" with scenarios {
   with_demo(() => {
     expect run_command("plan {june}") == CommandResult { stdout: draft_roster.utf8_lossy() }
@@ -74,16 +85,44 @@ test "publishing awards the draft, and doing it again spends nothing more" with 
 
     _ = run_command("plan {june}")
     expect read_file("demo/published.json") is none
-    expect run_command("publish {june}") == published
+    expect run_command("publish --new {june}") == published
     saved = read_file("demo/published.json")
     expect run_command("publish {june}") == published
     expect read_file("demo/published.json") == saved
   })
 }
 
+test "the first roster needs --new, and no other may have it" with scenarios {
+  with_demo(() => {
+    expect run_command("publish {june}") == no_ledger()
+    expect read_file("demo/published.json") is none
+    expect run_command("publish {june} --new").exit_code == 0
+    saved = read_file("demo/published.json")
+    expect run_command("publish {each(june, july)} --new")
+      == refusal("demo already has published.json, so leave out --new")
+    expect read_file("demo/published.json") == saved
+  })
+}
+
+test "a first roster that crews nothing still starts the ledger" with scenarios {
+  with_demo(() => {
+    publish_january()
+    expect read_file("demo/published.json") == archive.encode(Ledger.new()).utf8_lossy()
+    expect run_command("publish --new {june}").exit_code == 1
+    expect run_command("publish {june}").exit_code == 0
+  })
+}
+
+test "only publish takes --new" with scenarios {
+  with_demo(() => {
+    command = each("plan {june}", "cancel demo 2027-06-05 Diner")
+    expect run_command("{command} --new").exit_code == 2
+  })
+}
+
 test "a later roster starts from the credit that's left" with scenarios {
   with_demo(() => {
-    _ = run_command("publish {june} --price 7")
+    _ = run_command("publish --new {june} --price 7")
     expect run_command("plan {july}").stdout.contains("Bob Okafor        0.00  2.50")
   })
 }
@@ -93,7 +132,8 @@ test "each roster's awards are saved, and a later one adds to them" with scenari
     var expected = Ledger.new()
     records = sheets.read(file => read_file("demo/{file}") else panic("the demo has that file"))
     for date in [samples.day(12), samples.day(5), samples.day(6)] {
-      expect run_command("publish demo {date} {date}").exit_code == 0
+      command = if expected.crews.is_empty() { "publish --new" } else { "publish" }
+      expect run_command("{command} demo {date} {date}").exit_code == 0
       expected = roster.plan(records, expected, Policy { first: date, last: date }).ledger
       expect read_file("demo/published.json") == archive.encode(expected).utf8_lossy()
     }
@@ -104,11 +144,14 @@ test "each roster's awards are saved, and a later one adds to them" with scenari
 
 test "a damaged ledger is refused and left as it is" with scenarios {
   with_demo(() => {
-    _ = run_command("publish {june}")
+    _ = run_command("publish --new {june}")
     (part, damage) = each(("]", ""), ("Cyril Webb", "Bob Okafor"), ("8.00", "-8.00"))
     replace_in("published.json", part, damage)
     damaged = read_file("demo/published.json")
-    outcome = run_command(each("publish {june}", "plan {june}", "cancel demo 2027-06-05 Diner"))
+    outcome = run_command(
+      each("publish {june}", "publish --new {june}", "plan {june}", "cancel demo 2027-06-05 Diner")
+    )
+
     expect outcome.exit_code == 1 and outcome.stderr.contains("published.json is damaged")
     expect read_file("demo/published.json") == damaged
   })
@@ -117,7 +160,7 @@ test "a damaged ledger is refused and left as it is" with scenarios {
 test "a ledger that's empty or can't be read isn't taken for a fresh start" with scenarios {
   with_demo(() => {
     write_file(each("demo/published.json", "demo/published.json/makes it a folder"), "")
-    outcome = run_command("{each("plan", "publish")} {june}")
+    outcome = run_command("{each("plan", "publish", "publish --new")} {june}")
     expect outcome.exit_code == 1 and outcome.stdout == ""
     expect outcome.stderr.contains("published.json")
   })
@@ -125,15 +168,14 @@ test "a ledger that's empty or can't be read isn't taken for a fresh start" with
 
 test "credit isn't spent again when the ledger is lost" with scenarios {
   with_demo(() => {
-    _ = run_command("publish {june}")
+    _ = run_command("publish --new {june}")
     add_rows("turns.csv", "2027-07-03,Branch,Jinty\n")
     add_rows("availability.csv", "Bob Okafor,2027-07-03\nEd Marsh,2027-07-03\n")
     saved = read_file("demo/published.json") else panic("June is published")
     remove_file("demo/published.json")
-    expect run_command("publish {july}") == refusal(
-      "demo has no published.json. Restore it, or add --new if this is the railway's first roster."
-    )
-
+    expect run_command("publish {july}") == no_ledger()
+    expect run_command("cancel demo 2027-06-05 Diner")
+      == refusal("no crew is published for Diner on 2027-06-05")
     expect read_file("demo/published.json") is none
 
     write_file("demo/published.json", saved)
@@ -146,19 +188,35 @@ test "credit isn't spent again when the ledger is lost" with scenarios {
 
 test "two clerks who publish at once can't spend the same credit" with scenarios {
   with_demo(() => {
+    publish_january()
     second = each("publish demo 2027-06-06 2027-06-30", "plan {june}")
     check_concurrent("publish demo 2027-06-01 2027-06-06 --price 9", second)
   })
 }
 
+test "a first roster is safe beside another run, even another first one" with scenarios {
+  with_demo(() => {
+    second = "{each("publish --new", "publish", "plan")} demo 2027-06-06 2027-06-30"
+    check_concurrent("publish --new demo 2027-06-01 2027-06-06 --price 9", second)
+  })
+}
+
 test "whatever fails, a roster is published whole or not at all" with scenarios {
   set_time_limit(120s)
-  with_demo(() => check_all_or_nothing("publish {june}"))
+  with_demo(() => {
+    publish_january()
+    check_all_or_nothing("publish {june}")
+  })
+}
+
+test "whatever fails, a first roster is published whole or not at all" with scenarios {
+  set_time_limit(120s)
+  with_demo(() => check_all_or_nothing("publish --new {june}"))
 }
 
 test "canceling a turn refunds its crew once" with scenarios {
   with_demo(() => {
-    _ = run_command("publish {june}")
+    _ = run_command("publish --new {june}")
     expect run_command("cancel demo 2027-06-05 Diner").stdout == """
       CANCELED  Sat 2027-06-05  Diner  Manor
       Name        Hours refunded
@@ -174,7 +232,7 @@ test "canceling a turn refunds its crew once" with scenarios {
 
 test "when somebody drops out, their turn has to be canceled, and only it changes" with scenarios {
   with_demo(() => {
-    _ = run_command("publish {june}")
+    _ = run_command("publish --new {june}")
     replace_in("availability.csv", "Cyril Webb,2027-06-05\n", "")
     expect run_command("publish {june}") == refusal(
       "the crew of Diner on 2027-06-05 can't stand: Cyril Webb isn't available. "
@@ -195,7 +253,7 @@ test "a cancellation is safe beside other runs, and whatever fails" with scenari
   set_time_limit(120s)
   cancel = "cancel demo 2027-06-05 Diner"
   with_demo(() => {
-    _ = run_command("publish {june}")
+    _ = run_command("publish --new {june}")
     match each(0, 1, 2) {
       0 => check_concurrent(cancel, cancel)
       1 => check_concurrent(cancel, "publish {june}")

@@ -54,7 +54,7 @@ write("qualifications.csv", "name engine grade from until instructor", [k + v fo
 write("training.csv", "name engine grade turns", training)
 write("shed.csv", "name date hours job", shed)
 
-roster = run("publish", ".", day(0), day(364))
+roster = run("publish", "--new", ".", day(0), day(364))
 crews = published()
 assert len(crews) > 0.99 * len(turns), "this railway has people for nearly every turn"
 

@@ -77,6 +77,21 @@ test "a mistake in the records is reported, and no roster is printed" with scena
   })
 }
 
+test "an engine that's typed with other capitals is refused, on whatever date" with scenarios {
+  with_demo(() => {
+    (file, row, typed) = each(
+      ("qualifications.csv", "Fay Quinn,", "jinty"),
+      ("turns.csv", "2027-06-06,Branch,", "JINTY"),
+    )
+
+    replace_in(file, "{row}Jinty", "{row}{typed}")
+    outcome = run_command(each("plan {june}", "plan {july}", "publish --new {june}"))
+    expect outcome.exit_code == 1 and outcome.stdout == ""
+    expect outcome.stderr.contains(typed) and outcome.stderr.contains("Jinty")
+    expect read_file("demo/published.json") is none
+  })
+}
+
 test "publishing awards the draft, and doing it again spends nothing more" with scenarios {
   with_demo(() => {
     published = CommandResult {

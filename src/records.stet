@@ -146,3 +146,6 @@ spec fn names_only_volunteers(records: Records) -> Bool {
     and (every need in records.training { records.volunteers.has(need.name) })
     and (every work in records.shed { records.volunteers.has(work.name) })
 }
+
+// Two names are spelled just the same, or differ in more than their capitals.
+pub spec fn is_same_or_unlike(a: Str, b: Str) -> Bool { a == b or name_key(a) != name_key(b) }

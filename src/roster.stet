@@ -5,7 +5,7 @@ import ./lapses { Renewal, Risk, are_earned, lists_every_risk }
 import ./ledger { Ledger, Refusal, all_are_volunteers, hours_left, within_means }
 import ./planner
 import ./policy { Policy }
-import ./records { Grade, Mistake, Name, Records, Turn, is_sound }
+import ./records { Grade, Mistake, Name, Records, Turn, is_same_or_unlike, is_sound }
 import ./volunteers { Volunteer }
 
 pub type Roster {
@@ -108,6 +108,14 @@ pub fn plan(records: Records, earlier: Ledger, policy: Policy) -> Roster fails M
     every renewal in result.renewals {
       renewal.turn.date < policy.first
         or any crew in result.ledger.crews { crew.turn == renewal.turn and may_work(crew, records) }
+    }
+  }
+
+  // Capitals never keep a qualification or a course from a turn on its engine.
+  claim if succeeds {
+    every turn in records.turns {
+      (every held in records.qualifications { is_same_or_unlike(held.engine, turn.engine) })
+        and every need in records.training { is_same_or_unlike(need.engine, turn.engine) }
     }
   }
 

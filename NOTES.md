@@ -70,3 +70,5 @@ SPEC.md is a short brief, so these were decided without the owner.
   can't differ only in case.
 - A turn, a qualification, a course or a job in the shed is a double entry even if its capitals
   differ.
+- Wherever capitals are ignored, so are spaces around a name, and whether an accented letter was
+  typed as one character or two. So two spellings of an engine that differ only in those are refused.

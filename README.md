@@ -38,6 +38,8 @@ columns may have the same heading.
 | training.csv | name, engine, grade, turns | `turns` is the length of the whole course. |
 | shed.csv | name, date, hours, job | Keep every row, even once it's spent. |
 
+Spell each engine one way throughout. Two spellings that differ only in capitals are refused.
+
 `publish --new` adds published.json, even if no turn gets a crew, and is refused if the file is
 already there. It's the only record of awarded turns and spent credit, so keep it with the sheets.
 Without it, `publish` is refused, and `plan` drafts as if nothing had been published. If it's lost,
@@ -84,9 +86,10 @@ program stops without a roster if one fails. It's proved that no roster gets pas
 
 **Proved,** for every call that returns.
 
-- A roster is refused exactly if the records have a repeated row, an unknown name or a qualification
-  that ends before it starts, if they lack somebody who's in the ledger, or if they no longer allow
-  a crew that's published for its days. A day that's offered twice isn't a mistake.
+- A roster is refused exactly if the records have a repeated row, an unknown name, two spellings of
+  an engine that differ only in capitals, or a qualification that ends before it starts, if they
+  lack somebody who's in the ledger, or if they no longer allow a crew that's published for its
+  days. A day that's offered twice isn't a mistake.
 - Each turn of the roster's days either has a crew or is listed as without one, and never both.
 - A new seat is either free or costs the clerk's price. Which seats are free is only tested.
 - The roster has each volunteer once, and their credit is the hours that they've earned less all

@@ -45,6 +45,7 @@ pub type Course = volunteers.Course
 
 // Why a call can fail.
 pub type Mistake = records.Mistake
+pub type Spelling = records.Spelling
 pub type Refusal = ledger.Refusal
 pub type Objection = ledger.Objection
 pub type Fault = crews.Fault

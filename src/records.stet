@@ -41,9 +41,17 @@ pub data Records {
   shed: List<ShedWork> = [],
 }
 
+// An engine's name, as one of the sheets has it.
+pub data Spelling { engine: Name, sheet: Text }
+
+Spelling is Shown {
+  fn text(self) -> Text { "{@engine} in {@sheet}" }
+}
+
 pub type Mistake =
   | repeated_volunteer(Text)
   | unknown_volunteer(name: Text, list: Text)
+  | two_spellings(first: Spelling, second: Spelling)
   | repeated_turn(Turn)
   | repeated_qualification(Qualification)
   | ends_before_start(Qualification)
@@ -55,6 +63,7 @@ Mistake is Shown {
     match self {
       :repeated_volunteer(name) => "{name} is listed twice as a volunteer"
       :unknown_volunteer(name, list) => "{name} is in the {list}, but isn't listed as a volunteer"
+      :two_spellings(first, second) => "one engine is spelled {first}, and {second}"
       :repeated_turn(turn) => "there are two turns called {turn.name} on {turn.date}"
       :repeated_qualification(held) =>
         "{held.name} has two qualifications as {held.grade.name} on {held.engine}"
@@ -81,6 +90,8 @@ pub fn Records.check(self) fails Mistake {
   for held in @qualifications { check_known(known, held.name, "qualifications") }
   for need in @training { check_known(known, need.name, "training needs") }
   for work in @shed { check_known(known, work.name, "shed work") }
+
+  check_spelled_alike(@engine_spellings())
 
   if first_repeat(@turns, turn => (turn.date, name_key(turn.name))) is some(turn) {
     fail Mistake.repeated_turn(turn)
@@ -110,6 +121,32 @@ fn check_known(known: Set<Name>, name: Name, list: Str) {
   if not known.has(name) { fail Mistake.unknown_volunteer(name, list) }
 }
 
+fn Records.engine_spellings(self) -> List<Spelling> {
+  claim result.map(spelling => spelling.engine) == engines_in_use(self)
+
+  @turns.map(turn => Spelling { engine: turn.engine, sheet: "turns.csv" })
+    + @qualifications.map(held => Spelling { engine: held.engine, sheet: "qualifications.csv" })
+    + @training.map(need => Spelling { engine: need.engine, sheet: "training.csv" })
+}
+
+// Engines are matched exactly, so a second spelling would keep its holders from their turns.
+fn check_spelled_alike(spellings: [Spelling]) {
+  claim succeeds == every one in spellings {
+    every other in spellings { is_same_or_unlike(one.engine, other.engine) }
+  }
+
+  var firsts = Map<Text, Spelling>()
+  for at, spelling in spellings {
+    invariant every key, kept in firsts { spellings.has(kept) and name_key(kept.engine) == key }
+    invariant every seen in spellings[..at] {
+      firsts.get(name_key(seen.engine))?.engine == seen.engine
+    }
+
+    first = firsts.get_or_insert(name_key(spelling.engine), spelling)
+    if first.engine != spelling.engine { fail Mistake.two_spellings(first, spelling) }
+  }
+}
+
 // Returns the first row whose key an earlier row has.
 fn first_repeat<T: Copy + Owned, K: Key + Copy + Owned>(rows: [T], key_of: fn(T) -> K) -> T? {
   claim (result is none) == every later in 0..rows.size {
@@ -132,6 +169,7 @@ pub fn Records.earned(self, name: Str) -> Hours {
 
 pub spec fn is_sound(records: Records) -> Bool {
   names_only_volunteers(records)
+    and spells_engines_alike(records)
     and (every held in records.qualifications { held.from <= held.until })
     and records.volunteers.all_distinct(name => name_key(name))
     and records.turns.all_distinct(turn => (turn.date, name_key(turn.name)))
@@ -145,6 +183,18 @@ spec fn names_only_volunteers(records: Records) -> Bool {
     and (every held in records.qualifications { records.volunteers.has(held.name) })
     and (every need in records.training { records.volunteers.has(need.name) })
     and (every work in records.shed { records.volunteers.has(work.name) })
+}
+
+spec fn spells_engines_alike(records: Records) -> Bool {
+  every one in engines_in_use(records) {
+    every other in engines_in_use(records) { is_same_or_unlike(one, other) }
+  }
+}
+
+spec fn engines_in_use(records: Records) -> [Name] {
+  records.turns.map(turn => turn.engine)
+    + records.qualifications.map(held => held.engine)
+    + records.training.map(need => need.engine)
 }
 
 // Two names are spelled just the same, or differ in more than their capitals.

@@ -72,8 +72,36 @@ test "a row that's entered twice is refused, whatever its capitals" {
     == "there are two turns called early on 2027-06-01"
   twice = [qualified("Ann", :driver), qualified("Ann", :driver, "JINTY")]
   expect mistake_in(Records { ..ann(), qualifications: twice })
-    == "Ann has two qualifications as driver on JINTY"
+    == "one engine is spelled Jinty in qualifications.csv, and JINTY in qualifications.csv"
   again = TrainingNeed { ..course("Ann"), engine: "jinty" }
   expect mistake_in(Records { ..ann(), training: [course("Ann"), again] })
-    == "Ann has two training needs as fireman on jinty"
+    == "one engine is spelled Jinty in training.csv, and jinty in training.csv"
+}
+
+const engine_sheets: List<Text> = ["turns.csv", "qualifications.csv", "training.csv"]
+
+// Each engine goes in a row of its own person or day, in the sheet with that number.
+fn with_engines(rows: [(Int, Str)]) -> Records {
+  var records = Records {}
+  for at, (sheet, engine) in rows {
+    name = "V{at}"
+    records.volunteers.push(name)
+    match sheet {
+      0 => records.turns.push(turn(400 * at, "Early", engine))
+      1 => records.qualifications.push(qualified(name, :driver, engine))
+      else => records.training.push(TrainingNeed { ..course(name), engine })
+    }
+  }
+
+  records
+}
+
+test "an engine has one spelling, within a sheet and between any two" {
+  first = each(0..3)
+  second = each(first..3)
+  (usual, typed) = each(("Jinty", "jinty"), ("Émile", "émile"))
+  expect mistake_in(with_engines([(first, usual), (second, "Manor"), (second, typed)]))
+    == "one engine is spelled {usual} in {engine_sheets[first]}, "
+      + "and {typed} in {engine_sheets[second]}"
+  expect mistake_in(with_engines([(first, usual), (second, "Jintey"), (second, usual)])) == "none"
 }

@@ -21,9 +21,6 @@ SPEC.md is a short brief, so these were decided without the owner.
    of that turn. With `--notice 90` and a qualification that's extended to the 90th day counting
    from its turn, the holder is never put first again. The alternative is a column for the date of
    the last renewal.
-8. **Should engines be checked against a list?** They aren't, so a misspelled one is a different
-   engine, and its drivers and trainees get no turns on the real one. A list would be a seventh
-   sheet.
 
 ## Rules that must always hold
 1. Every driver and fireman is qualified for that engine on that date.
@@ -68,7 +65,7 @@ SPEC.md is a short brief, so these were decided without the owner.
 - Volunteers' names are spelled everywhere just as in volunteers.csv, or the records are refused.
   That includes published.json, so a change of name has to be made there too. Two volunteers' names
   can't differ only in case.
-- A turn, a qualification, a course or a job in the shed is a double entry even if its capitals
-  differ.
+- A turn, a qualification, a course, a job in the shed or a row of engines.csv is a double entry
+  even if its capitals differ.
 - Wherever capitals are ignored, so are spaces around a name, and whether an accented letter was
   typed as one character or two. So two spellings of an engine that differ only in those are refused.

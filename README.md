@@ -26,8 +26,8 @@ the finer rules.
 code is 1 for a problem with the files or a refused change, 2 for a bad command line, and 3 if the
 output was lost. After a 3, `publish` or `cancel` has still made its change.
 
-The folder holds six CSV sheets. Each needs its headings, and other columns are ignored. No two
-columns may have the same heading.
+The folder holds six CSV sheets, and perhaps a seventh. Each needs its headings, and other columns
+are ignored. No two columns may have the same heading.
 
 | Sheet | Columns | |
 |-|-|-|
@@ -37,8 +37,15 @@ columns may have the same heading.
 | qualifications.csv | name, engine, grade, from, until, instructor | `grade` is driver or fireman. `instructor` is yes, no or blank. |
 | training.csv | name, engine, grade, turns | `turns` is the length of the whole course. |
 | shed.csv | name, date, hours, job | Keep every row, even once it's spent. |
+| engines.csv | engine | Optional. Each engine once, and it may have some that nothing uses. |
 
-Spell each engine one way throughout. Two spellings that differ only in capitals are refused.
+Spell each engine one way throughout. Two spellings that differ only in capitals are always refused.
+It's best to keep engines.csv, because without it any other slip, such as `Jintey`, is taken for
+another engine, and its drivers and trainees get no turns on the real one. With it, every engine in
+turns.csv, qualifications.csv and training.csv has to be spelled just as it's listed, even if the
+list is empty. Engines in published.json aren't checked, so a retired one can be dropped. If you
+respell an engine, do so in published.json too, or its turns there won't count toward a
+qualification or a course.
 
 `publish --new` adds published.json, even if no turn gets a crew, and is refused if the file is
 already there. It's the only record of awarded turns and spent credit, so keep it with the sheets.
@@ -52,7 +59,8 @@ Publishing the same days again leaves their crews alone, and fills only turns th
 Add it to a Stet project with `stet add DIR rail/footplate`. [footplate.stet](footplate.stet) lists
 what it offers. `plan` takes the records, the ledger of earlier awards and a policy, and touches no
 files. Keep the roster's `ledger` to publish it. `read_sheets` reads CSV, and `encode_ledger` and
-`decode_ledger` save and restore a ledger.
+`decode_ledger` save and restore a ledger. To have engines checked against a list, set the records'
+`engines`, or pass `has_engine_list: true` to `read_sheets`.
 
 ```stet
 import time { Date }
@@ -87,9 +95,9 @@ program stops without a roster if one fails. It's proved that no roster gets pas
 **Proved,** for every call that returns.
 
 - A roster is refused exactly if the records have a repeated row, an unknown name, two spellings of
-  an engine that differ only in capitals, or a qualification that ends before it starts, if they
-  lack somebody who's in the ledger, or if they no longer allow a crew that's published for its
-  days. A day that's offered twice isn't a mistake.
+  an engine that differ only in capitals, an engine that isn't on their list if they have one, or a
+  qualification that ends before it starts, if they lack somebody who's in the ledger, or if they no
+  longer allow a crew that's published for its days. A day that's offered twice isn't a mistake.
 - Each turn of the roster's days either has a crew or is listed as without one, and never both.
 - A new seat is either free or costs the clerk's price. Which seats are free is only tested.
 - The roster has each volunteer once, and their credit is the hours that they've earned less all

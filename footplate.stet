@@ -62,9 +62,11 @@ pub fn render(planned: Roster, reserves_shown: Size = report.usual_reserves_show
   report.render(planned, reserves_shown)
 }
 
-// Reads the six CSV sheets. `text_of` is given each one's file name, such as turns.csv.
-pub fn read_sheets<E>(text_of: fn(Str) -> Text fails E) -> Records fails BadSheet | E {
-  sheets.read(text_of)
+// Reads the six CSV sheets, and engines.csv too if `has_engine_list` is true. `text_of` is given
+// each one's file name, such as turns.csv.
+pub fn read_sheets<E>(text_of: fn(Str) -> Text fails E, has_engine_list: Bool = false) -> Records
+    fails BadSheet | E {
+  sheets.read(text_of, has_engine_list)
 }
 
 pub fn encode_ledger(awarded: Ledger) -> List<u8> { archive.encode(awarded) }

@@ -39,3 +39,17 @@ test "a caller can read the sheets, print the roster and keep its ledger" {
   expect footplate.decode_ledger(footplate.encode_ledger(planned.ledger)[..]).crews
     == planned.ledger.crews
 }
+
+test "a caller can give a list of engines, as a sheet or in the records" {
+  listed = footplate.read_sheets(
+    file => if file == "engines.csv" { "engine\nJinty\n" } else { demo_sheet(file) },
+    has_engine_list: true,
+  )
+
+  policy = Policy { first: june(1), last: june(30) }
+  expect footplate.plan(listed, Ledger.new(), policy) fails footplate.Mistake.unknown_engine(
+    footplate.Spelling { engine: "Manor", .. }
+  )
+  complete = Records { ..listed, engines: ["Jinty", "Manor"] }
+  expect footplate.plan(complete, Ledger.new(), policy).crews.size == 4
+}

@@ -109,7 +109,8 @@ fn not_published(target: Cancellation) -> Advice {
 
 fn draft(options: Options, earlier: Ledger) -> Roster {
   folder = options.folder.path()
-  records = sheets.read(file => io.read_text("{folder}/{file}"))
+  has_engine_list = io.exists("{folder}/engines.csv")
+  records = sheets.read(file => io.read_text("{folder}/{file}"), has_engine_list)
   rules = Policy {
     first: options.first,
     last: options.last,

@@ -92,6 +92,50 @@ test "an engine that's typed with other capitals is refused, on whatever date" w
   })
 }
 
+test "a list of engines catches a misspelled one" with scenarios {
+  with_demo(() => {
+    write_file("demo/engines.csv", "engine\nJinty\nManor\nBlack Five\n")
+    expect run_command("plan {june}") == CommandResult { stdout: draft_roster.utf8_lossy() }
+    replace_in("training.csv", "Jinty", "Jintey")
+    expect run_command("plan {june}")
+      == refusal("Jintey is in training.csv, but isn't listed in engines.csv")
+
+    remove_file("demo/engines.csv")
+    unlisted = run_command("plan {june}")
+    expect unlisted.exit_code == 0 and unlisted.stdout.contains("Tom Ash  Jintey  fireman  0 of 6")
+  })
+}
+
+test "a list of engines that's wrong, empty or unreadable isn't passed over" with scenarios {
+  with_demo(() => {
+    (file, text, problem) = each(
+      ("engines.csv", "engine\nJinty\nManor\njinty\n", "jinty is listed twice in engines.csv"),
+      ("engines.csv", "engine\n", "Jinty is in turns.csv, but isn't listed in engines.csv"),
+      ("engines.csv", "", "engines.csv: engine: there's no column with this name"),
+      ("engines.csv/makes it a folder", "", "engines.csv"),
+    )
+
+    write_file("demo/{file}", text)
+    outcome = run_command("{each("plan", "publish --new")} {june}")
+    expect outcome.exit_code == 1 and outcome.stdout == "" and outcome.stderr.contains(problem)
+    expect read_file("demo/published.json") is none
+  })
+}
+
+test "a retired engine can be dropped, and its turns stay paid for" with scenarios {
+  with_demo(() => {
+    _ = run_command("publish --new {june}")
+    for path in ["demo/turns.csv", "demo/qualifications.csv"] {
+      text = read_file(path) else panic("the demo has that file")
+      write_file(path, text.lines().filter(row => not row.contains("Manor")).join("\n"))
+    }
+
+    write_file("demo/engines.csv", "engine\nJinty\n")
+    outcome = run_command("plan {july}")
+    expect outcome.exit_code == 0 and outcome.stdout.contains("Hana Novak        0.00  2.00")
+  })
+}
+
 test "publishing awards the draft, and doing it again spends nothing more" with scenarios {
   with_demo(() => {
     published = CommandResult {

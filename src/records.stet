@@ -39,6 +39,7 @@ pub data Records {
   qualifications: List<Qualification> = [],
   training: List<TrainingNeed> = [],
   shed: List<ShedWork> = [],
+  engines: List<Name>? = none,  // If there's a list, even an empty one, no other may be named.
 }
 
 // An engine's name, as one of the sheets has it.
@@ -51,6 +52,8 @@ Spelling is Shown {
 pub type Mistake =
   | repeated_volunteer(Text)
   | unknown_volunteer(name: Text, list: Text)
+  | repeated_engine(Text)
+  | unknown_engine(Spelling)
   | two_spellings(first: Spelling, second: Spelling)
   | repeated_turn(Turn)
   | repeated_qualification(Qualification)
@@ -63,6 +66,9 @@ Mistake is Shown {
     match self {
       :repeated_volunteer(name) => "{name} is listed twice as a volunteer"
       :unknown_volunteer(name, list) => "{name} is in the {list}, but isn't listed as a volunteer"
+      :repeated_engine(engine) => "{engine} is listed twice in engines.csv"
+      :unknown_engine(spelling) =>
+        "{spelling.engine} is in {spelling.sheet}, but isn't listed in engines.csv"
       :two_spellings(first, second) => "one engine is spelled {first}, and {second}"
       :repeated_turn(turn) => "there are two turns called {turn.name} on {turn.date}"
       :repeated_qualification(held) =>
@@ -91,7 +97,7 @@ pub fn Records.check(self) fails Mistake {
   for need in @training { check_known(known, need.name, "training needs") }
   for work in @shed { check_known(known, work.name, "shed work") }
 
-  check_spelled_alike(@engine_spellings())
+  @check_engines()
 
   if first_repeat(@turns, turn => (turn.date, name_key(turn.name))) is some(turn) {
     fail Mistake.repeated_turn(turn)
@@ -121,6 +127,14 @@ fn check_known(known: Set<Name>, name: Name, list: Str) {
   if not known.has(name) { fail Mistake.unknown_volunteer(name, list) }
 }
 
+fn Records.check_engines(self) {
+  claim succeeds == (spells_engines_alike(self) and keeps_to_engine_list(self))
+
+  spellings = @engine_spellings()
+  check_spelled_alike(spellings)
+  if @engines is some(listed) { check_listed(spellings, listed) }
+}
+
 fn Records.engine_spellings(self) -> List<Spelling> {
   claim result.map(spelling => spelling.engine) == engines_in_use(self)
 
@@ -147,6 +161,21 @@ fn check_spelled_alike(spellings: [Spelling]) {
   }
 }
 
+fn check_listed(spellings: [Spelling], listed: [Name]) {
+  claim succeeds
+    == (listed.all_distinct(engine => name_key(engine))
+      and every spelling in spellings { listed.has(spelling.engine) })
+
+  if first_repeat(listed, engine => name_key(engine)) is some(engine) {
+    fail Mistake.repeated_engine(engine)
+  }
+
+  known = Set.of(listed)
+  for spelling in spellings {
+    if not known.has(spelling.engine) { fail Mistake.unknown_engine(spelling) }
+  }
+}
+
 // Returns the first row whose key an earlier row has.
 fn first_repeat<T: Copy + Owned, K: Key + Copy + Owned>(rows: [T], key_of: fn(T) -> K) -> T? {
   claim (result is none) == every later in 0..rows.size {
@@ -170,6 +199,7 @@ pub fn Records.earned(self, name: Str) -> Hours {
 pub spec fn is_sound(records: Records) -> Bool {
   names_only_volunteers(records)
     and spells_engines_alike(records)
+    and keeps_to_engine_list(records)
     and (every held in records.qualifications { held.from <= held.until })
     and records.volunteers.all_distinct(name => name_key(name))
     and records.turns.all_distinct(turn => (turn.date, name_key(turn.name)))
@@ -189,6 +219,12 @@ spec fn spells_engines_alike(records: Records) -> Bool {
   every one in engines_in_use(records) {
     every other in engines_in_use(records) { is_same_or_unlike(one, other) }
   }
+}
+
+spec fn keeps_to_engine_list(records: Records) -> Bool {
+  listed = records.engines else return true
+  listed.all_distinct(engine => name_key(engine))
+    and every engine in engines_in_use(records) { listed.has(engine) }
 }
 
 spec fn engines_in_use(records: Records) -> [Name] {

@@ -105,3 +105,17 @@ test "an engine has one spelling, within a sheet and between any two" {
       + "and {typed} in {engine_sheets[second]}"
   expect mistake_in(with_engines([(first, usual), (second, "Jintey"), (second, usual)])) == "none"
 }
+
+test "a list of engines has every one that's named, spelled just the same" {
+  sheet = each(0..3)
+  records = with_engines([(0, "Manor"), (sheet, "Jinty")])
+  expect mistake_in(Records { ..records, engines: ["Black Five", "Jinty", "Manor"] }) == "none"
+  expect mistake_in(Records { ..records, engines: ["Manor", each("jinty", "Jintey")] })
+    == "Jinty is in {engine_sheets[sheet]}, but isn't listed in engines.csv"
+}
+
+test "an engine can't be listed twice, even if nothing uses it" {
+  again = each("Jinty", "JINTY")
+  expect mistake_in(Records { engines: ["Jinty", "Manor", again] })
+    == "{again} is listed twice in engines.csv"
+}

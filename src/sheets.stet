@@ -1,4 +1,4 @@
-// Reads the clerk's records from six CSV sheets. Columns are found by name, and others are ignored.
+// Reads the clerk's records from CSV sheets. Columns are found by name, and others are ignored.
 import csv { Csv }
 import time { Date }
 import ./records { Grade, Name, Offer, Qualification, Records, ShedWork, TrainingNeed, Turn }
@@ -10,6 +10,7 @@ BadSheet is Shown {
 }
 
 data VolunteerRow is Csv { name: Name }
+data EngineRow is Csv { engine: Name }
 data TurnRow is Csv { date: Date, turn: Name, engine: Name }
 
 type Answer = yes | no
@@ -23,8 +24,9 @@ data QualificationRow is Csv {
   instructor: Answer?,
 }
 
-// `text_of` is given each sheet's file name, such as turns.csv.
-pub fn read<E>(text_of: fn(Str) -> Text fails E) -> Records {
+// `text_of` is given each sheet's file name, such as turns.csv. It's only asked for engines.csv if
+// `has_engine_list` is true.
+pub fn read<E>(text_of: fn(Str) -> Text fails E, has_engine_list: Bool = false) -> Records {
   Records {
     volunteers: rows<VolunteerRow, E>("volunteers.csv", text_of).map(row => row.name),
     turns: rows<TurnRow, E>("turns.csv", text_of).map(row => row.to_turn()),
@@ -33,6 +35,11 @@ pub fn read<E>(text_of: fn(Str) -> Text fails E) -> Records {
       .map(row => row.to_qualification()),
     training: rows<TrainingNeed, E>("training.csv", text_of),
     shed: rows<ShedWork, E>("shed.csv", text_of),
+    engines: if has_engine_list {
+      rows<EngineRow, E>("engines.csv", text_of).map(row => row.engine)
+    } else {
+      none
+    },
   }
 }
 

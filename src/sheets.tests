@@ -6,6 +6,7 @@ table sample(file: Str) -> Str {
   "availability.csv"   => "name,date\nBob,2027-06-01\n"
   "qualifications.csv" => "name,engine,grade,from,until,instructor\nBob,Jinty,driver,2027-06-01,2027-06-09,yes\nBob,Jinty,fireman,2027-06-01,2027-06-09,\n"
   "training.csv"       => "name,engine,grade,turns\nBob,Manor,driver,4\n"
+  "engines.csv"        => "\u{feff}number,engine\r\n47406, Jinty \r\n,\r\n7820,Manor\r\n"
   else                 => "name,date,hours,job\nBob,2027-05-31,2.5,cleaning\n"
 }
 
@@ -26,6 +27,11 @@ test "sheets are read as a spreadsheet saves them" {
     training: [TrainingNeed { name: "Bob", engine: "Manor", grade: :driver, turns: 4 }],
     shed: [shed_work("Bob", 2.5)],
   }
+}
+
+test "a list of engines is read like the other sheets" {
+  expect read(name => sample(name), has_engine_list: true)
+    == Records { ..read(name => sample(name)), engines: ["Jinty", "Manor"] }
 }
 
 test "only a yes makes somebody an instructor" {

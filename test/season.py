@@ -48,6 +48,7 @@ for name in names:
                 training.append((name, engine, grade, rng.randint(1, 12)))
 
 write("volunteers.csv", "name", [[name] for name in names])
+write("engines.csv", "engine", [[engine] for engine in engines])
 write("turns.csv", "date turn engine", turns)
 write("availability.csv", "name date", offers)
 write("qualifications.csv", "name engine grade from until instructor", [k + v for k, v in held.items()])

@@ -204,14 +204,29 @@ test "each roster's awards are saved, and a later one adds to them" with scenari
 test "a damaged ledger is refused and left as it is" with scenarios {
   with_demo(() => {
     _ = run_command("publish --new {june}")
-    (part, damage) = each(("]", ""), ("Cyril Webb", "Bob Okafor"), ("8.00", "-8.00"))
+    (part, damage) = each(
+      ("]", ""),
+      ("Cyril Webb", "Bob Okafor"),
+      ("8.00", "-8.00"),
+      ("Hana Novak", "Cyril Webb"),  // He's now both driver and fireman on 5 June.
+      ("Tom Ash", "Di Patel"),       // She's now both driver and trainee on 6 June.
+    )
+
     replace_in("published.json", part, damage)
     damaged = read_file("demo/published.json")
     outcome = run_command(
-      each("publish {june}", "publish --new {june}", "plan {june}", "cancel demo 2027-06-05 Diner")
+      each(
+        "plan {june}",
+        "plan {july}",
+        "publish {june}",
+        "publish {july}",
+        "publish --new {july}",
+        "cancel demo 2027-06-05 Diner",
+      )
     )
 
     expect outcome.exit_code == 1 and outcome.stderr.contains("published.json is damaged")
+    expect outcome.stdout == ""
     expect read_file("demo/published.json") == damaged
   })
 }

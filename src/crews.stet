@@ -119,6 +119,15 @@ pub spec fn rides(crew: Crew, name: Str) -> Bool {
     or (crew.trainee is some(trainee) and name == trainee.award.name)
 }
 
+pub spec fn seats_differ(crew: Crew) -> Bool {
+  crew.driver.name != crew.fireman.name
+    and (if crew.trainee is some(trainee) {
+      trainee.award.name != crew.driver.name and trainee.award.name != crew.fireman.name
+    } else {
+      true
+    })
+}
+
 spec fn price_paid(award: Award, name: Str) -> Hours {
   match award.reason {
     :credit(price) => if award.name == name { price } else { 0 }

@@ -1,7 +1,7 @@
 // The crews that have been awarded. This is also the only account of spent credit: what a volunteer
 // has spent is the sum of what their seats cost, so there's no balance to get out of step.
 import time { Date }
-import ./crews { Crew, Fault, may_work, rides }
+import ./crews { Crew, Fault, may_work, rides, seats_differ }
 import ./records { Hours, Mistake, Records, Turn }
 
 pub type Ledger { pub readonly crews: List<Crew> = [] }
@@ -9,6 +9,9 @@ pub type Ledger { pub readonly crews: List<Crew> = [] }
   claim every later in 0..@crews.size {
     every earlier in 0..later { compatible(@crews[earlier], @crews[later]) }
   }
+
+  // Nobody has two seats on one turn.
+  claim every crew in @crews { seats_differ(crew) }
 
 pub type Objection = fault(Fault) | already_awarded | double_booked(Text) | overspent(Text)
 

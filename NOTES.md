@@ -65,6 +65,8 @@ SPEC.md is a short brief, so these were decided without the owner.
 - Volunteers' names are spelled everywhere just as in volunteers.csv, or the records are refused.
   That includes published.json, so a change of name has to be made there too. Two volunteers' names
   can't differ only in case.
+- A published.json that has somebody on two turns in a day, or in two seats of a turn, is damaged,
+  whatever the date. Every command refuses it, even `cancel`, so it has to be mended by hand.
 - A turn, a qualification, a course, a job in the shed or a row of engines.csv is a double entry
   even if its capitals differ.
 - Wherever capitals are ignored, so are spaces around a name, and whether an accented letter was

@@ -104,6 +104,8 @@ program stops without a roster if one fails. It's proved that no roster gets pas
   that the ledger has charged them.
 - The ledger accepts a crew exactly if its turn is on the timetable and it passes the checks above.
   An award adds its charges once, and a refused one changes nothing.
+- A ledger is restored exactly if no turn is in it twice, and nobody has two turns in one day or two
+  seats on one turn. Every command refuses any other as damaged, which is only tested.
 - Canceling a turn removes its crew, refunds just what it charged, and changes nothing else.
 - The at-risk list has each qualification in the records that needs a turn and has none. It has each
   one once, and nothing else.

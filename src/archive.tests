@@ -1,4 +1,4 @@
-import ./railways { for_each_roster }
+import ./railways { everyone, for_each_roster }
 
 test "a saved ledger reads back with every seat and charge" {
   for_each_roster((_, _, planned) => {
@@ -6,6 +6,13 @@ test "a saved ledger reads back with every seat and charge" {
   })
 }
 
-test "a saved crew reads back, whatever its names, date and prices" (crew: Crew) {
-  expect decode(encode(Ledger.restore([crew]))[..]).crews == [crew]
+test "a saved crew reads back, whatever its names, date and prices, unless a name is repeated" (
+  crew: Crew,
+) {
+  names = everyone(crew).map(award => award.name)
+  if Set.of(names).size == names.size {
+    expect decode(encode(Ledger.restore([crew]))[..]).crews == [crew]
+  } else {
+    expect decode(json.encode(Published { crews: [crew] }).bytes) fails Damaged { .. }
+  }
 }

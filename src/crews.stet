@@ -54,6 +54,14 @@ pub fn Crew.has(self, name: Str) -> Bool {
     or (@trainee is some(trainee) and trainee.award.name == name)
 }
 
+pub fn Crew.seats_somebody_twice(self) -> Bool {
+  claim result == not seats_differ(self)
+
+  @driver.name == @fireman.name
+    or (@trainee is some(trainee)
+      and (trainee.award.name == @driver.name or trainee.award.name == @fireman.name))
+}
+
 pub fn Crew.charge_to(self, name: Str) -> Hours {
   claim result
     == price_paid(@driver, name)
@@ -81,7 +89,7 @@ pub fn Crew.fault(self, records: Records) -> Fault? {
   claim (result is none) == may_work(self, records)
 
   if not records.turns.has(@turn) { return :not_on_timetable }
-  if @driver.name == @fireman.name { return :two_seats }
+  if @seats_somebody_twice() { return :two_seats }
   if not @is_qualified(:driver, records) { return :unqualified(@driver.name, :driver) }
   if not @is_qualified(:fireman, records) { return :unqualified(@fireman.name, :fireman) }
   if not @has_offered(@driver, records) { return :unavailable(@driver.name) }
@@ -89,7 +97,6 @@ pub fn Crew.fault(self, records: Records) -> Fault? {
 
   trainee = try @trainee
   name = trainee.award.name
-  if name == @driver.name or name == @fireman.name { return :two_seats }
   if not @can_teach(trainee.grade, records) { return :no_instructor(name) }
   if not @has_offered(trainee.award, records) { return :unavailable(name) }
   none

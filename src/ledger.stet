@@ -39,7 +39,8 @@ pub fn Ledger.new() -> Ledger {
 // Rebuilds a ledger from its crews. They aren't compared with the records, which have moved on.
 pub fn Ledger.restore(saved: [Crew]) -> Ledger fails Refusal {
   claim succeeds == every later in 0..saved.size {
-    every earlier in 0..later { compatible(saved[earlier], saved[later]) }
+    seats_differ(saved[later])
+      and every earlier in 0..later { compatible(saved[earlier], saved[later]) }
   }
 
   claim if succeeds { result.crews == saved }
@@ -47,6 +48,10 @@ pub fn Ledger.restore(saved: [Crew]) -> Ledger fails Refusal {
   var ledger = Ledger {}
   for crew in saved {
     if ledger.clash(crew) is some(objection) { fail Refusal { turn: crew.turn, objection } }
+    if crew.seats_somebody_twice() {
+      fail Refusal { turn: crew.turn, objection: :fault(:two_seats) }
+    }
+
     ledger.crews.push(crew)
   }
 
@@ -158,6 +163,14 @@ pub proof fn nobody_works_twice(ledger: Ledger, name: Text, one: Size, another: 
   require one < ledger.crews.size, another < ledger.crews.size, one != another
   require ledger.crews[one].turn.date == ledger.crews[another].turn.date
   claim not (rides(ledger.crews[one], name) and rides(ledger.crews[another], name))
+}
+
+// A canceled turn's refunds are listed seat by seat, and each is just what that seat cost.
+pub proof fn nobody_is_refunded_twice(ledger: Ledger, crew: Crew) {
+  require ledger.crews.has(crew)
+  claim every award in crew.awards() {
+    crew.charge_to(award.name) == if award.reason is :credit(price) { price } else { 0 }
+  }
 }
 
 // The terms that the claims use.

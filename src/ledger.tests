@@ -49,6 +49,17 @@ test "nobody has a second turn in a day, in any seat" {
   ledger.award(crew(late, "Di", "Ed"), railway())
 }
 
+test "a ledger isn't restored with somebody in two seats of a turn" {
+  duty = turn(2, "Early")
+  doubled = each(
+    crew(duty, "Ann", "Ann"),
+    with_trainee(crew(duty, "Ann", "Bob"), "Ann", :fireman),
+    with_trainee(crew(duty, "Ann", "Bob"), "Bob", :fireman),
+  )
+
+  expect Ledger.restore([ann_pays(1), doubled]) fails Refusal { objection: :fault(:two_seats), .. }
+}
+
 test "a crew that may not work is refused and pays nothing" {
   var ledger = Ledger.new()
   expect ledger.award(ann_pays(4), railway()) fails Refusal { objection: :fault(_), .. }

@@ -1,26 +1,7 @@
 # Notes
 
 ## Open questions
-SPEC.md is a short brief, so these were decided without the owner.
-
-1. **Which turn keeps a qualification?** One in that grade, on that engine, in the qualification's
-   last 60 days. The clerk can choose another number of days.
-2. **Does an awarded turn extend a qualification by itself?** No. It might never be worked, so
-   nobody is rostered past the date in the clerk's records. The clerk moves that date afterwards.
-3. **What does a turn cost?** Eight hours of shed work, unless the clerk sets another price. A turn
-   that keeps a qualification is free, and so is a seat that nobody with enough credit could take.
-4. **May a train go without a crew so that somebody stays qualified?** No. Which turns run is
-   settled first. When a day is short of people, turns that are listed earlier come first.
-5. **Who counts as a trainee's instructor?** The person doing the job that the trainee is learning,
-   who must be an instructor in that grade on that engine.
-6. **Does a turn before the roster's first day count if the records no longer allow it?** Yes, until
-   it's canceled, since old rows may just have been cleared. So if somebody withdraws from a June
-   turn and it isn't canceled, July's roster doesn't list them as at risk. The alternative is to
-   check those turns too, and have the clerk keep the old rows.
-7. **Can one turn renew a qualification twice?** Yes, if the new end date is still within the notice
-   of that turn. With `--notice 90` and a qualification that's extended to the 90th day counting
-   from its turn, the holder is never put first again. The alternative is a column for the date of
-   the last renewal.
+None.
 
 ## Rules that must always hold
 1. Every driver and fireman is qualified for that engine on that date.
@@ -35,6 +16,27 @@ SPEC.md is a short brief, so these were decided without the owner.
 9. A refused run prints no roster, and neither creates nor changes published.json.
 
 ## Other rules
+The owner has decided these seven.
+
+1. **Which turn keeps a qualification?** One in that grade, on that engine, in the qualification's
+   last 60 days. The clerk can choose another number of days.
+2. **Does an awarded turn extend a qualification by itself?** No. It might never be worked, so
+   nobody is rostered past the date in the clerk's records. The clerk moves that date afterwards.
+3. **What does a turn cost?** Eight hours of shed work, unless the clerk sets another price. A turn
+   that keeps a qualification is free, and so is a seat that nobody with enough credit could take.
+4. **May a train go without a crew so that somebody stays qualified?** No. Which turns run is
+   settled first. When a day is short of people, turns that are listed earlier come first.
+5. **Who counts as a trainee's instructor?** The person doing the job that the trainee is learning,
+   who must be an instructor in that grade on that engine.
+6. **Does a turn before the roster's first day count if the records no longer allow it?** Yes, until
+   it's canceled, since old rows may just have been cleared. So if somebody withdraws from a June
+   turn and it isn't canceled, July's roster doesn't list them as at risk.
+7. **Can one turn renew a qualification twice?** Yes, if the new end date is still within the notice
+   of that turn. With `--notice 90` and a qualification that's extended to the 90th day counting
+   from its turn, the holder is never put first again.
+
+The rest fill in what SPEC.md leaves unsaid.
+
 - Among those who can pay, whoever has the fewest turns on this roster goes first, and then whoever
   has the most credit. They pay even if nobody else wanted the seat, and can't choose to save up.
 - A trainee spends credit on training turns before ordinary ones, and so can claim an instructor's
@@ -70,4 +72,6 @@ SPEC.md is a short brief, so these were decided without the owner.
 - A turn, a qualification, a course, a job in the shed or a row of engines.csv is a double entry
   even if its capitals differ.
 - Wherever capitals are ignored, so are spaces around a name, and whether an accented letter was
-  typed as one character or two. So two spellings of an engine that differ only in those are refused.
+  typed as one character or two. So two spellings of an engine are refused for those too.
+- Without published.json, `cancel` says that no crew is published, as it does for any other turn
+  that it can't find.

@@ -54,6 +54,14 @@ restore the latest copy: an older one, or `--new`, lets credit be spent again.
 
 Publishing the same days again leaves their crews alone, and fills only turns that have none.
 
+Once a turn's day has passed:
+
+- If it wasn't worked, cancel it. Until then it still counts as keeping its crew's qualifications,
+  so later rosters won't list them as at risk.
+- If it renewed a qualification, move that row's `until` later by at least the notice, which is 60
+  days unless you set another. Otherwise the same turn can renew it again, and its holder won't be
+  put first for the next one.
+
 ## The library
 
 Add it to a Stet project with `stet add DIR rail/footplate`. [footplate.stet](footplate.stet) lists

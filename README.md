@@ -124,7 +124,7 @@ program stops without a roster if one fails. It's proved that no roster gets pas
   greater need then gets the seat is only tested.
 - The `plan` command writes no file.
 - No command saves a ledger if it found no published.json, except `publish --new`, which saves none
-  if it found one. That two runs at once take turns is only tested.
+  if it found one. Finding the file, and that two runs at once take turns, are only tested.
 
 But for the last two, these proofs begin at the records and the ledger in memory, and end at the
 `Roster` or the ledger that comes back. They don't say that the planner always finishes, or that it

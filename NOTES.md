@@ -1,7 +1,12 @@
 # Notes
 
 ## Open questions
-None.
+1. **Should a signed-off turn still have to fit the records?** For now it does, like any published
+   crew, since rules 1 and 5 below make no exception. So once June's availability is cleared, or a
+   suspension is dated before a worked turn, June's roster is refused. Other months' aren't.
+2. **Should `worked` be able to end a suspension?** It can't tell one from any other `until`. So if a
+   turn in the notice before that date is signed off afterwards, the term is added to it, and the
+   clerk has to type another date.
 
 ## Rules that must always hold
 1. Every driver and fireman is qualified for that engine on that date.
@@ -14,14 +19,20 @@ None.
 8. Shed credit is never spent a second time because published.json is missing, unless the clerk says
    `--new`.
 9. A refused run prints no roster, and neither creates nor changes published.json.
+10. A qualification runs past its sheet's date only through signed-off turns that its holder worked
+    in that grade on that engine, and no turn renews it twice.
+11. After any swaps, everybody has paid for just the seats that they hold.
+12. The sheets are never written.
 
 ## Other rules
 The owner has decided these seven.
 
 1. **Which turn keeps a qualification?** One in that grade, on that engine, in the qualification's
-   last 60 days. The clerk can choose another number of days.
+   last 60 days. The clerk can choose another number of days. Once it's signed off, a turn keeps
+   nothing further.
 2. **Does an awarded turn extend a qualification by itself?** No. It might never be worked, so
-   nobody is rostered past the date in the clerk's records. The clerk moves that date afterwards.
+   nobody is rostered past the end date until the turn is signed off. That adds the term, usually
+   12 months, to the current end date, and every rule and list then uses the new one.
 3. **What does a turn cost?** Eight hours of shed work, unless the clerk sets another price. A turn
    that keeps a qualification is free, and so is a seat that nobody with enough credit could take.
 4. **May a train go without a crew so that somebody stays qualified?** No. Which turns run is
@@ -31,9 +42,8 @@ The owner has decided these seven.
 6. **Does a turn before the roster's first day count if the records no longer allow it?** Yes, until
    it's canceled, since old rows may just have been cleared. So if somebody withdraws from a June
    turn and it isn't canceled, July's roster doesn't list them as at risk.
-7. **Can one turn renew a qualification twice?** Yes, if the new end date is still within the notice
-   of that turn. With `--notice 90` and a qualification that's extended to the 90th day counting
-   from its turn, the holder is never put first again.
+7. **Can one turn renew a qualification twice?** Not once it's signed off. But if the clerk moves
+   `until` by hand instead, the turn still keeps a new date whose notice it's in.
 
 The rest fill in what SPEC.md leaves unsaid.
 
@@ -54,10 +64,25 @@ The rest fill in what SPEC.md leaves unsaid.
   it had a turn that keeps it, it stays on the list to renew instead.
 - Reserves are qualified, available and have no turn that day. Those at risk whom the turn would
   help come first, then the most credit, then the fewest turns. Being a reserve costs nothing, and
-  one person may be a reserve for several seats. A swap on the day isn't recorded.
+  one person may be a reserve for several seats.
 - A published crew never changes by itself. If it's on the roster's days and the records no longer
-  allow it, the roster is refused until they're corrected or the turn is canceled. If it's on a
-  later day, the roster goes ahead, but that turn doesn't keep anybody's qualification.
+  allow it, the roster is refused until they're corrected, the crew is mended by a swap or the turn
+  is canceled. If it's on a later day, the roster goes ahead, but that turn doesn't keep anybody's
+  qualification.
+- When a swap asks whether another turn keeps the stand-in's qualification, the swap's day counts as
+  the roster's first. So an earlier turn is taken on trust, and a later one has to fit the records.
+- A swap checks only the seat that changes, and not that the turn is still in turns.csv. Somebody
+  who's already aboard can't stand in, so a trainee has to come off before taking another seat.
+- A swap leaves the reason and the charge of every other seat as they were, even if another of the
+  outgoing volunteer's turns is now the one that keeps their qualification.
+- `worked` judges each turn with the renewals of those before it, even in the same run. Days with
+  nothing to sign off aren't an error. A renewal that would end after the year 9999 is refused.
+- A renewal that the sheet overrides isn't forgotten. It applies again whenever the qualification's
+  end date is the one that it led from.
+- For `reopen`, a crew of any date depends on a renewal if its driver or fireman is qualified with
+  it and wouldn't be without it, whatever else is wrong with that crew. A later renewal depends on
+  it if it starts from the date that it gave, even during a suspension, unless the sheet now has
+  that date.
 - Canceling releases and refunds the whole crew, even for a date in the past. The turn is crewed
   again at the next `publish`, perhaps by others, unless it's removed from turns.csv.
 - All recorded shed work counts, whatever its date, and credit doesn't expire. A row has at most 24

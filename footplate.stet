@@ -5,6 +5,7 @@ pub module
 
 import ./src/archive
 import ./src/crews
+import ./src/denials
 import ./src/lapses
 import ./src/ledger
 import ./src/policy
@@ -12,6 +13,7 @@ import ./src/records
 import ./src/report
 import ./src/roster
 import ./src/sheets
+import ./src/swaps
 import ./src/volunteers
 
 // What the clerk supplies.
@@ -28,6 +30,7 @@ pub type HoursInDay = records.HoursInDay
 pub type Policy = policy.Policy
 pub type NoticeDays = policy.NoticeDays
 pub type Price = crews.Price
+pub type Swap = swaps.Swap
 
 // What comes back.
 pub type Roster = roster.Roster
@@ -42,6 +45,8 @@ pub type Obstacle = lapses.Obstacle
 pub type Renewal = lapses.Renewal
 pub type Volunteer = volunteers.Volunteer
 pub type Course = volunteers.Course
+pub type Swapped = swaps.Swapped
+pub type Refund = swaps.Refund
 
 // Why a call can fail.
 pub type Mistake = records.Mistake
@@ -49,12 +54,20 @@ pub type Spelling = records.Spelling
 pub type Refusal = ledger.Refusal
 pub type Objection = ledger.Objection
 pub type Fault = crews.Fault
+pub type Denial = denials.Denial
+pub type Cause = denials.Cause
 pub type BadSheet = sheets.BadSheet
 pub type Damaged = archive.Damaged
 
 // Crews the turns on the policy's days. Keep the roster's ledger to publish it.
 pub fn plan(railway: Records, earlier: Ledger, rules: Policy) -> Roster fails Mistake | Refusal {
   roster.plan(railway, earlier, rules)
+}
+
+// Gives one seat of a published turn to a stand-in. If it fails, the ledger is as it was.
+pub fn swap(railway: Records, edit awarded: Ledger, wanted: Swap) -> Swapped
+    fails Mistake | Denial {
+  swaps.swap(railway, edit awarded, wanted)
 }
 
 // Lays a roster out as text for the notice board.

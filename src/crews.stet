@@ -102,11 +102,11 @@ pub fn Crew.fault(self, records: Records) -> Fault? {
   none
 }
 
-fn Crew.is_qualified(self, grade: Grade, records: Records) -> Bool {
+internal fn Crew.is_qualified(self, grade: Grade, records: Records) -> Bool {
   records.qualifications.any(held => @relies_on(held, grade))
 }
 
-fn Crew.can_teach(self, grade: Grade, records: Records) -> Bool {
+internal fn Crew.can_teach(self, grade: Grade, records: Records) -> Bool {
   records.qualifications.any(held => held.is_instructor and @relies_on(held, grade))
 }
 

@@ -2,6 +2,7 @@
 // has spent is the sum of what their seats cost, so there's no balance to get out of step.
 import time { Date }
 import ./crews { Crew, Fault, may_work, rides, seats_differ }
+import ./denials { Denial }
 import ./records { Hours, Mistake, Records, Turn }
 
 pub type Ledger { pub readonly crews: List<Crew> = [] }
@@ -93,6 +94,19 @@ pub fn Ledger.cancel(edit self, date: Date, turn_name: Str) -> Crew? {
 
   at = try @crews.find_where(crew => crew.turn.date == date and crew.turn.name == turn_name)
   @crews.remove(at)
+}
+
+internal fn Ledger.position_of(self, date: Date, turn_name: Str) -> Size fails Denial {
+  @crews.find_where(crew => crew.turn.date == date and crew.turn.name == turn_name)
+    else fail Denial { date, turn_name, cause: :not_published }
+}
+
+// Gives a turn another crew, which refunds the seats that have gone and charges for the new ones.
+internal fn Ledger.replace_crew(edit self, at: Size, take crew: Crew) {
+  proved require at < @crews.size and seats_differ(crew)
+  proved require every other in 0..@crews.size { other == at or compatible(@crews[other], crew) }
+
+  @crews[at] = crew
 }
 
 // Somebody who was renamed in the records alone would get back all that they'd spent.

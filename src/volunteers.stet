@@ -32,10 +32,7 @@ pub fn gather(records: Records, ledger: Ledger, policy: Policy) -> List<Voluntee
   var people = Map.of(records.volunteers.sorted(), name => (name, Volunteer { name, credit: 0 }))
 
   for held in records.qualifications { people[held.name].qualifications.push(held) }
-  for need in records.training {
-    rostered = ledger.crews.count(crew => is_lesson(crew, need))
-    people[need.name].courses.push(Course { need, rostered })
-  }
+  for need in records.training { people[need.name].courses.push(progress(need, ledger)) }
 
   for offer in records.offers {
     if policy.includes(offer.date) { people[offer.name].free_days.add(offer.date) }
@@ -54,6 +51,10 @@ pub fn gather(records: Records, ledger: Ledger, policy: Policy) -> List<Voluntee
   var gathered = people.values()
   for edit person in gathered { person.credit = ledger.balance(person.name, records) }
   gathered
+}
+
+pub fn progress(need: TrainingNeed, ledger: Ledger) -> Course {
+  Course { need, rostered: ledger.crews.count(crew => is_lesson(crew, need)) }
 }
 
 fn is_lesson(crew: Crew, need: TrainingNeed) -> Bool {

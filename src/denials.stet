@@ -1,0 +1,34 @@
+// Why a change to a published turn wasn't made.
+import time { Date }
+import ./crews { Fault }
+import ./records { Turn }
+
+pub type Cause =
+  | not_published
+  | not_aboard(Text)
+  | needs_stand_in(Text)
+  | unfit_stand_in(Fault)
+  | has_seat(Text)
+  | no_lessons_left(Text)
+
+pub data Denial { date: Date, turn_name: Text, cause: Cause }
+
+Denial is Shown {
+  fn text(self) -> Text {
+    turn = "{@turn_name} on {@date}"
+    why = match @cause {
+      :not_published => return "no crew is published for {turn}"
+      :not_aboard(name) => "{name} isn't aboard"
+      :needs_stand_in(name) => "{name} needs a stand-in, as only a trainee may leave without one"
+      :unfit_stand_in(fault) => "{fault}"
+      :has_seat(name) => "{name} already has a seat that day"
+      :no_lessons_left(name) => "{name} has no turns left on a course for that engine and grade"
+    }
+
+    "{turn} can't be changed: {why}"
+  }
+}
+
+pub fn denial(turn: Turn, take cause: Cause) -> Denial {
+  Denial { date: turn.date, turn_name: turn.name, cause }
+}

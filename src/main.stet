@@ -5,17 +5,21 @@ import system
 import time { Date }
 import ./archive
 import ./crews { Price }
+import ./denials { Denial }
 import ./ledger { Ledger, Refusal }
 import ./policy { NoticeDays, Policy }
+import ./records { Name, Records }
 import ./report
 import ./roster { Roster }
 import ./sheets
+import ./swaps { Swap }
 
 // Shares a heritage railway's footplate turns among its volunteers.
 type Command =
   | plan(Options)            // print a draft roster, and change nothing
   | publish(Options, Start)  // award the roster's turns, spend the credit, and print it
   | cancel(Cancellation)     // take back a published turn, and refund its crew
+  | swap(Substitution)       // give one seat of a published turn to a stand-in
 
 data Options {
   folder: cli.File,                   // the folder that has the clerk's CSV sheets
@@ -37,6 +41,17 @@ data Cancellation {
   turn: Text,        // its name
 }
 
+data Substitution {
+  folder: cli.File,                   // the folder that has the sheets and published.json
+  date: Date,                         // the turn's date
+  turn: Text,                         // its name
+  outgoing: Text,                     // the volunteer who gives up their seat
+  stand_in: Name?,                    // the one who takes it, which only a trainee can do without
+  price: Price = policy.usual_price,  // hours of shed work that a turn costs
+  // a qualification needs a turn in its last DAYS days
+  notice: NoticeDays = policy.usual_notice_days,
+}
+
 Command is cli.Cli
 Start is cli.Cli { is_new as "--new" }
 Cancellation is cli.Cli { folder as "FOLDER", date as "DATE", turn as "TURN" }
@@ -45,6 +60,16 @@ Options is cli.Cli {
   folder as "FOLDER"
   first as "FIRST"
   last as "LAST"
+  price as "--price HOURS"
+  notice as "--notice DAYS"
+}
+
+Substitution is cli.Cli {
+  folder as "FOLDER"
+  date as "DATE"
+  turn as "TURN"
+  outgoing as "OUT"
+  stand_in as "IN"
   price as "--price HOURS"
   notice as "--notice DAYS"
 }
@@ -100,17 +125,34 @@ fn run(command: Command) -> Text {
     }) catch NoLedger(_) {
       fail not_published(target)
     }
+    :swap(wanted) => amend(wanted.folder, (railway, edit ledger) => {
+      report.render_swap(swaps.swap(railway, edit ledger, wanted.to_swap()))
+    })
   }
 }
 
-fn not_published(target: Cancellation) -> Advice {
-  Advice { message: "no crew is published for {target.turn} on {target.date}" }
+fn not_published(target: Cancellation) -> Denial {
+  Denial { date: target.date, turn_name: target.turn, cause: :not_published }
+}
+
+fn Substitution.to_swap(self) -> Swap {
+  Swap {
+    date: @date,
+    turn_name: @turn,
+    outgoing: @outgoing,
+    stand_in: @stand_in,
+    price: @price,
+    notice_days: @notice,
+  }
+}
+
+fn read_records(folder: cli.File) -> Records {
+  path = folder.path()
+  has_engine_list = io.exists("{path}/engines.csv")
+  sheets.read(file => io.read_text("{path}/{file}"), has_engine_list)
 }
 
 fn draft(options: Options, earlier: Ledger) -> Roster {
-  folder = options.folder.path()
-  has_engine_list = io.exists("{folder}/engines.csv")
-  records = sheets.read(file => io.read_text("{folder}/{file}"), has_engine_list)
   rules = Policy {
     first: options.first,
     last: options.last,
@@ -118,13 +160,24 @@ fn draft(options: Options, earlier: Ledger) -> Roster {
     notice_days: options.notice,
   }
 
-  roster.plan(records, earlier, rules) catch Refusal(refusal) {
+  roster.plan(read_records(options.folder), earlier, rules) catch Refusal(refusal) {
     fail Advice { message: "{refusal}. Correct the records, or cancel that turn to crew it again." }
   }
 }
 
 fn printout(title: Str, planned: Roster, options: Options) -> Text {
   "{title}, {options.first} to {options.last}\n\n{report.render(planned, options.reserves)}"
+}
+
+// Changes turns that are already published, in the light of the records.
+fn amend<E>(folder: cli.File, change: readonly fn(Records, edit Ledger) -> Text fails E) -> Text {
+  change_ledger(folder, is_new: false, (edit ledger) => {
+    change(read_records(folder), edit ledger)
+  }) catch NoLedger(_) {
+    fail Advice {
+      message: "{folder.text()} has no published.json. Restore it, or publish a roster first.",
+    }
+  }
 }
 
 // Changes the ledger while other runs wait, and returns what `change` has to say once it's saved.

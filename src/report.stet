@@ -6,6 +6,7 @@ import ./crews { Award, Crew, Reason }
 import ./lapses { Obstacle }
 import ./records { Grade, Qualification, Turn }
 import ./roster { Roster }
+import ./swaps { Swapped }
 
 pub const usual_reserves_shown = 3
 
@@ -44,8 +45,21 @@ pub fn render(planned: Roster, reserves_shown: Size = usual_reserves_shown) -> T
 
 pub fn render_cancellation(crew: Crew) -> Text {
   refunds: List<Row> = crew.awards().map(award => [award.name, "{crew.charge_to(award.name)}"])
-  title = unicode.format_table([["CANCELED"] + turn_cells(crew.turn)], [])
-  title + unicode.format_table([["Name", "Hours refunded"]] + refunds, [:left, :right])
+  headline("CANCELED", crew.turn) + refund_table(refunds)
+}
+
+pub fn render_swap(swapped: Swapped) -> Text {
+  refunds: List<Row> = swapped.refunds.map(refund => [refund.name, "{refund.hours}"])
+  new_crew = section("NEW CREW", ["Seat", "Name", "Why"], seat_rows(swapped.crew))
+  "{headline("SWAPPED", swapped.crew.turn)}{refund_table(refunds)}\n{new_crew}"
+}
+
+fn headline(title: Str, turn: Turn) -> Text {
+  unicode.format_table([["{title}"] + turn_cells(turn)], [])
+}
+
+fn refund_table(refunds: [Row]) -> Text {
+  unicode.format_table([["Name", "Hours refunded"]] + refunds, [:left, :right])
 }
 
 fn section(title: Str, headings: Row, rows: [Row], alignments: [unicode.Align] = []) -> Text {
@@ -56,11 +70,19 @@ fn section(title: Str, headings: Row, rows: [Row], alignments: [unicode.Align] =
 fn crew_rows(planned: Roster) -> List<Row> {
   var rows = List<Row>()
   for crew in planned.crews {
-    rows.push(turn_cells(crew.turn) + seat_cells("driver", crew.driver))
-    rows.push(same_turn() + seat_cells("fireman", crew.fireman))
-    if crew.trainee is some(trainee) {
-      rows.push(same_turn() + seat_cells("trainee {trainee.grade.name}", trainee.award))
+    for at, seat in seat_rows(crew) {
+      start = if at == 0 { turn_cells(crew.turn) } else { same_turn() }
+      rows.push(start + seat)
     }
+  }
+
+  rows
+}
+
+fn seat_rows(crew: Crew) -> List<Row> {
+  var rows: List<Row> = [seat_cells("driver", crew.driver), seat_cells("fireman", crew.fireman)]
+  if crew.trainee is some(trainee) {
+    rows.push(seat_cells("trainee {trainee.grade.name}", trainee.award))
   }
 
   rows

@@ -40,6 +40,8 @@ pub type Crew = crews.Crew
 pub type Award = crews.Award
 pub type Reason = crews.Reason
 pub type Trainee = crews.Trainee
+pub type SignOff = crews.SignOff
+pub type Extension = crews.Extension
 pub type Risk = lapses.Risk
 pub type Obstacle = lapses.Obstacle
 pub type Renewal = lapses.Renewal

@@ -16,3 +16,27 @@ test "a saved crew reads back, whatever its names, date and prices, unless a nam
     expect decode(json.encode(Published { crews: [crew] }).bytes) fails Damaged { .. }
   }
 }
+
+const before_sign_offs = `
+  {"crews": [{
+    "turn": {"date": "2027-06-05", "name": "Diner", "engine": "Manor"},
+    "driver": {"name": "Cyril Webb", "reason": "qualification"},
+    "fireman": {"name": "Hana Novak", "reason": {"credit": 8.00}}
+  }]}
+  `
+
+test "a file from before there were sign-offs still opens" {
+  ledger = decode(before_sign_offs.bytes)
+  expect ledger.spent("Hana Novak") == 8 and not ledger.crews[0].is_signed_off()
+}
+
+test "a saved renewal that gains no time is damage" {
+  to = each("2027-06-18", "2027-06-19", "2027-06-20")
+  sign_off = `"sign_off": {"driver": {"from": "2027-06-19", "to": "TO"}}, "turn"`.replace("TO", to)
+  saved = before_sign_offs.replace(`"turn"`, sign_off)
+  if to == "2027-06-20" {
+    expect decode(saved.bytes).crews[0].is_signed_off()
+  } else {
+    expect decode(saved.bytes) fails Damaged { .. }
+  }
+}

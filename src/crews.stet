@@ -1,4 +1,5 @@
 // A crew, and the rules that say whether it may work its turn.
+import time { Date }
 import ./records { Grade, Hours, Name, Qualification, Records, Turn }
 
 pub type Price = Hours where 0 < it <= 1_000_000, "must be more than 0, and at most a million"
@@ -9,8 +10,20 @@ pub type Reason = qualification | credit(Price) | training | spare
 pub data Award { name: Name, reason: Reason }
 pub data Trainee { award: Award, grade: Grade }
 
+// A renewal that's been made. It leads from one end date of a qualification to the next.
+pub data Extension { from: Date, to: Date } where from < to, "must end later than it did before"
+
+// The clerk's word that a turn was worked, with what it renewed for the holder of each seat.
+pub data SignOff { driver: Extension? = none, fireman: Extension? = none }
+
 // There's no such thing as half a crew, so nobody can pay for a turn that can't run.
-pub data Crew { turn: Turn, driver: Award, fireman: Award, trainee: Trainee? = none }
+pub data Crew {
+  turn: Turn,
+  driver: Award,
+  fireman: Award,
+  trainee: Trainee? = none,
+  sign_off: SignOff? = none,
+}
 
 pub type Fault =
   | not_on_timetable
@@ -36,6 +49,26 @@ pub fn Crew.working_as(self, grade: Grade) -> read Award {
     :driver => @driver
     :fireman => @fireman
   }
+}
+
+pub fn Crew.is_signed_off(self) -> Bool { @sign_off is not none }
+
+pub fn Crew.extension(self, grade: Grade) -> Extension? {
+  sign_off = try @sign_off
+  match grade {
+    :driver => sign_off.driver
+    :fireman => sign_off.fireman
+  }
+}
+
+pub fn Crew.extension_of(self, held: Qualification) -> Extension? {
+  extension = try @extension(held.grade)
+  if @calls_for(held) { extension } else { none }
+}
+
+// Whether this qualification's holder works here in its grade and on its engine, on whatever date.
+pub fn Crew.calls_for(self, held: Qualification) -> Bool {
+  @working_as(held.grade).name == held.name and @turn.engine == held.engine
 }
 
 pub fn Crew.awards(self) -> List<Award> {

@@ -5,6 +5,7 @@ import ./records { Turn }
 
 pub type Cause =
   | not_published
+  | signed_off
   | not_aboard(Text)
   | needs_stand_in(Text)
   | unfit_stand_in(Fault)
@@ -18,6 +19,7 @@ Denial is Shown {
     turn = "{@turn_name} on {@date}"
     why = match @cause {
       :not_published => return "no crew is published for {turn}"
+      :signed_off => "it's signed off as worked. Reopen it first, if that was a mistake."
       :not_aboard(name) => "{name} isn't aboard"
       :needs_stand_in(name) => "{name} needs a stand-in, as only a trainee may leave without one"
       :unfit_stand_in(fault) => "{fault}"

@@ -10,7 +10,7 @@ pub type Obstacle = lapsed | no_turn | unavailable | no_seat
 
 pub data Risk { held: Qualification, obstacle: Obstacle }
 
-// Once `turn` has been worked, the clerk can extend the qualification.
+// Signing off `turn` will extend the qualification.
 pub data Renewal { held: Qualification, turn: Turn }
 
 // Whether this qualification's notice has begun by the end of the roster.
@@ -30,7 +30,7 @@ fn keeping_turn(held: Qualification, records: Records, ledger: Ledger, policy: P
 
   for crew in ledger.crews {
     if crew.working_as(held.grade).name != held.name { continue }
-    if not would_keep(crew.turn, held, policy) { continue }
+    if crew.is_signed_off() or not would_keep(crew.turn, held, policy) { continue }
 
     // An earlier crew is taken on trust, since the clerk may have cleared its day from the records.
     if crew.turn.date < policy.first or crew.fault(records) is none { return crew.turn }
@@ -136,7 +136,8 @@ spec fn is_running_out(held: Qualification, policy: Policy) -> Bool {
 
 spec fn keeps(crew: Crew, held: Qualification, records: Records, policy: Policy) -> Bool {
   worker = if held.grade == :driver { crew.driver } else { crew.fireman }
-  worker.name == held.name
+  crew.sign_off is none
+    and worker.name == held.name
     and crew.turn.engine == held.engine
     and held.from <= crew.turn.date <= held.until
     and Int(crew.turn.date.day_number()) > Int(held.until.day_number()) - policy.notice_days

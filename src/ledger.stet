@@ -2,7 +2,8 @@
 // has spent is the sum of what their seats cost, so there's no balance to get out of step.
 import time { Date }
 import ./crews { Crew, Fault, may_work, rides, seats_differ }
-import ./denials { Denial }
+import ./denials { Denial, denial }
+import ./extensions { current_records }
 import ./records { Hours, Mistake, Records, Turn }
 
 pub type Ledger { pub readonly crews: List<Crew> = [] }
@@ -61,6 +62,18 @@ pub fn Ledger.restore(saved: [Crew]) -> Ledger fails Refusal {
 
 // Awards a turn and charges for it, or does neither.
 pub fn Ledger.award(edit self, crew: Crew, records: Records) fails Refusal {
+  require not crew.is_signed_off()
+
+  // Working out the current records copies them, which is slow.
+  if @crews.any(other => other.is_signed_off()) {
+    @award_under(crew, current_records(records, @crews))
+  } else {
+    @award_under(crew, records)
+  }
+}
+
+// As `award`, given records that already have their renewed dates.
+internal fn Ledger.award_under(edit self, crew: Crew, records: Records) fails Refusal {
   claim succeeds
     == (may_work(crew, records)
       and (every other in old @crews { compatible(other, crew) })
@@ -81,10 +94,18 @@ pub fn Ledger.award(edit self, crew: Crew, records: Records) fails Refusal {
 }
 
 // Takes back a turn, and so refunds its crew. Returns none if that turn wasn't awarded.
-pub fn Ledger.cancel(edit self, date: Date, turn_name: Str) -> Crew? {
-  claim (result is none) == every crew in old @crews { not is_for(crew, date, turn_name) }
-  claim @crews == (old @crews).filter(crew => not is_for(crew, date, turn_name))
-  claim if result is some(crew) {
+pub fn Ledger.cancel(edit self, date: Date, turn_name: Str) -> Crew? fails Denial {
+  claim fails
+    == any crew in old @crews { is_for(crew, date, turn_name) and crew.sign_off is not none }
+  claim if succeeds {
+    (result is none) == every crew in old @crews { not is_for(crew, date, turn_name) }
+  }
+
+  claim if succeeds {
+    @crews == (old @crews).filter(crew => not is_for(crew, date, turn_name))
+  }
+
+  claim if succeeds and result is some(crew) {
     (old @crews).has(crew) and is_for(crew, date, turn_name) and every name: Text {
       total(@crews, name) == total(old @crews, name) - crew.charge_to(name)
     }
@@ -93,6 +114,7 @@ pub fn Ledger.cancel(edit self, date: Date, turn_name: Str) -> Crew? {
   }
 
   at = try @crews.find_where(crew => crew.turn.date == date and crew.turn.name == turn_name)
+  if @crews[at].is_signed_off() { fail denial(@crews[at].turn, :signed_off) }
   @crews.remove(at)
 }
 

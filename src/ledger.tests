@@ -79,3 +79,11 @@ test "somebody who's overdrawn can still have a free turn" {
   ledger.award(crew(turn(3, "Early"), "Ann", "Bob"), corrected)
   expect ledger.balance("Ann", corrected) == -10
 }
+
+test "a signed-off turn can't be canceled, and its renewal allows a later award" {
+  var records = railway(), ledger = Ledger.restore([samples.renewing_driver(ann_pays(1), 1, 2)])
+  records.qualifications[0].until = day(1)
+  expect ledger.cancel(day(1), "Early") fails Denial { cause: :signed_off, .. }
+  expect ledger.award(ann_pays(3), records) fails Refusal { objection: :fault(_), .. }
+  expect ledger.award(ann_pays(2), records) succeeds
+}

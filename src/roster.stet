@@ -1,6 +1,7 @@
 // The library's entry point. `plan` turns the clerk's records into a roster, and uses no files.
 import unicode { name_key }
 import ./crews { Crew, covers, may_work, pays_only }
+import ./extensions { current_records }
 import ./lapses { Renewal, Risk, are_earned, lists_every_risk }
 import ./ledger { Ledger, Refusal, all_are_volunteers, hours_left, within_means }
 import ./planner
@@ -121,19 +122,20 @@ pub fn plan(records: Records, earlier: Ledger, policy: Policy) -> Roster fails M
 
   records.check()
   earlier.check_names(records)
-  check_published(earlier, records, policy)
+  current = current_records(records, earlier.crews)
+  check_published(earlier, current, policy)
 
-  ledger = with_awards(earlier, planner.propose(records, earlier, policy), records, policy)
+  ledger = with_awards(earlier, planner.propose(current, earlier, policy), current, policy)
   crews =
     ledger.crews.filter(crew => policy.includes(crew.turn.date)).sorted_by(crew => crew.turn.date)
   Roster {
     policy,
     ledger,
     crews,
-    uncrewed: uncrewed_turns(records, crews, policy),
-    at_risk: lapses.risks(records, ledger, policy),
-    renewals: lapses.renewals(records, ledger, policy),
-    volunteers: volunteers.gather(records, ledger, policy),
+    uncrewed: uncrewed_turns(current, crews, policy),
+    at_risk: lapses.risks(current, ledger, policy),
+    renewals: lapses.renewals(current, ledger, policy),
+    volunteers: volunteers.gather(current, ledger, policy),
   }
 }
 
@@ -189,7 +191,7 @@ fn with_awards(earlier: Ledger, proposed: [Crew], records: Records, policy: Poli
   var ledger = copy earlier
   for crew in proposed {
     if not policy.includes(crew.turn.date) { panic("the planner went outside the roster's days") }
-    ledger.award(crew, records) catch refusal { panic("the planner broke a rule: {refusal}") }
+    ledger.award_under(crew, records) catch refusal { panic("the planner broke a rule: {refusal}") }
   }
 
   ledger

@@ -133,6 +133,17 @@ test "an awarded turn doesn't extend a qualification" {
   expect drivers(lapsing([1, 2, 3, 4], 1000, 1)) == "Bob Ann Ann Ann"
 }
 
+test "a signed-off turn's renewal lets its holder work past the sheet's date" {
+  worked = samples.renewing_driver(crew(turn(-1, "Early"), "Ann", "Fay"), 0, 300)
+  expect drivers(lapsing([1], 0, 0), Ledger.restore([worked])) == "Ann"
+}
+
+test "a signed-off turn keeps nothing further, though it's in the notice of the new date" {
+  worked = samples.renewing_driver(crew(turn(-1, "Early"), "Ann", "Fay"), 0, 30)
+  planned = plan(lapsing([], each(0, 30), 1000), Ledger.restore([worked]), june())
+  expect planned.at_risk.map(risk => risk.held.until) == [day(30)] and planned.renewals.is_empty()
+}
+
 test "somebody who could come on either day makes way for somebody who can't" {
   var records = lapsing([1, 2], 10, 20)
   records.offers.retain(each => each != offer("Bob", 2))

@@ -1,6 +1,6 @@
 // Short ways for tests to write records. Days are numbered so that day 1 is 1 June 2027.
 import time { Date }
-import ./crews { Award, Crew, Price, Trainee }
+import ./crews { Award, Crew, Extension, Price, SignOff, Trainee }
 import ./records { Grade, HoursInDay, Offer, Qualification, ShedWork, Turn }
 
 pub fn day(number: Int) -> Date {
@@ -38,4 +38,8 @@ pub fn crew(duty: Turn, driver: Str, fireman: Str) -> Crew {
 
 pub fn with_trainee(base: Crew, name: Str, grade: Grade) -> Crew {
   Crew { ..base, trainee: Trainee { award: free(name), grade } }
+}
+
+pub fn renewing_driver(base: Crew, from: Int, to: Int) -> Crew {
+  Crew { ..base, sign_off: SignOff { driver: Extension { from: day(from), to: day(to) } } }
 }

@@ -2,6 +2,7 @@
 import time { Date }
 import ./crews { Award, Crew, Price, Reason, Trainee }
 import ./denials { Denial, denial }
+import ./extensions { current_records }
 import ./lapses
 import ./ledger { Ledger }
 import ./policy { NoticeDays, Policy }
@@ -29,7 +30,9 @@ pub fn swap(records: Records, edit ledger: Ledger, wanted: Swap) -> Swapped fail
 
   at = ledger.position_of(wanted.date, wanted.turn_name)
   before = ledger.crews[at]
-  crew = new_crew(before, wanted, records, ledger)
+  if before.is_signed_off() { fail denial(before.turn, :signed_off) }
+
+  crew = new_crew(before, wanted, current_records(records, ledger.crews), ledger)
   ledger.replace_crew(at, crew)
   Swapped { crew, refunds: refunds(before, crew) }
 }

@@ -109,3 +109,11 @@ test "nobody who's already aboard can stand in, even for themselves" {
   expect swap(records, edit ledger, wanted) fails Denial { cause: :has_seat(_), .. }
   expect ledger.crews == [lesson()]
 }
+
+test "a stand-in is judged by their renewed date" {
+  var records = railway()
+  records.qualifications[2].until = day(1)
+  worked = samples.renewing_driver(crew(turn(1, "Early"), "Cy", "Bob"), 1, 300)
+  var ledger = Ledger.restore([worked, lesson()])
+  expect swap(records, edit ledger, change("Ann", "Cy")).crew.driver == paying("Cy", 8)
+}

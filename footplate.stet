@@ -13,6 +13,7 @@ import ./src/records
 import ./src/report
 import ./src/roster
 import ./src/sheets
+import ./src/sign_offs
 import ./src/swaps
 import ./src/volunteers
 
@@ -31,6 +32,7 @@ pub type Policy = policy.Policy
 pub type NoticeDays = policy.NoticeDays
 pub type Price = crews.Price
 pub type Swap = swaps.Swap
+pub type TermMonths = sign_offs.TermMonths
 
 // What comes back.
 pub type Roster = roster.Roster
@@ -70,6 +72,17 @@ pub fn plan(railway: Records, earlier: Ledger, rules: Policy) -> Roster fails Mi
 pub fn swap(railway: Records, edit awarded: Ledger, wanted: Swap) -> Swapped
     fails Mistake | Denial {
   swaps.swap(railway, edit awarded, wanted)
+}
+
+// Signs off the published turns on the policy's days, and renews the qualifications that they keep.
+// Returns the crews that weren't signed off already, by date. If it fails, the ledger is as it was.
+pub fn worked(
+  railway: Records,
+  edit awarded: Ledger,
+  rules: Policy,
+  term: TermMonths = sign_offs.usual_term_months,
+) -> List<Crew> fails Mistake | Denial {
+  sign_offs.sign_off(railway, edit awarded, rules, term)
 }
 
 // Lays a roster out as text for the notice board.

@@ -11,6 +11,8 @@ pub type Cause =
   | unfit_stand_in(Fault)
   | has_seat(Text)
   | no_lessons_left(Text)
+  | unfit_crew(Fault)
+  | beyond_calendar(Text)
 
 pub data Denial { date: Date, turn_name: Text, cause: Cause }
 
@@ -25,6 +27,10 @@ Denial is Shown {
       :unfit_stand_in(fault) => "{fault}"
       :has_seat(name) => "{name} already has a seat that day"
       :no_lessons_left(name) => "{name} has no turns left on a course for that engine and grade"
+      :unfit_crew(fault) =>
+        return "nothing was signed off, as the records don't allow {turn}: {fault}"
+      :beyond_calendar(name) =>
+        return "nothing was signed off, as {turn} would renew {name} past the year 9999"
     }
 
     "{turn} can't be changed: {why}"

@@ -1,7 +1,7 @@
 // The crews that have been awarded. This is also the only account of spent credit: what a volunteer
 // has spent is the sum of what their seats cost, so there's no balance to get out of step.
 import time { Date }
-import ./crews { Crew, Fault, may_work, rides, seats_differ }
+import ./crews { Crew, Fault, SignOff, may_work, rides, seats_differ }
 import ./denials { Denial, denial }
 import ./extensions { current_records }
 import ./records { Hours, Mistake, Records, Turn }
@@ -129,6 +129,10 @@ internal fn Ledger.replace_crew(edit self, at: Size, take crew: Crew) {
   proved require every other in 0..@crews.size { other == at or compatible(@crews[other], crew) }
 
   @crews[at] = crew
+}
+
+internal fn Ledger.set_sign_off(edit self, at: Size, sign_off: SignOff?) {
+  @crews[at].sign_off = sign_off
 }
 
 // Somebody who was renamed in the records alone would get back all that they'd spent.

@@ -12,14 +12,16 @@ import ./records { Name, Records }
 import ./report
 import ./roster { Roster }
 import ./sheets
+import ./sign_offs { TermMonths }
 import ./swaps { Swap }
 
 // Shares a heritage railway's footplate turns among its volunteers.
 type Command =
-  | plan(Options)            // print a draft roster, and change nothing
+  | plan(Options)  // print a draft roster, and change nothing
   | publish(Options, Start)  // award the roster's turns, spend the credit, and print it
-  | cancel(Cancellation)     // take back a published turn, and refund its crew
-  | swap(Substitution)       // give one seat of a published turn to a stand-in
+  | cancel(Cancellation)  // take back a published turn, and refund its crew
+  | swap(Substitution)  // give one seat of a published turn to a stand-in
+  | worked(Period)  // sign off published turns, and renew the qualifications that they keep
 
 data Options {
   folder: cli.File,                   // the folder that has the clerk's CSV sheets
@@ -52,6 +54,15 @@ data Substitution {
   notice: NoticeDays = policy.usual_notice_days,
 }
 
+data Period {
+  folder: cli.File,  // the folder that has the sheets and published.json
+  first: Date,       // the first day to sign off, as in 2027-06-01
+  last: Date,        // the last
+  // a turn renews a qualification in its last DAYS days
+  notice: NoticeDays = policy.usual_notice_days,
+  term: TermMonths = sign_offs.usual_term_months,  // how many months a renewal adds
+} where first <= last, "the first day is after the last"
+
 Command is cli.Cli
 Start is cli.Cli { is_new as "--new" }
 Cancellation is cli.Cli { folder as "FOLDER", date as "DATE", turn as "TURN" }
@@ -72,6 +83,14 @@ Substitution is cli.Cli {
   stand_in as "IN"
   price as "--price HOURS"
   notice as "--notice DAYS"
+}
+
+Period is cli.Cli {
+  folder as "FOLDER"
+  first as "FIRST"
+  last as "LAST"
+  notice as "--notice DAYS"
+  term as "--term MONTHS"
 }
 
 data Advice { message: Text }
@@ -127,6 +146,10 @@ fn run(command: Command) -> Text {
     }
     :swap(wanted) => amend(wanted.folder, (railway, edit ledger) => {
       report.render_swap(swaps.swap(railway, edit ledger, wanted.to_swap()))
+    })
+    :worked(period) => amend(period.folder, (railway, edit ledger) => {
+      rules = Policy { first: period.first, last: period.last, notice_days: period.notice }
+      report.render_sign_offs(sign_offs.sign_off(railway, edit ledger, rules, period.term))
     })
   }
 }

@@ -448,7 +448,7 @@ test "a trainee may leave without a stand-in" with scenarios {
 
 test "a published turn is only changed with published.json and sound records" with scenarios {
   with_june_published(() => {
-    command = bob_for_ann
+    command = each("{bob_for_ann}", "worked {june}")
     replace_in("published.json", "Hana Novak", "Hana Nowak")
     expect_refused(command, "Hana Nowak is in the published crews, but isn't listed as a volunteer")
     replace_in("shed.csv", "Gus Reid", "Gus Read")
@@ -465,6 +465,83 @@ test "a swap is safe beside other runs, and whatever fails" with scenarios {
       0 => check_concurrent(bob_for_ann, "swap demo 2027-06-05 Diner 'Cyril Webb' 'Ann Lee'")
       1 => check_concurrent(bob_for_ann, "cancel demo 2027-06-05 Branch")
       else => check_all_or_nothing(bob_for_ann)
+    }
+  })
+}
+
+test "turns aren't signed off until their dropouts have been swapped" with scenarios {
+  with_june_published(() => {
+    replace_in("availability.csv", "Bob Okafor,2027-06-05\n", "")
+    replace_in("availability.csv", "Fay Quinn,2027-06-05\n", "")
+    expect_refused(
+      "worked {june}",
+      "nothing was signed off, as the records don't allow Branch on 2027-06-05: "
+        + "Bob Okafor isn't available",
+    )
+
+    _ = output_of(bob_for_ann)
+    _ = output_of(fay_for_gus)
+    expect run_command("worked {june}").stdout == """
+      SIGNED OFF
+      Date            Turn    Engine
+      Sat 2027-06-05  Branch  Jinty
+      Sat 2027-06-05  Diner   Manor
+      Sun 2027-06-06  Branch  Jinty
+      Sat 2027-06-12  Branch  Jinty
+
+      RENEWALS
+      Name        Engine  Grade   Old date    New date
+      Cyril Webb  Manor   driver  2027-06-19  2028-06-19
+
+      """
+  })
+}
+
+test "the clerk sets the term, and a day that the month lacks becomes its last" with scenarios {
+  with_june_published(() => {
+    replace_in("qualifications.csv", "2027-06-19", "2027-07-31")
+    for arguments in ["{june} --term 0", "{june} --term 121", "demo 2027-06-30 2027-06-01"] {
+      expect run_command("worked {arguments}").exit_code == 2
+    }
+
+    expect rows_of(output_of("worked {june} --term 7"), "RENEWALS") == [
+      "Fay Quinn Jinty fireman 2027-07-10 2028-02-10",
+      "Cyril Webb Manor driver 2027-07-31 2028-02-29",
+    ]
+  })
+}
+
+test "with a longer notice, a seat that was paid for renews its holder too" with scenarios {
+  with_june_published(() => {
+    renewals = rows_of(output_of("worked {june} --notice 209"), "RENEWALS")
+    expect renewals[2..] == ["Di Patel Jinty driver 2027-12-31 2028-12-31"]
+  })
+}
+
+test "next year's renewal follows on from this year's" with scenarios {
+  with_june_published(() => {
+    _ = output_of("worked {june}")
+    add_rows("turns.csv", "2028-05-06,Diner,Manor\n")
+    add_rows("availability.csv", "Cyril Webb,2028-05-06\nFay Quinn,2028-05-06\n")
+    may = "demo 2028-05-01 2028-05-31"
+    expect rows_of(output_of("publish {may}"), "CREWS") == [
+      "Sat 2028-05-06 Diner Manor driver Cyril Webb to stay qualified",
+      "fireman Fay Quinn spare seat",
+    ]
+    expect rows_of(output_of("worked {may}"), "RENEWALS")
+      == ["Cyril Webb Manor driver 2028-06-19 2029-06-19"]
+  })
+}
+
+test "signing off is safe beside other runs, and whatever fails" with scenarios {
+  set_time_limit(120s)
+  worked = "worked {june}"
+  with_june_published(() => {
+    match each(0, 1, 2, 3) {
+      0 => check_concurrent(worked, "{worked} --term 1")
+      1 => check_concurrent(worked, fay_for_gus)
+      2 => check_concurrent(worked, "cancel demo 2027-06-05 Diner")
+      else => check_all_or_nothing(worked)
     }
   })
 }

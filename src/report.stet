@@ -54,6 +54,25 @@ pub fn render_swap(swapped: Swapped) -> Text {
   "{headline("SWAPPED", swapped.crew.turn)}{refund_table(refunds)}\n{new_crew}"
 }
 
+pub fn render_sign_offs(signed: [Crew]) -> Text {
+  turns =
+    section("SIGNED OFF", ["Date", "Turn", "Engine"], signed.map(crew => turn_cells(crew.turn)))
+  "{turns}\n{extension_section("RENEWALS", signed)}"
+}
+
+fn extension_section(title: Str, signed: [Crew]) -> Text {
+  var rows = List<Row>()
+  for crew in signed {
+    for grade in Grade.all {
+      extension = crew.extension(grade) else continue
+      name = crew.working_as(grade).name
+      rows.push([name, crew.turn.engine, grade.name, "{extension.from}", "{extension.to}"])
+    }
+  }
+
+  section(title, ["Name", "Engine", "Grade", "Old date", "New date"], rows)
+}
+
 fn headline(title: Str, turn: Turn) -> Text {
   unicode.format_table([["{title}"] + turn_cells(turn)], [])
 }

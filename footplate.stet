@@ -47,6 +47,7 @@ pub type Extension = crews.Extension
 pub type Risk = lapses.Risk
 pub type Obstacle = lapses.Obstacle
 pub type Renewal = lapses.Renewal
+pub type Renewed = lapses.Renewed
 pub type Volunteer = volunteers.Volunteer
 pub type Course = volunteers.Course
 pub type Swapped = swaps.Swapped

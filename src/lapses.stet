@@ -1,6 +1,7 @@
 // Which qualifications need a turn, and which of those have one.
 import time
 import ./crews { Crew, covers, may_work }
+import ./extensions { extended }
 import ./ledger { Ledger }
 import ./policy { Policy }
 import ./records { Qualification, Records, Turn }
@@ -12,6 +13,9 @@ pub data Risk { held: Qualification, obstacle: Obstacle }
 
 // Signing off `turn` will extend the qualification.
 pub data Renewal { held: Qualification, turn: Turn }
+
+// A qualification that runs past its sheet's date. `held` has the current one.
+pub data Renewed { held: Qualification, sheet_until: time.Date }
 
 // Whether this qualification's notice has begun by the end of the roster.
 fn is_due(held: Qualification, policy: Policy) -> Bool {
@@ -55,7 +59,7 @@ pub fn risks(records: Records, ledger: Ledger, policy: Policy) -> List<Risk> {
   records.qualifications
     .filter(held => needs_turn(held, records, ledger, policy))
     .sorted_by(held => lapse_order(held))
-    .map(held => Risk { held, obstacle: obstacle(held, records, policy) })
+    .map(held => Risk { held, obstacle: obstacle(held, records, ledger, policy) })
 }
 
 pub fn renewals(records: Records, ledger: Ledger, policy: Policy) -> List<Renewal> {
@@ -72,15 +76,29 @@ pub fn renewals(records: Records, ledger: Ledger, policy: Policy) -> List<Renewa
     .filter_map(held => Renewal { held, turn: try keeping_turn(held, records, ledger, policy) })
 }
 
+// This takes the sheet's own rows, where all else here takes records with their renewed dates.
+pub fn renewed(sheet: [Qualification], ledger: Ledger) -> List<Renewed> {
+  sheet
+    .map(row => Renewed { held: extended(row, ledger.crews), sheet_until: row.until })
+    .filter(row => row.held.until > row.sheet_until)
+    .sorted_by(row => lapse_order(row.held))
+}
+
 fn lapse_order(held: Qualification) -> (time.Date, Text, Text, Int) {
   (held.until, held.name, held.engine, Int(held.grade))
 }
 
-fn obstacle(held: Qualification, records: Records, policy: Policy) -> Obstacle {
+fn obstacle(held: Qualification, records: Records, ledger: Ledger, policy: Policy) -> Obstacle {
   if held.until < policy.first { return :lapsed }
 
-  turns =
+  var turns =
     records.turns.filter(turn => policy.includes(turn.date) and would_keep(turn, held, policy))
+
+  // Their own signed-off turn can't count, and it would be untrue to say that they found no seat.
+  for crew in ledger.crews {
+    if crew.is_signed_off() and crew.calls_for(held) { turns.retain(turn => turn != crew.turn) }
+  }
+
   if turns.is_empty() { return :no_turn }
 
   dates = Set.of(turns.map(turn => turn.date))

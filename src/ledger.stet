@@ -147,6 +147,10 @@ pub fn Ledger.check_names(self, records: Records) fails Mistake {
   }
 }
 
+pub fn Ledger.is_signed_off(self, turn: Turn) -> Bool {
+  @crews.any(crew => crew.is_signed_off() and crew.turn == turn)
+}
+
 pub fn Ledger.spent(self, name: Str) -> Hours {
   claim result == total(@crews, name)
 

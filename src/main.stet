@@ -184,7 +184,13 @@ fn draft(options: Options, earlier: Ledger) -> Roster {
   }
 
   roster.plan(read_records(options.folder), earlier, rules) catch Refusal(refusal) {
-    fail Advice { message: "{refusal}. Correct the records, or cancel that turn to crew it again." }
+    remedy = if earlier.is_signed_off(refusal.turn) {
+      "reopen that turn if it was signed off by mistake"
+    } else {
+      "cancel that turn to crew it again"
+    }
+
+    fail Advice { message: "{refusal}. Correct the records, or {remedy}." }
   }
 }
 

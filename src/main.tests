@@ -545,3 +545,80 @@ test "signing off is safe beside other runs, and whatever fails" with scenarios 
     }
   })
 }
+
+const first_weekend = "demo 2027-06-01 2027-06-06"
+const cyril_renewed = "Cyril Webb Manor driver 2027-06-19 2028-06-19"
+const fay_renewed = "Fay Quinn Jinty fireman 2027-07-10 2028-07-10"
+const to_renew = "TO RENEW ONCE THE TURN IS WORKED"
+
+// Only Cyril could drive it, and his sheet's date is in June.
+fn add_july_diner() {
+  add_rows("turns.csv", "2027-07-17,Diner,Manor\n")
+  add_rows("availability.csv", "Cyril Webb,2027-07-17\nHana Novak,2027-07-17\n")
+}
+
+fn all_sheets() -> List<Text?> {
+  demo.filter(((name, _)) => name.ends_with(".csv")).map(((name, _)) => read_file("demo/{name}"))
+}
+
+test "rosters show what's been worked and renewed, and the sheets stay as they were"
+    with scenarios {
+  with_june_published(() => {
+    add_july_diner()
+    typed = all_sheets()
+    expect rows_of(output_of("plan {july}"), "TURNS WITHOUT A CREW")
+      == ["Sat 2027-07-17 Diner Manor"]
+
+    signed = output_of("worked {first_weekend}")
+    expect rows_of(signed, "SIGNED OFF").size == 3
+    expect rows_of(signed, "RENEWALS") == [fay_renewed, cyril_renewed]
+    saved = read_file("demo/published.json")
+    expect output_of("worked {first_weekend}") == "SIGNED OFF\nNone.\n\nRENEWALS\nNone."
+    expect read_file("demo/published.json") == saved
+
+    next = output_of("publish {july}")
+    expect next.contains("driver Cyril Webb spare seat\nfireman Hana Novak spare seat")
+    expect rows_of(next, to_renew).is_empty()
+    expect rows_of(next, "RENEWED") == [cyril_renewed, fay_renewed]
+    expect next.contains("{fay_renewed}\n\nTRAINING")
+
+    past = output_of("plan {june}")
+    expect past.count("(worked)") == 3 and past.contains("2027-06-05 Diner (worked) Manor driver")
+    expect rows_of(past, "RESERVES").filter(row => not row.starts_with("fireman"))
+      == ["Sat 2027-06-12 Branch Jinty driver Ann Lee", "Sat 2027-06-12 Diner Manor driver Ann Lee"]
+    expect all_sheets() == typed
+  })
+}
+
+test "the sheet wins over a renewal, and typing in the renewed date adds nothing" with scenarios {
+  with_june_published(() => {
+    _ = output_of("worked {june}")
+    replace_in("qualifications.csv", "2027-06-19", "2027-07-31")
+    planned = output_of("plan {july}")
+    expect rows_of(planned, "STILL AT RISK")[1].starts_with("Cyril Webb Manor driver 2027-07-31")
+    expect rows_of(planned, "RENEWED") == [fay_renewed] and rows_of(planned, to_renew).is_empty()
+    expect rows_of(output_of("worked {june}"), "RENEWALS").is_empty()
+
+    replace_in("qualifications.csv", "2027-07-31", "2028-06-19")
+    next_year = output_of("plan demo 2028-06-01 2028-06-30")
+    expect rows_of(next_year, "STILL AT RISK")
+      .any(row => row.starts_with("Cyril Webb Manor driver 2028-06-19"))
+    expect rows_of(next_year, "RENEWED") == [fay_renewed]
+  })
+}
+
+test "a renewal goes with its row, and even a signed-off crew has to fit the records"
+    with scenarios {
+  with_june_published(() => {
+    add_july_diner()
+    _ = output_of("worked {june}")
+    replace_in("qualifications.csv", "Cyril Webb,Manor,driver,2015-06-20,2027-06-19,\n", "")
+    expect not output_of("plan {july}").contains("Cyril Webb")
+    expect_refused(
+      "plan {june}",
+      "the crew of Diner on 2027-06-05 can't stand: "
+        + "Cyril Webb isn't qualified as its driver on that date. "
+        + "Correct the records, or reopen that turn if it was signed off by mistake.",
+    )
+  })
+}

@@ -13,7 +13,8 @@ pub const usual_reserves_shown = 3
 type Row = List<Text>
 
 pub fn render(planned: Roster, reserves_shown: Size = usual_reserves_shown) -> Text {
-  turns = (planned.crews.map(crew => crew.turn) + planned.uncrewed).sorted_by(turn => turn.date)
+  to_work = planned.crews.filter(crew => not crew.is_signed_off()).map(crew => crew.turn)
+  turns = (to_work + planned.uncrewed).sorted_by(turn => turn.date)
   sections = [
     section("CREWS", ["Date", "Turn", "Engine", "Seat", "Name", "Why"], crew_rows(planned)),
     section(
@@ -32,6 +33,7 @@ pub fn render(planned: Roster, reserves_shown: Size = usual_reserves_shown) -> T
       ["Name", "Engine", "Grade", "Valid until", "Turn"],
       renewal_rows(planned),
     ),
+    renewed_section(planned),
     section("TRAINING", ["Name", "Engine", "Grade", "Turns awarded"], training_rows(planned)),
     section("SHED CREDIT IN HOURS", ["Name", "Spent here", "Left"], credit_rows(planned), [
       :left,
@@ -40,7 +42,7 @@ pub fn render(planned: Roster, reserves_shown: Size = usual_reserves_shown) -> T
     ]),
   ]
 
-  sections.join("\n")
+  sections.filter(text => not text.is_empty()).join("\n")
 }
 
 pub fn render_cancellation(crew: Crew) -> Text {
@@ -89,8 +91,9 @@ fn section(title: Str, headings: Row, rows: [Row], alignments: [unicode.Align] =
 fn crew_rows(planned: Roster) -> List<Row> {
   var rows = List<Row>()
   for crew in planned.crews {
+    note = if crew.is_signed_off() { " (worked)" } else { "" }
     for at, seat in seat_rows(crew) {
-      start = if at == 0 { turn_cells(crew.turn) } else { same_turn() }
+      start = if at == 0 { turn_cells(crew.turn, note) } else { same_turn() }
       rows.push(start + seat)
     }
   }
@@ -154,6 +157,16 @@ fn renewal_rows(planned: Roster) -> List<Row> {
   })
 }
 
+// Unlike the other sections, this one is left out if it has no rows.
+fn renewed_section(planned: Roster) -> Text {
+  if planned.renewed.is_empty() { return "" }
+  rows: List<Row> = planned.renewed.map(row => {
+    [row.held.name, row.held.engine, row.held.grade.name, "{row.sheet_until}", "{row.held.until}"]
+  })
+
+  section("RENEWED", ["Name", "Engine", "Grade", "Sheet's date", "Valid until"], rows)
+}
+
 fn training_rows(planned: Roster) -> List<Row> {
   var rows = List<Row>()
   for course in planned.volunteers.flat_map(volunteer => volunteer.courses) {
@@ -176,7 +189,9 @@ fn credit_rows(planned: Roster) -> List<Row> {
   rows
 }
 
-fn turn_cells(turn: Turn) -> Row { [day_text(turn.date), turn.name, turn.engine] }
+fn turn_cells(turn: Turn, note: Str = "") -> Row {
+  [day_text(turn.date), "{turn.name}{note}", turn.engine]
+}
 
 fn same_turn() -> Row { ["", "", ""] }
 

@@ -2,7 +2,7 @@
 import unicode { name_key }
 import ./crews { Crew, covers, may_work, pays_only }
 import ./extensions { current_records }
-import ./lapses { Renewal, Risk, are_earned, lists_every_risk }
+import ./lapses { Renewal, Renewed, Risk, are_earned, lists_every_risk }
 import ./ledger { Ledger, Refusal, all_are_volunteers, hours_left, within_means }
 import ./planner
 import ./policy { Policy }
@@ -18,7 +18,8 @@ pub type Roster {
   pub readonly crews: List<Crew>,  // Those of the roster's days, both old and new, by date.
   pub readonly uncrewed: List<Turn>,
   pub readonly at_risk: List<Risk>,
-  pub readonly renewals: List<Renewal>,
+  pub readonly renewals: List<Renewal>,  // Those that a turn will renew, once it's signed off.
+  pub readonly renewed: List<Renewed>,
   pub readonly volunteers: List<Volunteer>,  // Their credit and training after this roster.
 }
 
@@ -135,13 +136,17 @@ pub fn plan(records: Records, earlier: Ledger, policy: Policy) -> Roster fails M
     uncrewed: uncrewed_turns(current, crews, policy),
     at_risk: lapses.risks(current, ledger, policy),
     renewals: lapses.renewals(current, ledger, policy),
+    renewed: lapses.renewed(records.qualifications, earlier),
     volunteers: volunteers.gather(current, ledger, policy),
   }
 }
 
 // Returns all who are qualified for a seat, have offered its day and have no turn on it. They're in
 // the order to ask them: those at risk whom it would help, then by credit, then by fewest turns.
+// A signed-off turn has none.
 pub fn Roster.reserves(self, turn: Turn, grade: Grade) -> List<Reserve> {
+  if @ledger.is_signed_off(turn) { return [] }
+
   helped = @at_risk
     .filter(risk => risk.held.grade == grade and lapses.would_keep(turn, risk.held, @policy))
     .map(risk => risk.held.name)

@@ -144,6 +144,13 @@ test "a signed-off turn keeps nothing further, though it's in the notice of the 
   expect planned.at_risk.map(risk => risk.held.until) == [day(30)] and planned.renewals.is_empty()
 }
 
+test "a signed-off turn has no reserves, and isn't a seat that its own driver missed" {
+  worked = samples.renewing_driver(crew(turn(1, "Early"), "Ann", "Fay"), 1, 30)
+  planned = plan(lapsing([1], 1, 1000), Ledger.restore([worked]), june())
+  expect planned.reserves(worked.turn, :driver).is_empty()
+  expect planned.at_risk.map(risk => risk.obstacle) == [:no_turn]
+}
+
 test "somebody who could come on either day makes way for somebody who can't" {
   var records = lapsing([1, 2], 10, 20)
   records.offers.retain(each => each != offer("Bob", 2))

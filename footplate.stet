@@ -3,6 +3,7 @@
 
 pub module
 
+import time { Date }
 import ./src/archive
 import ./src/crews
 import ./src/denials
@@ -84,6 +85,13 @@ pub fn worked(
   term: TermMonths = sign_offs.usual_term_months,
 ) -> List<Crew> fails Mistake | Denial {
   sign_offs.sign_off(railway, edit awarded, rules, term)
+}
+
+// Takes back a turn's sign-off and its renewals, and returns the crew as it was with them. If it
+// fails, the ledger is as it was.
+pub fn reopen(railway: Records, edit awarded: Ledger, date: Date, turn_name: Str) -> Crew
+    fails Mistake | Denial {
+  sign_offs.reopen(railway, edit awarded, date, turn_name)
 }
 
 // Lays a roster out as text for the notice board.

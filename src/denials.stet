@@ -13,6 +13,9 @@ pub type Cause =
   | no_lessons_left(Text)
   | unfit_crew(Fault)
   | beyond_calendar(Text)
+  | not_signed_off
+  | crew_depends(Turn)
+  | renewal_depends(Turn)
 
 pub data Denial { date: Date, turn_name: Text, cause: Cause }
 
@@ -31,6 +34,10 @@ Denial is Shown {
         return "nothing was signed off, as the records don't allow {turn}: {fault}"
       :beyond_calendar(name) =>
         return "nothing was signed off, as {turn} would renew {name} past the year 9999"
+      :not_signed_off => return "{turn} isn't signed off"
+      :crew_depends(other) => "the crew of {other.name} on {other.date} depends on what it renewed"
+      :renewal_depends(other) =>
+        "a renewal by {other.name} on {other.date} depends on what it renewed"
     }
 
     "{turn} can't be changed: {why}"

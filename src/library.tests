@@ -53,3 +53,29 @@ test "a caller can give a list of engines, as a sheet or in the records" {
   complete = Records { ..listed, engines: ["Jinty", "Manor"] }
   expect footplate.plan(complete, Ledger.new(), policy).crews.size == 4
 }
+
+test "a caller can swap a seat, sign off turns and reopen one" {
+  records = footplate.read_sheets(file => demo_sheet(file))
+  policy = Policy { first: june(1), last: june(30) }
+  var ledger = copy footplate.plan(records, Ledger.new(), policy).ledger
+  wanted = footplate.Swap {
+    date: june(5),
+    turn_name: "Branch",
+    outgoing: "Bob Okafor",
+    stand_in: "Ann Lee",
+  }
+
+  expect footplate.swap(records, edit ledger, wanted).refunds
+    == [footplate.Refund { name: "Bob Okafor", hours: 8 }]
+  expect footplate.worked(records, edit ledger, policy).size == 4
+  expect footplate.swap(records, edit ledger, wanted) fails footplate.Denial {
+    cause: :signed_off,
+    ..,
+  }
+
+  expect footplate.reopen(records, edit ledger, june(5), "Diner").extension(:driver)?.from
+    == june(19)
+  expect footplate.plan(records, ledger, policy).renewed
+      .map(row => "{row.held.name} {row.held.until}")
+    == ["Fay Quinn 2028-07-10"]
+}

@@ -17,11 +17,12 @@ import ./swaps { Swap }
 
 // Shares a heritage railway's footplate turns among its volunteers.
 type Command =
-  | plan(Options)  // print a draft roster, and change nothing
+  | plan(Options)            // print a draft roster, and change nothing
   | publish(Options, Start)  // award the roster's turns, spend the credit, and print it
-  | cancel(Cancellation)  // take back a published turn, and refund its crew
-  | swap(Substitution)  // give one seat of a published turn to a stand-in
-  | worked(Period)  // sign off published turns, and renew the qualifications that they keep
+  | cancel(Target)           // take back a published turn, and refund its crew
+  | swap(Substitution)       // give one seat of a published turn to a stand-in
+  | worked(Period)           // sign off published turns, and renew the qualifications they keep
+  | reopen(Target)           // take back a turn's sign-off and its renewals
 
 data Options {
   folder: cli.File,                   // the folder that has the clerk's CSV sheets
@@ -37,7 +38,7 @@ data Start {
   is_new: Bool,  // this is the railway's first roster, so there's no published.json yet
 }
 
-data Cancellation {
+data Target {
   folder: cli.File,  // the folder that has published.json
   date: Date,        // the turn's date
   turn: Text,        // its name
@@ -65,7 +66,7 @@ data Period {
 
 Command is cli.Cli
 Start is cli.Cli { is_new as "--new" }
-Cancellation is cli.Cli { folder as "FOLDER", date as "DATE", turn as "TURN" }
+Target is cli.Cli { folder as "FOLDER", date as "DATE", turn as "TURN" }
 
 Options is cli.Cli {
   folder as "FOLDER"
@@ -151,10 +152,13 @@ fn run(command: Command) -> Text {
       rules = Policy { first: period.first, last: period.last, notice_days: period.notice }
       report.render_sign_offs(sign_offs.sign_off(railway, edit ledger, rules, period.term))
     })
+    :reopen(target) => amend(target.folder, (railway, edit ledger) => {
+      report.render_reopening(sign_offs.reopen(railway, edit ledger, target.date, target.turn))
+    })
   }
 }
 
-fn not_published(target: Cancellation) -> Denial {
+fn not_published(target: Target) -> Denial {
   Denial { date: target.date, turn_name: target.turn, cause: :not_published }
 }
 

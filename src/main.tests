@@ -364,6 +364,7 @@ fn expect_refused(command: Str, message: Str) {
 
 const bob_for_ann = "swap demo 2027-06-05 Branch 'Bob Okafor' 'Ann Lee'"
 const fay_for_gus = "swap demo 2027-06-05 Branch 'Fay Quinn' 'Gus Reid'"
+const reopen_diner = "reopen demo 2027-06-05 Diner"
 
 test "a dropout is swapped and refunded, and the rest of the crew stays" with scenarios {
   with_june_published(() => {
@@ -448,7 +449,7 @@ test "a trainee may leave without a stand-in" with scenarios {
 
 test "a published turn is only changed with published.json and sound records" with scenarios {
   with_june_published(() => {
-    command = each("{bob_for_ann}", "worked {june}")
+    command = each("{bob_for_ann}", "worked {june}", "{reopen_diner}")
     replace_in("published.json", "Hana Novak", "Hana Nowak")
     expect_refused(command, "Hana Nowak is in the published crews, but isn't listed as a volunteer")
     replace_in("shed.csv", "Gus Reid", "Gus Read")
@@ -620,5 +621,52 @@ test "a renewal goes with its row, and even a signed-off crew has to fit the rec
         + "Cyril Webb isn't qualified as its driver on that date. "
         + "Correct the records, or reopen that turn if it was signed off by mistake.",
     )
+  })
+}
+
+test "a signed-off turn stands until it's reopened, once no crew depends on it" with scenarios {
+  with_june_published(() => {
+    add_july_diner()
+    _ = output_of("worked {first_weekend}")
+    _ = output_of("publish {july}")
+    closed = "can't be changed: it's signed off as worked. Reopen it first, if that was a mistake."
+    expect_refused("cancel demo 2027-06-05 Diner", "Diner on 2027-06-05 {closed}")
+    expect_refused(bob_for_ann, "Branch on 2027-06-05 {closed}")
+    expect_refused(
+      reopen_diner,
+      "Diner on 2027-06-05 can't be changed: "
+        + "the crew of Diner on 2027-07-17 depends on what it renewed",
+    )
+
+    _ = output_of("cancel demo 2027-07-17 Diner")
+    expect run_command(reopen_diner).stdout == """
+      REOPENED  Sat 2027-06-05  Diner  Manor
+
+      RENEWALS TAKEN BACK
+      Name        Engine  Grade   Old date    New date
+      Cyril Webb  Manor   driver  2027-06-19  2028-06-19
+
+      """
+    expect_refused(reopen_diner, "Diner on 2027-06-05 isn't signed off")
+    expect_refused("reopen demo 2027-07-17 Diner", "no crew is published for Diner on 2027-07-17")
+
+    planned = output_of("plan {july}")
+    expect rows_of(planned, "TURNS WITHOUT A CREW") == ["Sat 2027-07-17 Diner Manor"]
+    expect rows_of(planned, to_renew)
+      == ["Cyril Webb Manor driver 2027-06-19 Diner, Sat 2027-06-05"]
+    expect rows_of(planned, "RENEWED") == [fay_renewed] and planned.contains("Hana Novak 0.00 2.00")
+  })
+}
+
+test "reopening is safe beside other runs, and whatever fails" with scenarios {
+  set_time_limit(120s)
+  with_june_published(() => {
+    add_july_diner()
+    _ = output_of("worked {june}")
+    match each(0, 1, 2) {
+      0 => check_concurrent(reopen_diner, reopen_diner)
+      1 => check_concurrent(reopen_diner, "publish {july}")
+      else => check_all_or_nothing(reopen_diner)
+    }
   })
 }

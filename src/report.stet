@@ -62,6 +62,10 @@ pub fn render_sign_offs(signed: [Crew]) -> Text {
   "{turns}\n{extension_section("RENEWALS", signed)}"
 }
 
+pub fn render_reopening(crew: Crew) -> Text {
+  "{headline("REOPENED", crew.turn)}\n{extension_section("RENEWALS TAKEN BACK", [crew])}"
+}
+
 fn extension_section(title: Str, signed: [Crew]) -> Text {
   var rows = List<Row>()
   for crew in signed {

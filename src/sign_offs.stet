@@ -1,4 +1,5 @@
 // Records that turns were worked, which renews the qualifications that they keep.
+import time { Date }
 import ./crews { Crew, Extension, SignOff }
 import ./denials { Denial, denial }
 import ./extensions { current_records, extended }
@@ -68,4 +69,47 @@ fn extension(
 
   to = kept.until.plus_months(term) else fail denial(crew.turn, :beyond_calendar(kept.name))
   Extension { from: kept.until, to }
+}
+
+// Takes back a sign-off and its renewals, and returns the crew as it was with them.
+pub fn reopen(records: Records, edit ledger: Ledger, date: Date, turn_name: Str) -> Crew
+    fails Mistake | Denial {
+  records.check()
+  ledger.check_names(records)
+
+  at = ledger.position_of(date, turn_name)
+  crew = ledger.crews[at]
+  if not crew.is_signed_off() { fail denial(crew.turn, :not_signed_off) }
+
+  var reopened = copy ledger
+  reopened.set_sign_off(at, none)
+  before = current_records(records, ledger.crews)
+  after = current_records(records, reopened.crews)
+  for other in reopened.crews {
+    if follows_on(other, crew, records) { fail denial(crew.turn, :renewal_depends(other.turn)) }
+    if loses_qualification(other, before, after) {
+      fail denial(crew.turn, :crew_depends(other.turn))
+    }
+  }
+
+  ledger = reopened
+  crew
+}
+
+// Whether `later` renewed a qualification from a date that `earlier` gave it, and the sheet
+// doesn't.
+fn follows_on(later: Crew, earlier: Crew, records: Records) -> Bool {
+  later.turn.engine == earlier.turn.engine and Grade.all.any(grade => {
+    earlier.extension(grade) is some(given)
+      and later.extension(grade)?.from == given.to
+      and later.working_as(grade).name == earlier.working_as(grade).name
+      and not records.qualifications.any(
+        held => held.grade == grade and later.calls_for(held) and held.until == given.to
+      )
+  })
+}
+
+// This goes seat by seat, since a crew that has some other fault may yet be mended.
+fn loses_qualification(crew: Crew, before: Records, after: Records) -> Bool {
+  Grade.all.any(grade => crew.is_qualified(grade, before) and not crew.is_qualified(grade, after))
 }

@@ -56,3 +56,32 @@ test "a renewal that would run off the calendar is refused" {
     ..,
   }
 }
+
+test "a later renewal holds a sign-off in place, unless the sheet now has the date it began from" {
+  (base, published) = railway([1, 2])
+  var records = base, ledger = published
+  _ = sign_off(records, edit ledger, summer(), 1)
+  typed = each(30, 5, 60)
+  records.qualifications[0].until = day(typed)
+  if typed != 60 {
+    expect reopen(records, edit ledger, day(1), "Early") fails Denial {
+      cause: :renewal_depends(_),
+      ..,
+    }
+
+    _ = reopen(records, edit ledger, day(2), "Early")
+  }
+
+  expect new_dates([reopen(records, edit ledger, day(1), "Early")]) == [day(60)]
+}
+
+test "a crew that has another fault still depends on a renewal, until the sheet covers it" {
+  (base, published) = railway([1, 40])
+  var records = base, ledger = copy published
+  _ = sign_off(records, edit ledger, Policy { first: day(1), last: day(1) }, 1)
+  records.offers.clear()
+  expect reopen(records, edit ledger, day(1), "Early") fails Denial { cause: :crew_depends(_), .. }
+  records.qualifications[0].until = day(60)
+  _ = reopen(records, edit ledger, day(1), "Early")
+  expect ledger.crews == published.crews
+}

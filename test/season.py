@@ -1,5 +1,5 @@
 #!/usr/bin/env python3
-"""Publishes a very large railway's year with the built program, and audits what it saved."""
+"""Publishes and signs off a very large railway's year with the built program, and audits it."""
 import csv
 import json
 import os
@@ -87,6 +87,39 @@ printed = [line.rsplit(None, 2) for line in roster.split("SHED CREDIT IN HOURS\n
 assert +Counter({name: Decimal(left) for name, _, left in printed}) == +credit
 
 assert run("publish", ".", day(0), day(364)) == roster and published() == crews
+
+# The last turn's driver drops out, and then the whole year is signed off.
+last = crews[-1]["turn"]
+stand_in = next(
+    name
+    for (name, engine, grade), (_, end, _) in held.items()
+    if (engine, grade) == (last["engine"], "driver")
+    and end >= last["date"]
+    and (name, last["date"]) in offered - working
+)
+run("swap", ".", last["date"], last["name"], crews[-1]["driver"]["name"], stand_in)
+run("worked", ".", day(0), day(364))
+crews = published()
+assert crews[-1]["driver"]["name"] == stand_in
+
+ends = {key: date.fromisoformat(end) for key, (_, end, _) in held.items()}
+for crew in crews:
+    renewals = {}
+    for grade in ["driver", "fireman"]:
+        key = (crew[grade]["name"], crew["turn"]["engine"], grade)
+        end = ends[key]
+        if (end - date.fromisoformat(crew["turn"]["date"])).days < 60:
+            ends[key] = end.replace(end.year + 1, day=min(end.day, 28) if end.month == 2 else end.day)
+            renewals[grade] = {"from": str(end), "to": str(ends[key])}
+    assert crew["sign_off"] == renewals, crew
+
+renewed = run("plan", ".", day(0), day(364)).split("RENEWED\n")[1].split("\n\n")[0].splitlines()[1:]
+new_ends = sorted(str(end) for key, end in ends.items() if str(end) != held[key][1])
+assert [line.split()[-1] for line in renewed] == new_ends
+
+run("reopen", ".", last["date"], last["name"])
+del crews[-1]["sign_off"]
+assert published() == crews
 
 if os.path.exists("/dev/full"):
     with open("/dev/full", "w") as full:

@@ -206,7 +206,7 @@ spec fn may_ride(trainee: Trainee, crew: Crew, records: Records) -> Bool {
     }
 }
 
-spec fn licenses(held: Qualification, award: Award, grade: Grade, turn: Turn) -> Bool {
+pub spec fn licenses(held: Qualification, award: Award, grade: Grade, turn: Turn) -> Bool {
   held.name == award.name
     and held.grade == grade
     and held.engine == turn.engine
@@ -214,6 +214,6 @@ spec fn licenses(held: Qualification, award: Award, grade: Grade, turn: Turn) ->
     and not turn.date > held.until
 }
 
-spec fn offered(records: Records, award: Award, turn: Turn) -> Bool {
+pub spec fn offered(records: Records, award: Award, turn: Turn) -> Bool {
   any offer in records.offers { offer.name == award.name and offer.date == turn.date }
 }

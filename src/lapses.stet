@@ -1,10 +1,11 @@
 // Which qualifications need a turn, and which of those have one.
 import time
+import unicode { name_key }
 import ./crews { Crew, covers, may_work }
 import ./extensions { extended }
 import ./ledger { Ledger }
 import ./policy { Policy }
-import ./records { Qualification, Records, Turn }
+import ./records { Qualification, Records, Turn, is_sound }
 
 // Why a qualification has no turn to keep it.
 pub type Obstacle = lapsed | no_turn | unavailable | no_seat
@@ -52,6 +53,12 @@ pub fn needs_turn(held: Qualification, records: Records, ledger: Ledger, policy:
 // Returns the qualifications that need a turn and have none, soonest to lapse first.
 pub fn risks(records: Records, ledger: Ledger, policy: Policy) -> List<Risk> {
   claim lists_every_risk(result, records, ledger, policy)
+  claim if is_sound(records) {
+    result
+      .map(risk => risk.held)
+      .all_distinct(held => (held.name, name_key(held.engine), held.grade))
+  }
+
   claim every later in 0..result.size {
     every earlier in 0..later { result[earlier].held.until <= result[later].held.until }
   }

@@ -63,6 +63,18 @@ pub fn Ledger.restore(saved: [Crew]) -> Ledger fails Refusal {
 // Awards a turn and charges for it, or does neither.
 pub fn Ledger.award(edit self, crew: Crew, records: Records) fails Refusal {
   require not crew.is_signed_off()
+  claim succeeds
+    == (may_work(crew, current_records(records, old @crews))
+      and (every other in old @crews { compatible(other, crew) })
+      and every name: Text { affords(old @crews, crew, records, name) })
+  claim @crews == if succeeds { old @crews + [crew] } else { old @crews }
+  claim if succeeds {
+    every name: Text {
+      total(@crews, name) == total(old @crews, name) + crew.charge_to(name)
+    }
+  }
+
+  claim every name: Text { within_means(old @crews, @crews, records, name) }
 
   // Working out the current records copies them, which is slow.
   if @crews.any(other => other.is_signed_off()) {
@@ -74,6 +86,7 @@ pub fn Ledger.award(edit self, crew: Crew, records: Records) fails Refusal {
 
 // As `award`, given records that already have their renewed dates.
 internal fn Ledger.award_under(edit self, crew: Crew, records: Records) fails Refusal {
+  require not crew.is_signed_off()
   claim succeeds
     == (may_work(crew, records)
       and (every other in old @crews { compatible(other, crew) })

@@ -28,12 +28,14 @@ pub data Reserve { name: Name, is_instructor: Bool }
 // Crews the turns on the policy's days. A crew that's already in the ledger stays as it is, and the
 // call fails if the records no longer allow it to work.
 pub fn plan(records: Records, earlier: Ledger, policy: Policy) -> Roster fails Mistake | Refusal {
+  spec standing = current_records(records, earlier.crews)
+
   // It refuses for these reasons, and no others.
   claim succeeds
     == (is_sound(records)
       and all_are_volunteers(earlier.crews, records)
       and every crew in earlier.crews {
-        if policy.includes(crew.turn.date) { may_work(crew, records) }
+        if policy.includes(crew.turn.date) { may_work(crew, standing) }
       })
 
   // The roster is just the ledger's crews for its days, so the ledger's claims hold of it too.
@@ -45,7 +47,7 @@ pub fn plan(records: Records, earlier: Ledger, policy: Policy) -> Roster fails M
   }
 
   claim if succeeds {
-    every crew in result.crews { may_work(crew, records) }
+    every crew in result.crews { may_work(crew, standing) }
   }
 
   // Each turn of the roster's days either has a crew or is listed as without one, and never both.
@@ -61,7 +63,7 @@ pub fn plan(records: Records, earlier: Ledger, policy: Policy) -> Roster fails M
     result.ledger.crews.size >= earlier.crews.size
       and result.ledger.crews[..earlier.crews.size] == earlier.crews
       and every crew in result.ledger.crews[earlier.crews.size..] {
-        policy.includes(crew.turn.date)
+        policy.includes(crew.turn.date) and crew.sign_off is none
       }
   }
 
@@ -85,8 +87,8 @@ pub fn plan(records: Records, earlier: Ledger, policy: Policy) -> Roster fails M
   }
 
   claim if succeeds {
-    lists_every_risk(result.at_risk, records, result.ledger, policy)
-      and are_earned(result.renewals, records, result.ledger, policy)
+    lists_every_risk(result.at_risk, standing, result.ledger, policy)
+      and are_earned(result.renewals, standing, result.ledger, policy)
   }
 
   // Nobody is warned twice about one qualification.
@@ -98,7 +100,7 @@ pub fn plan(records: Records, earlier: Ledger, policy: Policy) -> Roster fails M
 
   // No qualification runs out by the roster's last day without the clerk being told.
   claim if succeeds {
-    every held in records.qualifications {
+    every held in standing.qualifications {
       held.until > policy.last
         or (any risk in result.at_risk { risk.held == held })
         or (any renewal in result.renewals { renewal.held == held })
@@ -108,8 +110,9 @@ pub fn plan(records: Records, earlier: Ledger, policy: Policy) -> Roster fails M
   // Nobody's qualification is left to a turn to come that the records rule out.
   claim if succeeds {
     every renewal in result.renewals {
-      renewal.turn.date < policy.first
-        or any crew in result.ledger.crews { crew.turn == renewal.turn and may_work(crew, records) }
+      renewal.turn.date < policy.first or any crew in result.ledger.crews {
+        crew.turn == renewal.turn and may_work(crew, standing)
+      }
     }
   }
 
@@ -191,6 +194,7 @@ fn uncrewed_turns(records: Records, crews: [Crew], policy: Policy) -> List<Turn>
 fn with_awards(earlier: Ledger, proposed: [Crew], records: Records, policy: Policy) -> Ledger {
   claim result.crews == earlier.crews + proposed
   claim every crew in proposed { may_work(crew, records) and policy.includes(crew.turn.date) }
+  claim every crew in proposed { crew.sign_off is none }
   claim every name: Text { within_means(earlier.crews, result.crews, records, name) }
 
   var ledger = copy earlier

@@ -1,12 +1,12 @@
 // Records that turns were worked, which renews the qualifications that they keep.
 import time { Date }
-import ./crews { Crew, Extension, SignOff }
+import ./crews { Award, Crew, Extension, SignOff, licenses, may_work }
 import ./denials { Denial, denial }
 import ./extensions { current_records, extended }
 import ./lapses
 import ./ledger { Ledger }
 import ./policy { Policy }
-import ./records { Grade, Mistake, Records }
+import ./records { Grade, Mistake, Qualification, Records }
 
 pub type TermMonths = Int where 1 <= it <= 120
 
@@ -19,12 +19,34 @@ pub fn sign_off(
   policy: Policy,
   term: TermMonths,
 ) -> List<Crew> fails Mistake | Denial {
+  claim if fails { ledger.crews == old ledger.crews }
+
+  // Crews and charges stay, and a turn that's signed off already renews nothing again.
+  claim if succeeds {
+    ledger.crews.size == (old ledger.crews).size and every at, was in old ledger.crews {
+      if is_waiting(was, policy) {
+        signs_off(was, ledger.crews[at])
+      } else {
+        ledger.crews[at] == was
+      }
+    }
+  }
+
   records.check()
   ledger.check_names(records)
 
   var signed = copy ledger, current = current_records(records, ledger.crews)
   waiting = waiting_by_date(ledger, policy)
-  for at in waiting {
+  for done, at in waiting {
+    invariant signed.crews.size == ledger.crews.size
+    invariant every other, was in ledger.crews {
+      if waiting[..done].has(other) {
+        signs_off(was, signed.crews[other])
+      } else {
+        signed.crews[other] == was
+      }
+    }
+
     crew = ledger.crews[at]
     signed.set_sign_off(at, earned_by(crew, current, policy, term))
 
@@ -40,6 +62,9 @@ pub fn sign_off(
 
 // Returns positions in the ledger.
 fn waiting_by_date(ledger: Ledger, policy: Policy) -> List<Size> {
+  claim every at in result { at < ledger.crews.size }
+  claim every at, crew in ledger.crews { result.has(at) == is_waiting(crew, policy) }
+
   var waiting = List<Size>()
   for at, crew in ledger.crews {
     if policy.includes(crew.turn.date) and not crew.is_signed_off() { waiting.push(at) }
@@ -49,6 +74,8 @@ fn waiting_by_date(ledger: Ledger, policy: Policy) -> List<Size> {
 }
 
 fn earned_by(crew: Crew, current: Records, policy: Policy, term: TermMonths) -> SignOff {
+  claim if succeeds { may_work(crew, current) }
+
   if crew.fault(current) is some(fault) { fail denial(crew.turn, :unfit_crew(fault)) }
   SignOff {
     driver: extension(crew, :driver, current, policy, term),
@@ -63,6 +90,17 @@ fn extension(
   policy: Policy,
   term: TermMonths,
 ) -> Extension? {
+  claim if succeeds {
+    match result {
+      none => every held in current.qualifications { not renews(crew, grade, held, policy) }
+      some(given) => any held in current.qualifications {
+        renews(crew, grade, held, policy)
+          and given.from == held.until
+          and held.until.plus_months(term) == given.to
+      }
+    }
+  }
+
   kept = try current.qualifications.first_where(held => {
     held.grade == grade and crew.calls_for(held) and lapses.would_keep(crew.turn, held, policy)
   })
@@ -74,6 +112,26 @@ fn extension(
 // Takes back a sign-off and its renewals, and returns the crew as it was with them.
 pub fn reopen(records: Records, edit ledger: Ledger, date: Date, turn_name: Str) -> Crew
     fails Mistake | Denial {
+  claim if fails { ledger.crews == old ledger.crews }
+  claim if succeeds {
+    ledger.crews.size == (old ledger.crews).size and every at, was in old ledger.crews {
+      if was.turn.date == date and was.turn.name == turn_name {
+        was == result and signs_off(ledger.crews[at], was)
+      } else {
+        ledger.crews[at] == was
+      }
+    }
+  }
+
+  // It never costs a published driver or fireman the qualification for their seat.
+  claim every crew in ledger.crews {
+    every grade: Grade {
+      if is_licensed(crew, grade, current_records(records, old ledger.crews)) {
+        is_licensed(crew, grade, current_records(records, ledger.crews))
+      }
+    }
+  }
+
   records.check()
   ledger.check_names(records)
 
@@ -111,5 +169,33 @@ fn follows_on(later: Crew, earlier: Crew, records: Records) -> Bool {
 
 // This goes seat by seat, since a crew that has some other fault may yet be mended.
 fn loses_qualification(crew: Crew, before: Records, after: Records) -> Bool {
+  claim result or every grade: Grade {
+    if is_licensed(crew, grade, before) { is_licensed(crew, grade, after) }
+  }
+
   Grade.all.any(grade => crew.is_qualified(grade, before) and not crew.is_qualified(grade, after))
+}
+
+// The terms that the claims use.
+
+spec fn is_waiting(crew: Crew, policy: Policy) -> Bool {
+  crew.sign_off is none and policy.first <= crew.turn.date <= policy.last
+}
+
+// These are the same crew with the same charges, but only the second is signed off.
+spec fn signs_off(open: Crew, signed: Crew) -> Bool {
+  signed.sign_off is not none and open == Crew { ..signed, sign_off: none }
+}
+
+spec fn renews(crew: Crew, grade: Grade, held: Qualification, policy: Policy) -> Bool {
+  licenses(held, worker(crew, grade), grade, crew.turn)
+    and Int(crew.turn.date.day_number()) > Int(held.until.day_number()) - policy.notice_days
+}
+
+spec fn is_licensed(crew: Crew, grade: Grade, records: Records) -> Bool {
+  any held in records.qualifications { licenses(held, worker(crew, grade), grade, crew.turn) }
+}
+
+spec fn worker(crew: Crew, grade: Grade) -> Award {
+  if grade == :driver { crew.driver } else { crew.fireman }
 }

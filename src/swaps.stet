@@ -1,10 +1,10 @@
 // Changes one seat of a published crew.
 import time { Date }
-import ./crews { Award, Crew, Price, Reason, Trainee }
+import ./crews { Award, Crew, Price, Reason, Trainee, licenses, offered, rides, seats_differ }
 import ./denials { Denial, denial }
 import ./extensions { current_records }
 import ./lapses
-import ./ledger { Ledger }
+import ./ledger { Ledger, hours_left, total, within_means }
 import ./policy { NoticeDays, Policy }
 import ./records { Grade, Hours, Mistake, Name, Offer, Records, Turn }
 import ./volunteers
@@ -25,6 +25,37 @@ pub data Swapped { crew: Crew, refunds: List<Refund> }
 
 // The other seats aren't checked again, so that two dropouts can be replaced one at a time.
 pub fn swap(records: Records, edit ledger: Ledger, wanted: Swap) -> Swapped fails Mistake | Denial {
+  claim if fails { ledger.crews == old ledger.crews }
+
+  // Only that turn changes, and only if it isn't signed off.
+  claim if succeeds {
+    ledger.crews.size == (old ledger.crews).size and every at, was in old ledger.crews {
+      if was.turn.date == wanted.date and was.turn.name == wanted.turn_name {
+        ledger.crews[at] == result.crew
+          and was.sign_off is none
+          and is_fair_swap(was, result.crew, wanted, current_records(records, old ledger.crews))
+      } else {
+        ledger.crews[at] == was
+      }
+    }
+  }
+
+  // Each refund that's shown is just what its volunteer gets back.
+  claim if succeeds {
+    every refund in result.refunds {
+      total(ledger.crews, refund.name) == total(old ledger.crews, refund.name) - refund.hours
+    }
+  }
+
+  // Nobody but the stand-in pays more, and they pay only the price, out of hours that they have.
+  claim every name: Text {
+    total(ledger.crews, name) <= total(old ledger.crews, name)
+      or (wanted.stand_in is some(stand_in)
+        and name == stand_in
+        and total(ledger.crews, name) == total(old ledger.crews, name) + wanted.price
+        and within_means(old ledger.crews, ledger.crews, records, name))
+  }
+
   records.check()
   ledger.check_names(records)
 
@@ -38,6 +69,21 @@ pub fn swap(records: Records, edit ledger: Ledger, wanted: Swap) -> Swapped fail
 }
 
 fn new_crew(before: Crew, wanted: Swap, records: Records, ledger: Ledger) -> Crew {
+  proved require ledger.crews.has(before)
+  claim if succeeds {
+    is_fair_swap(before, result, wanted, records) and seats_differ(result)
+  }
+
+  claim if succeeds and wanted.stand_in is some(name) {
+    every crew in ledger.crews { crew.turn.date != before.turn.date or not rides(crew, name) }
+  }
+
+  claim if succeeds and wanted.stand_in is some(name) {
+    result.charge_to(name) == 0
+      or (result.charge_to(name) == wanted.price
+        and wanted.price <= hours_left(ledger.crews, records, name))
+  }
+
   turn = before.turn
   outgoing = wanted.outgoing
   if not before.has(outgoing) { fail denial(turn, :not_aboard(outgoing)) }
@@ -126,4 +172,48 @@ fn refunds(before: Crew, after: Crew) -> List<Refund> {
   before.awards()
     .filter(award => not after.has(award.name))
     .map(award => Refund { name: award.name, hours: before.charge_to(award.name) })
+}
+
+// The rule as the claims state it.
+
+spec fn is_fair_swap(before: Crew, after: Crew, wanted: Swap, records: Records) -> Bool {
+  after.turn == before.turn
+    and after.sign_off == before.sign_off
+    and rides(before, wanted.outgoing)
+    and not rides(after, wanted.outgoing)
+    and (if wanted.stand_in is some(name) { rides(after, name) } else { true })
+    and is_fair_seat(before.driver, after.driver, :driver, after, wanted, records)
+    and is_fair_seat(before.fireman, after.fireman, :fireman, after, wanted, records)
+    and is_fair_lesson(before, after, wanted, records)
+}
+
+// The seat is as it was, or has gone to a stand-in who may work it and teach anyone learning it.
+spec fn is_fair_seat(
+  was: Award,
+  now: Award,
+  grade: Grade,
+  crew: Crew,
+  wanted: Swap,
+  records: Records,
+) -> Bool {
+  now == was
+    or (changes_hands(was, now, crew.turn, wanted, records) and any held in records.qualifications {
+      licenses(held, now, grade, crew.turn) and (held.is_instructor or crew.trainee?.grade != grade)
+    })
+}
+
+spec fn is_fair_lesson(before: Crew, after: Crew, wanted: Swap, records: Records) -> Bool {
+  now = after.trainee else return true
+  was = before.trainee else return false
+  teacher = if now.grade == :driver { after.driver } else { after.fireman }
+  now == was
+    or (now.grade == was.grade
+      and changes_hands(was.award, now.award, after.turn, wanted, records)
+      and any held in records.qualifications {
+        held.is_instructor and licenses(held, teacher, now.grade, after.turn)
+      })
+}
+
+spec fn changes_hands(was: Award, now: Award, turn: Turn, wanted: Swap, records: Records) -> Bool {
+  was.name == wanted.outgoing and wanted.stand_in == now.name and offered(records, now, turn)
 }

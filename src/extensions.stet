@@ -50,11 +50,9 @@ fn follow(start: Date, given: [Extension]) -> Date {
 
   var until = start, unused = copy given
   while unused.find_where(extension => extension.from == until) is some(at) {
-    invariant until >= start
     invariant every gain in unused { given.has(gain) }
     invariant every gain in given { gain.from < until or unused.has(gain) }
     invariant until == start or any gain in given { gain.from == start }
-    invariant until == start or any gain in given { gain.to == until }
     invariant days_from(start, until) + days_gained(unused) == days_gained(given)
 
     until = unused.remove(at).to

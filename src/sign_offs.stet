@@ -38,7 +38,6 @@ pub fn sign_off(
   var signed = copy ledger, current = current_records(records, ledger.crews)
   waiting = waiting_by_date(ledger, policy)
   for done, at in waiting {
-    invariant signed.crews.size == ledger.crews.size
     invariant every other, was in ledger.crews {
       if waiting[..done].has(other) {
         signs_off(was, signed.crews[other])

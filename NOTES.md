@@ -62,6 +62,7 @@ The rest fill in what SPEC.md leaves unsaid.
 - Every published training turn counts toward that course, and none is given beyond its length.
 - A qualification that has lapsed stays on the at-risk list until its row is changed or removed. If
   it had a turn that keeps it, it stays on the list to renew instead.
+- The reason given for a risk leaves out the holder's own signed-off turns, which can't count.
 - Reserves are qualified, available and have no turn that day. Those at risk whom the turn would
   help come first, then the most credit, then the fewest turns. Being a reserve costs nothing, and
   one person may be a reserve for several seats.
@@ -83,8 +84,9 @@ The rest fill in what SPEC.md leaves unsaid.
   it and wouldn't be without it, whatever else is wrong with that crew. A later renewal depends on
   it if it starts from the date that it gave, even during a suspension, unless the sheet now has
   that date.
-- Canceling releases and refunds the whole crew, even for a date in the past. The turn is crewed
-  again at the next `publish`, perhaps by others, unless it's removed from turns.csv.
+- Canceling releases and refunds the whole crew, even for a date in the past, unless it's signed
+  off. The turn is crewed again at the next `publish`, perhaps by others, unless it's removed from
+  turns.csv.
 - All recorded shed work counts, whatever its date, and credit doesn't expire. A row has at most 24
   hours. Two rows with the same name, date and job are refused as a double entry.
 - If shed hours are corrected after they were spent, the balance is negative. That volunteer can

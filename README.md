@@ -21,10 +21,14 @@ the finer rules.
     tmp/main publish --new tmp/railway 2027-06-01 2027-06-30  # awards turns and spends credit
     tmp/main publish tmp/railway 2027-07-01 2027-07-31        # only the first roster takes --new
     tmp/main cancel tmp/railway 2027-06-05 Diner              # takes back a turn and refunds it
+    tmp/main swap tmp/railway 2027-06-05 Branch "Bob Okafor" "Ann Lee"  # Ann stands in for Bob
+    tmp/main worked tmp/railway 2027-06-01 2027-06-30         # signs off turns, and renews
+    tmp/main reopen tmp/railway 2027-06-05 Branch             # takes back one sign-off
 
-`plan` and `publish` take `--price HOURS` (8), `--notice DAYS` (60) and `--reserves N` (3). The exit
-code is 1 for a problem with the files or a refused change, 2 for a bad command line, and 3 if the
-output was lost. After a 3, `publish` or `cancel` has still made its change.
+`plan` and `publish` take `--price HOURS` (8), `--notice DAYS` (60) and `--reserves N` (3). `swap`
+takes `--price` and `--notice`, and `worked` takes `--notice` and `--term MONTHS` (12, from 1 to
+120). The exit code is 1 for a problem with the files or a refused change, 2 for a bad command line,
+and 3 if the output was lost. After a 3, the command has still made its change.
 
 The folder holds six CSV sheets, and perhaps a seventh. Each needs its headings, and other columns
 are ignored. No two columns may have the same heading.
@@ -54,13 +58,46 @@ restore the latest copy: an older one, or `--new`, lets credit be spent again.
 
 Publishing the same days again leaves their crews alone, and fills only turns that have none.
 
-Once a turn's day has passed:
+## The clerk's routine
 
-- If it wasn't worked, cancel it. Until then it still counts as keeping its crew's qualifications,
-  so later rosters won't list them as at risk.
-- If it renewed a qualification, move that row's `until` later by at least the notice, which is 60
-  days unless you set another. Otherwise the same turn can renew it again, and its holder won't be
-  put first for the next one.
+1. `plan` the month, and then `publish` it.
+2. When somebody drops out, `swap` them for whoever stands in, before the day or after it.
+3. If a turn didn't run, `cancel` it. Until then it still counts as keeping its crew's
+   qualifications, so later rosters won't list them as at risk, and `worked` would renew them.
+4. Once the crews are those who really worked, sign them off with `worked`. Do that before you clear
+   those days from the sheets, and before you publish days that need the renewals.
+5. If a sign-off was a mistake, `reopen` the turn, put it right, and sign it off again.
+
+There's no need to retype `until`. `swap`, `worked` and `reopen` need published.json and sound
+sheets. Don't go back to an older version of the program, since it would drop the sign-offs.
+
+**`swap FOLDER DATE TURN OUT [IN]`** gives OUT's seat to IN, and prints each refund and the new crew.
+
+- OUT gets back just what the seat cost. Only a trainee may leave without a stand-in.
+- IN must have offered that day, have no seat on it, and be qualified. A trainee's stand-in instead
+  needs turns left on a course for that engine and grade, and an instructor aboard. The other seats
+  aren't checked, so two dropouts can be replaced one at a time.
+- A driver or fireman stands in free if the turn keeps a qualification that no other turn keeps.
+  Otherwise IN pays the price if they have the credit, or else has a free spare seat or lesson.
+- If IN replaces the trainee's instructor and can't instruct, the trainee comes off too, is
+  refunded, and gets that turn of their course back.
+
+**`worked FOLDER FIRST LAST`** signs off those days' published turns in date order, whatever today's
+date, and prints them and their renewals. It skips any that are signed off already. If the records
+no longer allow one of the others, it names that turn and signs off none.
+
+- A turn in the notice of its driver's or fireman's qualification renews it, whatever the seat was
+  given for. The term is added to the current end date, and a day that the month lacks becomes its
+  last. After that the turn keeps nothing further, and can't be swapped or canceled.
+- Renewals are kept in published.json, and each leads from one exact end date to the next. So if you
+  type another `until`, as for a suspension, or remove the row, the sheet wins. Typing in a renewed
+  date adds nothing.
+- The roster marks a signed-off turn "(worked)", and gives it no reserves. If any qualifications run
+  past their sheet's date, it lists them under RENEWED, soonest to lapse first.
+
+**`reopen FOLDER DATE TURN`** takes back a sign-off and its renewals, and prints them. The crew and
+its charges stay. If a published crew or a later renewal depends on them, it's refused, and names
+that turn.
 
 ## The library
 
@@ -69,6 +106,10 @@ what it offers. `plan` takes the records, the ledger of earlier awards and a pol
 files. Keep the roster's `ledger` to publish it. `read_sheets` reads CSV, and `encode_ledger` and
 `decode_ledger` save and restore a ledger. To have engines checked against a list, set the records'
 `engines`, or pass `has_engine_list: true` to `read_sheets`.
+
+`swap`, `worked` and `reopen` take the records and edit a ledger, or fail with a `Mistake` or a
+`Denial` and leave it alone. `Ledger.cancel` fails with a `Denial` for a signed-off turn. Always pass
+the records as the sheets have them, since each call applies the ledger's renewals itself.
 
 ```stet
 import time { Date }
@@ -94,7 +135,7 @@ fn main() {
 **Checked on every call.** The planner only proposes crews. The ledger tests each one, and the
 program stops without a roster if one fails. It's proved that no roster gets past without these:
 
-- Every driver and fireman is qualified for that engine on that date.
+- Every driver and fireman is qualified for that engine on that date, counting renewals.
 - A trainee rides only with an instructor.
 - Nobody has two turns in one day or two seats on one turn, or works a day that they didn't offer.
 - No turn is awarded twice, earlier awards stand, and every new charge is for a seat on the roster.
@@ -111,10 +152,24 @@ program stops without a roster if one fails. It's proved that no roster gets pas
 - The roster has each volunteer once, and their credit is the hours that they've earned less all
   that the ledger has charged them.
 - The ledger accepts a crew exactly if its turn is on the timetable and it passes the checks above.
-  An award adds its charges once, and a refused one changes nothing.
+  An award adds its charges once, and a refused one changes nothing. Awarding a crew that's already
+  signed off stops the program.
 - A ledger is restored exactly if no turn is in it twice, and nobody has two turns in one day or two
   seats on one turn. Every command refuses any other as damaged, which is only tested.
-- Canceling a turn removes its crew, refunds just what it charged, and changes nothing else.
+- Canceling a turn removes its crew, refunds just what it charged, and changes nothing else. It's
+  refused exactly if the turn is signed off.
+- A qualification runs past its sheet's date exactly if a renewal leads from that date, on a
+  signed-off turn that its holder worked in that grade on that engine. It gains no more days than
+  such turns gave it, counting each once. With nothing signed off, the records are used as they are.
+- A swap changes only its own turn, which isn't signed off. OUT leaves, and the stand-in has offered
+  that day and is qualified, or as a trainee has an instructor. A trainee doesn't stay with a
+  stand-in who can't teach them.
+- Each refund that a swap lists is just what that volunteer gets back. Nobody but the stand-in pays
+  more, and they pay the price or nothing, out of hours that they have.
+- Signing off marks just the turns of those days that weren't marked, and reopening unmarks just
+  one. Neither changes a seat, a charge or another turn's renewals. Reopening never costs a
+  published driver or fireman the qualification for their seat.
+- A refused swap, sign-off or reopening leaves the ledger as it was.
 - The at-risk list has each qualification in the records that needs a turn and has none. It has each
   one once, and nothing else.
 - A qualification that runs out by the roster's last day is either on that list, or is listed for
@@ -133,7 +188,11 @@ never proposes a crew that stops the program.
 **Only tested.** That the planner finds crews, who gets which seat and who pays, the reserves,
 training progress, the reason given for a risk, reading the sheets, saving the ledger and the
 printed text. The tests judge 1,500 random railways against plain models, check each one's printed
-tables and saved ledger, and try crashes and simultaneous runs on `publish` and `cancel`.
+tables and saved ledger, and try crashes and simultaneous runs on each command that saves.
+
+So are which swaps, sign-offs and reopenings go through, whether a stand-in pays, and which renewals
+a run of `worked` makes. On the random railways, the tests compare those with a plain model, over 40
+random steps each.
 
 Before the planner turns somebody down, it tries ways to reshuffle everyone who has a seat, from the
 shortest to the longest. It gives up after a fixed number of tries, so on a large or crowded railway
@@ -152,3 +211,4 @@ On the other random railways, they show that:
 
 With 500 volunteers and six turns every day, a month takes about two seconds to plan. A whole year at
 once takes from 15 to 90 seconds, depending on how many days and courses people ask for.
+Signing off that year, a swap or a reopening takes under a second.

@@ -162,8 +162,8 @@ program stops without a roster if one fails. It's proved that no roster gets pas
   signed-off turn that its holder worked in that grade on that engine. It gains no more days than
   such turns gave it, counting each once. With nothing signed off, the records are used as they are.
 - A swap changes only its own turn, which isn't signed off. OUT leaves, and the stand-in has offered
-  that day and is qualified, or as a trainee has an instructor. A trainee doesn't stay with a
-  stand-in who can't teach them.
+  that day and is qualified, or as a trainee has an instructor. If they replace a trainee's
+  instructor, they can teach, or the trainee comes off.
 - Each refund that a swap lists is just what that volunteer gets back. Nobody but the stand-in pays
   more, and they pay the price or nothing, out of hours that they have.
 - Signing off marks just the turns of those days that weren't marked, and reopening unmarks just

@@ -1,12 +1,13 @@
 # Notes
 
 ## Open questions
-1. **Should a signed-off turn still have to fit the records?** For now it does, like any published
-   crew, since rules 1 and 5 below make no exception. So once June's availability is cleared, or a
-   suspension is dated before a worked turn, June's roster is refused. Other months' aren't.
-2. **Should `worked` be able to end a suspension?** It can't tell one from any other `until`. So if a
-   turn in the notice before that date is signed off afterwards, the term is added to it, and the
-   clerk has to type another date.
+1. **What if the driver or fireman isn't qualified on the new engine?** The crew can't come along,
+   by rule 1 below, so `engine` is refused. The clerk can first swap in somebody who's qualified on
+   both engines. If the only stand-in has just the new one, the turn still has to be canceled.
+2. **What if a trainee has turns left on the new engine, but no instructor there?** They can't come
+   along, by rule 2. For now they come off and are refunded, as in a swap, and the turn still moves.
+3. **May a signed-off turn change its engine?** Not for now, until it's reopened. Its renewals would
+   pass to the other engine, against rule 10, and `worked` would never count it on the new one.
 
 ## Rules that must always hold
 1. Every driver and fireman is qualified for that engine on that date.
@@ -21,11 +22,13 @@
 9. A refused run prints no roster, and neither creates nor changes published.json.
 10. A qualification runs past its sheet's date only through signed-off turns that its holder worked
     in that grade on that engine, and no turn renews it twice.
-11. After any swaps, everybody has paid for just the seats that they hold.
+11. After any swaps and changes of engine, everybody has paid for just the seats that they hold.
 12. The sheets are never written.
+13. A change of engine never costs anybody credit.
+14. A change of engine changes no other published turn.
 
 ## Other rules
-The owner has decided these seven.
+The owner has decided these nine.
 
 1. **Which turn keeps a qualification?** One in that grade, on that engine, in the qualification's
    last 60 days. The clerk can choose another number of days. Once it's signed off, a turn keeps
@@ -44,6 +47,11 @@ The owner has decided these seven.
    turn and it isn't canceled, July's roster doesn't list them as at risk.
 7. **Can one turn renew a qualification twice?** Not once it's signed off. But if the clerk moves
    `until` by hand instead, the turn still keeps a new date whose notice it's in.
+8. **Does a signed-off turn still have to fit the records?** Yes, like any published crew. So once
+   June's availability is cleared, or a suspension is dated before a worked turn, June's roster is
+   refused. Other months' aren't.
+9. **Can `worked` end a suspension?** Yes, since that's just another `until`. If a turn in the notice
+   before that date is signed off afterwards, the term is added to it.
 
 The rest fill in what SPEC.md leaves unsaid.
 
@@ -67,15 +75,20 @@ The rest fill in what SPEC.md leaves unsaid.
   help come first, then the most credit, then the fewest turns. Being a reserve costs nothing, and
   one person may be a reserve for several seats.
 - A published crew never changes by itself. If it's on the roster's days and the records no longer
-  allow it, the roster is refused until they're corrected, the crew is mended by a swap or the turn
-  is canceled. If it's on a later day, the roster goes ahead, but that turn doesn't keep anybody's
-  qualification.
+  allow it, the roster is refused until they're corrected, the crew is mended by a swap, or the turn
+  is moved to its new engine or canceled. If it's on a later day, the roster goes ahead, but that
+  turn doesn't keep anybody's qualification.
 - When a swap asks whether another turn keeps the stand-in's qualification, the swap's day counts as
   the roster's first. So an earlier turn is taken on trust, and a later one has to fit the records.
 - A swap checks only the seat that changes, and not that the turn is still in turns.csv. Somebody
   who's already aboard can't stand in, so a trainee has to come off before taking another seat.
 - A swap leaves the reason and the charge of every other seat as they were, even if another of the
   outgoing volunteer's turns is now the one that keeps their qualification.
+- `engine` checks only what depends on the engine, and not who's still available. So a dropout can
+  be swapped afterwards, for somebody who's qualified on just the new engine.
+- If the engine is already that one, `engine` says so even if the turn is signed off, or the records
+  no longer allow its crew.
+- A trainee who came off in a change of engine isn't put back if the turn returns to the old one.
 - `worked` judges each turn with the renewals of those before it, even in the same run. Days with
   nothing to sign off aren't an error. A renewal that would end after the year 9999 is refused.
 - A renewal that the sheet overrides isn't forgotten. It applies again whenever the qualification's

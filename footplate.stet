@@ -7,6 +7,7 @@ import time { Date }
 import ./src/archive
 import ./src/crews
 import ./src/denials
+import ./src/engine_changes
 import ./src/lapses
 import ./src/ledger
 import ./src/policy
@@ -53,6 +54,7 @@ pub type Volunteer = volunteers.Volunteer
 pub type Course = volunteers.Course
 pub type Swapped = swaps.Swapped
 pub type Refund = swaps.Refund
+pub type EngineChange = engine_changes.EngineChange
 
 // Why a call can fail.
 pub type Mistake = records.Mistake
@@ -74,6 +76,13 @@ pub fn plan(railway: Records, earlier: Ledger, rules: Policy) -> Roster fails Mi
 pub fn swap(railway: Records, edit awarded: Ledger, wanted: Swap) -> Swapped
     fails Mistake | Denial {
   swaps.swap(railway, edit awarded, wanted)
+}
+
+// Moves a published turn, with its crew, to the engine that the records now give it. If it fails,
+// or the turn is already on that engine, the ledger is as it was.
+pub fn engine(railway: Records, edit awarded: Ledger, date: Date, turn_name: Str) -> EngineChange
+    fails Mistake | Denial {
+  engine_changes.change_engine(railway, edit awarded, date, turn_name)
 }
 
 // Signs off the published turns on the policy's days, and renews the qualifications that they keep.

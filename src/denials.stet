@@ -1,7 +1,7 @@
 // Why a change to a published turn wasn't made.
 import time { Date }
 import ./crews { Fault }
-import ./records { Turn }
+import ./records { Grade, Turn }
 
 pub type Cause =
   | not_published
@@ -16,6 +16,8 @@ pub type Cause =
   | not_signed_off
   | crew_depends(Turn)
   | renewal_depends(Turn)
+  | not_in_timetable
+  | unqualified_on(engine: Text, name: Text, grade: Grade)
 
 pub data Denial { date: Date, turn_name: Text, cause: Cause }
 
@@ -38,6 +40,10 @@ Denial is Shown {
       :crew_depends(other) => "the crew of {other.name} on {other.date} depends on what it renewed"
       :renewal_depends(other) =>
         "a renewal by {other.name} on {other.date} depends on what it renewed"
+      :not_in_timetable => "it isn't in turns.csv"
+      :unqualified_on(engine, name, grade) =>
+        "{name} isn't qualified as {grade.name} on {engine} on that date. "
+          + "Swap in somebody who's qualified on both engines, or cancel the turn."
     }
 
     "{turn} can't be changed: {why}"

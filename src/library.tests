@@ -79,3 +79,16 @@ test "a caller can swap a seat, sign off turns and reopen one" {
       .map(row => "{row.held.name} {row.held.until}")
     == ["Fay Quinn 2028-07-10"]
 }
+
+test "a caller can move a turn to another engine" {
+  var records = footplate.read_sheets(file => demo_sheet(file))
+  policy = Policy { first: june(1), last: june(30) }
+  var ledger = copy footplate.plan(records, Ledger.new(), policy).ledger
+  expect not footplate.engine(records, edit ledger, june(5), "Branch").has_moved()
+
+  records.turns[0].engine = "Manor"
+  change: footplate.EngineChange = footplate.engine(records, edit ledger, june(5), "Branch")
+  expect change.has_moved() and change.old_engine == "Jinty" and change.refunds.is_empty()
+  expect change.crew.turn == records.turns[0]
+  expect footplate.plan(records, ledger, policy).crews[0] == change.crew
+}

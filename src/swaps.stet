@@ -118,14 +118,10 @@ fn check_free(name: Name, turn: Turn, records: Records, ledger: Ledger) {
 }
 
 fn check_lesson(name: Name, grade: Grade, crew: Crew, records: Records, ledger: Ledger) {
-  has_turns_left = records.training.any(need => {
-    need.name == name
-      and need.engine == crew.turn.engine
-      and need.grade == grade
-      and not volunteers.progress(need, ledger).is_finished()
-  })
+  if not volunteers.has_lessons_left(name, crew.turn.engine, grade, records, ledger) {
+    fail denial(crew.turn, :no_lessons_left(name))
+  }
 
-  if not has_turns_left { fail denial(crew.turn, :no_lessons_left(name)) }
   if not crew.can_teach(grade, records) {
     fail denial(crew.turn, :unfit_stand_in(:no_instructor(name)))
   }
@@ -168,7 +164,7 @@ fn paid_or(free: Reason, name: Name, price: Price, records: Records, ledger: Led
   if price <= ledger.balance(name, records) { :credit(price) } else { free }
 }
 
-fn refunds(before: Crew, after: Crew) -> List<Refund> {
+internal fn refunds(before: Crew, after: Crew) -> List<Refund> {
   before.awards()
     .filter(award => not after.has(award.name))
     .map(award => Refund { name: award.name, hours: before.charge_to(award.name) })

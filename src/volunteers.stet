@@ -3,7 +3,7 @@ import time { Date }
 import ./crews { Crew, Reason }
 import ./ledger { Ledger, hours_left }
 import ./policy { Policy }
-import ./records { Hours, Name, Qualification, Records, TrainingNeed, is_sound }
+import ./records { Grade, Hours, Name, Qualification, Records, TrainingNeed, is_sound }
 
 // How far a trainee has got. `rostered` counts the training turns that they've been awarded.
 pub data Course { need: TrainingNeed, rostered: Int }
@@ -53,7 +53,22 @@ pub fn gather(records: Records, ledger: Ledger, policy: Policy) -> List<Voluntee
   gathered
 }
 
-pub fn progress(need: TrainingNeed, ledger: Ledger) -> Course {
+pub fn has_lessons_left(
+  name: Name,
+  engine: Name,
+  grade: Grade,
+  records: Records,
+  ledger: Ledger,
+) -> Bool {
+  records.training.any(need => {
+    need.name == name
+      and need.engine == engine
+      and need.grade == grade
+      and not progress(need, ledger).is_finished()
+  })
+}
+
+fn progress(need: TrainingNeed, ledger: Ledger) -> Course {
   Course { need, rostered: ledger.crews.count(crew => is_lesson(crew, need)) }
 }
 

@@ -6,6 +6,7 @@ import time { Date }
 import ./archive
 import ./crews { Price }
 import ./denials { Denial }
+import ./engine_changes
 import ./ledger { Ledger, Refusal }
 import ./policy { NoticeDays, Policy }
 import ./records { Name, Records }
@@ -21,6 +22,7 @@ type Command =
   | publish(Options, Start)  // award the roster's turns, spend the credit, and print it
   | cancel(Target)           // take back a published turn, and refund its crew
   | swap(Substitution)       // give one seat of a published turn to a stand-in
+  | engine(Target)           // move a published turn to the engine that turns.csv now gives it
   | worked(Period)           // sign off published turns, and renew the qualifications they keep
   | reopen(Target)           // take back a turn's sign-off and its renewals
 
@@ -125,7 +127,7 @@ fn run(command: Command) -> Text {
   claim never uses files except [files.read, change_ledger]
 
   // Only the clerk's --new starts a ledger.
-  claim before change_ledger(_, is_new, _) {
+  claim before change_ledger(_, is_new, _, _) {
     is_new == (command is :publish(_, start) and start.is_new)
   }
 
@@ -147,6 +149,10 @@ fn run(command: Command) -> Text {
     }
     :swap(wanted) => amend(wanted.folder, (railway, edit ledger) => {
       report.render_swap(swaps.swap(railway, edit ledger, wanted.to_swap()))
+    })
+    :engine(target) => amend(target.folder, keeps_bytes: true, change: (railway, edit ledger) => {
+      change = engine_changes.change_engine(railway, edit ledger, target.date, target.turn)
+      report.render_engine_change(change)
     })
     :worked(period) => amend(period.folder, (railway, edit ledger) => {
       rules = Policy { first: period.first, last: period.last, notice_days: period.notice }
@@ -203,8 +209,12 @@ fn printout(title: Str, planned: Roster, options: Options) -> Text {
 }
 
 // Changes turns that are already published, in the light of the records.
-fn amend<E>(folder: cli.File, change: readonly fn(Records, edit Ledger) -> Text fails E) -> Text {
-  change_ledger(folder, is_new: false, (edit ledger) => {
+fn amend<E>(
+  folder: cli.File,
+  change: readonly fn(Records, edit Ledger) -> Text fails E,
+  keeps_bytes: Bool = false,
+) -> Text {
+  change_ledger(folder, is_new: false, keeps_bytes: keeps_bytes, change: (edit ledger) => {
     change(read_records(folder), edit ledger)
   }) catch NoLedger(_) {
     fail Advice {
@@ -219,6 +229,7 @@ fn change_ledger<E>(
   folder: cli.File,
   is_new: Bool,
   change: readonly fn(edit Ledger) -> Text fails E,
+  keeps_bytes: Bool = false,  // If no crew changes, even a file that was laid out by hand stays.
 ) -> Text {
   // What's saved carries on from a ledger that was found, so no spending is forgotten. The
   // exception is a new ledger, which is only saved if none was found.
@@ -234,7 +245,11 @@ fn change_ledger<E>(
       fail Advice { message: "{folder.text()} already has published.json, so leave out --new" }
     }
 
+    before = copy ledger.crews
     output = change(edit ledger)
+
+    // This still syncs the file, in case an interrupted run made the change and didn't.
+    if keeps_bytes and ledger.crews == before and saved is some(bytes) { return copy bytes }
     archive.encode(ledger)
   })
 

@@ -3,6 +3,7 @@ import time { Date }
 import unicode
 import zone
 import ./crews { Award, Crew, Reason }
+import ./engine_changes { EngineChange }
 import ./lapses { Obstacle }
 import ./records { Grade, Qualification, Turn }
 import ./roster { Roster }
@@ -54,6 +55,23 @@ pub fn render_swap(swapped: Swapped) -> Text {
   refunds: List<Row> = swapped.refunds.map(refund => [refund.name, "{refund.hours}"])
   new_crew = section("NEW CREW", ["Seat", "Name", "Why"], seat_rows(swapped.crew))
   "{headline("SWAPPED", swapped.crew.turn)}{refund_table(refunds)}\n{new_crew}"
+}
+
+pub fn render_engine_change(change: EngineChange) -> Text {
+  turn = change.crew.turn
+  if not change.has_moved() {
+    return "{turn.name} on {turn.date} is already on {turn.engine}, so nothing was changed.\n"
+  }
+
+  moved = section(
+    "ENGINE CHANGED",
+    ["Date", "Turn", "Old engine", "New engine"],
+    [[day_text(turn.date), turn.name, change.old_engine, turn.engine]],
+  )
+
+  refunds: List<Row> = change.refunds.map(refund => [refund.name, "{refund.hours}"])
+  taken_off = if refunds.is_empty() { "" } else { "TAKEN OFF\n{refund_table(refunds)}\n" }
+  "{moved}\n{taken_off}{section("CREW", ["Seat", "Name", "Why"], seat_rows(change.crew))}"
 }
 
 pub fn render_sign_offs(signed: [Crew]) -> Text {

@@ -4,10 +4,11 @@ import random
 import time { Date }
 import ./archive
 import ./crews { Award, Crew, Price, Reason, Trainee }
+import ./engine_changes
 import ./ledger { Ledger }
 import ./policy { Policy }
 import ./railways { credit_left, draw_railway, everyone, holds, lessons_had, week, worker }
-import ./records { Grade, Hours, Offer, Qualification, Records, Turn }
+import ./records { Grade, Hours, Offer, Qualification, Records, TrainingNeed, Turn }
 import ./roster { plan }
 import ./samples { day }
 import ./sign_offs
@@ -38,7 +39,9 @@ fn Model.current(self) -> Records {
 }
 
 fn allows(current: Records, crew: Crew) -> Bool {
-  everyone(crew).all(award => current.offers.has(Offer { name: award.name, date: crew.turn.date }))
+  current.turns.has(crew.turn)
+    and everyone(crew)
+      .all(award => current.offers.has(Offer { name: award.name, date: crew.turn.date }))
     and Grade.all.all(grade => {
       holds(current, worker(crew, grade).name, grade, crew.turn, crew.trainee?.grade == grade)
     })
@@ -58,7 +61,7 @@ fn Model.is_kept(self, held: Qualification, first: Date, notice: Int) -> Bool {
   })
 }
 
-// These three return none for a change that should be refused.
+// These four return none for a change that should be refused.
 
 fn Model.swapped(self, before: Crew, wanted: Swap) -> Crew? {
   turn = before.turn
@@ -99,6 +102,28 @@ fn Model.swapped(self, before: Crew, wanted: Swap) -> Crew? {
 
   if grade == :driver { Crew { ..crew, driver: award } } else { Crew { ..crew, fireman: award } }
 }
+
+fn Model.moved(self, before: Crew) -> Crew? {
+  current = @current()
+  turn = try current.turns.first_where(turn => is_same_duty(turn, before.turn))
+  if turn == before.turn { return before }
+  if @worked.has(before.turn) { return none }
+
+  crew = Crew { ..before, turn }
+  if Grade.all.any(grade => not holds(current, worker(crew, grade).name, grade, turn)) {
+    return none
+  }
+
+  grade = crew.trainee?.grade else return crew
+  for need in current.training.filter(need => lessons_had([crew], need) == 1) {
+    has_teacher = holds(current, worker(crew, grade).name, grade, turn, true)
+    if has_teacher and lessons_had(@crews, need) < need.turns { return crew }
+  }
+
+  Crew { ..crew, trainee: none }
+}
+
+fn is_same_duty(a: Turn, b: Turn) -> Bool { (a.date, a.name) == (b.date, b.name) }
 
 fn Model.signed_off(self, policy: Policy) -> Model? {
   var next = copy self
@@ -196,6 +221,54 @@ fn Season.swap(edit self, at: Size, wanted: Swap) {
   }
 }
 
+fn Season.change_engine(edit self, at: Size) {
+  turn = @model.crews[at].turn
+  expected = @model.moved(@model.crews[at])
+  change = engine_changes.change_engine(@model.sheets, edit @ledger, turn.date, turn.name) catch _ {
+    expect expected is none
+    return
+  }
+
+  crew = Crew { ..change.crew, sign_off: none }  // The model keeps its sign-offs apart.
+  expect expected == crew and change.old_engine == turn.engine
+  @model.crews[at] = crew
+  for refund in change.refunds { @paid.get_or_insert(refund.name, 0) -= refund.hours }
+}
+
+fn other_engine(engine: Str) -> Text {
+  if engine == "Jinty" { "Manor" } else { "Jinty" }
+}
+
+// On a railway as it's drawn, so few people know both engines that no trainee ever comes along.
+fn Records.cross_train(edit self, edit rng: random.Rng) {
+  for held in copy @qualifications {
+    engine = other_engine(held.engine)
+    if rng.below(4) == 0 { continue }
+    @qualifications.retain(
+      row => (row.name, row.engine, row.grade) != (held.name, engine, held.grade)
+    )
+    @qualifications.push(Qualification { ..held, engine })
+  }
+
+  for need in copy @training {
+    engine = other_engine(need.engine)
+    @training.retain(row => (row.name, row.engine, row.grade) != (need.name, engine, need.grade))
+    @training.push(TrainingNeed { ..need, engine, turns: rng.below(3) })
+  }
+}
+
+// The shed sends the other engine, or takes it back. The clerk may not move the turn at once.
+fn Season.take_engine_step(edit self, edit rng: random.Rng) {
+  at = rng.below(@model.crews.size)
+  if rng.below(4) > 0 {
+    for edit turn in @model.sheets.turns {
+      if is_same_duty(turn, @model.crews[at].turn) { turn.engine = other_engine(turn.engine) }
+    }
+  }
+
+  if rng.below(4) > 0 { @change_engine(at) }
+}
+
 fn Season.expect_change<E>(edit self, expected: Model?, change: fn(Records, edit Ledger) fails E) {
   change(@model.sheets, edit @ledger) catch _ {
     expect expected is none
@@ -245,15 +318,22 @@ fn Season.take_step(edit self, edit rng: random.Rng) {
   }
 }
 
-test "swaps, sign-offs and reopenings agree with a plain model, while the sheets change" {
+test "changes to published turns agree with a plain model, while the sheets change" {
   set_time_limit(120s)
+  has_engine_steps = each(false, true)
   for seed in 0..1500 {
     var season = Season { model: Model { sheets: draw_railway(seed) } }, rng = random.new(u64(seed))
+    if has_engine_steps { season.model.sheets.cross_train(edit rng) }
     season.publish()
     if season.ledger.crews.is_empty() { continue }
 
     for _ in 0..40 {
-      season.take_step(edit rng)
+      if has_engine_steps and rng.below(3) == 0 {
+        season.take_engine_step(edit rng)
+      } else {
+        season.take_step(edit rng)
+      }
+
       model = season.model
       expect season.ledger.crews.map(crew => Crew { ..crew, sign_off: none }) == model.crews
       for crew in season.ledger.crews {

@@ -32,6 +32,11 @@ def published():
         return json.load(file, parse_float=Decimal)["crews"]
 
 
+def can_work(crew, engine):
+    rows = [held.get((crew[grade]["name"], engine, grade)) for grade in ["driver", "fireman"]]
+    return all(row and row[0] <= crew["turn"]["date"] <= row[1] for row in rows)
+
+
 names = [f"Volunteer {n}" for n in range(VOLUNTEERS)]
 engines = [f"Engine {n}" for n in range(ENGINES)]
 turns = [(day(d), f"Turn {n}", rng.choice(engines)) for d in range(365) for n in range(TURNS_A_DAY)]
@@ -87,6 +92,23 @@ printed = [line.rsplit(None, 2) for line in roster.split("SHED CREDIT IN HOURS\n
 assert +Counter({name: Decimal(left) for name, _, left in printed}) == +credit
 
 assert run("publish", ".", day(0), day(364)) == roster and published() == crews
+
+# The shed changes an engine, on a turn whose crew can come along but whose trainee can't.
+courses = {course[:3] for course in training}
+moved, new_engine = next(
+    (crew, engine)
+    for crew in crews
+    for engine in engines
+    if "trainee" in crew
+    and (crew["trainee"]["award"]["name"], engine, crew["trainee"]["grade"]) not in courses
+    and can_work(crew, engine)
+)
+duty = (moved["turn"]["date"], moved["turn"]["name"])
+write("turns.csv", "date turn engine", [(*duty, new_engine) if t[:2] == duty else t for t in turns])
+run("engine", ".", *duty)
+moved["turn"]["engine"] = new_engine
+del moved["trainee"]
+assert published() == crews
 
 # The last turn's driver drops out, and then the whole year is signed off.
 last = crews[-1]["turn"]

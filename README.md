@@ -22,6 +22,7 @@ the finer rules.
     tmp/main publish tmp/railway 2027-07-01 2027-07-31        # only the first roster takes --new
     tmp/main cancel tmp/railway 2027-06-05 Diner              # takes back a turn and refunds it
     tmp/main swap tmp/railway 2027-06-05 Branch "Bob Okafor" "Ann Lee"  # Ann stands in for Bob
+    tmp/main engine tmp/railway 2027-06-05 Branch             # moves a crew to its new engine
     tmp/main worked tmp/railway 2027-06-01 2027-06-30         # signs off turns, and renews
     tmp/main reopen tmp/railway 2027-06-05 Branch             # takes back one sign-off
 
@@ -62,14 +63,22 @@ Publishing the same days again leaves their crews alone, and fills only turns th
 
 1. `plan` the month, and then `publish` it.
 2. When somebody drops out, `swap` them for whoever stands in, before the day or after it.
-3. If a turn didn't run, `cancel` it. Until then it still counts as keeping its crew's
+3. When the shed sends another engine, type it in turns.csv and run `engine` for that turn. Then
+   `plan` the month again, since somebody who needed the old engine may now be at risk.
+4. If a turn didn't run, `cancel` it. Until then it still counts as keeping its crew's
    qualifications, so later rosters won't list them as at risk, and `worked` would renew them.
-4. Once the crews are those who really worked, sign them off with `worked`. Do that before you clear
+5. Once the crews are those who really worked, sign them off with `worked`. Do that before you clear
    those days from the sheets, and before you publish days that need the renewals.
-5. If a sign-off was a mistake, `reopen` the turn, put it right, and sign it off again.
+6. If a sign-off was a mistake, `reopen` the turn, put it right, and sign it off again.
 
-There's no need to retype `until`. `swap`, `worked` and `reopen` need published.json and sound
-sheets. Don't go back to an older version of the program, since it would drop the sign-offs.
+There's no need to retype `until`. `swap`, `engine`, `worked` and `reopen` need published.json and
+sound sheets. Don't go back to an older version of the program, since it would drop the sign-offs.
+
+**To suspend somebody,** first sign off the turns that they've worked, and only then type the earlier
+`until`. A suspension is just another `until`. So if you sign off a turn in the notice before that
+date afterwards, `worked` adds the term to it, which ends the suspension, and you have to type a
+different date. Don't date it before a turn that they worked: `worked` would refuse that turn, and
+any roster of its day is refused even if it's signed off already.
 
 **`swap FOLDER DATE TURN OUT [IN]`** gives OUT's seat to IN, and prints each refund and the new crew.
 
@@ -82,13 +91,25 @@ sheets. Don't go back to an older version of the program, since it would drop th
 - If IN replaces the trainee's instructor and can't instruct, the trainee comes off too, is
   refunded, and gets that turn of their course back.
 
+**`engine FOLDER DATE TURN`** moves a published turn to the engine that turns.csv now gives it, and
+prints the old and new engines, any refund and the crew. If it's on that engine already, it says so
+and changes nothing.
+
+- The crew come along, and each seat keeps its reason and its charge. From then on the turn counts
+  on the new engine only, so a seat "to stay qualified" stays free but may keep nothing.
+- A trainee comes off, and gets back just what the seat cost, unless they have turns left on a
+  course for that grade on the new engine, and their instructor can instruct on it.
+- It's refused if the driver or fireman isn't qualified on the new engine that day. First `swap` in
+  somebody who's qualified on both engines, or else `cancel` the turn and publish it again.
+- It's refused if the turn isn't in turns.csv, or until you `reopen` one that's signed off.
+
 **`worked FOLDER FIRST LAST`** signs off those days' published turns in date order, whatever today's
 date, and prints them and their renewals. It skips any that are signed off already. If the records
 no longer allow one of the others, it names that turn and signs off none.
 
 - A turn in the notice of its driver's or fireman's qualification renews it, whatever the seat was
   given for. The term is added to the current end date, and a day that the month lacks becomes its
-  last. After that the turn keeps nothing further, and can't be swapped or canceled.
+  last. After that the turn keeps nothing further, and can't be swapped, moved or canceled.
 - Renewals are kept in published.json, and each leads from one exact end date to the next. So if you
   type another `until`, as for a suspension, or remove the row, the sheet wins. Typing in a renewed
   date adds nothing.
@@ -107,9 +128,9 @@ files. Keep the roster's `ledger` to publish it. `read_sheets` reads CSV, and `e
 `decode_ledger` save and restore a ledger. To have engines checked against a list, set the records'
 `engines`, or pass `has_engine_list: true` to `read_sheets`.
 
-`swap`, `worked` and `reopen` take the records and edit a ledger, or fail with a `Mistake` or a
-`Denial` and leave it alone. `Ledger.cancel` fails with a `Denial` for a signed-off turn. Always pass
-the records as the sheets have them, since each call applies the ledger's renewals itself.
+`swap`, `engine`, `worked` and `reopen` take the records and edit a ledger, or fail with a `Mistake`
+or a `Denial` and leave it alone. `Ledger.cancel` fails with a `Denial` for a signed-off turn. Always
+pass the records as the sheets have them, since each call applies the ledger's renewals itself.
 
 ```stet
 import time { Date }

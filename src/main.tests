@@ -851,3 +851,26 @@ test "a change of engine is safe beside other runs, and whatever fails" with sce
     }
   })
 }
+
+test "a suspension holds if the turns before it were signed off first" with scenarios {
+  with_june_published(() => {
+    _ = output_of("worked {first_weekend}")
+    replace_in("qualifications.csv", "2027-06-19", "2027-06-10")
+    _ = output_of("worked {june}")
+    expect rows_of(output_of("plan {july}"), "RENEWED") == [fay_renewed]
+  })
+}
+
+test "a later sign-off ends a suspension, until the clerk types another date" with scenarios {
+  with_june_published(() => {
+    replace_in("qualifications.csv", "2027-06-19", "2027-06-04")
+    expect run_command("worked {june}").exit_code == 1
+
+    replace_in("qualifications.csv", "2027-06-04", "2027-06-10")
+    expect rows_of(output_of("worked {june}"), "RENEWALS")
+      == [fay_renewed, "Cyril Webb Manor driver 2027-06-10 2028-06-10"]
+
+    replace_in("qualifications.csv", "2027-06-10", "2027-06-09")
+    expect rows_of(output_of("plan {july}"), "RENEWED") == [fay_renewed]
+  })
+}

@@ -187,10 +187,18 @@ program stops without a roster if one fails. It's proved that no roster gets pas
   instructor, they can teach, or the trainee comes off.
 - Each refund that a swap lists is just what that volunteer gets back. Nobody but the stand-in pays
   more, and they pay the price or nothing, out of hours that they have.
+- A change of engine never costs anybody credit, and changes no other published turn and no renewal.
+  Each volunteer gets back just the refund that it lists for them, if any.
+- It leaves the turn as the timetable has it, with the same driver and fireman, reasons and charges.
+  The trainee stays exactly if they have turns left and an instructor on the new engine. If the
+  engine is already that one, the ledger is as it was.
+- It's refused exactly if the records are unsound or lack somebody in the ledger, if the turn isn't
+  both published and on the timetable, or if the engine differs and the turn is signed off or its
+  driver or fireman isn't qualified on the new one.
 - Signing off marks just the turns of those days that weren't marked, and reopening unmarks just
   one. Neither changes a seat, a charge or another turn's renewals. Reopening never costs a
   published driver or fireman the qualification for their seat.
-- A refused swap, sign-off or reopening leaves the ledger as it was.
+- A refused swap, change of engine, sign-off or reopening leaves the ledger as it was.
 - The at-risk list has each qualification in the records that needs a turn and has none. It has each
   one once, and nothing else.
 - A qualification that runs out by the roster's last day is either on that list, or is listed for
@@ -212,8 +220,8 @@ printed text. The tests judge 1,500 random railways against plain models, check 
 tables and saved ledger, and try crashes and simultaneous runs on each command that saves.
 
 So are which swaps, sign-offs and reopenings go through, whether a stand-in pays, and which renewals
-a run of `worked` makes. On the random railways, the tests compare those with a plain model, over 40
-random steps each.
+a run of `worked` makes. On the random railways, the tests compare those and changes of engine with a
+plain model, over 40 random steps each.
 
 Before the planner turns somebody down, it tries ways to reshuffle everyone who has a seat, from the
 shortest to the longest. It gives up after a fixed number of tries, so on a large or crowded railway
@@ -232,4 +240,4 @@ On the other random railways, they show that:
 
 With 500 volunteers and six turns every day, a month takes about two seconds to plan. A whole year at
 once takes from 15 to 90 seconds, depending on how many days and courses people ask for.
-Signing off that year, a swap or a reopening takes under a second.
+Signing off that year, a swap, a change of engine or a reopening takes under a second.

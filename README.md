@@ -153,75 +153,106 @@ fn main() {
 
 ## How sure it is
 
+The proofs begin at the records and the ledger in memory, and end at the `Roster` or the ledger that
+comes back. Reading the command line and the sheets, saving the ledger and the printed text are only
+tested, but for the two rules under "Files".
+
 **Checked on every call.** The planner only proposes crews. The ledger tests each one, and the
 program stops without a roster if one fails. It's proved that no roster gets past without these:
 
-- Every driver and fireman is qualified for that engine on that date, counting renewals.
+- Every driver and fireman on it is qualified for that engine on that date, counting renewals.
 - A trainee rides only with an instructor.
 - Nobody has two turns in one day or two seats on one turn, or works a day that they didn't offer.
 - No turn is awarded twice, earlier awards stand, and every new charge is for a seat on the roster.
-- Nobody is charged beyond the shed hours that they've earned.
+- No new charge takes anybody beyond the shed hours that they've earned.
 
-**Proved,** for every call that returns.
+**Proved,** for every call that returns. It isn't proved that the planner always finishes, or that
+it never proposes a crew that stops the program.
 
-- A roster is refused exactly if the records have a repeated row, an unknown name, two spellings of
-  an engine that differ only in capitals, an engine that isn't on their list if they have one, or a
-  qualification that ends before it starts, if they lack somebody who's in the ledger, or if they no
-  longer allow a crew that's published for its days. A day that's offered twice isn't a mistake.
+*Rosters*
+
+- A roster is refused exactly if one of these is so:
+  - The records are unsound. They have a repeated row, an unknown name, a qualification that ends
+    before it starts, two spellings of an engine that differ only in capitals, or an engine that
+    isn't on their list, if they have one. A day that's offered twice isn't a mistake.
+  - The records lack somebody who's in the ledger.
+  - The records no longer allow a crew that's published for the roster's days.
 - Each turn of the roster's days either has a crew or is listed as without one, and never both.
-- A new seat is either free or costs the clerk's price. Which seats are free is only tested.
-- The roster has each volunteer once, and their credit is the hours that they've earned less all
-  that the ledger has charged them.
-- The ledger accepts a crew exactly if its turn is on the timetable and it passes the checks above.
-  An award adds its charges once, and a refused one changes nothing. Awarding a crew that's already
-  signed off stops the program.
-- A ledger is restored exactly if no turn is in it twice, and nobody has two turns in one day or two
-  seats on one turn. Every command refuses any other as damaged, which is only tested.
-- Canceling a turn removes its crew, refunds just what it charged, and changes nothing else. It's
-  refused exactly if the turn is signed off.
-- A qualification runs past its sheet's date exactly if a renewal leads from that date, on a
-  signed-off turn that its holder worked in that grade on that engine. It gains no more days than
-  such turns gave it, counting each once. With nothing signed off, the records are used as they are.
-- A swap changes only its own turn, which isn't signed off. OUT leaves, and the stand-in has offered
-  that day and is qualified, or as a trainee has an instructor. If they replace a trainee's
-  instructor, they can teach, or the trainee comes off.
-- Each refund that a swap lists is just what that volunteer gets back. Nobody but the stand-in pays
-  more, and they pay the price or nothing, out of hours that they have.
-- A change of engine never costs anybody credit, and changes no other published turn and no renewal.
-  Each volunteer gets back just the refund that it lists for them, if any.
-- It leaves the turn as the timetable has it, with the same driver and fireman, reasons and charges.
-  The trainee stays exactly if they have turns left and an instructor on the new engine. If the
-  engine is already that one, the ledger is as it was.
-- It's refused exactly if the records are unsound or lack somebody in the ledger, if the turn isn't
-  both published and on the timetable, or if the engine differs and the turn is signed off or its
-  driver or fireman isn't qualified on the new one.
-- Signing off marks just the turns of those days that weren't marked, and reopening unmarks just
-  one. Neither changes a seat, a charge or another turn's renewals. Reopening never costs a
-  published driver or fireman the qualification for their seat.
+- A new seat is either free or costs the clerk's price.
+- The roster lists each volunteer once, with the hours that they've earned less all that they've
+  been charged.
+- When the planner's last step compares two needs, it ranks them in the order at the top of this
+  page. That the greater need gets the seat is only tested.
+
+*Qualifications*
+
+- The at-risk list has each qualification that needs a turn and has none, once, and nothing else.
+- A qualification that runs out by the roster's last day is either at risk, or is listed to renew
+  with an awarded turn that keeps it.
+- For both lists, a turn counts only if the records still allow its crew. But one from before the
+  roster's first day is taken on trust, even if somebody has dropped out or its engine has changed.
+- A qualification runs past its sheet's date exactly if a signed-off turn renewed it from that date,
+  with its holder in that grade on that engine. It gains no more days than such turns gave it,
+  counting each once. With nothing signed off, the records are used as they are.
+
+*The ledger*
+
+- It accepts a crew exactly if the turn is on the timetable and the crew passes the checks above. It
+  adds the charges once, and a refusal changes nothing. Awarding a crew that's already signed off
+  stops the program.
+- A saved list of crews is accepted exactly if no turn is in it twice, and nobody has two turns in
+  one day or two seats on one turn.
+- Canceling a published turn removes its crew, refunds just what it charged, and changes nothing
+  else. It's refused exactly if the turn is signed off.
 - A refused swap, change of engine, sign-off or reopening leaves the ledger as it was.
-- The at-risk list has each qualification in the records that needs a turn and has none. It has each
-  one once, and nothing else.
-- A qualification that runs out by the roster's last day is either on that list, or is listed for
-  renewal with an awarded turn that keeps it. The records still allow that turn's crew, unless it's
-  from before the roster's first day.
-- An appeal, the planner's last step, ranks two needs in the order at the top of this page. That the
-  greater need then gets the seat is only tested.
+
+*Swaps*
+
+- A swap changes only its own turn, and never one that's signed off.
+- OUT leaves. The stand-in has offered that day. A driver or fireman who stands in is qualified, and
+  a trainee has an instructor.
+- A trainee whose instructor is replaced stays only if the stand-in can teach.
+- Each refund that's listed is just what that volunteer gets back. Nobody but the stand-in pays
+  more, and they pay the price or nothing, out of hours that they have.
+
+*Changes of engine*
+
+- A change never costs anybody credit, and changes no other published turn and no renewal. Each
+  volunteer gets back just the refund that's listed for them, if any.
+- The turn moves to the timetable's engine, with the same driver and fireman, reasons and charges.
+  If it's on that engine already, the ledger is as it was.
+- The trainee stays exactly if they have turns left and an instructor on the new engine.
+- It's refused exactly if one of these is so:
+  - The records are unsound, or lack somebody who's in the ledger.
+  - The turn isn't both published and on the timetable.
+  - The engine differs, and the turn is signed off or its driver or fireman isn't qualified on the
+    new one.
+
+*Signing off and reopening*
+
+- Signing off marks just the turns of those days that weren't marked, and reopening unmarks just
+  one. Neither changes a seat, a charge or another turn's renewals.
+- Reopening never leaves a published driver or fireman unqualified for their seat.
+
+*Files*
+
 - The `plan` command writes no file.
 - No command saves a ledger if it found no published.json, except `publish --new`, which saves none
-  if it found one. Finding the file, and that two runs at once take turns, are only tested.
+  if it found one. Finding the file, refusing a damaged one, and that two runs at once take turns,
+  are only tested.
 
-But for the last two, these proofs begin at the records and the ledger in memory, and end at the
-`Roster` or the ledger that comes back. They don't say that the planner always finishes, or that it
-never proposes a crew that stops the program.
+**Only tested.**
 
-**Only tested.** That the planner finds crews, who gets which seat and who pays, the reserves,
-training progress, the reason given for a risk, reading the sheets, saving the ledger and the
-printed text. The tests judge 1,500 random railways against plain models, check each one's printed
-tables and saved ledger, and try crashes and simultaneous runs on each command that saves.
+- That the planner finds crews, who gets which seat, and which seats are free.
+- That the planner and `swap` give a lesson only to a trainee with turns left on that course.
+- The reserves, training progress and the reason given for a risk.
+- Which swaps, sign-offs and reopenings go through.
+- That a swap lists every refund, and takes no trainee off without cause.
+- Who `worked` renews, and to what date.
 
-So are which swaps, sign-offs and reopenings go through, whether a stand-in pays, and which renewals
-a run of `worked` makes. On the random railways, the tests compare those and changes of engine with a
-plain model, over 40 random steps each.
+The tests judge 1,500 random railways against plain models, and check each one's printed tables and
+saved ledger. Each also gets 40 random steps, with swaps, changes of engine, sign-offs and
+reopenings. Each command that saves is tried with crashes and simultaneous runs.
 
 Before the planner turns somebody down, it tries ways to reshuffle everyone who has a seat, from the
 shortest to the longest. It gives up after a fixed number of tries, so on a large or crowded railway
@@ -231,7 +262,10 @@ possible roster that runs the same turns, and show that:
 - no need goes unmet if it could be met beside all the equal and greater ones;
 - no spare seat could go to somebody who has two fewer free turns than its holder.
 
-On the other random railways, they show that:
+That comparison doesn't ask whether somebody with two qualifications or courses should have had the
+other one. The planner can choose wrongly there, even in a small club: see [REVIEWS.md](REVIEWS.md).
+
+On the other random railways, the tests show that:
 
 - nobody stays at risk while a seat that they could simply take goes to a lesser need;
 - no trainee who's free and has turns left stays behind while a new crew has their instructor and no

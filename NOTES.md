@@ -1,13 +1,7 @@
 # Notes
 
 ## Open questions
-1. **What if the driver or fireman isn't qualified on the new engine?** The crew can't come along,
-   by rule 1 below, so `engine` is refused. The clerk can first swap in somebody who's qualified on
-   both engines. If the only stand-in has just the new one, the turn still has to be canceled.
-2. **What if a trainee has turns left on the new engine, but no instructor there?** They can't come
-   along, by rule 2. For now they come off and are refunded, as in a swap, and the turn still moves.
-3. **May a signed-off turn change its engine?** Not for now, until it's reopened. Its renewals would
-   pass to the other engine, against rule 10, and `worked` would never count it on the new one.
+None.
 
 ## Rules that must always hold
 1. Every driver and fireman is qualified for that engine on that date.
@@ -28,7 +22,7 @@
 14. A change of engine changes no other published turn.
 
 ## Other rules
-The owner has decided these nine.
+The owner has decided these twelve.
 
 1. **Which turn keeps a qualification?** One in that grade, on that engine, in the qualification's
    last 60 days. The clerk can choose another number of days. Once it's signed off, a turn keeps
@@ -52,6 +46,13 @@ The owner has decided these nine.
    refused. Other months' aren't.
 9. **Can `worked` end a suspension?** Yes, since that's just another `until`. If a turn in the notice
    before that date is signed off afterwards, the term is added to it.
+10. **What if the driver or fireman isn't qualified on the new engine?** The crew can't come along,
+    so `engine` is refused. The clerk can first swap in somebody who's qualified on both engines. If
+    the only stand-in has just the new one, the turn has to be canceled.
+11. **What if a trainee has turns left on the new engine, but no instructor there?** They come off
+    and are refunded, as in a swap, and the turn still moves.
+12. **May a signed-off turn change its engine?** Not until it's reopened, since its renewals would
+    pass to the other engine.
 
 The rest fill in what SPEC.md leaves unsaid.
 

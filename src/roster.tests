@@ -377,3 +377,89 @@ test "nobody has a second spare seat that somebody with none could take" {
   roster = plan(without_offers(records, [("Cy", 3)]), Ledger.new(), june())
   expect roster.volunteers.map(volunteer => volunteer.unpaid_turns) == [1, 1, 1, 1, 1]
 }
+
+fn orders<T: Copy + Owned>(rows: [T]) -> List<List<T>> {
+  if rows.is_empty() { return [[]] }
+  var found = List<List<T>>()
+  for at, row in rows {
+    for rest in orders(rows[..at] + rows[at + 1..]) { found.push([row] + rest) }
+  }
+
+  found
+}
+
+// Each seat of June's roster with its reason, and then each qualification that's at risk. That has
+// to be the same in any order of the qualifications and the courses.
+fn outcome(records: Records) -> List<Text> {
+  var outcomes = Set<List<Text>>()
+  for qualifications in orders(records.qualifications) {
+    for training in orders(records.training) {
+      planned = plan(Records { ..records, qualifications, training }, Ledger.new(), june())
+      seats = planned.crews.map(each => {
+        each.awards().map(award => "{award.name} {award.reason}").join(", ")
+      })
+
+      outcomes.add(
+        seats + planned.at_risk.map(risk => {
+          "at risk: {risk.held.name} {risk.held.engine} {risk.held.grade}"
+        })
+      )
+    }
+  }
+
+  expect outcomes.size == 1
+  outcomes.keys()[0]
+}
+
+test "somebody with two lapsing qualifications keeps the one that costs nobody else theirs" {
+  records = railway(
+    [turn(5, "Branch")],
+    [
+      qualified("Ann", :driver, until: 30),
+      qualified("Ann", :fireman, until: 30),
+      qualified("Bob", :driver, until: 30),
+      qualified("Fay", :fireman),
+    ],
+  )
+
+  expect outcome(records) == ["Bob qualification, Ann qualification", "at risk: Ann Jinty driver"]
+}
+
+fn branch_and_diner(qualifications: [Qualification], firemen_teach: Bool = false) -> Records {
+  railway(
+    [turn(5, "Branch"), turn(5, "Diner", "Manor")],
+    qualifications + [
+      qualified("Fay", :fireman, is_instructor: firemen_teach),
+      qualified("Gus", :fireman, "Manor", is_instructor: firemen_teach),
+    ],
+  )
+}
+
+test "a tie doesn't go by name if that would let two qualifications lapse in place of one" {
+  name = each("Ann", "Zoe")
+  records = branch_and_diner([
+    qualified(name, :driver, until: 30),
+    qualified("Bob", :driver, until: 30),
+    qualified("Cy", :fireman, until: 30),
+    qualified(name, :driver, "Manor"),
+    qualified("Cy", :driver, "Manor"),
+  ])
+
+  expect outcome(records) == [
+    "Bob qualification, Cy qualification",
+    "{name} spare, Gus spare",
+    "at risk: {name} Jinty driver",
+  ]
+}
+
+test "somebody who's lapsing on two engines takes the one that nobody else needs" {
+  records = branch_and_diner([
+    qualified("Ann", :driver, until: 30),
+    qualified("Ann", :driver, "Manor", until: 30),
+    qualified("Bob", :driver, until: 30),
+    qualified("Cy", :driver, "Manor"),
+  ])
+
+  expect outcome(records)
+    == ["Bob qualification, Fay spare", "Ann qualification, Gus spare", "at risk: Ann Jinty driver"]
+}

@@ -190,6 +190,85 @@ test "no roster could give a spare seat to somebody with two fewer free turns th
   })
 }
 
+// Qualifications, as one bit for each row of the records.
+type Rows = u64
+
+fn row_bit(row: Size) -> Rows { 1 << row }
+
+// What each way of crewing one day's turns would keep, from seat `at` on.
+fn kept_in_a_day(drawn: Records, turns: [Turn], at: Size, busy: [Text]) -> Set<Rows> {
+  duty = turns.get(at / 2) else return Set.of([Rows(0)])
+  var ways = Set<Rows>()
+  for row, held in drawn.qualifications {
+    days_left = time.days_between(duty.date, held.until)
+    if held.engine != duty.engine or held.grade != Grade.all[at % 2] or days_left < 0 { continue }
+    if busy.has(held.name) or not drawn.offers.has(Offer { name: held.name, date: duty.date }) {
+      continue
+    }
+
+    for rest in kept_in_a_day(drawn, turns, at + 1, busy + [held.name]) {
+      ways.add(if days_left < 60 { rest | row_bit(row) } else { rest })
+    }
+  }
+
+  ways
+}
+
+// What each roster that runs these turns would keep.
+fn kept_by_each_roster(drawn: Records, running: [Turn]) -> List<Rows> {
+  var ways: List<Rows> = [0]
+  for turns in running.chunks_by(duty => duty.date) {
+    today = kept_in_a_day(drawn, turns, 0, [])
+    ways = Set.of(ways.flat_map(earlier => today.map(kept => earlier | kept))).keys()
+  }
+
+  ways
+}
+
+// The most for each end date in turn. Then the queue decides among the rosters that are left.
+fn best_to_keep(drawn: Records, running: [Turn]) -> Set<Qualification> {
+  rows = drawn.qualifications
+  var ways = kept_by_each_roster(drawn, running), queue = List.filled_by(rows.size, row => row)
+  for until in Set.of(rows.map(held => held.until)).keys().sorted() {
+    ending = queue.filter(row => rows[row].until == until).sum(row => row_bit(row))
+    most = ways.map(way => (way & ending).count_ones()).max()
+    ways.retain(way => (way & ending).count_ones() == most)
+  }
+
+  var kept = List<Qualification>()
+  while queue.find_min_by(row => {
+    name = rows[row].name
+    turns = kept.count(held => held.name == name)
+    (rows[row].until, turns, -credit_left(drawn, [], name).units, name)
+  }) is some(front) {
+    row = queue.remove(front)
+    with_it = ways.filter(way => (way & row_bit(row)) != 0)
+    if with_it.is_empty() { continue }
+    ways = with_it
+    kept.push(rows[row])
+  }
+
+  Set.of(kept)
+}
+
+test "no roster keeps more qualifications, soonest first, and the queue breaks any tie" {
+  set_time_limit(120s)
+
+  // As a club is drawn, few of its qualifications end on the same day.
+  end_dates = each(1, 2, 4, 150)
+  for seed in 0..1500 {
+    var drawn = draw_club(seed)
+    for edit held in drawn.qualifications {
+      number = time.days_between(day(0), held.until)
+      if 3 <= number < 100 { held.until = day(3 + number % end_dates) }
+    }
+
+    planned = plan(drawn, Ledger.new(), Policy { first: day(1), last: day(3) })
+    expect Set.of(planned.renewals.map(renewal => renewal.held))
+      == best_to_keep(drawn, planned.crews.map(crew => crew.turn))
+  }
+}
+
 test "volunteers who've left don't use up anybody's tries" {
   policy = Policy { first: day(1), last: day(3) }
   left: List<Name> = List.filled_by(50, number => "Former {number}")

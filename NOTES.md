@@ -20,6 +20,8 @@ None.
 12. The sheets are never written.
 13. A change of engine never costs anybody credit.
 14. A change of engine changes no other published turn.
+15. In a small club, no qualification is left to lapse when the same turns could keep more, soonest
+    first.
 
 ## Other rules
 The owner has decided these twelve.
@@ -56,6 +58,10 @@ The owner has decided these twelve.
 
 The rest fill in what SPEC.md leaves unsaid.
 
+- A roster keeps as many qualifications as its turns can with the soonest end date, then as many
+  with the next, and so on. Where that leaves a choice, it goes to the fewest turns on this roster,
+  then the most credit, the longest wait and the name. Between one person's qualifications that end
+  on the same day it goes to the earlier row, even if the other would suit a lesser need better.
 - Among those who can pay, whoever has the fewest turns on this roster goes first, and then whoever
   has the most credit. They pay even if nobody else wanted the seat, and can't choose to save up.
 - A trainee spends credit on training turns before ordinary ones, and so can claim an instructor's

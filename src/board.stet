@@ -10,23 +10,41 @@ pub data Seat { day: Size, duty: Size, role: Role }
 // A request for a turn, which any one of `seats` would meet.
 pub data Wish { person: Person, name: Name, reason: Reason, seats: List<Seat> }
 
-pub type Board { days: List<Day>, reshuffle_tries: Size, wishes: List<Wish> = [] }
+// The wishes of a group are worth the same, so a turn may be switched from one to another.
+pub type Board {
+  days: List<Day>,
+  reshuffle_tries: Size,
+  wishes: List<Wish> = [],
+  groups: List<List<Size>> = [],
+  members: Map<Size, Member> = Map(),  // By wish, for those that are in a group.
+}
+
+// `group` is a position in the board's groups.
+data Member { group: Size }
 
 // A day's bookings as they were before a search changed them.
 data Change { day: Size, before: List<Booking> }
 
-// A wish that's looking for a seat. The journal had `start` changes before it lost its last one.
-data Link { wish: Size, start: Size, seats_tried: Size = 0 }
+// A turn that's looking for a seat, with the wishes that it has yet to try, from last to first. The
+// journal had `start` changes before it lost its last seat.
+data Link { choices: List<Size>, start: Size, seats_tried: Size = 0 }
 
 // The state of a search through every reshuffle. It doesn't move the same booking twice, so
-// `settled` has the day and the person of each one that it has made.
+// `settled` has the day and the person of each one that it has made. A group's turns could be
+// booked in very many orders, so `ruled_out` has the bookings that led nowhere beside those.
 data Reshuffle {
   tries_left: Int,
+  may_switch: Bool,
   settled: List<(Size, Person)> = [],
+  ruled_out: Set<(Size, Booking)> = Set(),
   wants_more_moves: Bool = true,
 }
 
 pub const usual_reshuffle_tries = 500_000
+
+// A try is cheap if no day has many turns, so then a qualification gets many times its share.
+const quiet_day_turns = 4
+const quiet_day_effort = 30
 
 // Trying every reshuffle could take years, so the wishes that have any seats to choose from have
 // equal shares of `reshuffle_tries`.
@@ -52,13 +70,84 @@ pub fn Board.add_wish(edit self, take wish: Wish) -> Size {
   @wishes.size - 1
 }
 
+// Makes a group of these wishes, each of which can have one turn.
+pub fn Board.add_group(edit self, wishes: [Size]) {
+  for wish in wishes { @members[wish] = Member { group: @groups.size } }
+  @groups.push(wishes.filter(wish => not @wishes[wish].seats.is_empty()))
+}
+
+pub fn Board.are_grouped(self, one: Size, other: Size) -> Bool {
+  @members.get(one) is some(member) and @members.get(other)?.group == member.group
+}
+
 // Finds a seat for one more turn, or returns false and changes nothing. It may move others, but
 // only to seats that meet their wishes too, so a wish that's been granted stays granted.
-pub fn Board.grant(edit self, wish: Size) -> Bool {
+pub fn Board.grant(edit self, wish: Size) -> Bool { @find_seat(wish, may_switch: false) }
+
+// Tries again after `grant` has failed. Now any turn, even the new one, may be switched to another
+// wish of its group, so it's only each group that keeps its number of turns.
+pub fn Board.grant_by_switching(edit self, wish: Size) -> Bool {
+  has_choice = @groups.any(group => group.size > 1 and group.any(other => @has_room(other)))
+  has_choice and @find_seat(wish, may_switch: true)
+}
+
+// Takes a wish out of its group for good, with one of the group's turns if there's any way to give
+// it one. Returns whether it has a turn.
+pub fn Board.single_out(edit self, wish: Size) -> Bool {
+  member = @members.swap_remove(wish) else panic("that wish is in a group")
+  @groups[member.group].retain(other => other != wish)
+  if @seat_held(wish) is not none { return true }
+
+  // Any of the others will do, since the search can switch the rest of their turns about.
+  seat = @groups[member.group].filter_map(other => @seat_held(other)).last() else return false
+  before = copy @days[seat.day].bookings
+  @days[seat.day].vacate(seat.duty, seat.role)
+  if @find_seat(wish, may_switch: true) { return true }
+  @days[seat.day].restore(before)
+  false
+}
+
+// How many turns each wish has.
+pub fn Board.turns_granted(self) -> List<Int> {
+  var counts = List.filled(@wishes.size, 0)
+  for day in @days {
+    for booked in day.bookings { counts[booked.wish] += 1 }
+  }
+
+  counts
+}
+
+fn Board.seat_held(self, wish: Size) -> Seat? {
+  @wishes[wish].seats.first_where(seat => @is_held_by(@wishes[wish].person, seat))
+}
+
+fn Board.is_held_by(self, person: Person, seat: Seat) -> Bool {
+  @days[seat.day].booked(seat.duty, seat.role)?.person == person
+}
+
+fn Board.has_room(self, wish: Size) -> Bool { @seat_held(wish) is none }
+
+// The wishes that this one's turn could go to, with its own first. `is_tried` marks any to leave
+// out.
+fn Board.choices(self, wish: Size, may_switch: Bool, is_tried: fn(Size) -> Bool) -> List<Size> {
+  if may_switch and @members.get(wish) is some(member) {
+    open = @groups[member.group].filter(other => not is_tried(other) and @has_room(other))
+    return open.sorted_by(other => other != wish)
+  }
+
+  if is_tried(wish) { [] } else { [wish] }
+}
+
+fn Board.find_seat(edit self, wish: Size, may_switch: Bool) -> Bool {
   var journal = List<Change>()
-  if @seat_directly(wish, edit journal) { return true }
-  if not @leads_to_empty_seat(wish) { return false }
-  @seat_by_moving_others(wish, edit journal) or @seat_by_reshuffling(wish)
+  choices = @choices(wish, may_switch, _ => false)
+  for choice in choices {
+    if @seat_directly(choice, edit journal) { return true }
+  }
+
+  if not @leads_to_empty_seat(choices, may_switch) { return false }
+  @seat_by_moving_others(choices, may_switch, edit journal)
+    or @seat_by_reshuffling(wish, may_switch, choices.size * @share_of_tries(wish, may_switch))
 }
 
 // As `grant`, but it moves nobody.
@@ -79,14 +168,19 @@ fn Board.seat_directly(edit self, wish: Size, edit journal: List<Change>) -> Boo
   false
 }
 
-// Whether an empty seat would suit this wish, or one that holds a seat that would, and so on. If
-// not, no search could succeed.
-fn Board.leads_to_empty_seat(self, wish: Size) -> Bool {
-  var reached = Set.of([wish]), waiting: List<Size> = [wish]
+// Whether an empty seat would suit one of these wishes, or one that holds a seat that would, and so
+// on. If not, no search could succeed.
+fn Board.leads_to_empty_seat(self, choices: [Size], may_switch: Bool) -> Bool {
+  var reached = Set.of(choices), waiting = copy choices, groups_reached = Set<Size>()
   while waiting.pop() is some(next) {
     for seat in @wishes[next].seats {
       holder = @days[seat.day].booked(seat.duty, seat.role) else return true
       if reached.add(holder.wish) { waiting.push(holder.wish) }
+      if may_switch and @members.get(holder.wish) is some(its) and groups_reached.add(its.group) {
+        others = @choices(holder.wish, may_switch, other => reached.has(other))
+        reached.extend(others)
+        waiting += others
+      }
     }
   }
 
@@ -96,20 +190,32 @@ fn Board.leads_to_empty_seat(self, wish: Size) -> Bool {
 // Searches depth first for a chain in which each person takes a seat from the next, and the last
 // finds an empty one. As with an augmenting path, a wish that has been searched from isn't
 // displaced again. That keeps the search short, though it can miss a chain.
-fn Board.seat_by_moving_others(edit self, wish: Size, edit journal: List<Change>) -> Bool {
-  var chain: List<Link> = [Link { wish, start: 0 }]
+fn Board.seat_by_moving_others(
+  edit self,
+  choices: [Size],
+  may_switch: Bool,
+  edit journal: List<Change>,
+) -> Bool {
+  var chain: List<Link> = [Link { choices: choices.reversed(), start: 0 }]
   var is_searched = List.filled(@wishes.size, false)
   var lacks_empty_seat = List.filled(@wishes.size, false)  // So that each wish looks only once.
-  is_searched[wish] = true
-  while chain.last() is some(link) {
-    seat = @wishes[link.wish].seats.get(link.seats_tried) else {
+  while not chain.is_empty() {
+    edit link = chain[chain.size - 1]
+    wish = link.choices.last() else {
       @undo(edit journal, link.start)
       _ = chain.pop()
       continue
     }
 
-    chain[chain.size - 1].seats_tried += 1
-    wanted = booking(@wishes, link.wish, seat)
+    is_searched[wish] = true
+    seat = @wishes[wish].seats.get(link.seats_tried) else {
+      while link.choices.last() is some(last) and is_searched[last] { _ = link.choices.pop() }
+      link.seats_tried = 0
+      continue
+    }
+
+    link.seats_tried += 1
+    wanted = booking(@wishes, wish, seat)
     if @days[seat.day].clashes_with(wanted, other => is_searched[other.wish]) { continue }
 
     start = journal.size
@@ -119,8 +225,7 @@ fn Board.seat_by_moving_others(edit self, wish: Size, edit journal: List<Change>
 
     var unseated = List<Size>()
     for other in displaced {
-      if lacks_empty_seat[other.wish] or not @seat_directly(other.wish, edit journal) {
-        lacks_empty_seat[other.wish] = true
+      if not @seat_again(other.wish, may_switch, edit lacks_empty_seat, edit journal) {
         unseated.push(other.wish)
       }
     }
@@ -128,8 +233,8 @@ fn Board.seat_by_moving_others(edit self, wish: Size, edit journal: List<Change>
     match unseated[..] {
       [] => return true
       [next] if not is_searched[next] => {
-        is_searched[next] = true
-        chain.push(Link { wish: next, start })
+        untried = @choices(next, may_switch, other => is_searched[other])
+        chain.push(Link { choices: untried.reversed(), start })
       }
       else => @undo(edit journal, start)
     }
@@ -138,11 +243,33 @@ fn Board.seat_by_moving_others(edit self, wish: Size, edit journal: List<Change>
   false
 }
 
+// Gives an empty seat to a turn that's been displaced, and marks each wish that finds none.
+fn Board.seat_again(
+  edit self,
+  wish: Size,
+  may_switch: Bool,
+  edit lacks_empty_seat: List<Bool>,
+  edit journal: List<Change>,
+) -> Bool {
+  for choice in @choices(wish, may_switch, other => lacks_empty_seat[other]) {
+    if @seat_directly(choice, edit journal) { return true }
+    lacks_empty_seat[choice] = true
+  }
+
+  false
+}
+
+fn Board.share_of_tries(self, wish: Size, may_switch: Bool) -> Int {
+  share = @reshuffle_tries / @wishes.count(other => not other.seats.is_empty())
+  is_last_chance = may_switch and @wishes[wish].reason is :qualification
+  is_quiet = @days.all(day => day.duties.size <= quiet_day_turns)
+  if is_last_chance and is_quiet { share * quiet_day_effort } else { share }
+}
+
 // Finds what a chain can't, such as two people who both have to move. It tries short reshuffles
 // first, and misses one only if it runs out of tries.
-fn Board.seat_by_reshuffling(edit self, wish: Size) -> Bool {
-  sharers = @wishes.count(other => not other.seats.is_empty())
-  var search = Reshuffle { tries_left: @reshuffle_tries / sharers }, moves = 1
+fn Board.seat_by_reshuffling(edit self, wish: Size, may_switch: Bool, tries: Int) -> Bool {
+  var search = Reshuffle { tries_left: tries, may_switch }, moves = 1
   while search.wants_more_moves {
     search.wants_more_moves = false
     moves += 1
@@ -161,26 +288,35 @@ fn Board.reseat(edit self, unseated: [Size], moves: Int, edit search: Reshuffle)
     return false
   }
 
-  for seat in copy @wishes[wish].seats {
-    if search.tries_left == 0 { return false }
-    search.tries_left -= 1
+  var dead_ends = List<(Size, Booking)>()
+  for choice in @choices(wish, search.may_switch, _ => false) {
+    for seat in copy @wishes[choice].seats {
+      if search.tries_left == 0 { return false }
+      search.tries_left -= 1
 
-    wanted = booking(@wishes, wish, seat)
-    before = copy @days[seat.day].bookings
-    displaced = @days[seat.day].book_over(
-      wanted,
-      other => search.settled.has((seat.day, other.person)),
-    ) else continue
+      wanted = booking(@wishes, choice, seat)
+      if search.ruled_out.has((seat.day, wanted)) { continue }
+      before = copy @days[seat.day].bookings
+      displaced = @days[seat.day].book_over(
+        wanted,
+        other => search.settled.has((seat.day, other.person)),
+      ) else continue
 
-    search.settled.push((seat.day, wanted.person))
-    rest = unseated[1..] + displaced.map(other => other.wish)
-    hardest_first = rest.sorted_by(other => @wishes[other].seats.size)
-    if @reseat(hardest_first, moves - 1, edit search) { return true }
+      search.settled.push((seat.day, wanted.person))
+      rest = unseated[1..] + displaced.map(other => other.wish)
+      hardest_first = rest.sorted_by(other => @wishes[other].seats.size)
+      if @reseat(hardest_first, moves - 1, edit search) { return true }
 
-    _ = search.settled.pop()
-    @days[seat.day].restore(before)
+      _ = search.settled.pop()
+      @days[seat.day].restore(before)
+      if search.may_switch {
+        search.ruled_out.add((seat.day, wanted))
+        dead_ends.push((seat.day, wanted))
+      }
+    }
   }
 
+  for tried in dead_ends { search.ruled_out.swap_remove(tried) }
   false
 }
 

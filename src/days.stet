@@ -99,6 +99,10 @@ pub fn Day.hand_over(edit self, holder: Booking, booking: Booking) -> Bool {
   true
 }
 
+pub fn Day.vacate(edit self, duty: Size, role: Role) {
+  @bookings.retain(booking => booking.duty != duty or booking.role != role)
+}
+
 // Undoes changes, given the bookings that this day had before them.
 pub fn Day.restore(edit self, take earlier: List<Booking>) { @bookings = earlier }
 

@@ -82,7 +82,16 @@ fn Planner.keep_qualifications(edit self, records: Records, ledger: Ledger, poli
     }
   }
 
+  // First find how many can be kept for each end date, whichever they are.
+  for _, group in queue.group_by(id => @requests[id].deadline()) { @board.add_group(group) }
   @serve(queue)
+
+  // Then the queue decides whose they are, as if nobody had been given one yet.
+  for id in queue { @count_turns(id, -@requests[id].granted) }
+  while queue.find_min_by(id => @rank(@requests[id])) is some(front) {
+    id = queue.remove(front)
+    if @board.single_out(id) { @count_turns(id, 1) }
+  }
 }
 
 // A trainee's credit goes on their training before it goes on ordinary turns.
@@ -115,12 +124,27 @@ fn Planner.share_spare_seats(edit self) {
 fn Planner.serve(edit self, take queue: List<Size>) {
   while queue.find_min_by(id => @rank(@requests[id])) is some(front) {
     id = queue[front]
-    if @can_pay(@requests[id]) and @wants_more(@requests[id]) and @board.grant(id) {
-      @count_turns(id, 1)
-    } else {
+    if not (@can_pay(@requests[id]) and (@grant(id) or @grant_by_switching(id, queue))) {
       _ = queue.remove(front)
     }
   }
+}
+
+fn Planner.grant(edit self, id: Size) -> Bool {
+  if not (@wants_more(@requests[id]) and @board.grant(id)) { return false }
+  @count_turns(id, 1)
+  true
+}
+
+// This serves a whole group, so it waits until the rest of the group has left the queue.
+fn Planner.grant_by_switching(edit self, id: Size, queue: [Size]) -> Bool {
+  if queue.any(other => other != id and @board.are_grouped(id, other)) { return false }
+  if not @board.grant_by_switching(id) { return false }
+  for other, turns in @board.turns_granted() {
+    @count_turns(other, turns - @requests[other].granted)
+  }
+
+  true
 }
 
 // The board's search can give up on somebody whom later moves then make room for. So once every
@@ -194,7 +218,7 @@ fn Planner.wants_more(self, request: Request) -> Bool {
   }
 }
 
-// `change` is 1 for a turn that's granted, and -1 for one that's taken back.
+// `change` is positive for turns that are granted, and negative for those that are taken back.
 fn Planner.count_turns(edit self, id: Size, change: Int) {
   edit request = @requests[id]
   edit volunteer = @people[request.person]

@@ -269,6 +269,45 @@ test "no roster keeps more qualifications, soonest first, and the queue breaks a
   }
 }
 
+test "a small club keeps the most even if that takes a long search" {
+  set_time_limit(120s)
+  var club = Records {}
+  for number, engines in ["MJJ", "M", "JMM", "MJ", "JM", "M", "M", "JJM"] {
+    for at, letter in engines.bytes {
+      club.turns.push(turn(number + 1, "T{at}", if letter == 'J' { "Jinty" } else { "Manor" }))
+    }
+  }
+
+  // Hours, days offered, and the last day as driver and fireman on Jinty and then on Manor. Day 0
+  // is before the roster.
+  people: List<(Int, List<Int>, [Int; 4])> = [
+    (1, [1, 2, 3, 5, 7], [30, 31, 0, 31]),
+    (2, [1, 2, 3, 6, 7, 8], [0, 32, 30, 30]),
+    (2, [3, 8], [32, 32, 31, 32]),
+    (3, [1, 8], [30, 0, 32, 0]),
+    (7, [2, 5, 6, 7], [30, 30, 31, 31]),
+    (5, [1, 2], [32, 30, 31, 32]),
+    (10, [3, 5, 8], [31, 30, 30, 0]),
+    (2, [2, 7], [31, 31, 31, 30]),
+  ]
+
+  for person, (hours, offered, last_days) in people {
+    name = "V{person}"
+    club.volunteers.push(name)
+    club.shed.push(shed_work(name, Hours(hours)))
+    club.offers += offered.map(number => offer(name, number))
+    for at, until in last_days {
+      club.qualifications.push(
+        qualified(name, Grade.all[at % 2], ["Jinty", "Manor"][at / 2], until: until)
+      )
+    }
+  }
+
+  planned = plan(club, Ledger.new(), Policy { first: day(1), last: day(8) })
+  expect Set.of(planned.renewals.map(renewal => renewal.held))
+    == best_to_keep(club, planned.crews.map(crew => crew.turn))
+}
+
 test "volunteers who've left don't use up anybody's tries" {
   policy = Policy { first: day(1), last: day(3) }
   left: List<Name> = List.filled_by(50, number => "Former {number}")

@@ -463,3 +463,19 @@ test "somebody who's lapsing on two engines takes the one that nobody else needs
   expect outcome(records)
     == ["Bob qualification, Fay spare", "Ann qualification, Gus spare", "at risk: Ann Jinty driver"]
 }
+
+test "a trainee moves to their other course, so that somebody else's credit buys a lesson" {
+  var records = branch_and_diner(
+    [qualified("Ann", :driver), qualified("Cy", :driver, "Manor")],
+    firemen_teach: true,
+  )
+  for (name, engine) in [("Tom", "Jinty"), ("Tom", "Manor"), ("Uma", "Jinty"), ("Vic", "Manor")] {
+    records.volunteers.push_unique(name)
+    records.offers.push_unique(offer(name, 5))
+    records.training.push(TrainingNeed { name, engine, grade: :fireman, turns: 6 })
+  }
+
+  records.shed = [shed_work("Tom", 8), shed_work("Uma", 8)]
+  expect outcome(records)
+    == ["Ann spare, Fay spare, Uma credit(8.00)", "Cy spare, Gus spare, Tom credit(8.00)"]
+}

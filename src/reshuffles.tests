@@ -43,9 +43,33 @@ fn draw_club(seed: Int) -> Records {
   drawn
 }
 
+// A club with more instructors, and a few more trainees who each have several short courses.
+fn draw_school(seed: Int) -> Records {
+  var rng = random.new(u64(seed + 1)), drawn = draw_club(seed)
+  for edit held in drawn.qualifications { held.is_instructor = rng.below(4) > 0 }
+  for person in 0..2 + rng.below(2) {
+    name = "Trainee {person}"
+    drawn.volunteers.push(name)
+    drawn.shed.push(shed_work(name, Hours(4 * rng.below(5))))
+    for number in 1..=3 {
+      if rng.below(3) > 0 { drawn.offers.push(offer(name, number)) }
+    }
+
+    for engine in ["Jinty", "Manor"] {
+      for grade in Grade.all.filter(_ => rng.below(2) == 0) {
+        drawn.training.push(TrainingNeed { name, engine, grade, turns: 1 + rng.below(2) })
+      }
+    }
+  }
+
+  rng.shuffle(edit drawn.training)
+  drawn
+}
+
 fn for_each_club(judge: fn(Records, Roster)) {
+  has_more_trainees = each(false, true)
   for seed in 0..1500 {
-    drawn = draw_club(seed)
+    drawn = if has_more_trainees { draw_school(seed) } else { draw_club(seed) }
     judge(drawn, plan(drawn, Ledger.new(), Policy { first: day(1), last: day(3) }))
   }
 }
@@ -90,10 +114,14 @@ fn to_keep(drawn: Records, planned: Roster, held: Qualification) -> Need {
   Need { rank: (rank_of(:qualification), held.until), places }
 }
 
-fn to_learn(drawn: Records, planned: Roster, award: Award, engine: Str, grade: Grade) -> Need {
-  places = offered_turns(drawn, planned, award.name)
-    .filter(duty => duty.engine == engine)
-    .map(duty => Place { name: award.name, duty, grade, is_lesson: true })
+// A lesson on any of their courses will do.
+fn to_learn(drawn: Records, planned: Roster, award: Award) -> Need {
+  places = drawn.training.filter(course => course.name == award.name).flat_map(course => {
+    offered_turns(drawn, planned, award.name)
+      .filter(duty => duty.engine == course.engine)
+      .map(duty => Place { name: award.name, duty, grade: course.grade, is_lesson: true })
+  })
+
   Need { rank: (rank_of(award.reason), day(0)), places }
 }
 
@@ -104,9 +132,7 @@ fn needs_met(drawn: Records, planned: Roster) -> List<Need> {
       if award.reason is :credit(_) { needs.push(to_work(drawn, planned, award)) }
     }
 
-    if crew.trainee is some(trainee) {
-      needs.push(to_learn(drawn, planned, trainee.award, crew.turn.engine, trainee.grade))
-    }
+    if crew.trainee is some(trainee) { needs.push(to_learn(drawn, planned, trainee.award)) }
   }
 
   needs
@@ -119,8 +145,7 @@ fn needs_left(drawn: Records, planned: Roster) -> List<Need> {
   for course in drawn.training {
     if lessons_had(planned.crews, course) == course.turns { continue }
     reason: Reason = if payers.has(course.name) { :credit(8) } else { :training }
-    award = Award { name: course.name, reason }
-    needs.push(to_learn(drawn, planned, award, course.engine, course.grade))
+    needs.push(to_learn(drawn, planned, Award { name: course.name, reason }))
   }
 
   needs
@@ -145,21 +170,36 @@ fn can_crew(drawn: Records, turns: [Turn], at: Size, taken: [Place]) -> Bool {
   })
 }
 
+fn is_on_course(place: Place, course: TrainingNeed) -> Bool {
+  place.is_lesson
+    and (place.name, place.duty.engine, place.grade) == (course.name, course.engine, course.grade)
+}
+
+fn overruns_course(drawn: Records, place: Place, taken: [Place]) -> Bool {
+  drawn.training.any(course => {
+    is_on_course(place, course)
+      and taken.count(other => is_on_course(other, course)) == course.turns
+  })
+}
+
 // Whether some roster that runs the same turns meets all of these needs.
 fn can_meet(drawn: Records, running: [Turn], needs: [Need], taken: [Place]) -> Bool {
   need = needs.first() else return true
   need.places.any(place => {
     not taken.any(other => collide(other, place))
+      and not overruns_course(drawn, place, taken)
       and can_crew(drawn, running.filter(duty => duty.date == place.duty.date), 0, taken + [place])
       and can_meet(drawn, running, needs[1..], taken + [place])
   })
 }
 
 test "a need goes unmet only if no roster could meet it beside the equal and greater ones" {
+  set_time_limit(120s)
   for_each_club((drawn, planned) => {
     running = planned.crews.map(crew => crew.turn)
     met = needs_met(drawn, planned)
     expect can_meet(drawn, running, met, [])
+    for course in drawn.training { expect lessons_had(planned.crews, course) <= course.turns }
     for unmet in needs_left(drawn, planned) {
       needs = [unmet] + met.filter(need => need.rank <= unmet.rank)
       expect not can_meet(drawn, running, needs.sorted_by(need => need.places.size), [])
@@ -173,6 +213,7 @@ fn free_turns(planned: Roster, name: Str) -> Int {
 }
 
 test "no roster could give a spare seat to somebody with two fewer free turns than its holder" {
+  set_time_limit(120s)
   for_each_club((drawn, planned) => {
     running = planned.crews.map(crew => crew.turn)
     spares = planned.crews

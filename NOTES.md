@@ -67,6 +67,9 @@ The rest fill in what SPEC.md leaves unsaid.
 - A trainee spends credit on training turns before ordinary ones, and so can claim an instructor's
   seat ahead of people with less credit. A trainee with too little credit rides for free, if an
   instructor already has the seat or it's still open.
+- A trainee's lessons go to the first of their courses in training.csv that has a seat. A lesson
+  moves to another of their courses if that makes room for a need that's next in the queue, even
+  for a spare seat. The trainee keeps as many lessons, and pays the same.
 - A trainee who's free, with turns left on their course, isn't left behind while a new crew has an
   instructor for them and no trainee.
 - Training and spare seats go to whoever has the fewest free turns on this roster, then the fewest

@@ -19,8 +19,9 @@ pub type Board {
   members: Map<Size, Member> = Map(),  // By wish, for those that are in a group.
 }
 
-// `group` is a position in the board's groups.
-data Member { group: Size }
+// `group` is a position in the board's groups. `most_seats` limits how many of the wish's seats its
+// person may hold, whichever wishes they were granted for.
+data Member { group: Size, most_seats: Int }
 
 // A day's bookings as they were before a search changed them.
 data Change { day: Size, before: List<Booking> }
@@ -70,9 +71,12 @@ pub fn Board.add_wish(edit self, take wish: Wish) -> Size {
   @wishes.size - 1
 }
 
-// Makes a group of these wishes, each of which can have one turn.
-pub fn Board.add_group(edit self, wishes: [Size]) {
-  for wish in wishes { @members[wish] = Member { group: @groups.size } }
+// Makes a group of these wishes. `turns_left` says how many more turns each one could have.
+pub fn Board.add_group(edit self, wishes: [Size], turns_left: [Int]) {
+  for at, wish in wishes {
+    @members[wish] = Member { group: @groups.size, most_seats: @seats_held(wish) + turns_left[at] }
+  }
+
   @groups.push(wishes.filter(wish => not @wishes[wish].seats.is_empty()))
 }
 
@@ -96,10 +100,10 @@ pub fn Board.grant_by_switching(edit self, wish: Size) -> Bool {
 pub fn Board.single_out(edit self, wish: Size) -> Bool {
   member = @members.swap_remove(wish) else panic("that wish is in a group")
   @groups[member.group].retain(other => other != wish)
-  if @seat_held(wish) is not none { return true }
+  if @first_seat_held(wish) is not none { return true }
 
   // Any of the others will do, since the search can switch the rest of their turns about.
-  seat = @groups[member.group].filter_map(other => @seat_held(other)).last() else return false
+  seat = @groups[member.group].filter_map(other => @first_seat_held(other)).last() else return false
   before = copy @days[seat.day].bookings
   @days[seat.day].vacate(seat.duty, seat.role)
   if @find_seat(wish, may_switch: true) { return true }
@@ -117,15 +121,19 @@ pub fn Board.turns_granted(self) -> List<Int> {
   counts
 }
 
-fn Board.seat_held(self, wish: Size) -> Seat? {
+fn Board.first_seat_held(self, wish: Size) -> Seat? {
   @wishes[wish].seats.first_where(seat => @is_held_by(@wishes[wish].person, seat))
+}
+
+fn Board.seats_held(self, wish: Size) -> Int {
+  @wishes[wish].seats.count(seat => @is_held_by(@wishes[wish].person, seat))
 }
 
 fn Board.is_held_by(self, person: Person, seat: Seat) -> Bool {
   @days[seat.day].booked(seat.duty, seat.role)?.person == person
 }
 
-fn Board.has_room(self, wish: Size) -> Bool { @seat_held(wish) is none }
+fn Board.has_room(self, wish: Size) -> Bool { @seats_held(wish) < @members[wish].most_seats }
 
 // The wishes that this one's turn could go to, with its own first. `is_tried` marks any to leave
 // out.

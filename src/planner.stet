@@ -83,7 +83,10 @@ fn Planner.keep_qualifications(edit self, records: Records, ledger: Ledger, poli
   }
 
   // First find how many can be kept for each end date, whichever they are.
-  for _, group in queue.group_by(id => @requests[id].deadline()) { @board.add_group(group) }
+  for _, group in queue.group_by(id => @requests[id].deadline()) {
+    @board.add_group(group, turns_left: List.filled(group.size, 1))
+  }
+
   @serve(queue)
 
   // Then the queue decides whose they are, as if nobody had been given one yet.
@@ -265,6 +268,8 @@ fn Planner.training_requests(edit self, person: Person, reason: Reason) -> List<
     requests.push(@request(person, :learn(course), reason, seats))
   }
 
+  // A lesson on one course is as good as a lesson on another.
+  @board.add_group(requests, @people[person].courses.map(course => course.turns_left()))
   requests
 }
 

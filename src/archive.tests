@@ -30,6 +30,11 @@ test "a file from before there were sign-offs still opens" {
   expect ledger.spent("Hana Novak") == 8 and not ledger.crews[0].is_signed_off()
 }
 
+test "a sign-off that was saved without its notice has 60 days" {
+  saved = before_sign_offs.replace(`"turn"`, `"sign_off": {}, "turn"`)
+  expect decode(saved.bytes).crews[0].sign_off?.notice_days == 60
+}
+
 test "a saved renewal that gains no time is damage" {
   to = each("2027-06-18", "2027-06-19", "2027-06-20")
   sign_off = `"sign_off": {"driver": {"from": "2027-06-19", "to": "TO"}}, "turn"`.replace("TO", to)

@@ -1,5 +1,6 @@
 // A crew, and the rules that say whether it may work its turn.
 import time { Date }
+import ./policy { NoticeDays }
 import ./records { Grade, Hours, Name, Qualification, Records, Turn }
 
 pub type Price = Hours where 0 < it <= 1_000_000, "must be more than 0, and at most a million"
@@ -14,7 +15,11 @@ pub data Trainee { award: Award, grade: Grade }
 pub data Extension { from: Date, to: Date } where from < to, "must end later than it did before"
 
 // The clerk's word that a turn was worked, with what it renewed for the holder of each seat.
-pub data SignOff { driver: Extension? = none, fireman: Extension? = none }
+pub data SignOff {
+  driver: Extension? = none,
+  fireman: Extension? = none,
+  notice_days: NoticeDays = 60,  // What it was judged by. The default is for older files.
+}
 
 // There's no such thing as half a crew, so nobody can pay for a turn that can't run.
 pub data Crew {

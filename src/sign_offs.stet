@@ -79,6 +79,7 @@ fn earned_by(crew: Crew, current: Records, policy: Policy, term: TermMonths) -> 
   SignOff {
     driver: extension(crew, :driver, current, policy, term),
     fireman: extension(crew, :fireman, current, policy, term),
+    notice_days: policy.notice_days,
   }
 }
 

@@ -33,6 +33,7 @@ test "a turn renews only within the notice, and isn't looked at again" {
   expect new_dates(sign_off(records, edit ledger, Policy { ..summer(), notice_days }, 1))
     == [if notice_days == 30 { day(60) } else { none }]
   expect sign_off(records, edit ledger, Policy { ..summer(), notice_days: 999 }, 1).is_empty()
+  expect ledger.crews[0].sign_off?.notice_days == notice_days
 }
 
 test "if the last turn is ruled out, not even the first is signed off" {

@@ -133,7 +133,7 @@ for crew in crews:
         if (end - date.fromisoformat(crew["turn"]["date"])).days < 60:
             ends[key] = end.replace(end.year + 1, day=min(end.day, 28) if end.month == 2 else end.day)
             renewals[grade] = {"from": str(end), "to": str(ends[key])}
-    assert crew["sign_off"] == renewals, crew
+    assert crew["sign_off"] == {**renewals, "notice_days": 60}, crew
 
 renewed = run("plan", ".", day(0), day(364)).split("RENEWED\n")[1].split("\n\n")[0].splitlines()[1:]
 new_ends = sorted(str(end) for key, end in ends.items() if str(end) != held[key][1])

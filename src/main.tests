@@ -874,3 +874,66 @@ test "a later sign-off ends a suspension, until the clerk types another date" wi
     expect rows_of(output_of("plan {july}"), "RENEWED") == [fay_renewed]
   })
 }
+
+const reopen_5th = "reopen demo 2027-06-05 Branch"
+const reopen_6th = "reopen demo 2027-06-06 Branch"
+const passed_on = "RENEWALS PASSED TO ANOTHER TURN"
+const taken_back = "RENEWALS TAKEN BACK"
+
+// She fires the Branch on 5 and 6 June. Both are signed off, and the first has renewed her.
+fn with_fay_on_two_turns(scene: fn()) {
+  with_june_published(() => {
+    _ = output_of("swap demo 2027-06-06 Branch 'Ed Marsh' 'Fay Quinn'")
+    _ = output_of("worked {june}")
+    scene()
+  })
+}
+
+test "correcting one sign-off doesn't lose a renewal that another turn earned" with scenarios {
+  with_fay_on_two_turns(() => {
+    reopened = run_command(reopen_5th)
+    _ = output_of(fay_for_gus)
+    expect rows_of(output_of("worked {june}"), "RENEWALS").is_empty()
+    planned = output_of("plan {june}")
+    expect rows_of(planned, "RENEWED") == [cyril_renewed, fay_renewed]
+    expect rows_of(planned, "STILL AT RISK").map(row => "{row.cut(' ').0}") == ["Ivor"]
+    expect reopened.stdout == """
+      REOPENED  Sat 2027-06-05  Branch  Jinty
+
+      RENEWALS PASSED TO ANOTHER TURN
+      Name       Engine  Grade    Old date    New date    Passed to
+      Fay Quinn  Jinty   fireman  2027-07-10  2028-07-10  Branch, Sun 2027-06-06
+
+      """
+
+    expect rows_of(output_of(reopen_6th), taken_back) == [fay_renewed]
+    expect rows_of(output_of("plan {june}"), "RENEWED") == [cyril_renewed]
+  })
+}
+
+test "a renewal that has passed on isn't given again, and can pass back" with scenarios {
+  with_fay_on_two_turns(() => {
+    for (command, title, rows) in [
+      ("{reopen_5th}", passed_on, "{fay_renewed} Branch, Sun 2027-06-06"),
+      ("worked {june}", "RENEWALS", ""),
+      ("{reopen_6th}", passed_on, "{fay_renewed} Branch, Sat 2027-06-05"),
+    ] {
+      expect rows_of(output_of(command), title).join("\n") == rows
+      expect rows_of(output_of("plan {june}"), "RENEWED") == [cyril_renewed, fay_renewed]
+    }
+  })
+}
+
+test "a crew that depends on a renewal holds only the last turn that earned it" with scenarios {
+  with_fay_on_two_turns(() => {
+    add_rows("turns.csv", "2027-07-17,Branch,Jinty\n")
+    add_rows("availability.csv", "Ann Lee,2027-07-17\nFay Quinn,2027-07-17\n")
+    _ = output_of("publish {july}")
+    _ = output_of(reopen_5th)
+    expect_refused(
+      reopen_6th,
+      "Branch on 2027-06-06 can't be changed: "
+        + "the crew of Branch on 2027-07-17 depends on what it renewed",
+    )
+  })
+}

@@ -19,7 +19,7 @@ data Link { turn: Turn, name: Text, grade: Grade, from: Date, to: Date }
 data Model {
   sheets: Records,
   crews: List<Crew> = [],
-  worked: List<Turn> = [],
+  worked: Map<Turn, Int> = Map(),  // With the notice that each was signed off with.
   links: List<Link> = [],
 }
 
@@ -131,7 +131,7 @@ fn Model.signed_off(self, policy: Policy) -> Model? {
     for crew in @crews.filter(crew => crew.turn.date == date and not @worked.has(crew.turn)) {
       current = next.current()
       if not allows(current, crew) { return none }
-      next.worked.push(crew.turn)
+      next.worked[crew.turn] = policy.notice_days
       for held in current.qualifications.filter(held => counts(crew, held, policy.notice_days)) {
         to = held.until.plus_months(1) else panic("that's in the calendar")
         next.links.push(Link {
@@ -150,9 +150,14 @@ fn Model.signed_off(self, policy: Policy) -> Model? {
 
 fn Model.reopened(self, turn: Turn) -> Model? {
   var next = copy self
-  _ = next.worked.remove(try @worked.find(turn))
+  _ = try next.worked.swap_remove(turn)
   next.links.retain(link => link.turn != turn)
   for link in @links.filter(link => link.turn == turn) {
+    if next.also_earned(link).min_by(other => other.date) is some(heir) {
+      next.links.push(Link { ..link, turn: heir })
+      continue
+    }
+
     given = Qualification {
       name: link.name,
       engine: turn.engine,
@@ -167,6 +172,16 @@ fn Model.reopened(self, turn: Turn) -> Model? {
   }
 
   if next.qualified_seats() < @qualified_seats() { none } else { next }
+}
+
+fn Model.also_earned(self, link: Link) -> List<Turn> {
+  own = @crews.filter(crew => worker(crew, link.grade).name == link.name).map(crew => crew.turn)
+  own.filter(turn => {
+    turn.engine == link.turn.engine
+      and not @links.any(other => other.turn == turn and other.name == link.name)
+      and @worked.get(turn) is some(notice)
+      and 0 <= time.days_between(turn.date, link.from) < notice
+  })
 }
 
 fn Model.qualified_seats(self) -> Int {
@@ -337,7 +352,7 @@ test "changes to published turns agree with a plain model, while the sheets chan
       model = season.model
       expect season.ledger.crews.map(crew => Crew { ..crew, sign_off: none }) == model.crews
       for crew in season.ledger.crews {
-        expect crew.is_signed_off() == model.worked.has(crew.turn)
+        expect crew.sign_off?.notice_days == model.worked.get(crew.turn)
         for grade in Grade.all {
           link = model.links.first_where(link => link.turn == crew.turn and link.grade == grade)
           expect (crew.extension(grade)?.from, crew.extension(grade)?.to) == (link?.from, link?.to)

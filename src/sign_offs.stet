@@ -2,7 +2,7 @@
 import time { Date }
 import ./crews { Award, Crew, Extension, SignOff, licenses, may_work }
 import ./denials { Denial, denial }
-import ./extensions { current_records, extended }
+import ./extensions { current_records, extended, renewal_by }
 import ./lapses
 import ./ledger { Ledger }
 import ./policy { Policy }
@@ -123,6 +123,19 @@ pub fn reopen(records: Records, edit ledger: Ledger, date: Date, turn_name: Str)
     }
   }
 
+  // It never costs anybody a renewal that another signed-off turn earned.
+  claim every held: Qualification {
+    every was in old ledger.crews {
+      every other in old ledger.crews {
+        if renewal_by(was, held) is some(given)
+            and (other.turn.date != date or other.turn.name != turn_name)
+            and has_earned(other, held, given) {
+          any crew in ledger.crews { renewal_by(crew, held) == given }
+        }
+      }
+    }
+  }
+
   // It never costs a published driver or fireman the qualification for their seat.
   claim every crew in ledger.crews {
     every grade: Grade {
@@ -190,6 +203,20 @@ spec fn signs_off(open: Crew, signed: Crew) -> Bool {
 spec fn renews(crew: Crew, grade: Grade, held: Qualification, policy: Policy) -> Bool {
   licenses(held, worker(crew, grade), grade, crew.turn)
     and Int(crew.turn.date.day_number()) > Int(held.until.day_number()) - policy.notice_days
+}
+
+// This turn gave that renewal, or was signed off in time for it and gave the holder no other.
+spec fn has_earned(crew: Crew, held: Qualification, given: Extension) -> Bool {
+  if renewal_by(crew, held) is some(own) { return own == given }
+  worker(crew, held.grade).name == held.name
+    and crew.turn.engine == held.engine
+    and was_in_time(crew, given)
+}
+
+spec fn was_in_time(crew: Crew, given: Extension) -> Bool {
+  signed = crew.sign_off else return false
+  crew.turn.date <= given.from
+    and Int(crew.turn.date.day_number()) > Int(given.from.day_number()) - signed.notice_days
 }
 
 spec fn is_licensed(crew: Crew, grade: Grade, records: Records) -> Bool {

@@ -116,9 +116,14 @@ no longer allow one of the others, it names that turn and signs off none.
 - The roster marks a signed-off turn "(worked)", and gives it no reserves. If any qualifications run
   past their sheet's date, it lists them under RENEWED, soonest to lapse first.
 
-**`reopen FOLDER DATE TURN`** takes back a sign-off and its renewals, and prints them. The crew and
-its charges stay. If a published crew or a later renewal depends on them, it's refused, and names
-that turn.
+**`reopen FOLDER DATE TURN`** takes back a sign-off, and prints what became of its renewals. The crew
+and its charges stay.
+
+- Each renewal passes, with the same dates, to the earliest other turn that earned it. That's a
+  signed-off turn of its holder's, in that grade on that engine, which renewed nothing for them. It
+  has to lie in the notice before the old date, by the notice that it was signed off with.
+- With no such turn, the renewal is taken back. But if a published crew or a later renewal depends
+  on it, `reopen` is refused, and names that turn.
 
 ## The library
 

@@ -55,6 +55,7 @@ pub type Course = volunteers.Course
 pub type Swapped = swaps.Swapped
 pub type Refund = swaps.Refund
 pub type EngineChange = engine_changes.EngineChange
+pub type Reopened = sign_offs.Reopened
 
 // Why a call can fail.
 pub type Mistake = records.Mistake
@@ -96,9 +97,9 @@ pub fn worked(
   sign_offs.sign_off(railway, edit awarded, rules, term)
 }
 
-// Takes back a turn's sign-off and its renewals, and returns the crew as it was with them. If it
-// fails, the ledger is as it was.
-pub fn reopen(railway: Records, edit awarded: Ledger, date: Date, turn_name: Str) -> Crew
+// Takes back a turn's sign-off. Each of its renewals passes to another signed-off turn that earned
+// it, or else is taken back too. If it fails, the ledger is as it was.
+pub fn reopen(railway: Records, edit awarded: Ledger, date: Date, turn_name: Str) -> Reopened
     fails Mistake | Denial {
   sign_offs.reopen(railway, edit awarded, date, turn_name)
 }

@@ -73,7 +73,7 @@ test "a caller can swap a seat, sign off turns and reopen one" {
     ..,
   }
 
-  expect footplate.reopen(records, edit ledger, june(5), "Diner").extension(:driver)?.from
+  expect footplate.reopen(records, edit ledger, june(5), "Diner").crew.extension(:driver)?.from
     == june(19)
   expect footplate.plan(records, ledger, policy).renewed
       .map(row => "{row.held.name} {row.held.until}")

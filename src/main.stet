@@ -24,7 +24,7 @@ type Command =
   | swap(Substitution)       // give one seat of a published turn to a stand-in
   | engine(Target)           // move a published turn to the engine that turns.csv now gives it
   | worked(Period)           // sign off published turns, and renew the qualifications they keep
-  | reopen(Target)           // take back a turn's sign-off and its renewals
+  | reopen(Target)           // take back a sign-off, and any renewal that no other turn earned
 
 data Options {
   folder: cli.File,                   // the folder that has the clerk's CSV sheets

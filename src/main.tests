@@ -937,3 +937,18 @@ test "a crew that depends on a renewal holds only the last turn that earned it" 
     )
   })
 }
+
+test "two clerks can reopen both of the turns that earned a renewal at once" with scenarios {
+  with_fay_on_two_turns(() => check_concurrent(reopen_5th, reopen_6th))
+}
+
+test "one seat's renewal can pass while the other's is taken back" with scenarios {
+  with_june_published(() => {
+    replace_in("qualifications.csv", "2022-05-01,2028-04-30", "2022-05-01,2027-06-30")
+    _ = output_of("worked {june}")
+    reopened = output_of(reopen_5th)
+    expect rows_of(reopened, passed_on)
+      == ["Bob Okafor Jinty driver 2027-06-30 2028-06-30 Branch, Sat 2027-06-12"]
+    expect rows_of(reopened, taken_back) == [fay_renewed]
+  })
+}

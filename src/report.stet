@@ -7,11 +7,14 @@ import ./engine_changes { EngineChange }
 import ./lapses { Obstacle }
 import ./records { Grade, Qualification, Turn }
 import ./roster { Roster }
+import ./sign_offs { Reopened }
 import ./swaps { Swapped }
 
 pub const usual_reserves_shown = 3
 
 type Row = List<Text>
+
+const extension_headings: Row = ["Name", "Engine", "Grade", "Old date", "New date"]
 
 pub fn render(planned: Roster, reserves_shown: Size = usual_reserves_shown) -> Text {
   to_work = planned.crews.filter(crew => not crew.is_signed_off()).map(crew => crew.turn)
@@ -77,24 +80,36 @@ pub fn render_engine_change(change: EngineChange) -> Text {
 pub fn render_sign_offs(signed: [Crew]) -> Text {
   turns =
     section("SIGNED OFF", ["Date", "Turn", "Engine"], signed.map(crew => turn_cells(crew.turn)))
-  "{turns}\n{extension_section("RENEWALS", signed)}"
+  renewals = signed.flat_map(crew => Grade.all.filter_map(grade => extension_row(crew, grade)))
+  "{turns}\n{section("RENEWALS", extension_headings, renewals)}"
 }
 
-pub fn render_reopening(crew: Crew) -> Text {
-  "{headline("REOPENED", crew.turn)}\n{extension_section("RENEWALS TAKEN BACK", [crew])}"
-}
-
-fn extension_section(title: Str, signed: [Crew]) -> Text {
-  var rows = List<Row>()
-  for crew in signed {
-    for grade in Grade.all {
-      extension = crew.extension(grade) else continue
-      name = crew.working_as(grade).name
-      rows.push([name, crew.turn.engine, grade.name, "{extension.from}", "{extension.to}"])
+pub fn render_reopening(reopened: Reopened) -> Text {
+  var passed = List<Row>(), taken_back = List<Row>()
+  for grade in Grade.all {
+    row = extension_row(reopened.crew, grade) else continue
+    match reopened.passed_to(grade) {
+      some(heir) => passed.push(row + [turn_text(heir)])
+      none => taken_back.push(row)
     }
   }
 
-  section(title, ["Name", "Engine", "Grade", "Old date", "New date"], rows)
+  var parts: List<Text> = [headline("REOPENED", reopened.crew.turn)]
+  if not passed.is_empty() {
+    headings = extension_headings + ["Passed to"]
+    parts.push(section("RENEWALS PASSED TO ANOTHER TURN", headings, passed))
+  }
+
+  if passed.is_empty() or not taken_back.is_empty() {
+    parts.push(section("RENEWALS TAKEN BACK", extension_headings, taken_back))
+  }
+
+  parts.join("\n")
+}
+
+fn extension_row(crew: Crew, grade: Grade) -> Row? {
+  given = try crew.extension(grade)
+  [crew.working_as(grade).name, crew.turn.engine, grade.name, "{given.from}", "{given.to}"]
 }
 
 fn headline(title: Str, turn: Turn) -> Text {
@@ -174,9 +189,7 @@ table obstacle_text(obstacle: Obstacle) -> Str {
 }
 
 fn renewal_rows(planned: Roster) -> List<Row> {
-  planned.renewals.map(renewal => {
-    qualification_cells(renewal.held) + ["{renewal.turn.name}, {day_text(renewal.turn.date)}"]
-  })
+  planned.renewals.map(renewal => qualification_cells(renewal.held) + [turn_text(renewal.turn)])
 }
 
 // Unlike the other sections, this one is left out if it has no rows.
@@ -220,5 +233,7 @@ fn same_turn() -> Row { ["", "", ""] }
 fn qualification_cells(held: Qualification) -> Row {
   [held.name, held.engine, held.grade.name, "{held.until}"]
 }
+
+fn turn_text(turn: Turn) -> Text { "{turn.name}, {day_text(turn.date)}" }
 
 fn day_text(date: Date) -> Text { zone.format("%a %F", date.start_of_day()) }

@@ -16,9 +16,16 @@ import ./swaps { Swap }
 
 data Link { turn: Turn, name: Text, grade: Grade, from: Date, to: Date }
 
+data Options { price: Price, notice: Int }
+
+fn draw_options(edit rng: random.Rng) -> Options {
+  Options { price: if rng.below(2) == 0 { 4 } else { 8 }, notice: [3, 99][rng.below(2)] }
+}
+
 data Model {
   sheets: Records,
   crews: List<Crew> = [],
+  published_with: Map<(Date, Text), Options> = Map(),
   worked: Map<Turn, Int> = Map(),  // With the notice that each was signed off with.
   links: List<Link> = [],
 }
@@ -63,7 +70,7 @@ fn Model.is_kept(self, held: Qualification, first: Date, notice: Int) -> Bool {
 
 // These four return none for a change that should be refused.
 
-fn Model.swapped(self, before: Crew, wanted: Swap) -> Crew? {
+fn Model.swapped(self, before: Crew, wanted: Swap, options: Options) -> Crew? {
   turn = before.turn
   seat = try everyone(before).find_where(award => award.name == wanted.outgoing)
   if @worked.has(turn) { return none }
@@ -76,7 +83,7 @@ fn Model.swapped(self, before: Crew, wanted: Swap) -> Crew? {
   if not current.offers.has(Offer { name, date: turn.date }) { return none }
 
   var crew = copy before, award = Award { name, reason: if seat == 2 { :training } else { :spare } }
-  if credit_left(current, @crews, name) >= wanted.price { award.reason = :credit(wanted.price) }
+  if credit_left(current, @crews, name) >= options.price { award.reason = :credit(options.price) }
   if seat == 2 {
     grade = (try before.trainee).grade
     crew.trainee = Trainee { award, grade }
@@ -94,8 +101,8 @@ fn Model.swapped(self, before: Crew, wanted: Swap) -> Crew? {
   alone = Crew { turn, driver: award, fireman: award }
   for held in current.qualifications {
     if held.grade == grade
-        and counts(alone, held, wanted.notice_days)
-        and not @is_kept(held, turn.date, wanted.notice_days) {
+        and counts(alone, held, options.notice)
+        and not @is_kept(held, turn.date, options.notice) {
       award.reason = :qualification
     }
   }
@@ -125,14 +132,15 @@ fn Model.moved(self, before: Crew) -> Crew? {
 
 fn is_same_duty(a: Turn, b: Turn) -> Bool { (a.date, a.name) == (b.date, b.name) }
 
-fn Model.signed_off(self, policy: Policy) -> Model? {
+fn Model.signed_off(self, first: Date, last: Date, given_notice: Int?) -> Model? {
   var next = copy self
-  for date in policy.first.through(policy.last) {
+  for date in first.through(last) {
     for crew in @crews.filter(crew => crew.turn.date == date and not @worked.has(crew.turn)) {
       current = next.current()
       if not allows(current, crew) { return none }
-      next.worked[crew.turn] = policy.notice_days
-      for held in current.qualifications.filter(held => counts(crew, held, policy.notice_days)) {
+      notice = given_notice else @published_with[(date, crew.turn.name)].notice
+      next.worked[crew.turn] = notice
+      for held in current.qualifications.filter(held => counts(crew, held, notice)) {
         to = held.until.plus_months(1) else panic("that's in the calendar")
         next.links.push(Link {
           turn: crew.turn,
@@ -198,10 +206,11 @@ fn Season.charge(edit self, award: Award) {
   if award.reason is :credit(price) { @paid.get_or_insert(award.name, 0) += price }
 }
 
-fn Season.publish(edit self) {
+fn Season.publish(edit self, options: Options, last: Int = 4) {
+  policy = Policy { ..week(), last: day(last), price: options.price, notice_days: options.notice }
   current = @model.current()
   is_allowed = @model.crews.all(crew => crew.turn.date < day(1) or allows(current, crew))
-  planned = plan(@model.sheets, @ledger, week()) catch _ {
+  planned = plan(@model.sheets, @ledger, policy) catch _ {
     expect not is_allowed
     return
   }
@@ -210,19 +219,22 @@ fn Season.publish(edit self) {
   for crew in planned.ledger.crews[@ledger.crews.size..] {
     expect allows(current, crew)
     @model.crews.push(crew)
+    @model.published_with[(crew.turn.date, crew.turn.name)] = options
     for award in everyone(crew) { @charge(award) }
   }
 
   @ledger = planned.ledger
-  due = current.qualifications.filter(held => held.from <= day(4) and held.until <= day(6))
+  due = current.qualifications.filter(
+    held => held.from <= day(last) and held.until < day(last + options.notice)
+  )
   expect Set.of(planned.at_risk.map(risk => risk.held))
-    == Set.of(due.filter(held => not @model.is_kept(held, day(1), 3)))
+    == Set.of(due.filter(held => not @model.is_kept(held, day(1), options.notice)))
   expect Set.of(planned.renewed.map(row => row.held))
     == Set.of(current.qualifications.filter(held => not @model.sheets.qualifications.has(held)))
 }
 
-fn Season.swap(edit self, at: Size, wanted: Swap) {
-  expected = @model.swapped(@model.crews[at], wanted)
+fn Season.swap(edit self, at: Size, wanted: Swap, options: Options) {
+  expected = @model.swapped(@model.crews[at], wanted, options)
   swapped = swaps.swap(@model.sheets, edit @ledger, wanted) catch _ {
     expect expected is none
     return
@@ -298,7 +310,8 @@ fn Season.take_step(edit self, edit rng: random.Rng) {
   turn = @model.crews[at].turn
   aboard = everyone(@model.crews[at])
   name = aboard[rng.below(aboard.size)].name
-  notice_days = [3, 99][rng.below(2)]
+  typed = draw_options(edit rng)
+  (gives_price, gives_notice) = (rng.below(2) == 0, rng.below(2) == 0)
   match rng.below(16) {
     0 => @model.sheets.offers.retain(offer => offer != Offer { name, date: turn.date })
     1 => {
@@ -307,11 +320,14 @@ fn Season.take_step(edit self, edit rng: random.Rng) {
       until = [@model.current().qualifications[row].until, day(2 + rng.below(5))][rng.below(2)]
       @model.sheets.qualifications[row].until = until
     }
-    2 | 3 => @publish()
+    2 | 3 => @publish(typed)
     4 | 5 => {
-      policy = Policy { first: turn.date, last: [turn.date, day(4)][rng.below(2)], notice_days }
-      @expect_change(@model.signed_off(policy), (sheets, edit ledger) => {
-        _ = sign_offs.sign_off(sheets, edit ledger, policy, 1)
+      var period = Policy { first: turn.date, last: [turn.date, day(4)][rng.below(2)] }
+      if gives_notice { period.notice_days = typed.notice }
+      expected =
+        @model.signed_off(period.first, period.last, if gives_notice { typed.notice } else { none })
+      @expect_change(expected, (sheets, edit ledger) => {
+        _ = sign_offs.sign_off(sheets, edit ledger, period, 1)
       })
     }
     6..=8 => @expect_change(@model.reopened(turn), (sheets, edit ledger) => {
@@ -320,15 +336,19 @@ fn Season.take_step(edit self, edit rng: random.Rng) {
     else => {
       volunteers = @model.sheets.volunteers
       stand_in = volunteers.get(rng.below(volunteers.size + 1))
-      price: Price = if rng.below(2) == 0 { 4 } else { 8 }
-      @swap(at, Swap {
-        date: turn.date,
-        turn_name: turn.name,
-        outgoing: name,
-        stand_in,
-        price,
-        notice_days,
-      })
+      var wanted = Swap { date: turn.date, turn_name: turn.name, outgoing: name, stand_in }
+      var options = copy @model.published_with[(turn.date, turn.name)]
+      if gives_price {
+        wanted.price = typed.price
+        options.price = typed.price
+      }
+
+      if gives_notice {
+        wanted.notice_days = typed.notice
+        options.notice = typed.notice
+      }
+
+      @swap(at, wanted, options)
     }
   }
 }
@@ -339,7 +359,8 @@ test "changes to published turns agree with a plain model, while the sheets chan
   for seed in 0..1500 {
     var season = Season { model: Model { sheets: draw_railway(seed) } }, rng = random.new(u64(seed))
     if has_engine_steps { season.model.sheets.cross_train(edit rng) }
-    season.publish()
+    if rng.below(2) == 0 { season.publish(draw_options(edit rng), last: 2) }
+    season.publish(draw_options(edit rng))
     if season.ledger.crews.is_empty() { continue }
 
     for _ in 0..40 {

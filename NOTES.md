@@ -23,6 +23,7 @@ None.
 15. In a small club, no qualification is left to lapse when the same turns could keep more, soonest
     first.
 16. Reopening one turn never costs anybody a renewal that another signed-off turn earned.
+17. With no option given, a turn is swapped and signed off on the terms that it was published with.
 
 ## Other rules
 The owner has decided these twelve.
@@ -91,6 +92,7 @@ The rest fill in what SPEC.md leaves unsaid.
   turn doesn't keep anybody's qualification.
 - When a swap asks whether another turn keeps the stand-in's qualification, the swap's day counts as
   the roster's first. So an earlier turn is taken on trust, and a later one has to fit the records.
+  It judges them by the swap's notice, even if they were published with another.
 - A swap checks only the seat that changes, and not that the turn is still in turns.csv. Somebody
   who's already aboard can't stand in, so a trainee has to come off before taking another seat.
 - A swap leaves the reason and the charge of every other seat as they were, even if another of the

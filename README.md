@@ -28,7 +28,14 @@ the finer rules.
 
 `plan` and `publish` take `--price HOURS` (8), `--notice DAYS` (60) and `--reserves N` (3). `swap`
 takes `--price` and `--notice`, and `worked` takes `--notice` and `--term MONTHS` (12, from 1 to
-120). The exit code is 1 for a problem with the files or a refused change, 2 for a bad command line,
+120).
+
+Each turn keeps the price and notice of the `publish` that crewed it. `swap` and `worked` use those,
+unless you give the option, which counts for that run alone. Turns and sign-offs that an older
+version saved have 8 and 60. The lists that `plan` and `publish` print go by that run's own notice,
+and not by each turn's. So to see who `worked` will renew, give them the notice you published with.
+
+The exit code is 1 for a problem with the files or a refused change, 2 for a bad command line,
 and 3 if the output was lost. After a 3, the command has still made its change.
 
 The folder holds six CSV sheets, and perhaps a seventh. Each needs its headings, and other columns
@@ -72,7 +79,8 @@ Publishing the same days again leaves their crews alone, and fills only turns th
 6. If a sign-off was a mistake, `reopen` the turn, put it right, and sign it off again.
 
 There's no need to retype `until`. `swap`, `engine`, `worked` and `reopen` need published.json and
-sound sheets. Don't go back to an older version of the program, since it would drop the sign-offs.
+sound sheets. Don't go back to an older version of the program, since it would drop the turns'
+terms, and perhaps their sign-offs.
 
 **To suspend somebody,** first sign off the turns that they've worked, and only then type the earlier
 `until`. A suspension is just another `until`. So if you sign off a turn in the notice before that
@@ -136,6 +144,8 @@ files. Keep the roster's `ledger` to publish it. `read_sheets` reads CSV, and `e
 `swap`, `engine`, `worked` and `reopen` take the records and edit a ledger, or fail with a `Mistake`
 or a `Denial` and leave it alone. `Ledger.cancel` fails with a `Denial` for a signed-off turn. Always
 pass the records as the sheets have them, since each call applies the ledger's renewals itself.
+`swap` takes a `Swap` and `worked` a `Period`. Leave out their `price` or `notice_days` to go by each
+crew's own `terms`. `reopen` returns a `Reopened`, which says where each renewal passed.
 
 ```stet
 import time { Date }

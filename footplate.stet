@@ -34,6 +34,7 @@ pub type Policy = policy.Policy
 pub type NoticeDays = policy.NoticeDays
 pub type Price = crews.Price
 pub type Swap = swaps.Swap
+pub type Period = sign_offs.Period
 pub type TermMonths = sign_offs.TermMonths
 
 // What comes back.
@@ -44,6 +45,7 @@ pub type Crew = crews.Crew
 pub type Award = crews.Award
 pub type Reason = crews.Reason
 pub type Trainee = crews.Trainee
+pub type Terms = crews.Terms
 pub type SignOff = crews.SignOff
 pub type Extension = crews.Extension
 pub type Risk = lapses.Risk
@@ -86,15 +88,15 @@ pub fn engine(railway: Records, edit awarded: Ledger, date: Date, turn_name: Str
   engine_changes.change_engine(railway, edit awarded, date, turn_name)
 }
 
-// Signs off the published turns on the policy's days, and renews the qualifications that they keep.
+// Signs off the published turns on the period's days, and renews the qualifications that they keep.
 // Returns the crews that weren't signed off already, by date. If it fails, the ledger is as it was.
 pub fn worked(
   railway: Records,
   edit awarded: Ledger,
-  rules: Policy,
+  period: Period,
   term: TermMonths = sign_offs.usual_term_months,
 ) -> List<Crew> fails Mistake | Denial {
-  sign_offs.sign_off(railway, edit awarded, rules, term)
+  sign_offs.sign_off(railway, edit awarded, period, term)
 }
 
 // Takes back a turn's sign-off. Each of its renewals passes to another signed-off turn that earned

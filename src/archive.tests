@@ -28,6 +28,7 @@ const before_sign_offs = `
 test "a file from before there were sign-offs still opens" {
   ledger = decode(before_sign_offs.bytes)
   expect ledger.spent("Hana Novak") == 8 and not ledger.crews[0].is_signed_off()
+  expect (ledger.crews[0].terms.price, ledger.crews[0].terms.notice_days) == (8, 60)
 }
 
 test "a sign-off that was saved without its notice has 60 days" {

@@ -14,11 +14,17 @@ pub data Trainee { award: Award, grade: Grade }
 // A renewal that's been made. It leads from one end date of a qualification to the next.
 pub data Extension { from: Date, to: Date } where from < to, "must end later than it did before"
 
+// The price and the notice of the roster that crewed a turn.
+pub data Terms { price: Price, notice_days: NoticeDays }
+
+// What a turn or a sign-off has if it was saved without its own.
+const unsaved_terms = Terms { price: 8, notice_days: 60 }
+
 // The clerk's word that a turn was worked, with what it renewed for the holder of each seat.
 pub data SignOff {
   driver: Extension? = none,
   fireman: Extension? = none,
-  notice_days: NoticeDays = 60,  // What it was judged by. The default is for older files.
+  notice_days: NoticeDays = unsaved_terms.notice_days,  // It needn't be the turn's own.
 }
 
 // There's no such thing as half a crew, so nobody can pay for a turn that can't run.
@@ -28,6 +34,7 @@ pub data Crew {
   fireman: Award,
   trainee: Trainee? = none,
   sign_off: SignOff? = none,
+  terms: Terms = unsaved_terms,
 }
 
 pub type Fault =

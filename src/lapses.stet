@@ -4,7 +4,7 @@ import unicode { name_key }
 import ./crews { Crew, covers, may_work }
 import ./extensions { extended }
 import ./ledger { Ledger }
-import ./policy { Policy }
+import ./policy { NoticeDays, Policy }
 import ./records { Qualification, Records, Turn, is_sound }
 
 // Why a qualification has no turn to keep it.
@@ -23,8 +23,8 @@ fn is_due(held: Qualification, policy: Policy) -> Bool {
   held.from <= policy.last and time.days_between(policy.last, held.until) < policy.notice_days
 }
 
-pub fn would_keep(turn: Turn, held: Qualification, policy: Policy) -> Bool {
-  covers(held, turn) and time.days_between(turn.date, held.until) < policy.notice_days
+pub fn would_keep(turn: Turn, held: Qualification, notice_days: NoticeDays) -> Bool {
+  covers(held, turn) and time.days_between(turn.date, held.until) < notice_days
 }
 
 fn keeping_turn(held: Qualification, records: Records, ledger: Ledger, policy: Policy) -> Turn? {
@@ -35,7 +35,7 @@ fn keeping_turn(held: Qualification, records: Records, ledger: Ledger, policy: P
 
   for crew in ledger.crews {
     if crew.working_as(held.grade).name != held.name { continue }
-    if crew.is_signed_off() or not would_keep(crew.turn, held, policy) { continue }
+    if crew.is_signed_off() or not would_keep(crew.turn, held, policy.notice_days) { continue }
 
     // An earlier crew is taken on trust, since the clerk may have cleared its day from the records.
     if crew.turn.date < policy.first or crew.fault(records) is none { return crew.turn }
@@ -98,8 +98,9 @@ fn lapse_order(held: Qualification) -> (time.Date, Text, Text, Int) {
 fn obstacle(held: Qualification, records: Records, ledger: Ledger, policy: Policy) -> Obstacle {
   if held.until < policy.first { return :lapsed }
 
-  var turns =
-    records.turns.filter(turn => policy.includes(turn.date) and would_keep(turn, held, policy))
+  var turns = records.turns.filter(
+    turn => policy.includes(turn.date) and would_keep(turn, held, policy.notice_days)
+  )
 
   // Their own signed-off turn can't count, and it would be untrue to say that they found no seat.
   for crew in ledger.crews {

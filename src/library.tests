@@ -1,5 +1,5 @@
 // Uses the library as another project does, which sees only what footplate.stet makes public.
-import footplate { Ledger, Offer, Policy, Qualification, Records, Turn }
+import footplate { Ledger, Offer, Period, Policy, Qualification, Records, Turn }
 import time { Date }
 
 const demo = embed "../demo/"
@@ -67,7 +67,7 @@ test "a caller can swap a seat, sign off turns and reopen one" {
 
   expect footplate.swap(records, edit ledger, wanted).refunds
     == [footplate.Refund { name: "Bob Okafor", hours: 8 }]
-  expect footplate.worked(records, edit ledger, policy).size == 4
+  expect footplate.worked(records, edit ledger, Period { first: june(1), last: june(30) }).size == 4
   expect footplate.swap(records, edit ledger, wanted) fails footplate.Denial {
     cause: :signed_off,
     ..,
@@ -91,4 +91,28 @@ test "a caller can move a turn to another engine" {
   expect change.has_moved() and change.old_engine == "Jinty" and change.refunds.is_empty()
   expect change.crew.turn == records.turns[0]
   expect footplate.plan(records, ledger, policy).crews[0] == change.crew
+}
+
+test "a caller's turns keep their terms through a swap, a change of engine and a reopening" {
+  var records = footplate.read_sheets(file => demo_sheet(file))
+  policy = Policy { first: june(1), last: june(30), price: 10, notice_days: 120 }
+  var ledger = copy footplate.plan(records, Ledger.new(), policy).ledger
+  away = footplate.Swap {
+    date: june(5),
+    turn_name: "Branch",
+    outgoing: "Bob Okafor",
+    stand_in: "Ann Lee",
+  }
+
+  period = Period { first: june(5), last: june(5) }
+  _ = footplate.swap(records, edit ledger, footplate.Swap { ..away, price: 1, notice_days: 1 })
+  records.turns[0].engine = "Manor"
+  _ = footplate.engine(records, edit ledger, june(5), "Branch")
+  _ = footplate.worked(records, edit ledger, Period { ..period, notice_days: 1 })
+  _ = footplate.reopen(records, edit ledger, june(5), "Branch")
+  expect ledger.crews[0].terms == footplate.Terms { price: 10, notice_days: 120 }
+
+  back = footplate.Swap { ..away, outgoing: "Ann Lee", stand_in: "Bob Okafor" }
+  expect footplate.swap(records, edit ledger, back).crew.driver.reason == :credit(10)
+  expect footplate.worked(records, edit ledger, period)[0].sign_off?.notice_days == 120
 }

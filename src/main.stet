@@ -47,22 +47,21 @@ data Target {
 }
 
 data Substitution {
-  folder: cli.File,                   // the folder that has the sheets and published.json
-  date: Date,                         // the turn's date
-  turn: Text,                         // its name
-  outgoing: Text,                     // the volunteer who gives up their seat
-  stand_in: Name?,                    // the one who takes it, which only a trainee can do without
-  price: Price = policy.usual_price,  // hours of shed work that a turn costs
-  // a qualification needs a turn in its last DAYS days
-  notice: NoticeDays = policy.usual_notice_days,
+  folder: cli.File,     // the folder that has the sheets and published.json
+  date: Date,           // the turn's date
+  turn: Text,           // its name
+  outgoing: Text,       // the volunteer who gives up their seat
+  stand_in: Name?,      // the one who takes it, which only a trainee can do without
+  price: Price?,        // hours of shed work that the seat costs, if not as published
+  notice: NoticeDays?,  // a qualification needs a turn in its last DAYS days, if not as published
 }
 
 data Period {
   folder: cli.File,  // the folder that has the sheets and published.json
   first: Date,       // the first day to sign off, as in 2027-06-01
   last: Date,        // the last
-  // a turn renews a qualification in its last DAYS days
-  notice: NoticeDays = policy.usual_notice_days,
+  // a turn renews a qualification in its last DAYS days, if not as published
+  notice: NoticeDays?,
   term: TermMonths = sign_offs.usual_term_months,  // how many months a renewal adds
 } where first <= last, "the first day is after the last"
 
@@ -155,8 +154,8 @@ fn run(command: Command) -> Text {
       report.render_engine_change(change)
     })
     :worked(period) => amend(period.folder, (railway, edit ledger) => {
-      rules = Policy { first: period.first, last: period.last, notice_days: period.notice }
-      report.render_sign_offs(sign_offs.sign_off(railway, edit ledger, rules, period.term))
+      days = sign_offs.Period { first: period.first, last: period.last, notice_days: period.notice }
+      report.render_sign_offs(sign_offs.sign_off(railway, edit ledger, days, period.term))
     })
     :reopen(target) => amend(target.folder, (railway, edit ledger) => {
       report.render_reopening(sign_offs.reopen(railway, edit ledger, target.date, target.turn))

@@ -1,7 +1,7 @@
 // Decides who gets a turn. It only proposes crews, and the ledger tests each one against the rules.
 import time { Date }
 import ./board { Board, Seat, Wish }
-import ./crews { Crew, Price, Reason, covers, is_free_or, pays_only }
+import ./crews { Crew, Price, Reason, Terms, covers, is_free_or, pays_only }
 import ./days { Day, Person, Role }
 import ./lapses
 import ./ledger { Ledger }
@@ -26,6 +26,9 @@ pub fn propose(
   reshuffle_tries: Size = board.usual_reshuffle_tries,
 ) -> List<Crew> {
   claim every crew in result { pays_only(crew, policy.price) }
+  claim every crew in result {
+    crew.terms.price == policy.price and crew.terms.notice_days == policy.notice_days
+  }
 
   var planner = Planner.new(records, ledger, policy, reshuffle_tries)
   planner.keep_qualifications(records, ledger, policy)
@@ -37,7 +40,8 @@ pub fn propose(
   while not planner.board.is_fully_crewed() { planner.share_spare_seats() }
   while planner.uphold_an_appeal() {}
 
-  planner.board.crews()
+  terms = Terms { price: policy.price, notice_days: policy.notice_days }
+  planner.board.crews().map(crew => Crew { ..crew, terms })
 }
 
 fn Planner.new(records: Records, ledger: Ledger, policy: Policy, reshuffle_tries: Size) -> Planner {
@@ -77,7 +81,11 @@ fn Planner.keep_qualifications(edit self, records: Records, ledger: Ledger, poli
     for held in @people[person].qualifications.filter(
       held => lapses.needs_turn(held, records, ledger, policy)
     ) {
-      seats = @free_seats(person, :crew(held.grade), turn => lapses.would_keep(turn, held, policy))
+      seats = @free_seats(
+        person,
+        :crew(held.grade),
+        turn => lapses.would_keep(turn, held, policy.notice_days),
+      )
       queue.push(@request(person, :keep(held), :qualification, seats))
     }
   }

@@ -72,6 +72,13 @@ pub fn plan(records: Records, earlier: Ledger, policy: Policy) -> Roster fails M
     every crew in result.ledger.crews[earlier.crews.size..] { pays_only(crew, policy.price) }
   }
 
+  // A new crew has the terms of this roster.
+  claim if succeeds {
+    every crew in result.ledger.crews[earlier.crews.size..] {
+      crew.terms.price == policy.price and crew.terms.notice_days == policy.notice_days
+    }
+  }
+
   // Each volunteer is listed once, with the hours that they've earned less all that they've spent.
   claim if succeeds {
     is_permutation(result.volunteers.map(volunteer => volunteer.name), records.volunteers)
@@ -151,7 +158,9 @@ pub fn Roster.reserves(self, turn: Turn, grade: Grade) -> List<Reserve> {
   if @ledger.is_signed_off(turn) { return [] }
 
   helped = @at_risk
-    .filter(risk => risk.held.grade == grade and lapses.would_keep(turn, risk.held, @policy))
+    .filter(
+      risk => risk.held.grade == grade and lapses.would_keep(turn, risk.held, @policy.notice_days)
+    )
     .map(risk => risk.held.name)
 
   var ranked = List<((Int, Int, Int), Reserve)>()

@@ -322,7 +322,7 @@ fn Season.take_step(edit self, edit rng: random.Rng) {
     }
     2 | 3 => @publish(typed)
     4 | 5 => {
-      var period = Policy { first: turn.date, last: [turn.date, day(4)][rng.below(2)] }
+      var period = sign_offs.Period { first: turn.date, last: [turn.date, day(4)][rng.below(2)] }
       if gives_notice { period.notice_days = typed.notice }
       expected =
         @model.signed_off(period.first, period.last, if gives_notice { typed.notice } else { none })

@@ -1,7 +1,7 @@
 import time { Date }
 import ./samples { crew, day, offer, qualified, turn }
 
-fn summer() -> Policy { Policy { first: day(1), last: day(92) } }
+fn summer() -> Period { Period { first: day(1), last: day(92) } }
 
 // Ann drives and Bob fires on each of these days. Her qualification ends on 30 June.
 fn railway(days: [Int]) -> (Records, Ledger) {
@@ -30,9 +30,9 @@ test "a turn renews only within the notice, and isn't looked at again" {
   (records, published) = railway([1])
   var ledger = copy published
   notice_days = each(29, 30)
-  expect new_dates(sign_off(records, edit ledger, Policy { ..summer(), notice_days }, 1))
+  expect new_dates(sign_off(records, edit ledger, Period { ..summer(), notice_days }, 1))
     == [if notice_days == 30 { day(60) } else { none }]
-  expect sign_off(records, edit ledger, Policy { ..summer(), notice_days: 999 }, 1).is_empty()
+  expect sign_off(records, edit ledger, Period { ..summer(), notice_days: 999 }, 1).is_empty()
   expect ledger.crews[0].sign_off?.notice_days == notice_days
 }
 
@@ -51,7 +51,7 @@ test "a renewal that would run off the calendar is refused" {
   (base, published) = railway([1])
   var records = base, ledger = copy published
   records.qualifications[1].until = Date.of(9999, 12, 31) else panic("that's a date")
-  policy = Policy { ..summer(), notice_days: Int.max_value() }
+  policy = Period { ..summer(), notice_days: Int.max_value() }
   expect sign_off(records, edit ledger, policy, 1) fails Denial {
     cause: :beyond_calendar("Bob"),
     ..,
@@ -79,7 +79,7 @@ test "a later renewal holds a sign-off in place, unless the sheet now has the da
 test "a crew that has another fault still depends on a renewal, until the sheet covers it" {
   (base, published) = railway([1, 40])
   var records = base, ledger = copy published
-  _ = sign_off(records, edit ledger, Policy { first: day(1), last: day(1) }, 1)
+  _ = sign_off(records, edit ledger, Period { first: day(1), last: day(1) }, 1)
   records.offers.clear()
   expect reopen(records, edit ledger, day(1), "Early") fails Denial { cause: :crew_depends(_), .. }
   records.qualifications[0].until = day(60)
@@ -95,7 +95,7 @@ test "a renewal passes to the earliest turn that's within the notice it was sign
     _ = sign_off(
       records,
       edit ledger,
-      Policy { first: day(number), last: day(number), notice_days },
+      Period { first: day(number), last: day(number), notice_days },
       12,
     )
   }
@@ -123,7 +123,7 @@ test "a renewal can pass to a turn on its old date, but not to one after it" {
 test "a later renewal doesn't hold a sign-off in place if the one before it can pass" {
   (records, published) = railway([1, 2, 390])
   var ledger = published
-  _ = sign_off(records, edit ledger, Policy { first: day(1), last: day(390) }, 12)
+  _ = sign_off(records, edit ledger, Period { first: day(1), last: day(390) }, 12)
   _ = reopen(records, edit ledger, day(1), "Early")
   expect new_dates(ledger.crews) == [none, day(396), day(761)]
 }

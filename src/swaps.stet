@@ -14,8 +14,10 @@ pub data Swap {
   turn_name: Text,
   outgoing: Text,
   stand_in: Name? = none,  // Only a trainee may leave without one.
-  price: Price = policy.usual_price,
-  notice_days: NoticeDays = policy.usual_notice_days,
+
+  // Without these, it goes by the turn's own terms.
+  price: Price? = none,
+  notice_days: NoticeDays? = none,
 }
 
 pub data Refund { name: Name, hours: Hours }
@@ -50,9 +52,11 @@ pub fn swap(records: Records, edit ledger: Ledger, wanted: Swap) -> Swapped fail
   // Nobody but the stand-in pays more, and they pay only the price, out of hours that they have.
   claim every name: Text {
     total(ledger.crews, name) <= total(old ledger.crews, name)
-      or (wanted.stand_in is some(stand_in)
+      or (succeeds
+        and wanted.stand_in is some(stand_in)
         and name == stand_in
-        and total(ledger.crews, name) == total(old ledger.crews, name) + wanted.price
+        and total(ledger.crews, name)
+          == total(old ledger.crews, name) + price_of(wanted, result.crew)
         and within_means(old ledger.crews, ledger.crews, records, name))
   }
 
@@ -80,28 +84,30 @@ fn new_crew(before: Crew, wanted: Swap, records: Records, ledger: Ledger) -> Cre
 
   claim if succeeds and wanted.stand_in is some(name) {
     result.charge_to(name) == 0
-      or (result.charge_to(name) == wanted.price
-        and wanted.price <= hours_left(ledger.crews, records, name))
+      or (result.charge_to(name) == price_of(wanted, before)
+        and price_of(wanted, before) <= hours_left(ledger.crews, records, name))
   }
 
   turn = before.turn
   outgoing = wanted.outgoing
+  price = wanted.price else before.terms.price
+  notice_days = wanted.notice_days else before.terms.notice_days
   if not before.has(outgoing) { fail denial(turn, :not_aboard(outgoing)) }
   if wanted.stand_in is some(name) { check_free(name, turn, records, ledger) }
 
   if before.trainee is some(trainee) and trainee.award.name == outgoing {
     name = wanted.stand_in else return Crew { ..before, trainee: none }
     check_lesson(name, trainee.grade, before, records, ledger)
-    reason = paid_or(:training, name, wanted.price, records, ledger)
+    reason = paid_or(:training, name, price, records, ledger)
     return Crew { ..before, trainee: Trainee { ..trainee, award: Award { name, reason } } }
   }
 
   name = wanted.stand_in else fail denial(turn, :needs_stand_in(outgoing))
   grade: Grade = if before.driver.name == outgoing { :driver } else { :fireman }
-  reason: Reason = if stays_qualified(name, grade, turn, wanted.notice_days, records, ledger) {
+  reason: Reason = if stays_qualified(name, grade, turn, notice_days, records, ledger) {
     :qualification
   } else {
-    paid_or(:spare, name, wanted.price, records, ledger)
+    paid_or(:spare, name, price, records, ledger)
   }
 
   with_worker(before, grade, Award { name, reason }, records)
@@ -155,7 +161,7 @@ fn stays_qualified(
   records.qualifications.any(held => {
     held.name == name
       and held.grade == grade
-      and lapses.would_keep(turn, held, that_day)
+      and lapses.would_keep(turn, held, notice_days)
       and lapses.needs_turn(held, records, ledger, that_day)
   })
 }
@@ -172,9 +178,12 @@ internal fn refunds(before: Crew, after: Crew) -> List<Refund> {
 
 // The rule as the claims state it.
 
+spec fn price_of(wanted: Swap, crew: Crew) -> Price { wanted.price else crew.terms.price }
+
 spec fn is_fair_swap(before: Crew, after: Crew, wanted: Swap, records: Records) -> Bool {
   after.turn == before.turn
     and after.sign_off == before.sign_off
+    and after.terms == before.terms
     and rides(before, wanted.outgoing)
     and not rides(after, wanted.outgoing)
     and (if wanted.stand_in is some(name) { rides(after, name) } else { true })

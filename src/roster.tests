@@ -479,3 +479,37 @@ test "a trainee moves to their other course, so that somebody else's credit buys
   expect outcome(records)
     == ["Ann spare, Fay spare, Uma credit(8.00)", "Cy spare, Gus spare, Tom credit(8.00)"]
 }
+
+// 5 June, 3 July, 7 August, 4 September, and 4 and 5 December.
+const summer_and_december: List<Int> = [5, 33, 68, 96, 187, 188]
+
+// Publishes December, and then each month from June to September. Returns the crews by date.
+fn with_december_first(records: Records) -> List<Crew> {
+  var ledger = Ledger.new()
+  for (first, last) in [(184, 214), (1, 30), (31, 61), (62, 92), (93, 122)] {
+    ledger = plan(records, ledger, Policy { first: day(first), last: day(last) }).ledger
+  }
+
+  ledger.crews.sorted_by(each => each.turn.date)
+}
+
+test "spare seats still alternate after a later month has been published" {
+  crews = with_december_first(two_drivers(summer_and_december))
+  expect crews.map(each => each.driver.name).join(" ") == "Ann Bob Ann Bob Ann Bob"
+}
+
+test "lessons still alternate after a later month has been published" {
+  var records = two_drivers(summer_and_december)
+  records.volunteers.push("Di")
+  records.offers += summer_and_december.map(number => offer("Di", number))
+  records.qualifications = [
+    qualified("Di", :driver),
+    qualified("Fay", :fireman, is_instructor: true),
+  ]
+  for name in ["Ann", "Bob"] {
+    records.training.push(TrainingNeed { name, engine: "Jinty", grade: :fireman, turns: 6 })
+  }
+
+  trainees = with_december_first(records).filter_map(each => each.trainee)
+  expect trainees.map(each => each.award.name).join(" ") == "Ann Bob Ann Bob Ann Bob"
+}

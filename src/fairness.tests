@@ -71,6 +71,19 @@ test "planning a published roster again changes nothing" {
   })
 }
 
+test "later turns change no crew, unless they cost credit, teach or keep a qualification" {
+  for_each_roster((drawn, earlier, _) => {
+    // The wait would put these in the opposite order to their names.
+    names = drawn.volunteers.sorted().reversed()
+    later = List.filled_by(names.size - 1, at => {
+      samples.crew(samples.turn(5 + at, "Special"), names[at], names[at + 1])
+    })
+
+    expect plan(drawn, Ledger.restore(earlier.crews + later), week()).crews
+      == plan(drawn, earlier, week()).crews
+  })
+}
+
 // Tries every way of filling the seats of these turns from `at` on.
 fn can_fill(drawn: Records, turns: [Turn], at: Size, busy: [Text]) -> Bool {
   duty = turns.get(at / 2) else return true

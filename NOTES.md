@@ -76,6 +76,8 @@ The rest fill in what SPEC.md leaves unsaid.
   instructor for them and no trainee.
 - Training and spare seats go to whoever has the fewest free turns on this roster, then the fewest
   turns, the longest wait and the most credit. A tie that's left goes by name.
+- A wait is counted from the volunteer's latest turn up to the roster's last day. Turns that are
+  published for later days have no bearing on it, though they still use up credit and courses.
 - A turn has both a driver and a fireman, or no crew at all. It carries at most one trainee.
 - A driver's qualification doesn't allow firing. Each grade on each engine has one row, and both of
   its dates are included.

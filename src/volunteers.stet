@@ -16,7 +16,7 @@ pub data Volunteer {
   free_days: Set<Date> = Set(),  // Days in this roster that they've offered, and have no turn on.
   turns: Int = 0,                // How many they have in this roster.
   unpaid_turns: Int = 0,         // How many of those cost them nothing.
-  latest_turn: Date? = none,
+  latest_turn: Date? = none,     // Turns after this roster's last day don't count.
 }
 
 // Returns everyone in order of name. The records and the ledger may only name volunteers.
@@ -40,6 +40,7 @@ pub fn gather(records: Records, ledger: Ledger, policy: Policy) -> List<Voluntee
 
   for crew in ledger.crews {
     date = crew.turn.date
+    if date > policy.last { continue }
     for award in crew.awards() {
       edit person = people[award.name]
       _ = person.free_days.swap_remove(date)

@@ -1028,3 +1028,44 @@ test "turns that were saved without their terms have 8 hours and 60 days" with s
     expect rows_of(output_of("worked {june}"), "RENEWALS") == [fay_renewed, cyril_renewed]
   })
 }
+
+const last_resort = "As a last resort, `cancel` the turn to crew it again."
+
+test "a refusal of a published crew says how to mend it" with scenarios {
+  with_june_published(() => {
+    branch = "2027-06-05,Branch,Jinty\n"
+    (file, row, typed, why) = each(
+      (
+        "turns.csv",
+        branch,
+        "2027-06-05,Branch,Manor\n",
+        "it was published on Jinty, but the timetable now has Manor. "
+          + "Correct the records, or run `engine` to move the crew to Manor. {last_resort}",
+      ),
+      (
+        "availability.csv",
+        "Bob Okafor,2027-06-05\n",
+        "",
+        "Bob Okafor isn't available. "
+          + "Correct the records, or run `swap` to replace Bob Okafor. {last_resort}",
+      ),
+      (
+        "turns.csv",
+        branch,
+        "",
+        "the timetable has no such turn. "
+          + "Correct the records, or run `cancel` to release and refund the crew.",
+      ),
+    )
+
+    replace_in(file, row, typed)
+    for command in ["plan", "publish"] {
+      expect_refused("{command} {june}", "the crew of Branch on 2027-06-05 can't stand: {why}")
+    }
+
+    expect_refused(
+      "worked {june}",
+      "nothing was signed off, as the records don't allow Branch on 2027-06-05: {why}",
+    )
+  })
+}

@@ -92,6 +92,8 @@ The rest fill in what SPEC.md leaves unsaid.
   allow it, the roster is refused until they're corrected, the crew is mended by a swap, or the turn
   is moved to its new engine or canceled. If it's on a later day, the roster goes ahead, but that
   turn doesn't keep anybody's qualification.
+- If a turn has both another engine and a dropout, a refusal names `engine`, and then the next one
+  names `swap`. A trainee who has lost their instructor is a case for `swap`.
 - When a swap asks whether another turn keeps the stand-in's qualification, the swap's day counts as
   the roster's first. So an earlier turn is taken on trust, and a later one has to fit the records.
   It judges them by the swap's notice, even if they were published with another.

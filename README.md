@@ -82,6 +82,10 @@ There's no need to retype `until`. `swap`, `engine`, `worked` and `reopen` need 
 sound sheets. Don't go back to an older version of the program, since it would drop the turns'
 terms, and perhaps their sign-offs.
 
+If the records no longer allow a published crew, `plan`, `publish` and `worked` name the command that
+fits. That's `engine` if the turn now has another, `swap` if somebody can't work their seat, `cancel`
+if the turn has left the timetable, and `reopen` if it's signed off.
+
 **To suspend somebody,** first sign off the turns that they've worked, and only then type the earlier
 `until`. A suspension is just another `until`. So if you sign off a turn in the notice before that
 date afterwards, `worked` adds the term to it, which ends the suspension, and you have to type a

@@ -39,6 +39,7 @@ pub data Crew {
 
 pub type Fault =
   | not_on_timetable
+  | other_engine(published: Text, now: Text)
   | two_seats
   | unqualified(name: Text, grade: Grade)
   | no_instructor(trainee: Text)
@@ -47,13 +48,28 @@ pub type Fault =
 Fault is Shown {
   fn text(self) -> Text {
     match self {
-      :not_on_timetable => "the timetable has no such turn with that engine"
+      :not_on_timetable => "the timetable has no such turn"
+      :other_engine(published, now) =>
+        "it was published on {published}, but the timetable now has {now}"
       :two_seats => "one person has two of its seats"
       :unqualified(name, grade) => "{name} isn't qualified as its {grade.name} on that date"
       :no_instructor(trainee) => "{trainee} has no instructor"
       :unavailable(name) => "{name} isn't available"
     }
   }
+}
+
+// What the clerk can do about a published crew that isn't signed off.
+pub fn Fault.advice(self) -> Text {
+  remedy = match self {
+    :other_engine(_, now) => "`engine` to move the crew to {now}"
+    :unqualified(name, _) | :unavailable(name) => "`swap` to replace {name}"
+    :no_instructor(trainee) => "`swap` to bring in an instructor or take {trainee} off"
+    :not_on_timetable | :two_seats =>
+      return "Correct the records, or run `cancel` to release and refund the crew."
+  }
+
+  "Correct the records, or run {remedy}. As a last resort, `cancel` the turn to crew it again."
 }
 
 pub fn Crew.working_as(self, grade: Grade) -> read Award {
@@ -133,7 +149,12 @@ pub fn covers(held: Qualification, turn: Turn) -> Bool {
 pub fn Crew.fault(self, records: Records) -> Fault? {
   claim (result is none) == may_work(self, records)
 
-  if not records.turns.has(@turn) { return :not_on_timetable }
+  if not records.turns.has(@turn) {
+    listed = records.turns.first_where(turn => turn.date == @turn.date and turn.name == @turn.name)
+      else return :not_on_timetable
+    return :other_engine(@turn.engine, listed.engine)
+  }
+
   if @seats_somebody_twice() { return :two_seats }
   if not @is_qualified(:driver, records) { return :unqualified(@driver.name, :driver) }
   if not @is_qualified(:fireman, records) { return :unqualified(@fireman.name, :fireman) }

@@ -50,7 +50,10 @@ test "nobody has two seats" {
 }
 
 test "the turn is on the timetable, and everyone has offered its day" {
-  expect crew(turn(2, "Early", "Manor"), "Ann", "Bob").fault(railway()) == :not_on_timetable
+  expect crew(turn(2, "Early", "Manor"), "Ann", "Bob").fault(railway())
+    == :other_engine("Manor", "Jinty")
+  expect crew(each(turn(2, "Late"), turn(5, "Early")), "Ann", "Bob").fault(railway())
+    == :not_on_timetable
   expect fault_of(with_trainee(crew(turn(3, "Early"), "Ann", "Bob"), "Cy", :fireman))
     == "Cy isn't available"
 }

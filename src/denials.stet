@@ -33,7 +33,8 @@ Denial is Shown {
       :has_seat(name) => "{name} already has a seat that day"
       :no_lessons_left(name) => "{name} has no turns left on a course for that engine and grade"
       :unfit_crew(fault) =>
-        return "nothing was signed off, as the records don't allow {turn}: {fault}"
+        return "nothing was signed off, as the records don't allow {turn}: {fault}. "
+          + fault.advice()
       :beyond_calendar(name) =>
         return "nothing was signed off, as {turn} would renew {name} past the year 9999"
       :not_signed_off => return "{turn} isn't signed off"

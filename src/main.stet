@@ -193,13 +193,14 @@ fn draft(options: Options, earlier: Ledger) -> Roster {
   }
 
   roster.plan(read_records(options.folder), earlier, rules) catch Refusal(refusal) {
-    remedy = if earlier.is_signed_off(refusal.turn) {
-      "reopen that turn if it was signed off by mistake"
+    :fault(fault) = refusal.objection else panic("a roster is only refused for a crew's fault")
+    advice: Text = if earlier.is_signed_off(refusal.turn) {
+      "Correct the records, or reopen that turn if it was signed off by mistake."
     } else {
-      "cancel that turn to crew it again"
+      fault.advice()
     }
 
-    fail Advice { message: "{refusal}. Correct the records, or {remedy}." }
+    fail Advice { message: "{refusal}. {advice}" }
   }
 }
 

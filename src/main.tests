@@ -304,13 +304,13 @@ test "canceling a turn refunds its crew once" with scenarios {
   })
 }
 
-test "when somebody drops out, their turn has to be canceled, and only it changes" with scenarios {
+test "when somebody drops out, their turn can be canceled, and only it changes" with scenarios {
   with_demo(() => {
     _ = run_command("publish --new {june}")
     replace_in("availability.csv", "Cyril Webb,2027-06-05\n", "")
     expect run_command("publish {june}") == refusal(
       "the crew of Diner on 2027-06-05 can't stand: Cyril Webb isn't available. "
-        + "Correct the records, or cancel that turn to crew it again."
+        + "Correct the records, or run `swap` to replace Cyril Webb. {last_resort}"
     )
 
     _ = run_command("cancel demo 2027-06-05 Diner")
@@ -478,7 +478,8 @@ test "turns aren't signed off until their dropouts have been swapped" with scena
     expect_refused(
       "worked {june}",
       "nothing was signed off, as the records don't allow Branch on 2027-06-05: "
-        + "Bob Okafor isn't available",
+        + "Bob Okafor isn't available. "
+        + "Correct the records, or run `swap` to replace Bob Okafor. {last_resort}",
     )
 
     _ = output_of(bob_for_ann)

@@ -37,6 +37,10 @@ def can_work(crew, engine):
     return all(row and row[0] <= crew["turn"]["date"] <= row[1] for row in rows)
 
 
+def renewed_seats(crew):
+    return [grade for grade in ["driver", "fireman"] if grade in crew.get("sign_off", {})]
+
+
 names = [f"Volunteer {n}" for n in range(VOLUNTEERS)]
 engines = [f"Engine {n}" for n in range(ENGINES)]
 turns = [(day(d), f"Turn {n}", rng.choice(engines)) for d in range(365) for n in range(TURNS_A_DAY)]
@@ -141,6 +145,22 @@ assert [line.split()[-1] for line in renewed] == new_ends
 
 run("reopen", ".", last["date"], last["name"])
 del crews[-1]["sign_off"]
+assert published() == crews
+
+# A driver had two turns in one notice, and the one that renewed them is reopened.
+giver, heir = next(
+    (crew, other)
+    for crew in crews
+    if renewed_seats(crew) == ["driver"]
+    for other in crews
+    if "sign_off" in other
+    and "driver" not in renewed_seats(other)
+    and other["driver"]["name"] == crew["driver"]["name"]
+    and other["turn"]["engine"] == crew["turn"]["engine"]
+    and crew["turn"]["date"] < other["turn"]["date"] <= crew["sign_off"]["driver"]["from"]
+)
+run("reopen", ".", giver["turn"]["date"], giver["turn"]["name"])
+heir["sign_off"]["driver"] = giver.pop("sign_off")["driver"]
 assert published() == crews
 
 if os.path.exists("/dev/full"):

@@ -111,7 +111,8 @@ The rest fill in what SPEC.md leaves unsaid.
 - A renewal that the sheet overrides isn't forgotten. It applies again whenever the qualification's
   end date is the one that it led from.
 - A renewal passes to another turn even while the sheet overrides it. If one of a turn's renewals
-  could pass, but something depends on the other and it can't, `reopen` is refused and neither moves.
+  could pass, but something depends on the other and it can't, `reopen` is refused and neither
+  moves.
 - For `reopen`, a crew of any date depends on a renewal if its driver or fireman is qualified with
   it and wouldn't be without it, whatever else is wrong with that crew. A later renewal depends on
   it if it starts from the date that it gave, even during a suspension, unless the sheet now has

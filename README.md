@@ -35,8 +35,8 @@ unless you give the option, which counts for that run alone. Turns and sign-offs
 version saved have 8 and 60. The lists that `plan` and `publish` print go by that run's own notice,
 and not by each turn's. So to see who `worked` will renew, give them the notice you published with.
 
-The exit code is 1 for a problem with the files or a refused change, 2 for a bad command line,
-and 3 if the output was lost. After a 3, the command has still made its change.
+The exit code is 1 for a problem with the files or a refused change, 2 for a bad command line, and 3
+if the output was lost. After a 3, the command has still made its change.
 
 The folder holds six CSV sheets, and perhaps a seventh. Each needs its headings, and other columns
 are ignored. No two columns may have the same heading.
@@ -197,7 +197,8 @@ it never proposes a crew that stops the program.
   - The records lack somebody who's in the ledger.
   - The records no longer allow a crew that's published for the roster's days.
 - Each turn of the roster's days either has a crew or is listed as without one, and never both.
-- A new seat is either free or costs the clerk's price.
+- A new seat is either free or costs the clerk's price, and a new crew has the roster's price and
+  notice as its terms.
 - The roster lists each volunteer once, with the hours that they've earned less all that they've
   been charged.
 - When the planner's last step compares two needs, it ranks them in the order at the top of this
@@ -223,7 +224,8 @@ it never proposes a crew that stops the program.
   one day or two seats on one turn.
 - Canceling a published turn removes its crew, refunds just what it charged, and changes nothing
   else. It's refused exactly if the turn is signed off.
-- A refused swap, change of engine, sign-off or reopening leaves the ledger as it was.
+- A refused swap, change of engine, sign-off or reopening leaves the ledger as it was. One that goes
+  through changes no turn's terms.
 
 *Swaps*
 
@@ -232,7 +234,8 @@ it never proposes a crew that stops the program.
   a trainee has an instructor.
 - A trainee whose instructor is replaced stays only if the stand-in can teach.
 - Each refund that's listed is just what that volunteer gets back. Nobody but the stand-in pays
-  more, and they pay the price or nothing, out of hours that they have.
+  more, and they pay the price or nothing, out of hours that they have. It's the turn's own price,
+  unless another is given.
 
 *Changes of engine*
 
@@ -250,7 +253,11 @@ it never proposes a crew that stops the program.
 *Signing off and reopening*
 
 - Signing off marks just the turns of those days that weren't marked, and reopening unmarks just
-  one. Neither changes a seat, a charge or another turn's renewals.
+  one. Neither changes a seat or a charge, and signing off changes no other turn's renewals.
+- A sign-off records the turn's own notice, unless another is given.
+- Reopening passes each renewal, with the same dates, to the earliest other turn that earned it, if
+  there is one. No other turn's renewals change.
+- Reopening never takes a renewal out of the ledger if another signed-off turn earned it.
 - Reopening never leaves a published driver or fireman unqualified for their seat.
 
 *Files*
@@ -266,7 +273,8 @@ it never proposes a crew that stops the program.
 - That the planner and `swap` give a lesson only to a trainee with turns left on that course.
 - The reserves, training progress and the reason given for a risk.
 - Which swaps, sign-offs and reopenings go through.
-- That a swap lists every refund, and takes no trainee off without cause.
+- That a swap lists every refund, takes no trainee off without cause, and goes by the turn's notice.
+- Which command a refusal names.
 - Who `worked` renews, and to what date.
 
 The tests judge 1,500 random railways against plain models, and check each one's printed tables and
@@ -274,23 +282,25 @@ saved ledger. Each also gets 40 random steps, with swaps, changes of engine, sig
 reopenings. Each command that saves is tried with crashes and simultaneous runs.
 
 Before the planner turns somebody down, it tries ways to reshuffle everyone who has a seat, from the
-shortest to the longest. It gives up after a fixed number of tries, so on a large or crowded railway
-it can still miss one. On 1,500 clubs of up to seven people, the tests compare it with every
-possible roster that runs the same turns, and show that:
+shortest to the longest. It may move a lesson to another of the trainee's courses, or keep another
+qualification that ends on the same day. It gives up after a fixed number of tries, so on a large or
+crowded railway it can still miss a better roster. The tests compare it with every possible roster
+that runs the same turns, on thousands of clubs with three running days. Each has up to seven
+people, and some have up to three more who only train. They show that:
 
-- no need goes unmet if it could be met beside all the equal and greater ones;
+- no roster keeps more qualifications, counting those that end soonest first;
+- no need goes unmet if it could be met beside all the equal and greater ones, on any choice of
+  their courses;
 - no spare seat could go to somebody who has two fewer free turns than its holder.
-
-That comparison doesn't ask whether somebody with two qualifications or courses should have had the
-other one. The planner can choose wrongly there, even in a small club: see [REVIEWS.md](REVIEWS.md).
 
 On the other random railways, the tests show that:
 
 - nobody stays at risk while a seat that they could simply take goes to a lesser need;
 - no trainee who's free and has turns left stays behind while a new crew has their instructor and no
   trainee;
-- nobody who could still pay has a new spare seat or lesson for free.
+- nobody who could still pay has a new spare seat or lesson for free;
+- turns after the roster's last day have no bearing on who has waited longest.
 
-With 500 volunteers and six turns every day, a month takes about two seconds to plan. A whole year at
-once takes from 15 to 90 seconds, depending on how many days and courses people ask for.
-Signing off that year, a swap, a change of engine or a reopening takes under a second.
+With 500 volunteers and six turns every day, a month takes a few seconds to plan. A whole year at
+once takes from 20 seconds to a minute or more, depending on how many days and courses people ask
+for. Signing off that year, a swap, a change of engine or a reopening takes under a second.

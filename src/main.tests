@@ -3,6 +3,7 @@ import server/scenarios {
   CommandResult, check_all_or_nothing, check_concurrent, read_file, remove_file, run_command,
   write_file,
 }
+import ./printouts { rows_of, single_spaced }
 import ./samples
 
 const demo = embed "../demo/"
@@ -21,30 +22,49 @@ fn with_demo(scene: fn()) {
   )
 }
 
+fn with_june_published(scene: fn()) {
+  with_demo(() => {
+    _ = output_of("publish --new {june}")
+    scene()
+  })
+}
+
+fn text_of(file: Str) -> Text {
+  read_file("demo/{file}") else panic("the demo has that file")
+}
+
 fn replace_in(file: Str, old_text: Str, new_text: Str) {
-  text = read_file("demo/{file}") else panic("the demo has that file")
-  write_file("demo/{file}", text.replace(old_text, new_text))
+  write_file("demo/{file}", text_of(file).replace(old_text, new_text))
 }
 
-fn add_rows(file: Str, rows: Str) {
-  text = read_file("demo/{file}") else panic("the demo has that file")
-  write_file("demo/{file}", text + rows)
+fn add_rows(file: Str, rows: Str) { write_file("demo/{file}", text_of(file) + rows) }
+
+// Runs a command that has to succeed, and returns what it printed, with one space between words.
+fn output_of(command: Str) -> Text {
+  outcome = run_command(command)
+  expect (outcome.exit_code, outcome.stderr) == (0, "")
+  single_spaced(outcome.stdout)
 }
 
-fn refusal(message: Str) -> CommandResult {
-  CommandResult { exit_code: 1, stderr: "footplate: {message}\n" }
+// Runs a command that has to be refused, and returns its complaint. A refusal exits with 1, prints
+// no roster, and neither creates nor changes published.json.
+fn refusal_of(command: Str) -> Text {
+  saved = read_file("demo/published.json")
+  outcome = run_command(command)
+  expect outcome == CommandResult { exit_code: 1, stderr: outcome.stderr }
+  expect read_file("demo/published.json") == saved
+  outcome.stderr
 }
 
-fn no_ledger() -> CommandResult {
-  refusal(
-    "demo has no published.json. Restore it, or add --new if this is the railway's first roster."
-  )
+fn expect_refused(command: Str, message: Str) {
+  expect refusal_of(command) == "footplate: {message}\n"
 }
+
+const no_ledger =
+  "demo has no published.json. Restore it, or add --new if this is the railway's first roster."
 
 // Starts the ledger with a month in which no trains run.
-fn publish_january() {
-  expect run_command("publish --new demo 2027-01-01 2027-01-31").exit_code == 0
-}
+fn publish_january() { _ = output_of("publish --new demo 2027-01-01 2027-01-31") }
 
 test "the demo's draft roster" with scenarios {
   with_demo(() => {
@@ -70,10 +90,11 @@ test "a bad command line exits with 2" with scenarios {
 test "a mistake in the records is reported, and no roster is printed" with scenarios {
   with_demo(() => {
     replace_in("shed.csv", "Gus Reid", "Gus Read")
-    expect run_command("plan {june}")
-      == refusal("Gus Read is in the shed work, but isn't listed as a volunteer")
-    expect run_command("plan nowhere 2027-06-01 2027-06-30")
-      == refusal("\"nowhere/volunteers.csv\": no such file or folder")
+    expect_refused("plan {june}", "Gus Read is in the shed work, but isn't listed as a volunteer")
+    expect_refused(
+      "plan nowhere 2027-06-01 2027-06-30",
+      "\"nowhere/volunteers.csv\": no such file or folder",
+    )
   })
 }
 
@@ -85,10 +106,8 @@ test "an engine that's typed with other capitals is refused, on whatever date" w
     )
 
     replace_in(file, "{row}Jinty", "{row}{typed}")
-    outcome = run_command(each("plan {june}", "plan {july}", "publish --new {june}"))
-    expect outcome.exit_code == 1 and outcome.stdout == ""
-    expect outcome.stderr.contains(typed) and outcome.stderr.contains("Jinty")
-    expect read_file("demo/published.json") is none
+    complaint = refusal_of(each("plan {june}", "plan {july}", "publish --new {june}"))
+    expect complaint.contains(typed) and complaint.contains("Jinty")
   })
 }
 
@@ -97,8 +116,7 @@ test "a list of engines catches a misspelled one" with scenarios {
     write_file("demo/engines.csv", "engine\nJinty\nManor\nBlack Five\n")
     expect run_command("plan {june}") == CommandResult { stdout: draft_roster.utf8_lossy() }
     replace_in("training.csv", "Jinty", "Jintey")
-    expect run_command("plan {june}")
-      == refusal("Jintey is in training.csv, but isn't listed in engines.csv")
+    expect_refused("plan {june}", "Jintey is in training.csv, but isn't listed in engines.csv")
 
     remove_file("demo/engines.csv")
     unlisted = run_command("plan {june}")
@@ -116,18 +134,15 @@ test "a list of engines that's wrong, empty or unreadable isn't passed over" wit
     )
 
     write_file("demo/{file}", text)
-    outcome = run_command("{each("plan", "publish --new")} {june}")
-    expect outcome.exit_code == 1 and outcome.stdout == "" and outcome.stderr.contains(problem)
-    expect read_file("demo/published.json") is none
+    expect refusal_of("{each("plan", "publish --new")} {june}").contains(problem)
   })
 }
 
 test "a retired engine can be dropped, and its turns stay paid for" with scenarios {
-  with_demo(() => {
-    _ = run_command("publish --new {june}")
-    for path in ["demo/turns.csv", "demo/qualifications.csv"] {
-      text = read_file(path) else panic("the demo has that file")
-      write_file(path, text.lines().filter(row => not row.contains("Manor")).join("\n"))
+  with_june_published(() => {
+    for file in ["turns.csv", "qualifications.csv"] {
+      text = text_of(file)
+      write_file("demo/{file}", text.lines().filter(row => not row.contains("Manor")).join("\n"))
     }
 
     write_file("demo/engines.csv", "engine\nJinty\n")
@@ -142,7 +157,7 @@ test "publishing awards the draft, and doing it again spends nothing more" with 
       stdout: draft_roster.utf8_lossy().replace("Draft roster", "Roster"),
     }
 
-    _ = run_command("plan {june}")
+    _ = output_of("plan {june}")
     expect read_file("demo/published.json") is none
     expect run_command("publish --new {june}") == published
     saved = read_file("demo/published.json")
@@ -153,13 +168,12 @@ test "publishing awards the draft, and doing it again spends nothing more" with 
 
 test "the first roster needs --new, and no other may have it" with scenarios {
   with_demo(() => {
-    expect run_command("publish {june}") == no_ledger()
-    expect read_file("demo/published.json") is none
-    expect run_command("publish {june} --new").exit_code == 0
-    saved = read_file("demo/published.json")
-    expect run_command("publish {each(june, july)} --new")
-      == refusal("demo already has published.json, so leave out --new")
-    expect read_file("demo/published.json") == saved
+    expect_refused("publish {june}", no_ledger)
+    _ = output_of("publish {june} --new")
+    expect_refused(
+      "publish {each(june, july)} --new",
+      "demo already has published.json, so leave out --new",
+    )
   })
 }
 
@@ -167,8 +181,8 @@ test "a first roster that crews nothing still starts the ledger" with scenarios 
   with_demo(() => {
     publish_january()
     expect read_file("demo/published.json") == archive.encode(Ledger.new()).utf8_lossy()
-    expect run_command("publish --new {june}").exit_code == 1
-    expect run_command("publish {june}").exit_code == 0
+    _ = refusal_of("publish --new {june}")
+    _ = output_of("publish {june}")
   })
 }
 
@@ -181,7 +195,7 @@ test "only publish takes --new" with scenarios {
 
 test "a later roster starts from the credit that's left" with scenarios {
   with_demo(() => {
-    _ = run_command("publish --new {june} --price 7")
+    _ = output_of("publish --new {june} --price 7")
     expect run_command("plan {july}").stdout.contains("Bob Okafor        0.00  2.50")
   })
 }
@@ -189,10 +203,10 @@ test "a later roster starts from the credit that's left" with scenarios {
 test "each roster's awards are saved, and a later one adds to them" with scenarios {
   with_demo(() => {
     var expected = Ledger.new()
-    records = sheets.read(file => read_file("demo/{file}") else panic("the demo has that file"))
+    records = sheets.read(file => text_of(file))
     for date in [samples.day(12), samples.day(5), samples.day(6)] {
       command = if expected.crews.is_empty() { "publish --new" } else { "publish" }
-      expect run_command("{command} demo {date} {date}").exit_code == 0
+      _ = output_of("{command} demo {date} {date}")
       expected = roster.plan(records, expected, Policy { first: date, last: date }).ledger
       expect read_file("demo/published.json") == archive.encode(expected).utf8_lossy()
     }
@@ -202,8 +216,7 @@ test "each roster's awards are saved, and a later one adds to them" with scenari
 }
 
 test "a damaged ledger is refused and left as it is" with scenarios {
-  with_demo(() => {
-    _ = run_command("publish --new {june}")
+  with_june_published(() => {
     (part, damage) = each(
       ("]", ""),
       ("Cyril Webb", "Bob Okafor"),
@@ -213,8 +226,7 @@ test "a damaged ledger is refused and left as it is" with scenarios {
     )
 
     replace_in("published.json", part, damage)
-    damaged = read_file("demo/published.json")
-    outcome = run_command(
+    complaint = refusal_of(
       each(
         "plan {june}",
         "plan {july}",
@@ -225,32 +237,26 @@ test "a damaged ledger is refused and left as it is" with scenarios {
       )
     )
 
-    expect outcome.exit_code == 1 and outcome.stderr.contains("published.json is damaged")
-    expect outcome.stdout == ""
-    expect read_file("demo/published.json") == damaged
+    expect complaint.contains("published.json is damaged")
   })
 }
 
 test "a ledger that's empty or can't be read isn't taken for a fresh start" with scenarios {
   with_demo(() => {
     write_file(each("demo/published.json", "demo/published.json/makes it a folder"), "")
-    outcome = run_command("{each("plan", "publish", "publish --new")} {june}")
-    expect outcome.exit_code == 1 and outcome.stdout == ""
-    expect outcome.stderr.contains("published.json")
+    command = each("plan", "publish", "publish --new")
+    expect refusal_of("{command} {june}").contains("published.json")
   })
 }
 
 test "credit isn't spent again when the ledger is lost" with scenarios {
-  with_demo(() => {
-    _ = run_command("publish --new {june}")
+  with_june_published(() => {
     add_rows("turns.csv", "2027-07-03,Branch,Jinty\n")
     add_rows("availability.csv", "Bob Okafor,2027-07-03\nEd Marsh,2027-07-03\n")
-    saved = read_file("demo/published.json") else panic("June is published")
+    saved = text_of("published.json")
     remove_file("demo/published.json")
-    expect run_command("publish {july}") == no_ledger()
-    expect run_command("cancel demo 2027-06-05 Diner")
-      == refusal("no crew is published for Diner on 2027-06-05")
-    expect read_file("demo/published.json") is none
+    expect_refused("publish {july}", no_ledger)
+    expect_refused("cancel demo 2027-06-05 Diner", "no crew is published for Diner on 2027-06-05")
 
     write_file("demo/published.json", saved)
     outcome = run_command("publish {july}")
@@ -289,8 +295,7 @@ test "whatever fails, a first roster is published whole or not at all" with scen
 }
 
 test "canceling a turn refunds its crew once" with scenarios {
-  with_demo(() => {
-    _ = run_command("publish --new {june}")
+  with_june_published(() => {
     expect run_command("cancel demo 2027-06-05 Diner").stdout == """
       CANCELED  Sat 2027-06-05  Diner  Manor
       Name        Hours refunded
@@ -298,22 +303,21 @@ test "canceling a turn refunds its crew once" with scenarios {
       Hana Novak            8.00
 
       """
-    expect run_command("cancel demo 2027-06-05 Diner")
-      == refusal("no crew is published for Diner on 2027-06-05")
+    expect_refused("cancel demo 2027-06-05 Diner", "no crew is published for Diner on 2027-06-05")
     expect run_command("plan {july}").stdout.contains("Hana Novak        0.00  10.00")
   })
 }
 
 test "when somebody drops out, their turn can be canceled, and only it changes" with scenarios {
-  with_demo(() => {
-    _ = run_command("publish --new {june}")
+  with_june_published(() => {
     replace_in("availability.csv", "Cyril Webb,2027-06-05\n", "")
-    expect run_command("publish {june}") == refusal(
+    expect_refused(
+      "publish {june}",
       "the crew of Diner on 2027-06-05 can't stand: Cyril Webb isn't available. "
-        + "Correct the records, or run `swap` to replace Cyril Webb. {last_resort}"
+        + "Correct the records, or run `swap` to replace Cyril Webb. {last_resort}",
     )
 
-    _ = run_command("cancel demo 2027-06-05 Diner")
+    _ = output_of("cancel demo 2027-06-05 Diner")
     crews = run_command("publish {june}").stdout.cut_text("RESERVES").0
     expect crews
       == draft_roster.utf8_lossy()
@@ -326,40 +330,13 @@ test "when somebody drops out, their turn can be canceled, and only it changes" 
 test "a cancellation is safe beside other runs, and whatever fails" with scenarios {
   set_time_limit(120s)
   cancel = "cancel demo 2027-06-05 Diner"
-  with_demo(() => {
-    _ = run_command("publish --new {june}")
+  with_june_published(() => {
     match each(0, 1, 2) {
       0 => check_concurrent(cancel, cancel)
       1 => check_concurrent(cancel, "publish {june}")
       else => check_all_or_nothing(cancel)
     }
   })
-}
-
-fn with_june_published(scene: fn()) {
-  with_demo(() => {
-    expect run_command("publish --new {june}").exit_code == 0
-    scene()
-  })
-}
-
-// Runs a command that has to succeed, and returns what it printed, with one space between words.
-fn output_of(command: Str) -> Text {
-  outcome = run_command(command)
-  expect (outcome.exit_code, outcome.stderr) == (0, "")
-  outcome.stdout.lines().map(line => line.words().list().join(" ")).join("\n")
-}
-
-fn rows_of(output: Str, title: Str) -> List<Text> {
-  found = output.split_text("\n\n").first_where(part => part.starts_with("{title}\n"))
-    else panic("that section is printed")
-  found.lines()[2..].map(line => "{line}")
-}
-
-fn expect_refused(command: Str, message: Str) {
-  saved = read_file("demo/published.json")
-  expect run_command(command) == refusal(message)
-  expect read_file("demo/published.json") == saved
 }
 
 const bob_for_ann = "swap demo 2027-06-05 Branch 'Bob Okafor' 'Ann Lee'"

@@ -1,16 +1,10 @@
 import ./crews { Trainee }
 import ./ledger { Ledger }
+import ./printouts { rows_of }
 import ./railways { credit_left, for_each_roster, lessons_had, week }
 import ./records { Records }
 import ./roster { plan }
 import ./samples { day, free, paying, shed_work, turn }
-
-// The rows under a section's headings, with one space between words.
-fn rows_of(printed: Str, title: Str) -> List<Text> {
-  found = printed.split_text("\n\n").first_where(part => part.starts_with("{title}\n"))
-    else panic("every section is printed")
-  found.lines()[2..].map(line => line.words().list().join(" "))
-}
 
 fn printed_turn(duty: Turn) -> Text { "{day_text(duty.date)} {duty.name} {duty.engine}" }
 

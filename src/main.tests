@@ -1,7 +1,7 @@
 // Runs the real command on a simulated machine that has the demo railway. The tests that use these
 // helpers are in commands/, which has a file for each command.
 import server/scenarios { CommandResult, read_file, run_command, write_file }
-import ./printouts { single_spaced }
+import ./printouts { rows_of, single_spaced }
 
 const demo = embed "../demo/"
 pub const draft_roster: [u8] = embed "../test/demo.out"
@@ -64,6 +64,12 @@ pub fn add_july_diner() {
   add_rows("availability.csv", "Cyril Webb,2027-07-17\nHana Novak,2027-07-17\n")
 }
 
+// Only Fay could fire it, and her sheet's date is a week before.
+pub fn add_july_branch() {
+  add_rows("turns.csv", "2027-07-17,Branch,Jinty\n")
+  add_rows("availability.csv", "Ann Lee,2027-07-17\nFay Quinn,2027-07-17\n")
+}
+
 // Types a new engine for one day's Branch in turns.csv, and returns the command that moves it.
 pub fn retype_branch(date: Str, from: Str = "Jinty", to: Str = "Manor") -> Text {
   replace_in("turns.csv", "{date},Branch,{from}", "{date},Branch,{to}")
@@ -89,4 +95,9 @@ pub fn refusal_of(command: Str) -> Text {
 
 pub fn expect_refused(command: Str, message: Str) {
   expect refusal_of(command) == "footplate: {message}\n"
+}
+
+// The first name on each row of a roster's list.
+pub fn names_at_risk(planned: Str) -> Text {
+  rows_of(planned, "STILL AT RISK").map(row => "{row.cut(' ').0}").join(" ")
 }

@@ -1,8 +1,10 @@
 // What `plan`, `publish` and `worked` advise when the records no longer allow a published crew.
 import server/scenarios { run_command }
 import ../main {
-  expect_refused, june, last_resort, output_of, replace_in, retype_branch, with_june_published,
+  bob_for_ann, expect_refused, june, last_resort, names_at_risk, output_of, refusal_of, replace_in,
+  retype_branch, with_june_published,
 }
+import ../printouts { rows_of }
 
 type Timetable = as_published | other_engine | no_turn
 
@@ -60,6 +62,24 @@ test "a refusal of a published crew says how to mend it" with scenarios {
       "worked {june}",
       "nothing was signed off, as the records don't allow Branch on 2027-06-05: {why}",
     )
+  })
+}
+
+test "a turn with another engine and a dropout is mended by engine, and then by swap"
+    with scenarios {
+  with_june_published(() => {
+    move = retype_branch("2027-06-05")
+    replace_in("availability.csv", "Bob Okafor,2027-06-05\n", "")
+    expect refusal_of("plan {june}").contains("run `engine` to move the crew to Manor")
+    _ = output_of(move)
+    expect refusal_of("plan {june}").contains("run `swap` to replace Bob Okafor")
+    _ = output_of(bob_for_ann)
+
+    planned = output_of("plan {june}")
+    expect rows_of(planned, "CREWS")[0] == "Sat 2027-06-05 Branch Manor driver Ann Lee spare seat"
+    expect rows_of(planned, "SHED CREDIT IN HOURS").has("Bob Okafor 8.00 8.50")
+    expect names_at_risk(planned) == "Ivor Fay"
+    expect rows_of(planned, "STILL AT RISK").all(row => row.contains(" Jinty "))
   })
 }
 

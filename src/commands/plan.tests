@@ -1,9 +1,10 @@
 // `plan`, its options, and the mistakes in the sheets that it refuses.
 import server/scenarios { CommandResult, remove_file, run_command, write_file }
 import ../main {
-  draft_roster, expect_refused, july, june, output_of, refusal_of, replace_in, text_of, with_demo,
-  with_june_published,
+  add_rows, draft_roster, expect_refused, july, june, names_at_risk, output_of, refusal_of,
+  replace_in, text_of, with_demo, with_june_published,
 }
+import ../printouts { rows_of }
 
 test "the demo's draft roster" with scenarios {
   with_demo(() => {
@@ -23,6 +24,45 @@ test "a later roster starts from the credit that's left" with scenarios {
   with_demo(() => {
     _ = output_of("publish --new {june} --price 7")
     expect run_command("plan {july}").stdout.contains("Bob Okafor        0.00  2.50")
+  })
+}
+
+test "a roster warns of lapses in the closed season only if it runs through it" with scenarios {
+  with_june_published(() => {
+    _ = output_of("worked {june}")
+    expect names_at_risk(output_of("plan demo 2027-10-01 2027-10-31")) == "Ivor Gus"
+    expect names_at_risk(output_of("plan demo 2027-10-01 2028-03-31"))
+      == "Ivor Gus Di Di Hana Ed Ann Ann Bob Bob"
+  })
+}
+
+test "a volunteer has to be renamed in published.json too, and keeps what they've spent"
+    with scenarios {
+  with_june_published(() => {
+    for file in ["volunteers.csv", "availability.csv", "qualifications.csv", "shed.csv"] {
+      replace_in(file, "Bob Okafor", "Rob Okafor")
+    }
+
+    expect_refused(
+      "plan {june}",
+      "Bob Okafor is in the published crews, but isn't listed as a volunteer",
+    )
+    replace_in("published.json", "Bob Okafor", "Rob Okafor")
+    expect rows_of(output_of("plan {june}"), "SHED CREDIT IN HOURS").has("Rob Okafor 16.00 0.50")
+  })
+}
+
+test "a trainee who has qualified has lessons until their course is removed" with scenarios {
+  with_demo(() => {
+    add_rows("qualifications.csv", "Tom Ash,Jinty,fireman,2027-05-01,2028-04-30,\n")
+    learning = output_of("plan {june}")
+    expect learning.count("trainee fireman Tom Ash") == 2
+    expect rows_of(learning, "TRAINING") == ["Tom Ash Jinty fireman 2 of 6"]
+
+    replace_in("training.csv", "Tom Ash,Jinty,fireman,6\n", "")
+    seats = rows_of(output_of("plan {june}"), "CREWS")
+    expect not seats.any(row => row.contains("trainee"))
+    expect seats.has("fireman Tom Ash 8 h of shed credit")
   })
 }
 

@@ -94,6 +94,19 @@ test "credit isn't spent again when the ledger is lost" with scenarios {
   })
 }
 
+test "with nothing to change, publish and worked lay the file out afresh, but engine doesn't"
+    with scenarios {
+  with_june_published(() => {
+    saved = text_of("published.json")
+    add_rows("published.json", "\n\n")
+    _ = output_of(engine_branch)
+    expect text_of("published.json") == "{saved}\n\n"
+
+    _ = output_of(each("worked {july}", "publish {june}"))
+    expect text_of("published.json") == saved
+  })
+}
+
 test "a damaged ledger is refused and left as it is" with scenarios {
   with_june_published(() => {
     (part, damage) = each(

@@ -1,18 +1,28 @@
-import server/scenarios { check_all_or_nothing, check_concurrent, run_command }
+import server/scenarios { check_all_or_nothing, check_concurrent, run_command, write_file }
 import ../main {
-  add_july_diner, add_rows, bob_for_ann, cyril_renewed, expect_refused, fay_for_gus, fay_renewed,
-  first_weekend, july, june, output_of, reopen_5th, reopen_6th, reopen_diner, replace_in, to_renew,
-  with_june_published,
+  add_july_branch, add_july_diner, add_rows, bob_for_ann, cyril_renewed, expect_refused,
+  fay_for_gus, fay_renewed, first_weekend, july, june, names_at_risk, output_of, refusal_of,
+  reopen_5th, reopen_6th, reopen_diner, replace_in, to_renew, with_june_published,
 }
 import ../printouts { rows_of }
 
 const passed_on = "RENEWALS PASSED TO ANOTHER TURN"
 const taken_back = "RENEWALS TAKEN BACK"
+const bob_passed_on = "Bob Okafor Jinty driver 2027-06-30 2028-06-30 Branch, Sat 2027-06-12"
 
 // She fires the Branch on 5 and 6 June. Both are signed off, and the first has renewed her.
 fn with_fay_on_two_turns(scene: fn()) {
   with_june_published(() => {
     _ = output_of("swap demo 2027-06-06 Branch 'Ed Marsh' 'Fay Quinn'")
+    _ = output_of("worked {june}")
+    scene()
+  })
+}
+
+// The Branch of 5 June has renewed them both, and only Bob has another turn that earned it.
+fn with_bob_and_fay_renewed(scene: fn()) {
+  with_june_published(() => {
+    replace_in("qualifications.csv", "2022-05-01,2028-04-30", "2022-05-01,2027-06-30")
     _ = output_of("worked {june}")
     scene()
   })
@@ -59,7 +69,7 @@ test "correcting one sign-off doesn't lose a renewal that another turn earned" w
     expect rows_of(output_of("worked {june}"), "RENEWALS").is_empty()
     planned = output_of("plan {june}")
     expect rows_of(planned, "RENEWED") == [cyril_renewed, fay_renewed]
-    expect rows_of(planned, "STILL AT RISK").map(row => "{row.cut(' ').0}") == ["Ivor"]
+    expect names_at_risk(planned) == "Ivor"
     expect reopened.stdout == """
       REOPENED  Sat 2027-06-05  Branch  Jinty
 
@@ -88,20 +98,44 @@ test "a renewal that has passed on isn't given again, and can pass back" with sc
 }
 
 test "one seat's renewal can pass while the other's is taken back" with scenarios {
-  with_june_published(() => {
-    replace_in("qualifications.csv", "2022-05-01,2028-04-30", "2022-05-01,2027-06-30")
-    _ = output_of("worked {june}")
+  with_bob_and_fay_renewed(() => {
     reopened = output_of(reopen_5th)
-    expect rows_of(reopened, passed_on)
-      == ["Bob Okafor Jinty driver 2027-06-30 2028-06-30 Branch, Sat 2027-06-12"]
+    expect rows_of(reopened, passed_on) == [bob_passed_on]
     expect rows_of(reopened, taken_back) == [fay_renewed]
+  })
+}
+
+test "if one seat's renewal can't be taken back, the other's doesn't pass" with scenarios {
+  with_bob_and_fay_renewed(() => {
+    add_july_branch()
+    _ = output_of("publish {july}")
+    expect_refused(
+      reopen_5th,
+      "Branch on 2027-06-05 can't be changed: "
+        + "the crew of Branch on 2027-07-17 depends on what it renewed",
+    )
+
+    _ = output_of("cancel demo 2027-07-17 Branch")
+    reopened = output_of(reopen_5th)
+    expect rows_of(reopened, passed_on) == [bob_passed_on]
+    expect rows_of(reopened, taken_back) == [fay_renewed]
+  })
+}
+
+test "a renewal passes on even while the sheet overrides it" with scenarios {
+  with_fay_on_two_turns(() => {
+    replace_in("qualifications.csv", "2027-07-10", "2027-06-20")
+    expect rows_of(output_of(reopen_5th), passed_on) == ["{fay_renewed} Branch, Sun 2027-06-06"]
+    expect rows_of(output_of("plan {july}"), "RENEWED") == [cyril_renewed]
+
+    replace_in("qualifications.csv", "2027-06-20", "2027-07-10")
+    expect rows_of(output_of("plan {july}"), "RENEWED") == [cyril_renewed, fay_renewed]
   })
 }
 
 test "a crew that depends on a renewal holds only the last turn that earned it" with scenarios {
   with_fay_on_two_turns(() => {
-    add_rows("turns.csv", "2027-07-17,Branch,Jinty\n")
-    add_rows("availability.csv", "Ann Lee,2027-07-17\nFay Quinn,2027-07-17\n")
+    add_july_branch()
     _ = output_of("publish {july}")
     _ = output_of(reopen_5th)
     expect_refused(
@@ -109,6 +143,18 @@ test "a crew that depends on a renewal holds only the last turn that earned it" 
       "Branch on 2027-06-06 can't be changed: "
         + "the crew of Branch on 2027-07-17 depends on what it renewed",
     )
+  })
+}
+
+test "a reopened turn needs its day's offers in order to be signed off again" with scenarios {
+  with_june_published(() => {
+    _ = output_of("worked {june}")
+    write_file("demo/availability.csv", "name,date\n")
+    expect rows_of(output_of(reopen_5th), taken_back) == [fay_renewed]
+    expect refusal_of("worked {june}").contains("Bob Okafor isn't available")
+
+    add_rows("availability.csv", "Bob Okafor,2027-06-05\nFay Quinn,2027-06-05\n")
+    expect rows_of(output_of("worked {june}"), "RENEWALS") == [fay_renewed]
   })
 }
 

@@ -2,7 +2,7 @@
 import random
 import ./crews { Award, Crew }
 import ./ledger { Ledger }
-import ./planner
+import ./planning/planner
 import ./policy { Policy }
 import ./records { Grade, Hours, Records, TrainingNeed, Turn }
 import ./roster { Roster, plan }

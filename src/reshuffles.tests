@@ -3,7 +3,7 @@ import random
 import time { Date }
 import ./crews { Award, Reason }
 import ./ledger { Ledger }
-import ./planner
+import ./planning/planner
 import ./policy { Policy }
 import ./railways { credit_left, everyone, holds, lessons_had, worker }
 import ./records { Grade, Hours, Name, Offer, Qualification, Records, TrainingNeed, Turn }

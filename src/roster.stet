@@ -4,7 +4,7 @@ import ./crews { Crew, covers, may_work, pays_only }
 import ./extensions { current_records }
 import ./lapses { Renewal, Renewed, Risk, are_earned, lists_every_risk }
 import ./ledger { Ledger, Refusal, all_are_volunteers, hours_left, within_means }
-import ./planner
+import ./planning/planner
 import ./policy { Policy }
 import ./records { Grade, Mistake, Name, Records, Turn, is_same_or_unlike, is_sound }
 import ./volunteers { Volunteer }

@@ -1,8 +1,8 @@
 // All the days of a roster while it's being planned. The board knows where people fit, and the
 // planner knows who deserves a turn.
-import ./crews { Award, Crew, Price, Reason, Trainee, is_free_or, pays_only }
+import ../crews { Award, Crew, Price, Reason, Trainee, is_free_or, pays_only }
 import ./days { Booking, Day, Person, Role }
-import ./records { Grade, Name, Turn }
+import ../records { Grade, Name, Turn }
 
 // `day` is a position in the board's days, and `duty` in that day's duties.
 pub data Seat { day: Size, duty: Size, role: Role }

@@ -1,8 +1,8 @@
 // One running day while it's being planned. People are booked one at a time, but only in ways that
 // leave somebody for every other seat, so no booking can cost a train its crew.
 import bitset { BitSet }
-import ./crews { covers }
-import ./records { Grade, Qualification, Turn }
+import ../crews { covers }
+import ../records { Grade, Qualification, Turn }
 
 // A volunteer's position in the planner's list.
 pub type Person = Size

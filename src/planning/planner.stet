@@ -1,13 +1,13 @@
 // Decides who gets a turn. It only proposes crews, and the ledger tests each one against the rules.
 import time { Date }
 import ./board { Board, Seat, Wish }
-import ./crews { Crew, Price, Reason, Terms, covers, is_free_or, pays_only }
+import ../crews { Crew, Price, Reason, Terms, covers, is_free_or, pays_only }
 import ./days { Day, Person, Role }
-import ./lapses
-import ./ledger { Ledger }
-import ./policy { Policy }
-import ./records { Qualification, Records, Turn }
-import ./volunteers { Volunteer }
+import ../lapses
+import ../ledger { Ledger }
+import ../policy { Policy }
+import ../records { Qualification, Records, Turn }
+import ../volunteers { Volunteer }
 
 type Planner { price: Price, people: List<Volunteer>, board: Board, requests: List<Request> = [] }
   claim @board.asks_only(@price)

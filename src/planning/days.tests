@@ -1,4 +1,4 @@
-import ./samples { qualified, turn }
+import ../samples { qualified, turn }
 
 const ann = 0
 const bob = 1

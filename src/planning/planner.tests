@@ -1,6 +1,6 @@
 // Drawn railways seldom need an appeal, so these tests give a seat to the wrong person on purpose.
-import ./records { TrainingNeed }
-import ./samples { day, offer, qualified, shed_work, turn }
+import ../records { TrainingNeed }
+import ../samples { day, offer, qualified, shed_work, turn }
 
 const ann = 0
 const bob = 1

@@ -82,9 +82,6 @@ fn is_lesson(crew: Crew, need: TrainingNeed) -> Bool {
 
 pub fn Course.is_finished(self) -> Bool { @rostered >= @need.turns }
 
-// This is negative if the clerk has shortened a course after its turns were published.
-internal fn Course.turns_left(self) -> Int { @need.turns - @rostered }
-
 internal fn Volunteer.count_turns(edit self, reason: Reason, change: Int) {
   @turns += change
   if reason is not :credit(_) { @unpaid_turns += change }

@@ -1,34 +1,35 @@
 // All the days of a roster while it's being planned. The board knows where people fit, and the
 // planner knows who deserves a turn.
-import ../crews { Award, Crew, Price, Reason, Trainee, is_free_or, pays_only }
+import ../crews { Award, Crew, Price, Trainee, is_free_or, pays_only }
+import ../records { Grade, Turn }
+import ../volunteers { Volunteer }
 import ./days { Booking, Day, Person, Role }
-import ../records { Grade, Name, Turn }
+import ./requests { Request, RequestId, Seat }
 
-// `day` is a position in the board's days, and `duty` in that day's duties.
-pub data Seat { day: Size, duty: Size, role: Role }
-
-// A request for a turn, which any one of `seats` would meet.
-pub data Wish { person: Person, name: Name, reason: Reason, seats: List<Seat> }
-
-// The wishes of a group are worth the same, so a turn may be switched from one to another.
+// The requests of a group are worth the same, so a turn may be switched from one to another.
 pub type Board {
   days: List<Day>,
   reshuffle_tries: Size,
-  wishes: List<Wish> = [],
-  groups: List<List<Size>> = [],
-  members: Map<Size, Member> = Map(),  // By wish, for those that are in a group.
+  pub readonly requests: List<Request> = [],
+
+  // These follow every booking that's made or undone, so nobody else has to count turns.
+  pub readonly people: List<Volunteer>,
+  pub readonly turns_held: List<Int> = [],  // By request.
+  groups: List<List<RequestId>> = [],
+  group_of: Map<RequestId, Size> = Map(),
 }
 
-// `group` is a position in the board's groups. `most_seats` limits how many of the wish's seats its
-// person may hold, whichever wishes they were granted for.
-data Member { group: Size, most_seats: Int }
+// One change to a day's bookings, with what it takes to undo it.
+pub type Move {
+  day: Size,
+  before: List<Booking>,
+  seated: RequestId?,
+  pub readonly displaced: List<Booking>,
+}
 
-// A day's bookings as they were before a search changed them.
-data Change { day: Size, before: List<Booking> }
-
-// A turn that's looking for a seat, with the wishes that it has yet to try, from last to first. The
-// journal had `start` changes before it lost its last seat.
-data Link { choices: List<Size>, start: Size, seats_tried: Size = 0 }
+// A turn that's looking for a seat, with the requests that it has yet to try, from last to first.
+// The journal had `start` moves before it lost its last seat.
+data Link { choices: List<RequestId>, start: Size, seats_tried: Size = 0 }
 
 // The state of a search through every reshuffle. It doesn't move the same booking twice, so
 // `settled` has the day and the person of each one that it has made. A group's turns could be
@@ -47,10 +48,14 @@ pub const usual_reshuffle_tries = 500_000
 const quiet_day_turns = 4
 const quiet_day_effort = 30
 
-// Trying every reshuffle could take years, so the wishes that have any seats to choose from have
+// Trying every reshuffle could take years, so the requests that have any seats to choose from have
 // equal shares of `reshuffle_tries`.
-pub fn Board.new(take days: List<Day>, reshuffle_tries: Size) -> Board {
-  Board { days, reshuffle_tries }
+pub fn Board.new(
+  take days: List<Day>,
+  take people: List<Volunteer>,
+  reshuffle_tries: Size,
+) -> Board {
+  Board { days, people, reshuffle_tries }
 }
 
 // Returns the seats in this role on the turns that will run and that pass `suits`, earliest first.
@@ -65,110 +70,82 @@ pub fn Board.seats(self, role: Role, suits: fn(Turn) -> Bool) -> List<Seat> {
   seats
 }
 
-// Returns the number by which the wish can be granted, as many times as there's room for.
-pub fn Board.add_wish(edit self, take wish: Wish) -> Size {
-  @wishes.push(wish)
-  @wishes.size - 1
+pub fn Board.add(edit self, take request: Request) -> RequestId {
+  @requests.push(request)
+  @turns_held.push(0)
+  @requests.size - 1
 }
 
-// Makes a group of these wishes. `turns_left` says how many more turns each one could have.
-pub fn Board.add_group(edit self, wishes: [Size], turns_left: [Int]) {
-  for at, wish in wishes {
-    @members[wish] = Member { group: @groups.size, most_seats: @seats_held(wish) + turns_left[at] }
+pub fn Board.wants_more(self, id: RequestId) -> Bool {
+  request = @requests[id]
+  match request.aim {
+    :keep(_) => @turns_held[id] == 0
+    :learn(course) => not @people[request.person].courses[course].is_finished()
+    :work => true
+  }
+}
+
+pub fn Board.holder(self, seat: Seat) -> RequestId? {
+  @days[seat.day].booked(seat.duty, seat.role)?.request
+}
+
+// The booking that this request would have in this seat.
+pub fn Board.booking(self, id: RequestId, seat: Seat) -> Booking {
+  Booking { person: @requests[id].person, duty: seat.duty, role: seat.role, request: id }
+}
+
+// Gives a request the first of its seats that disturbs nobody.
+pub fn Board.book_empty_seat(edit self, id: RequestId) -> Move? {
+  person = @requests[id].person
+  for seat in @requests[id].seats {
+    edit day = @days[seat.day]
+    if day.book(Booking { person, duty: seat.duty, role: seat.role, request: id }) {
+      before = copy day.bookings[..day.bookings.size - 1]
+      return @counted(Move { day: seat.day, before, seated: id, displaced: [] })
+    }
   }
 
-  @groups.push(wishes.filter(wish => not @wishes[wish].seats.is_empty()))
+  none
 }
 
-pub fn Board.are_grouped(self, one: Size, other: Size) -> Bool {
-  @members.get(one) is some(member) and @members.get(other)?.group == member.group
+// Gives a request this seat at others' expense, as `Day.book_over` does.
+pub fn Board.book_over(
+  edit self,
+  id: RequestId,
+  seat: Seat,
+  must_stay: fn(Booking) -> Bool,
+) -> Move? {
+  wanted = @booking(id, seat)
+  before = copy @days[seat.day].bookings
+  displaced = try @days[seat.day].book_over(wanted, must_stay)
+  @counted(Move { day: seat.day, before, seated: id, displaced })
 }
 
-// Finds a seat for one more turn, or returns false and changes nothing. It may move others, but
-// only to seats that meet their wishes too, so a wish that's been granted stays granted.
-pub fn Board.grant(edit self, wish: Size) -> Bool { @find_seat(wish, may_switch: false) }
-
-// Tries again after `grant` has failed. Now any turn, even the new one, may be switched to another
-// wish of its group, so it's only each group that keeps its number of turns.
-pub fn Board.grant_by_switching(edit self, wish: Size) -> Bool {
-  has_choice = @groups.any(group => group.size > 1 and group.any(other => @has_room(other)))
-  has_choice and @find_seat(wish, may_switch: true)
-}
-
-// Takes a wish out of its group for good, with one of the group's turns if there's any way to give
-// it one. Returns whether it has a turn.
-pub fn Board.single_out(edit self, wish: Size) -> Bool {
-  member = @members.swap_remove(wish) else panic("that wish is in a group")
-  @groups[member.group].retain(other => other != wish)
-  if @first_seat_held(wish) is not none { return true }
-
-  // Any of the others will do, since the search can switch the rest of their turns about.
-  seat = @groups[member.group].filter_map(other => @first_seat_held(other)).last() else return false
+// Takes back a request's earliest turn.
+pub fn Board.vacate(edit self, id: RequestId) -> Move {
+  seat = @requests[id].seats.first_where(seat => @holder(seat) == id) else panic("it has a turn")
   before = copy @days[seat.day].bookings
   @days[seat.day].vacate(seat.duty, seat.role)
-  if @find_seat(wish, may_switch: true) { return true }
-  @days[seat.day].restore(before)
-  false
+  @counted(Move { day: seat.day, before, seated: none, displaced: [@booking(id, seat)] })
 }
 
-// How many turns each wish has.
-pub fn Board.turns_granted(self) -> List<Int> {
-  var counts = List.filled(@wishes.size, 0)
-  for day in @days {
-    for booked in day.bookings { counts[booked.wish] += 1 }
-  }
-
-  counts
+// Moves have to be undone from last to first.
+pub fn Board.undo(edit self, take move: Move) {
+  @count_move(move, -1)
+  @days[move.day].restore(take move.before)
 }
 
-fn Board.first_seat_held(self, wish: Size) -> Seat? {
-  @wishes[wish].seats.first_where(seat => @is_held_by(@wishes[wish].person, seat))
-}
+// Gives a request the first of its seats whose holder it `beats`, if that disturbs nobody else.
+pub fn Board.take_over(edit self, id: RequestId, beats: fn(Request, Request) -> Bool) -> Bool {
+  for seat in @requests[id].seats {
+    holder = @holder(seat) else continue
+    if not beats(@requests[id], @requests[holder]) { continue }
+    (held, wanted) = (@booking(holder, seat), @booking(id, seat))
 
-fn Board.seats_held(self, wish: Size) -> Int {
-  @wishes[wish].seats.count(seat => @is_held_by(@wishes[wish].person, seat))
-}
-
-fn Board.is_held_by(self, person: Person, seat: Seat) -> Bool {
-  @days[seat.day].booked(seat.duty, seat.role)?.person == person
-}
-
-fn Board.has_room(self, wish: Size) -> Bool { @seats_held(wish) < @members[wish].most_seats }
-
-// The wishes that this one's turn could go to, with its own first. `is_tried` marks any to leave
-// out.
-fn Board.choices(self, wish: Size, may_switch: Bool, is_tried: fn(Size) -> Bool) -> List<Size> {
-  if may_switch and @members.get(wish) is some(member) {
-    open = @groups[member.group].filter(other => not is_tried(other) and @has_room(other))
-    return open.sorted_by(other => other != wish)
-  }
-
-  if is_tried(wish) { [] } else { [wish] }
-}
-
-fn Board.find_seat(edit self, wish: Size, may_switch: Bool) -> Bool {
-  var journal = List<Change>()
-  choices = @choices(wish, may_switch, _ => false)
-  for choice in choices {
-    if @seat_directly(choice, edit journal) { return true }
-  }
-
-  if not @leads_to_empty_seat(choices, may_switch) { return false }
-  @seat_by_moving_others(choices, may_switch, edit journal)
-    or @seat_by_reshuffling(wish, may_switch, choices.size * @share_of_tries(wish, may_switch))
-}
-
-// As `grant`, but it moves nobody.
-pub fn Board.grant_empty_seat(edit self, wish: Size) -> Bool {
-  var journal = List<Change>()
-  @seat_directly(wish, edit journal)
-}
-
-fn Board.seat_directly(edit self, wish: Size, edit journal: List<Change>) -> Bool {
-  for seat in @wishes[wish].seats {
-    edit day = @days[seat.day]
-    if day.book(booking(@wishes, wish, seat)) {
-      journal.push(Change { day: seat.day, before: copy day.bookings[..day.bookings.size - 1] })
+    // allow(slow-guard): the check only counts one day's bookings.
+    if @days[seat.day].hand_over(held, wanted) {
+      @count_turns(holder, -1)
+      @count_turns(id, 1)
       return true
     }
   }
@@ -176,16 +153,98 @@ fn Board.seat_directly(edit self, wish: Size, edit journal: List<Change>) -> Boo
   false
 }
 
-// Whether an empty seat would suit one of these wishes, or one that holds a seat that would, and so
-// on. If not, no search could succeed.
-fn Board.leads_to_empty_seat(self, choices: [Size], may_switch: Bool) -> Bool {
+fn Board.counted(edit self, take move: Move) -> Move {
+  @count_move(move, 1)
+  move
+}
+
+// `sign` is 1 for a move that's made, and -1 for one that's undone.
+fn Board.count_move(edit self, move: Move, sign: Int) {
+  if move.seated is some(id) { @count_turns(id, sign) }
+  for booking in move.displaced { @count_turns(booking.request, -sign) }
+}
+
+fn Board.count_turns(edit self, id: RequestId, change: Int) {
+  request = @requests[id]
+  edit volunteer = @people[request.person]
+  @turns_held[id] += change
+  volunteer.count_turns(request.reason, change)
+  if request.reason is :credit(price) { volunteer.credit -= price * change }
+  if request.aim is :learn(course) { volunteer.courses[course].rostered += change }
+}
+
+pub fn Board.add_group(edit self, ids: [RequestId]) {
+  for id in ids { @group_of[id] = @groups.size }
+  @groups.push(ids.filter(id => not @requests[id].seats.is_empty()))
+}
+
+pub fn Board.are_grouped(self, one: RequestId, other: RequestId) -> Bool {
+  @group_of.get(one) is some(group) and @group_of.get(other) == group
+}
+
+// Finds a seat for one more turn, or returns false and changes nothing. It may move others, but
+// only to seats that meet their requests too, so a request that's been granted stays granted.
+pub fn Board.grant(edit self, id: RequestId) -> Bool { @find_seat(id, may_switch: false) }
+
+// Tries again after `grant` has failed. Now any turn, even the new one, may be switched to another
+// request of its group, so it's only each group that keeps its number of turns.
+pub fn Board.grant_by_switching(edit self, id: RequestId) -> Bool {
+  has_choice = @groups.any(group => group.size > 1 and group.any(other => @wants_more(other)))
+  has_choice and @find_seat(id, may_switch: true)
+}
+
+// Takes a request out of its group for good, with one of the group's turns if there's any way to
+// give it one. Returns whether it has a turn.
+pub fn Board.single_out(edit self, id: RequestId) -> Bool {
+  group = @group_of.swap_remove(id) else panic("that request is in a group")
+  @groups[group].retain(other => other != id)
+  if @turns_held[id] > 0 { return true }
+
+  // Any of the others will do, since the search can switch the rest of their turns about.
+  giver = @groups[group].last_where(other => @turns_held[other] > 0) else return false
+  vacated = @vacate(giver)
+  if @find_seat(id, may_switch: true) { return true }
+  @undo(vacated)
+  false
+}
+
+// The requests that this one's turn could go to, with its own first. `is_tried` marks any to leave
+// out.
+fn Board.choices(
+  self,
+  id: RequestId,
+  may_switch: Bool,
+  is_tried: fn(RequestId) -> Bool,
+) -> List<RequestId> {
+  if may_switch and @group_of.get(id) is some(group) {
+    open = @groups[group].filter(other => not is_tried(other) and @wants_more(other))
+    return open.sorted_by(other => other != id)
+  }
+
+  if is_tried(id) { [] } else { [id] }
+}
+
+fn Board.find_seat(edit self, id: RequestId, may_switch: Bool) -> Bool {
+  choices = @choices(id, may_switch, _ => false)
+  for choice in choices {
+    if @book_empty_seat(choice) is not none { return true }
+  }
+
+  if not @leads_to_empty_seat(choices, may_switch) { return false }
+  @seat_by_moving_others(choices, may_switch)
+    or @seat_by_reshuffling(id, may_switch, choices.size * @share_of_tries(id, may_switch))
+}
+
+// Whether an empty seat would suit one of these requests, or one that holds a seat that would, and
+// so on. If not, no search could succeed.
+fn Board.leads_to_empty_seat(self, choices: [RequestId], may_switch: Bool) -> Bool {
   var reached = Set.of(choices), waiting = copy choices, groups_reached = Set<Size>()
   while waiting.pop() is some(next) {
-    for seat in @wishes[next].seats {
-      holder = @days[seat.day].booked(seat.duty, seat.role) else return true
-      if reached.add(holder.wish) { waiting.push(holder.wish) }
-      if may_switch and @members.get(holder.wish) is some(its) and groups_reached.add(its.group) {
-        others = @choices(holder.wish, may_switch, other => reached.has(other))
+    for seat in @requests[next].seats {
+      holder = @holder(seat) else return true
+      if reached.add(holder) { waiting.push(holder) }
+      if may_switch and @group_of.get(holder) is some(group) and groups_reached.add(group) {
+        others = @choices(holder, may_switch, other => reached.has(other))
         reached.extend(others)
         waiting += others
       }
@@ -196,45 +255,43 @@ fn Board.leads_to_empty_seat(self, choices: [Size], may_switch: Bool) -> Bool {
 }
 
 // Searches depth first for a chain in which each person takes a seat from the next, and the last
-// finds an empty one. As with an augmenting path, a wish that has been searched from isn't
+// finds an empty one. As with an augmenting path, a request that has been searched from isn't
 // displaced again. That keeps the search short, though it can miss a chain.
-fn Board.seat_by_moving_others(
-  edit self,
-  choices: [Size],
-  may_switch: Bool,
-  edit journal: List<Change>,
-) -> Bool {
+fn Board.seat_by_moving_others(edit self, choices: [RequestId], may_switch: Bool) -> Bool {
+  var journal = List<Move>()
   var chain: List<Link> = [Link { choices: choices.reversed(), start: 0 }]
-  var is_searched = List.filled(@wishes.size, false)
-  var lacks_empty_seat = List.filled(@wishes.size, false)  // So that each wish looks only once.
+  var is_searched = List.filled(@requests.size, false)
+
+  // So that each request looks only once.
+  var lacks_empty_seat = List.filled(@requests.size, false)
   while not chain.is_empty() {
     edit link = chain[chain.size - 1]
-    wish = link.choices.last() else {
-      @undo(edit journal, link.start)
+    id = link.choices.last() else {
+      @rewind(edit journal, link.start)
       _ = chain.pop()
       continue
     }
 
-    is_searched[wish] = true
-    seat = @wishes[wish].seats.get(link.seats_tried) else {
+    is_searched[id] = true
+    seat = @requests[id].seats.get(link.seats_tried) else {
       while link.choices.last() is some(last) and is_searched[last] { _ = link.choices.pop() }
       link.seats_tried = 0
       continue
     }
 
     link.seats_tried += 1
-    wanted = booking(@wishes, wish, seat)
-    if @days[seat.day].clashes_with(wanted, other => is_searched[other.wish]) { continue }
+    wanted = @booking(id, seat)
+    if @days[seat.day].clashes_with(wanted, other => is_searched[other.request]) { continue }
 
     start = journal.size
-    before = copy @days[seat.day].bookings
-    displaced = @days[seat.day].book_over(wanted, _ => false) else continue
-    journal.push(Change { day: seat.day, before })
+    move = @book_over(id, seat, _ => false) else continue
+    displaced = copy move.displaced
+    journal.push(move)
 
-    var unseated = List<Size>()
+    var unseated = List<RequestId>()
     for other in displaced {
-      if not @seat_again(other.wish, may_switch, edit lacks_empty_seat, edit journal) {
-        unseated.push(other.wish)
+      if not @seat_again(other.request, may_switch, edit lacks_empty_seat, edit journal) {
+        unseated.push(other.request)
       }
     }
 
@@ -244,79 +301,85 @@ fn Board.seat_by_moving_others(
         untried = @choices(next, may_switch, other => is_searched[other])
         chain.push(Link { choices: untried.reversed(), start })
       }
-      else => @undo(edit journal, start)
+      else => @rewind(edit journal, start)
     }
   }
 
   false
 }
 
-// Gives an empty seat to a turn that's been displaced, and marks each wish that finds none.
+// Gives an empty seat to a turn that's been displaced, and marks each request that finds none.
 fn Board.seat_again(
   edit self,
-  wish: Size,
+  id: RequestId,
   may_switch: Bool,
   edit lacks_empty_seat: List<Bool>,
-  edit journal: List<Change>,
+  edit journal: List<Move>,
 ) -> Bool {
-  for choice in @choices(wish, may_switch, other => lacks_empty_seat[other]) {
-    if @seat_directly(choice, edit journal) { return true }
+  for choice in @choices(id, may_switch, other => lacks_empty_seat[other]) {
+    if @book_empty_seat(choice) is some(move) {
+      journal.push(move)
+      return true
+    }
+
     lacks_empty_seat[choice] = true
   }
 
   false
 }
 
-fn Board.share_of_tries(self, wish: Size, may_switch: Bool) -> Int {
-  share = @reshuffle_tries / @wishes.count(other => not other.seats.is_empty())
-  is_last_chance = may_switch and @wishes[wish].reason is :qualification
+// Undoes all but the first `kept` moves.
+fn Board.rewind(edit self, edit journal: List<Move>, kept: Size) {
+  while journal.size > kept { @undo(journal.remove(journal.size - 1)) }
+}
+
+fn Board.share_of_tries(self, id: RequestId, may_switch: Bool) -> Int {
+  share = @reshuffle_tries / @requests.count(other => not other.seats.is_empty())
+  is_last_chance = may_switch and @requests[id].reason is :qualification
   is_quiet = @days.all(day => day.duties.size <= quiet_day_turns)
   if is_last_chance and is_quiet { share * quiet_day_effort } else { share }
 }
 
 // Finds what a chain can't, such as two people who both have to move. It tries short reshuffles
 // first, and misses one only if it runs out of tries.
-fn Board.seat_by_reshuffling(edit self, wish: Size, may_switch: Bool, tries: Int) -> Bool {
+fn Board.seat_by_reshuffling(edit self, id: RequestId, may_switch: Bool, tries: Int) -> Bool {
   var search = Reshuffle { tries_left: tries, may_switch }, moves = 1
   while search.wants_more_moves {
     search.wants_more_moves = false
     moves += 1
-    if @reseat([wish], moves, edit search) { return true }
+    if @reseat([id], moves, edit search) { return true }
   }
 
   false
 }
 
-// Seats all these wishes, and any that they displace, in at most `moves` bookings. Otherwise it
+// Seats all these requests, and any that they displace, in at most `moves` bookings. Otherwise it
 // returns false and changes nothing.
-fn Board.reseat(edit self, unseated: [Size], moves: Int, edit search: Reshuffle) -> Bool {
-  wish = unseated.first() else return true
+fn Board.reseat(edit self, unseated: [RequestId], moves: Int, edit search: Reshuffle) -> Bool {
+  id = unseated.first() else return true
   if unseated.size > moves {
     search.wants_more_moves = true
     return false
   }
 
   var dead_ends = List<(Size, Booking)>()
-  for choice in @choices(wish, search.may_switch, _ => false) {
-    for seat in copy @wishes[choice].seats {
+  for choice in @choices(id, search.may_switch, _ => false) {
+    for seat in copy @requests[choice].seats {
       if search.tries_left == 0 { return false }
       search.tries_left -= 1
 
-      wanted = booking(@wishes, choice, seat)
+      wanted = @booking(choice, seat)
       if search.ruled_out.has((seat.day, wanted)) { continue }
-      before = copy @days[seat.day].bookings
-      displaced = @days[seat.day].book_over(
-        wanted,
-        other => search.settled.has((seat.day, other.person)),
-      ) else continue
+      move = @book_over(choice, seat, other => search.settled.has((seat.day, other.person)))
+        else continue
 
       search.settled.push((seat.day, wanted.person))
-      rest = unseated[1..] + displaced.map(other => other.wish)
-      hardest_first = rest.sorted_by(other => @wishes[other].seats.size)
+      rest = unseated[1..] + move.displaced.map(other => other.request)
+      hardest_first = rest.sorted_by(other => @requests[other].seats.size)
       if @reseat(hardest_first, moves - 1, edit search) { return true }
 
       _ = search.settled.pop()
-      @days[seat.day].restore(before)
+      @undo(move)
       if search.may_switch {
         search.ruled_out.add((seat.day, wanted))
         dead_ends.push((seat.day, wanted))
@@ -326,30 +389,6 @@ fn Board.reseat(edit self, unseated: [Size], moves: Int, edit search: Reshuffle)
 
   for tried in dead_ends { search.ruled_out.swap_remove(tried) }
   false
-}
-
-// Undoes all but the first `kept` changes.
-fn Board.undo(edit self, edit journal: List<Change>, kept: Size) {
-  for change in reverse journal.split_off(kept) { @days[change.day].restore(change.before) }
-}
-
-// Gives this wish a seat whose holder passes `may_lose`, and returns the wish that lost it.
-pub fn Board.take_over(edit self, wish: Size, may_lose: fn(Size) -> Bool) -> Size? {
-  for seat in @wishes[wish].seats {
-    edit day = @days[seat.day]
-    holder = day.booked(seat.duty, seat.role) else continue
-
-    // allow(slow-guard): the check only counts one day's bookings.
-    if may_lose(holder.wish) and day.hand_over(holder, booking(@wishes, wish, seat)) {
-      return holder.wish
-    }
-  }
-
-  none
-}
-
-fn booking(wishes: [Wish], wish: Size, seat: Seat) -> Booking {
-  Booking { person: wishes[wish].person, duty: seat.duty, role: seat.role, wish }
 }
 
 pub fn Board.is_fully_crewed(self) -> Bool { @days.all(day => day.is_fully_crewed()) }
@@ -383,11 +422,11 @@ fn Board.trainee(self, day: Day, duty: Size) -> Trainee? {
 }
 
 fn Board.award(self, day: Day, duty: Size, role: Role) -> Award? {
-  wish = @wishes[(try day.booked(duty, role)).wish]
-  Award { name: wish.name, reason: wish.reason }
+  request = @requests[(try day.booked(duty, role)).request]
+  Award { name: @people[request.person].name, reason: request.reason }
 }
 
-// No wish has any price but this one.
+// No request has any price but this one.
 pub spec fn Board.asks_only(self, price: Price) -> Bool {
-  every wish in @wishes { is_free_or(wish.reason, price) }
+  every request in @requests { is_free_or(request.reason, price) }
 }

@@ -9,8 +9,8 @@ pub type Person = Size
 
 pub type Role = crew(Grade) | trainee(Grade)
 
-// `duty` is a position in the day's duties. `wish` means nothing here, and is kept for the caller.
-pub data Booking { person: Person, duty: Size, role: Role, wish: Size }
+// `duty` is a position in the day's duties. `request` is only kept for the caller.
+pub data Booking { person: Person, duty: Size, role: Role, request: Size }
 
 // Those who are free to work one seat.
 data Pool { qualified: List<Person>, instructors: List<Person> }

@@ -14,7 +14,7 @@ fn teaches(person: Person, grade: Grade) -> (Person, Qualification) {
 }
 
 fn seat(person: Person, role: Role, duty: Size = 0) -> Booking {
-  Booking { person, duty, role, wish: 0 }
+  Booking { person, duty, role, request: 0 }
 }
 
 test "one person can't be a whole crew" {

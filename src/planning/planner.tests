@@ -27,8 +27,8 @@ fn planner_for(records: Records) -> Planner {
 // From the least need to the greatest.
 type Need = spare | training | credit | lapses_later | lapses_sooner
 
-fn Planner.ask(edit self, person: Person, need: Need) -> Size {
-  held = @people[person].qualifications[0]
+fn Planner.ask(edit self, person: Person, need: Need) -> RequestId {
+  held = @board.people[person].qualifications[0]
   seats = @crew_seats(person)
   match need {
     :spare => @request(person, :work, :spare, seats)
@@ -65,13 +65,12 @@ test "an appeal wins a seat exactly if its need is greater, and only the winner 
     (holder, appellant, held_for)
   }
 
-  expect planner.board.crews()[0].driver.name == planner.people[winner].name
-  expect planner.people[winner].credit == if need == :credit { 0 } else { 8 }
-  expect planner.people[winner].turns == 1
-  expect planner.people[loser] == planner_for(railway()).people[loser]
-  expect planner.requests.all(
-    request => request.granted == if request.person == loser { 0 } else { 1 }
-  )
+  expect planner.board.crews()[0].driver.name == planner.board.people[winner].name
+  expect planner.board.people[winner].credit == if need == :credit { 0 } else { 8 }
+  expect planner.board.people[winner].turns == 1
+  expect planner.board.people[loser] == planner_for(railway()).board.people[loser]
+  expect planner.board.turns_held
+    == planner.board.requests.map(request => if request.person == loser { 0 } else { 1 })
 }
 
 fn Planner.hear_appeals(edit self) -> Crew {
@@ -106,7 +105,8 @@ test "an appeal fills an empty trainee's seat, and a trainee who can pay does" {
   _ = planner.training_requests(bob, :training)
   _ = planner.training_requests(bob, :credit(8))
   expect planner.hear_appeals().trainee?.award == samples.paying("Bob", 8)
-  expect planner.people[bob].credit == 0 and planner.people[bob].courses[0].rostered == 1
+  expect planner.board.people[bob].credit == 0
+    and planner.board.people[bob].courses[0].rostered == 1
 }
 
 test "a trainee who can pay does so even for the last turn of their course" {
@@ -115,7 +115,8 @@ test "a trainee who can pay does so even for the last turn of their course" {
   planner.serve(free_lesson)
   _ = planner.training_requests(bob, :credit(8))
   expect planner.hear_appeals().trainee?.award == samples.paying("Bob", 8)
-  expect planner.people[bob].credit == 0 and planner.people[bob].courses[0].rostered == 1
+  expect planner.board.people[bob].credit == 0
+    and planner.board.people[bob].courses[0].rostered == 1
 }
 
 test "a trainee's appeal doesn't keep the instructor in a seat that a lapsing qualification needs" {

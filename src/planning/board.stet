@@ -8,8 +8,7 @@ import ./requests { Request, RequestId, Seat }
 
 // The requests of a group are worth the same, so a turn may be switched from one to another.
 pub type Board {
-  days: List<Day>,
-  reshuffle_tries: Size,
+  pub readonly days: List<Day>,
   pub readonly requests: List<Request> = [],
 
   // These follow every booking that's made or undone, so nobody else has to count turns.
@@ -42,20 +41,8 @@ data Reshuffle {
   wants_more_moves: Bool = true,
 }
 
-pub const usual_reshuffle_tries = 500_000
-
-// A try is cheap if no day has many turns, so then a qualification gets many times its share.
-const quiet_day_turns = 4
-const quiet_day_effort = 30
-
-// Trying every reshuffle could take years, so the requests that have any seats to choose from have
-// equal shares of `reshuffle_tries`.
-pub fn Board.new(
-  take days: List<Day>,
-  take people: List<Volunteer>,
-  reshuffle_tries: Size,
-) -> Board {
-  Board { days, people, reshuffle_tries }
+pub fn Board.new(take days: List<Day>, take people: List<Volunteer>) -> Board {
+  Board { days, people }
 }
 
 // Returns the seats in this role on the turns that will run and that pass `suits`, earliest first.
@@ -184,18 +171,20 @@ pub fn Board.are_grouped(self, one: RequestId, other: RequestId) -> Bool {
 
 // Finds a seat for one more turn, or returns false and changes nothing. It may move others, but
 // only to seats that meet their requests too, so a request that's been granted stays granted.
-pub fn Board.grant(edit self, id: RequestId) -> Bool { @find_seat(id, may_switch: false) }
+pub fn Board.grant(edit self, id: RequestId, tries: Int) -> Bool {
+  @find_seat(id, tries, may_switch: false)
+}
 
 // Tries again after `grant` has failed. Now any turn, even the new one, may be switched to another
 // request of its group, so it's only each group that keeps its number of turns.
-pub fn Board.grant_by_switching(edit self, id: RequestId) -> Bool {
+pub fn Board.grant_by_switching(edit self, id: RequestId, tries: Int) -> Bool {
   has_choice = @groups.any(group => group.size > 1 and group.any(other => @wants_more(other)))
-  has_choice and @find_seat(id, may_switch: true)
+  has_choice and @find_seat(id, tries, may_switch: true)
 }
 
 // Takes a request out of its group for good, with one of the group's turns if there's any way to
 // give it one. Returns whether it has a turn.
-pub fn Board.single_out(edit self, id: RequestId) -> Bool {
+pub fn Board.single_out(edit self, id: RequestId, tries: Int) -> Bool {
   group = @group_of.swap_remove(id) else panic("that request is in a group")
   @groups[group].retain(other => other != id)
   if @turns_held[id] > 0 { return true }
@@ -203,7 +192,7 @@ pub fn Board.single_out(edit self, id: RequestId) -> Bool {
   // Any of the others will do, since the search can switch the rest of their turns about.
   giver = @groups[group].last_where(other => @turns_held[other] > 0) else return false
   vacated = @vacate(giver)
-  if @find_seat(id, may_switch: true) { return true }
+  if @find_seat(id, tries, may_switch: true) { return true }
   @undo(vacated)
   false
 }
@@ -224,7 +213,7 @@ fn Board.choices(
   if is_tried(id) { [] } else { [id] }
 }
 
-fn Board.find_seat(edit self, id: RequestId, may_switch: Bool) -> Bool {
+fn Board.find_seat(edit self, id: RequestId, tries: Int, may_switch: Bool) -> Bool {
   choices = @choices(id, may_switch, _ => false)
   for choice in choices {
     if @book_empty_seat(choice) is not none { return true }
@@ -232,7 +221,7 @@ fn Board.find_seat(edit self, id: RequestId, may_switch: Bool) -> Bool {
 
   if not @leads_to_empty_seat(choices, may_switch) { return false }
   @seat_by_moving_others(choices, may_switch)
-    or @seat_by_reshuffling(id, may_switch, choices.size * @share_of_tries(id, may_switch))
+    or @seat_by_reshuffling(id, may_switch, choices.size * tries)
 }
 
 // Whether an empty seat would suit one of these requests, or one that holds a seat that would, and
@@ -331,13 +320,6 @@ fn Board.seat_again(
 // Undoes all but the first `kept` moves.
 fn Board.rewind(edit self, edit journal: List<Move>, kept: Size) {
   while journal.size > kept { @undo(journal.remove(journal.size - 1)) }
-}
-
-fn Board.share_of_tries(self, id: RequestId, may_switch: Bool) -> Int {
-  share = @reshuffle_tries / @requests.count(other => not other.seats.is_empty())
-  is_last_chance = may_switch and @requests[id].reason is :qualification
-  is_quiet = @days.all(day => day.duties.size <= quiet_day_turns)
-  if is_last_chance and is_quiet { share * quiet_day_effort } else { share }
 }
 
 // Finds what a chain can't, such as two people who both have to move. It tries short reshuffles

@@ -10,7 +10,16 @@ import ./board { Board }
 import ./days { Day, Person, Role }
 import ./requests { Aim, Rank, Request, RequestId, Seat }
 
-type Planner { price: Price, board: Board }
+const usual_reshuffle_tries = 500_000
+
+// A try is cheap if no day has many turns, so then a qualification gets many times its share.
+const quiet_day_turns = 4
+const quiet_day_effort = 30
+
+// How long a search may reshuffle for one request: at first, and then when it may switch turns.
+data Tries { first: Int, switching: Int }
+
+type Planner { price: Price, reshuffle_tries: Size, board: Board }
   claim @board.asks_only(@price)
 
 // Proposes crews for the roster's turns that don't have one yet.
@@ -18,7 +27,7 @@ pub fn propose(
   records: Records,
   ledger: Ledger,
   policy: Policy,
-  reshuffle_tries: Size = board.usual_reshuffle_tries,
+  reshuffle_tries: Size = usual_reshuffle_tries,
 ) -> List<Crew> {
   claim every crew in result { pays_only(crew, policy.price) }
   claim every crew in result {
@@ -42,7 +51,7 @@ pub fn propose(
 fn Planner.new(records: Records, ledger: Ledger, policy: Policy, reshuffle_tries: Size) -> Planner {
   people = volunteers.gather(records, ledger, policy)
   running = open_days(records, ledger, policy, people)
-  Planner { price: policy.price, board: Board.new(running, people, reshuffle_tries) }
+  Planner { price: policy.price, reshuffle_tries, board: Board.new(running, people) }
 }
 
 fn open_days(records: Records, ledger: Ledger, policy: Policy, people: [Volunteer]) -> List<Day> {
@@ -88,7 +97,8 @@ fn Planner.keep_qualifications(edit self, records: Records, ledger: Ledger, poli
   // First find how many can be kept for each end date, whichever they are.
   for _, group in queue.group_by(id => @board.requests[id].deadline()) { @board.add_group(group) }
 
-  @serve(queue)
+  tries = @tries_for_qualifications()
+  @serve(queue, tries)
 
   // Then the queue decides whose they are.
   while queue.find_min_by(id => {
@@ -96,7 +106,7 @@ fn Planner.keep_qualifications(edit self, records: Records, ledger: Ledger, poli
     request.rank(@board.people[request.person], certain_turns[request.person])
   }) is some(front) {
     id = queue.remove(front)
-    if @board.single_out(id) { certain_turns[@board.requests[id].person] += 1 }
+    if @board.single_out(id, tries.switching) { certain_turns[@board.requests[id].person] += 1 }
   }
 }
 
@@ -108,13 +118,13 @@ fn Planner.reward_shed_work(edit self) {
     queue.push(@request(person, :work, :credit(@price), @crew_seats(person)))
   }
 
-  @serve(queue)
+  @serve(queue, @share_of_tries())
 }
 
 fn Planner.place_trainees(edit self) {
   var queue = List<RequestId>()
   for person in 0..@board.people.size { queue += @training_requests(person, :training) }
-  @serve(queue)
+  @serve(queue, @share_of_tries())
 }
 
 fn Planner.share_spare_seats(edit self) {
@@ -123,16 +133,30 @@ fn Planner.share_spare_seats(edit self) {
     queue.push(@request(person, :work, :spare, @crew_seats(person)))
   }
 
-  @serve(queue)
+  @serve(queue, @share_of_tries())
+}
+
+// Trying every reshuffle could take years, so the requests that have any seats to choose from have
+// equal shares of `reshuffle_tries`.
+fn Planner.share_of_tries(self) -> Tries {
+  sharing = @board.requests.count(request => not request.seats.is_empty())
+  share = if sharing == 0 { 0 } else { @reshuffle_tries / sharing }
+  Tries { first: share, switching: share }
+}
+
+// Switching is a qualification's last chance, so that's where any extra effort goes.
+fn Planner.tries_for_qualifications(self) -> Tries {
+  var tries = @share_of_tries()
+  is_quiet = @board.days.all(day => day.duties.size <= quiet_day_turns)
+  if is_quiet { tries.switching *= quiet_day_effort }
+  tries
 }
 
 // Grants one turn at a time to the request that's then at the front, until none can be met.
-fn Planner.serve(edit self, take queue: List<RequestId>) {
+fn Planner.serve(edit self, take queue: List<RequestId>, tries: Tries) {
   while queue.find_min_by(id => @rank(id)) is some(front) {
     id = queue[front]
-    if not (@can_pay(id) and (@grant(id) or @grant_by_switching(id, queue))) {
-      _ = queue.remove(front)
-    }
+    if not (@can_pay(id) and @grant(id, queue, tries)) { _ = queue.remove(front) }
   }
 }
 
@@ -151,12 +175,12 @@ fn Planner.can_pay(self, id: RequestId) -> Bool {
   }
 }
 
-fn Planner.grant(edit self, id: RequestId) -> Bool { @board.wants_more(id) and @board.grant(id) }
+fn Planner.grant(edit self, id: RequestId, queue: [RequestId], tries: Tries) -> Bool {
+  if @board.wants_more(id) and @board.grant(id, tries.first) { return true }
 
-// This serves a whole group, so it waits until the rest of the group has left the queue.
-fn Planner.grant_by_switching(edit self, id: RequestId, queue: [RequestId]) -> Bool {
+  // Switching serves a whole group, so it waits until the rest of the group has left the queue.
   if queue.any(other => other != id and @board.are_grouped(id, other)) { return false }
-  @board.grant_by_switching(id)
+  @board.grant_by_switching(id, tries.switching)
 }
 
 // The board's search can give up on somebody whom later moves then make room for. So once every

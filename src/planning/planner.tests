@@ -43,7 +43,7 @@ fn Planner.ask(edit self, person: Person, need: Need) -> RequestId {
 
 fn Planner.seat(edit self, person: Person, need: Need) {
   id = @ask(person, need)
-  @serve([id])
+  @serve([id], @share_of_tries())
 }
 
 test "an appeal wins a seat exactly if its need is greater, and only the winner pays" {
@@ -112,7 +112,7 @@ test "an appeal fills an empty trainee's seat, and a trainee who can pay does" {
 test "a trainee who can pay does so even for the last turn of their course" {
   var planner = crewed_for_a_lesson()
   free_lesson = planner.training_requests(bob, :training)
-  planner.serve(free_lesson)
+  planner.serve(free_lesson, planner.share_of_tries())
   _ = planner.training_requests(bob, :credit(8))
   expect planner.hear_appeals().trainee?.award == samples.paying("Bob", 8)
   expect planner.board.people[bob].credit == 0

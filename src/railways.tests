@@ -46,7 +46,7 @@ pub fn draw_railway(seed: Int) -> Records {
   drawn
 }
 
-// Railways in which the board's search once missed a seat that only an appeal then won.
+// Railways in which a search once missed a seat that only an appeal then won.
 const appeal_seeds: List<Int> = [4786, 7113, 19028, 96418]
 
 // Railways in which a trainee was once left behind, beside an empty seat and an instructor.

@@ -1,12 +1,11 @@
-// All the days of a roster while it's being planned. The board knows where people fit, and the
-// planner knows who deserves a turn.
+// All the days of a roster while it's being planned. The board makes and undoes one booking at a
+// time, and counts everybody's turns. It never asks who deserves one.
 import ../crews { Award, Crew, Price, Trainee, is_free_or, pays_only }
 import ../records { Grade, Turn }
 import ../volunteers { Volunteer }
 import ./days { Booking, Day, Person, Role }
 import ./requests { Request, RequestId, Seat }
 
-// The requests of a group are worth the same, so a turn may be switched from one to another.
 pub type Board {
   pub readonly days: List<Day>,
   pub readonly requests: List<Request> = [],
@@ -14,8 +13,6 @@ pub type Board {
   // These follow every booking that's made or undone, so nobody else has to count turns.
   pub readonly people: List<Volunteer>,
   pub readonly turns_held: List<Int> = [],  // By request.
-  groups: List<List<RequestId>> = [],
-  group_of: Map<RequestId, Size> = Map(),
 }
 
 // One change to a day's bookings, with what it takes to undo it.
@@ -24,21 +21,6 @@ pub type Move {
   before: List<Booking>,
   seated: RequestId?,
   pub readonly displaced: List<Booking>,
-}
-
-// A turn that's looking for a seat, with the requests that it has yet to try, from last to first.
-// The journal had `start` moves before it lost its last seat.
-data Link { choices: List<RequestId>, start: Size, seats_tried: Size = 0 }
-
-// The state of a search through every reshuffle. It doesn't move the same booking twice, so
-// `settled` has the day and the person of each one that it has made. A group's turns could be
-// booked in very many orders, so `ruled_out` has the bookings that led nowhere beside those.
-data Reshuffle {
-  tries_left: Int,
-  may_switch: Bool,
-  settled: List<(Size, Person)> = [],
-  ruled_out: Set<(Size, Booking)> = Set(),
-  wants_more_moves: Bool = true,
 }
 
 pub fn Board.new(take days: List<Day>, take people: List<Volunteer>) -> Board {
@@ -158,219 +140,6 @@ fn Board.count_turns(edit self, id: RequestId, change: Int) {
   volunteer.count_turns(request.reason, change)
   if request.reason is :credit(price) { volunteer.credit -= price * change }
   if request.aim is :learn(course) { volunteer.courses[course].rostered += change }
-}
-
-pub fn Board.add_group(edit self, ids: [RequestId]) {
-  for id in ids { @group_of[id] = @groups.size }
-  @groups.push(ids.filter(id => not @requests[id].seats.is_empty()))
-}
-
-pub fn Board.are_grouped(self, one: RequestId, other: RequestId) -> Bool {
-  @group_of.get(one) is some(group) and @group_of.get(other) == group
-}
-
-// Finds a seat for one more turn, or returns false and changes nothing. It may move others, but
-// only to seats that meet their requests too, so a request that's been granted stays granted.
-pub fn Board.grant(edit self, id: RequestId, tries: Int) -> Bool {
-  @find_seat(id, tries, may_switch: false)
-}
-
-// Tries again after `grant` has failed. Now any turn, even the new one, may be switched to another
-// request of its group, so it's only each group that keeps its number of turns.
-pub fn Board.grant_by_switching(edit self, id: RequestId, tries: Int) -> Bool {
-  has_choice = @groups.any(group => group.size > 1 and group.any(other => @wants_more(other)))
-  has_choice and @find_seat(id, tries, may_switch: true)
-}
-
-// Takes a request out of its group for good, with one of the group's turns if there's any way to
-// give it one. Returns whether it has a turn.
-pub fn Board.single_out(edit self, id: RequestId, tries: Int) -> Bool {
-  group = @group_of.swap_remove(id) else panic("that request is in a group")
-  @groups[group].retain(other => other != id)
-  if @turns_held[id] > 0 { return true }
-
-  // Any of the others will do, since the search can switch the rest of their turns about.
-  giver = @groups[group].last_where(other => @turns_held[other] > 0) else return false
-  vacated = @vacate(giver)
-  if @find_seat(id, tries, may_switch: true) { return true }
-  @undo(vacated)
-  false
-}
-
-// The requests that this one's turn could go to, with its own first. `is_tried` marks any to leave
-// out.
-fn Board.choices(
-  self,
-  id: RequestId,
-  may_switch: Bool,
-  is_tried: fn(RequestId) -> Bool,
-) -> List<RequestId> {
-  if may_switch and @group_of.get(id) is some(group) {
-    open = @groups[group].filter(other => not is_tried(other) and @wants_more(other))
-    return open.sorted_by(other => other != id)
-  }
-
-  if is_tried(id) { [] } else { [id] }
-}
-
-fn Board.find_seat(edit self, id: RequestId, tries: Int, may_switch: Bool) -> Bool {
-  choices = @choices(id, may_switch, _ => false)
-  for choice in choices {
-    if @book_empty_seat(choice) is not none { return true }
-  }
-
-  if not @leads_to_empty_seat(choices, may_switch) { return false }
-  @seat_by_moving_others(choices, may_switch)
-    or @seat_by_reshuffling(id, may_switch, choices.size * tries)
-}
-
-// Whether an empty seat would suit one of these requests, or one that holds a seat that would, and
-// so on. If not, no search could succeed.
-fn Board.leads_to_empty_seat(self, choices: [RequestId], may_switch: Bool) -> Bool {
-  var reached = Set.of(choices), waiting = copy choices, groups_reached = Set<Size>()
-  while waiting.pop() is some(next) {
-    for seat in @requests[next].seats {
-      holder = @holder(seat) else return true
-      if reached.add(holder) { waiting.push(holder) }
-      if may_switch and @group_of.get(holder) is some(group) and groups_reached.add(group) {
-        others = @choices(holder, may_switch, other => reached.has(other))
-        reached.extend(others)
-        waiting += others
-      }
-    }
-  }
-
-  false
-}
-
-// Searches depth first for a chain in which each person takes a seat from the next, and the last
-// finds an empty one. As with an augmenting path, a request that has been searched from isn't
-// displaced again. That keeps the search short, though it can miss a chain.
-fn Board.seat_by_moving_others(edit self, choices: [RequestId], may_switch: Bool) -> Bool {
-  var journal = List<Move>()
-  var chain: List<Link> = [Link { choices: choices.reversed(), start: 0 }]
-  var is_searched = List.filled(@requests.size, false)
-
-  // So that each request looks only once.
-  var lacks_empty_seat = List.filled(@requests.size, false)
-  while not chain.is_empty() {
-    edit link = chain[chain.size - 1]
-    id = link.choices.last() else {
-      @rewind(edit journal, link.start)
-      _ = chain.pop()
-      continue
-    }
-
-    is_searched[id] = true
-    seat = @requests[id].seats.get(link.seats_tried) else {
-      while link.choices.last() is some(last) and is_searched[last] { _ = link.choices.pop() }
-      link.seats_tried = 0
-      continue
-    }
-
-    link.seats_tried += 1
-    wanted = @booking(id, seat)
-    if @days[seat.day].clashes_with(wanted, other => is_searched[other.request]) { continue }
-
-    start = journal.size
-    move = @book_over(id, seat, _ => false) else continue
-    displaced = copy move.displaced
-    journal.push(move)
-
-    var unseated = List<RequestId>()
-    for other in displaced {
-      if not @seat_again(other.request, may_switch, edit lacks_empty_seat, edit journal) {
-        unseated.push(other.request)
-      }
-    }
-
-    match unseated[..] {
-      [] => return true
-      [next] if not is_searched[next] => {
-        untried = @choices(next, may_switch, other => is_searched[other])
-        chain.push(Link { choices: untried.reversed(), start })
-      }
-      else => @rewind(edit journal, start)
-    }
-  }
-
-  false
-}
-
-// Gives an empty seat to a turn that's been displaced, and marks each request that finds none.
-fn Board.seat_again(
-  edit self,
-  id: RequestId,
-  may_switch: Bool,
-  edit lacks_empty_seat: List<Bool>,
-  edit journal: List<Move>,
-) -> Bool {
-  for choice in @choices(id, may_switch, other => lacks_empty_seat[other]) {
-    if @book_empty_seat(choice) is some(move) {
-      journal.push(move)
-      return true
-    }
-
-    lacks_empty_seat[choice] = true
-  }
-
-  false
-}
-
-// Undoes all but the first `kept` moves.
-fn Board.rewind(edit self, edit journal: List<Move>, kept: Size) {
-  while journal.size > kept { @undo(journal.remove(journal.size - 1)) }
-}
-
-// Finds what a chain can't, such as two people who both have to move. It tries short reshuffles
-// first, and misses one only if it runs out of tries.
-fn Board.seat_by_reshuffling(edit self, id: RequestId, may_switch: Bool, tries: Int) -> Bool {
-  var search = Reshuffle { tries_left: tries, may_switch }, moves = 1
-  while search.wants_more_moves {
-    search.wants_more_moves = false
-    moves += 1
-    if @reseat([id], moves, edit search) { return true }
-  }
-
-  false
-}
-
-// Seats all these requests, and any that they displace, in at most `moves` bookings. Otherwise it
-// returns false and changes nothing.
-fn Board.reseat(edit self, unseated: [RequestId], moves: Int, edit search: Reshuffle) -> Bool {
-  id = unseated.first() else return true
-  if unseated.size > moves {
-    search.wants_more_moves = true
-    return false
-  }
-
-  var dead_ends = List<(Size, Booking)>()
-  for choice in @choices(id, search.may_switch, _ => false) {
-    for seat in copy @requests[choice].seats {
-      if search.tries_left == 0 { return false }
-      search.tries_left -= 1
-
-      wanted = @booking(choice, seat)
-      if search.ruled_out.has((seat.day, wanted)) { continue }
-      move = @book_over(choice, seat, other => search.settled.has((seat.day, other.person)))
-        else continue
-
-      search.settled.push((seat.day, wanted.person))
-      rest = unseated[1..] + move.displaced.map(other => other.request)
-      hardest_first = rest.sorted_by(other => @requests[other].seats.size)
-      if @reseat(hardest_first, moves - 1, edit search) { return true }
-
-      _ = search.settled.pop()
-      @undo(move)
-      if search.may_switch {
-        search.ruled_out.add((seat.day, wanted))
-        dead_ends.push((seat.day, wanted))
-      }
-    }
-  }
-
-  for tried in dead_ends { search.ruled_out.swap_remove(tried) }
-  false
 }
 
 pub fn Board.is_fully_crewed(self) -> Bool { @days.all(day => day.is_fully_crewed()) }

@@ -8,7 +8,9 @@ import ../records { Qualification, Records, Turn }
 import ../volunteers { Volunteer }
 import ./board { Board }
 import ./days { Day, Person, Role }
+import ./groups { Groups }
 import ./requests { Aim, Rank, Request, RequestId, Seat }
+import ./seating
 
 const usual_reshuffle_tries = 500_000
 
@@ -19,7 +21,7 @@ const quiet_day_effort = 30
 // How long a search may reshuffle for one request: at first, and then when it may switch turns.
 data Tries { first: Int, switching: Int }
 
-type Planner { price: Price, reshuffle_tries: Size, board: Board }
+type Planner { price: Price, reshuffle_tries: Size, board: Board, groups: Groups }
   claim @board.asks_only(@price)
 
 // Proposes crews for the roster's turns that don't have one yet.
@@ -51,7 +53,12 @@ pub fn propose(
 fn Planner.new(records: Records, ledger: Ledger, policy: Policy, reshuffle_tries: Size) -> Planner {
   people = volunteers.gather(records, ledger, policy)
   running = open_days(records, ledger, policy, people)
-  Planner { price: policy.price, reshuffle_tries, board: Board.new(running, people) }
+  Planner {
+    price: policy.price,
+    reshuffle_tries,
+    board: Board.new(running, people),
+    groups: Groups.new(),
+  }
 }
 
 fn open_days(records: Records, ledger: Ledger, policy: Policy, people: [Volunteer]) -> List<Day> {
@@ -95,7 +102,9 @@ fn Planner.keep_qualifications(edit self, records: Records, ledger: Ledger, poli
   var certain_turns = @board.people.map(volunteer => volunteer.turns)
 
   // First find how many can be kept for each end date, whichever they are.
-  for _, group in queue.group_by(id => @board.requests[id].deadline()) { @board.add_group(group) }
+  for _, group in queue.group_by(id => @board.requests[id].deadline()) {
+    @groups.add(group, @board)
+  }
 
   tries = @tries_for_qualifications()
   @serve(queue, tries)
@@ -106,7 +115,9 @@ fn Planner.keep_qualifications(edit self, records: Records, ledger: Ledger, poli
     request.rank(@board.people[request.person], certain_turns[request.person])
   }) is some(front) {
     id = queue.remove(front)
-    if @board.single_out(id, tries.switching) { certain_turns[@board.requests[id].person] += 1 }
+    if seating.single_out(edit @board, edit @groups, id, tries.switching) {
+      certain_turns[@board.requests[id].person] += 1
+    }
   }
 }
 
@@ -176,15 +187,15 @@ fn Planner.can_pay(self, id: RequestId) -> Bool {
 }
 
 fn Planner.grant(edit self, id: RequestId, queue: [RequestId], tries: Tries) -> Bool {
-  if @board.wants_more(id) and @board.grant(id, tries.first) { return true }
+  if @board.wants_more(id) and seating.grant(edit @board, id, tries.first) { return true }
 
   // Switching serves a whole group, so it waits until the rest of the group has left the queue.
-  if queue.any(other => other != id and @board.are_grouped(id, other)) { return false }
-  @board.grant_by_switching(id, tries.switching)
+  if queue.any(other => other != id and @groups.are_together(id, other)) { return false }
+  seating.grant_by_switching(edit @board, @groups, id, tries.switching)
 }
 
-// The board's search can give up on somebody whom later moves then make room for. So once every
-// turn is crewed, a request may take an empty trainee's seat, or any seat from a weaker request.
+// A search can give up on somebody whom later moves then make room for. So once every turn is
+// crewed, a request may take an empty trainee's seat, or any seat from a weaker request.
 // Each appeal fills a seat or makes its claim stronger, so they come to an end.
 fn Planner.uphold_an_appeal(edit self) -> Bool {
   for id in @appeal_order() {
@@ -233,7 +244,7 @@ fn Planner.training_requests(edit self, person: Person, reason: Reason) -> List<
   }
 
   // A lesson on one course is as good as a lesson on another.
-  @board.add_group(ids)
+  @groups.add(ids, @board)
   ids
 }
 

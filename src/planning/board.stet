@@ -1,7 +1,7 @@
 // All the days of a roster while it's being planned. The board makes and undoes one booking at a
 // time, and counts everybody's turns. It never asks who deserves one.
-import ../crews { Award, Crew, Price, Trainee, is_free_or, pays_only }
-import ../records { Grade, Turn }
+import ../crews { Price, is_free_or }
+import ../records { Turn }
 import ../volunteers { Volunteer }
 import ./days { Booking, Day, Person, Role }
 import ./requests { Request, RequestId, Seat }
@@ -143,39 +143,6 @@ fn Board.count_turns(edit self, id: RequestId, change: Int) {
 }
 
 pub fn Board.is_fully_crewed(self) -> Bool { @days.all(day => day.is_fully_crewed()) }
-
-pub fn Board.crews(self) -> List<Crew> {
-  require @is_fully_crewed()
-  claim every price: Price {
-    if @asks_only(price) {
-      every crew in result { pays_only(crew, price) }
-    }
-  }
-
-  var crews = List<Crew>()
-  for day in @days {
-    for at, duty in day.duties {
-      driver = @award(day, at, :crew(:driver)) else panic("every duty has a driver")
-      fireman = @award(day, at, :crew(:fireman)) else panic("every duty has a fireman")
-      crews.push(Crew { turn: duty.turn, driver, fireman, trainee: @trainee(day, at) })
-    }
-  }
-
-  crews
-}
-
-fn Board.trainee(self, day: Day, duty: Size) -> Trainee? {
-  for grade in Grade.all {
-    if @award(day, duty, :trainee(grade)) is some(award) { return Trainee { award, grade } }
-  }
-
-  none
-}
-
-fn Board.award(self, day: Day, duty: Size, role: Role) -> Award? {
-  request = @requests[(try day.booked(duty, role)).request]
-  Award { name: @people[request.person].name, reason: request.reason }
-}
 
 // No request has any price but this one.
 pub spec fn Board.asks_only(self, price: Price) -> Bool {

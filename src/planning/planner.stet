@@ -9,6 +9,7 @@ import ../volunteers { Volunteer }
 import ./board { Board }
 import ./days { Day, Person, Role }
 import ./groups { Groups }
+import ./proposals { crews_on }
 import ./requests { Aim, Rank, Request, RequestId, Seat }
 import ./seating
 
@@ -47,7 +48,7 @@ pub fn propose(
   while planner.uphold_an_appeal() {}
 
   terms = Terms { price: policy.price, notice_days: policy.notice_days }
-  planner.board.crews().map(crew => Crew { ..crew, terms })
+  crews_on(planner.board).map(crew => Crew { ..crew, terms })
 }
 
 fn Planner.new(records: Records, ledger: Ledger, policy: Policy, reshuffle_tries: Size) -> Planner {

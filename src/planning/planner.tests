@@ -65,7 +65,7 @@ test "an appeal wins a seat exactly if its need is greater, and only the winner 
     (holder, appellant, held_for)
   }
 
-  expect planner.board.crews()[0].driver.name == planner.board.people[winner].name
+  expect crews_on(planner.board)[0].driver.name == planner.board.people[winner].name
   expect planner.board.people[winner].credit == if need == :credit { 0 } else { 8 }
   expect planner.board.people[winner].turns == 1
   expect planner.board.people[loser] == planner_for(railway()).board.people[loser]
@@ -75,7 +75,7 @@ test "an appeal wins a seat exactly if its need is greater, and only the winner 
 
 fn Planner.hear_appeals(edit self) -> Crew {
   while @uphold_an_appeal() {}
-  @board.crews()[0]
+  crews_on(@board)[0]
 }
 
 test "of two equal needs, an appeal goes to whoever is ahead in the queue" {

@@ -17,6 +17,7 @@ import ./src/roster
 import ./src/sheets
 import ./src/sign_offs
 import ./src/swaps
+import ./src/terms
 import ./src/volunteers
 
 // What the clerk supplies.
@@ -31,8 +32,8 @@ pub type Name = records.Name
 pub type Hours = records.Hours
 pub type HoursInDay = records.HoursInDay
 pub type Policy = policy.Policy
-pub type NoticeDays = policy.NoticeDays
-pub type Price = crews.Price
+pub type NoticeDays = terms.NoticeDays
+pub type Price = terms.Price
 pub type Swap = swaps.Swap
 pub type Period = sign_offs.Period
 pub type TermMonths = sign_offs.TermMonths
@@ -45,7 +46,7 @@ pub type Crew = crews.Crew
 pub type Award = crews.Award
 pub type Reason = crews.Reason
 pub type Trainee = crews.Trainee
-pub type Terms = crews.Terms
+pub type Terms = terms.Terms
 pub type SignOff = crews.SignOff
 pub type Extension = crews.Extension
 pub type Risk = lapses.Risk

@@ -1,9 +1,7 @@
 // A crew, and the rules that say whether it may work its turn.
 import time { Date }
-import ./policy { NoticeDays }
 import ./records { Grade, Hours, Name, Qualification, Records, Turn }
-
-pub type Price = Hours where 0 < it <= 1_000_000, "must be more than 0, and at most a million"
+import ./terms { NoticeDays, Price, Terms, unsaved_terms }
 
 // Why a volunteer was given a seat. Only `credit` costs them anything.
 pub type Reason = qualification | credit(Price) | training | spare
@@ -13,12 +11,6 @@ pub data Trainee { award: Award, grade: Grade }
 
 // A renewal that's been made. It leads from one end date of a qualification to the next.
 pub data Extension { from: Date, to: Date } where from < to, "must end later than it did before"
-
-// The price and the notice of the roster that crewed a turn.
-pub data Terms { price: Price, notice_days: NoticeDays }
-
-// What a turn or a sign-off has if it was saved without its own.
-const unsaved_terms = Terms { price: 8, notice_days: 60 }
 
 // The clerk's word that a turn was worked, with what it renewed for the holder of each seat.
 pub data SignOff {

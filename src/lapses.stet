@@ -4,8 +4,9 @@ import unicode { name_key }
 import ./crews { Crew, covers, may_work }
 import ./extensions { extended }
 import ./ledger { Ledger }
-import ./policy { NoticeDays, Policy }
+import ./policy { Policy }
 import ./records { Qualification, Records, Turn, is_sound }
+import ./terms { NoticeDays }
 
 // Why a qualification has no turn to keep it.
 pub type Obstacle = lapsed | no_turn | unavailable | no_seat

@@ -4,17 +4,17 @@ import io
 import system
 import time { Date }
 import ./archive
-import ./crews { Price }
 import ./denials { Denial }
 import ./engine_changes
 import ./ledger { Ledger, Refusal }
-import ./policy { NoticeDays, Policy }
+import ./policy { Policy }
 import ./records { Name, Records }
 import ./report
 import ./roster { Roster }
 import ./sheets
 import ./sign_offs { TermMonths }
 import ./swaps { Swap }
+import ./terms { NoticeDays, Price, usual_terms }
 
 // Shares a heritage railway's footplate turns among its volunteers.
 type Command =
@@ -27,12 +27,12 @@ type Command =
   | reopen(Target)           // take back a sign-off, and any renewal that no other turn earned
 
 data Options {
-  folder: cli.File,                   // the folder that has the clerk's CSV sheets
-  first: Date,                        // the roster's first day, as in 2027-06-01
-  last: Date,                         // its last day
-  price: Price = policy.usual_price,  // hours of shed work that a turn costs
+  folder: cli.File,                  // the folder that has the clerk's CSV sheets
+  first: Date,                       // the roster's first day, as in 2027-06-01
+  last: Date,                        // its last day
+  price: Price = usual_terms.price,  // hours of shed work that a turn costs
   // a qualification needs a turn in its last DAYS days
-  notice: NoticeDays = policy.usual_notice_days,
+  notice: NoticeDays = usual_terms.notice_days,
   reserves: Size = report.usual_reserves_shown,  // how many reserves to name for each seat
 } where first <= last, "the first day is after the last"
 

@@ -1,20 +1,19 @@
 // The clerk's choices for one roster.
 import time { Date }
-import ./crews { Price }
-
-pub type NoticeDays = Int where 1 <= it
-
-pub const usual_price: Price = 8
-pub const usual_notice_days = 60
+import ./terms { NoticeDays, Price, Terms, usual_terms }
 
 pub data Policy {
   first: Date,
   last: Date,
-  price: Price = usual_price,  // The hours of shed work that one turn costs.
-
-  // A qualification needs a turn within this many days, ending on the last day that it's valid.
-  notice_days: NoticeDays = usual_notice_days,
+  price: Price = usual_terms.price,
+  notice_days: NoticeDays = usual_terms.notice_days,
 } where first <= last, "the first day is after the last"
+
+internal fn Policy.terms(self) -> Terms {
+  claim result.price == @price and result.notice_days == @notice_days
+
+  Terms { price: @price, notice_days: @notice_days }
+}
 
 pub fn Policy.includes(self, date: Date) -> Bool {
   claim result == not (date < @first or date > @last)

@@ -74,9 +74,7 @@ pub fn plan(records: Records, earlier: Ledger, policy: Policy) -> Roster fails M
 
   // A new crew has the terms of this roster.
   claim if succeeds {
-    every crew in result.ledger.crews[earlier.crews.size..] {
-      crew.terms.price == policy.price and crew.terms.notice_days == policy.notice_days
-    }
+    every crew in result.ledger.crews[earlier.crews.size..] { crew.terms == policy.terms() }
   }
 
   // Each volunteer is listed once, with the hours that they've earned less all that they've spent.

@@ -1,7 +1,8 @@
 // Short ways for tests to write records. Days are numbered so that day 1 is 1 June 2027.
 import time { Date }
-import ./crews { Award, Crew, Extension, Price, SignOff, Trainee }
+import ./crews { Award, Crew, Extension, SignOff, Trainee }
 import ./records { Grade, HoursInDay, Offer, Qualification, ShedWork, Turn }
+import ./terms { Price }
 
 pub fn day(number: Int) -> Date {
   Date.of(2027, 5, 31)?.plus_days(number) else panic("a test's day is in the calendar")

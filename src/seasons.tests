@@ -3,7 +3,7 @@
 import random
 import time { Date }
 import ./archive
-import ./crews { Award, Crew, Price, Reason, Trainee }
+import ./crews { Award, Crew, Reason, Trainee }
 import ./engine_changes
 import ./ledger { Ledger }
 import ./policy { Policy }
@@ -13,6 +13,7 @@ import ./roster { plan }
 import ./samples { day }
 import ./sign_offs
 import ./swaps { Swap }
+import ./terms { Price }
 
 data Link { turn: Turn, name: Text, grade: Grade, from: Date, to: Date }
 

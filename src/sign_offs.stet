@@ -5,8 +5,8 @@ import ./denials { Denial, denial }
 import ./extensions { current_records, extended, renewal_by }
 import ./lapses
 import ./ledger { Ledger }
-import ./policy { NoticeDays }
 import ./records { Grade, Mistake, Qualification, Records, Turn }
+import ./terms { NoticeDays }
 
 pub type TermMonths = Int where 1 <= it <= 120
 

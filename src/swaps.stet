@@ -1,12 +1,13 @@
 // Changes one seat of a published crew.
 import time { Date }
-import ./crews { Award, Crew, Price, Reason, Trainee, licenses, offered, rides, seats_differ }
+import ./crews { Award, Crew, Reason, Trainee, licenses, offered, rides, seats_differ }
 import ./denials { Denial, denial }
 import ./extensions { current_records }
 import ./lapses
 import ./ledger { Ledger, hours_left, total, within_means }
-import ./policy { NoticeDays, Policy }
+import ./policy { Policy }
 import ./records { Grade, Hours, Mistake, Name, Offer, Records, Turn }
+import ./terms { NoticeDays, Price }
 import ./volunteers
 
 pub data Swap {

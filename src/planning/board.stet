@@ -1,7 +1,8 @@
 // All the days of a roster while it's being planned. The board makes and undoes one booking at a
 // time, and counts everybody's turns. It never asks who deserves one.
-import ../crews { Price, is_free_or }
+import ../crews { is_free_or }
 import ../records { Turn }
+import ../terms { Price }
 import ../volunteers { Volunteer }
 import ./days { Booking, Day, Person, Role }
 import ./requests { Request, RequestId, Seat }

@@ -1,10 +1,11 @@
 // Decides who gets a turn. It only proposes crews, and the ledger tests each one against the rules.
 import time { Date }
-import ../crews { Crew, Price, Reason, Terms, covers, is_free_or, pays_only }
+import ../crews { Crew, Reason, covers, is_free_or, pays_only }
 import ../lapses
 import ../ledger { Ledger }
 import ../policy { Policy }
 import ../records { Qualification, Records, Turn }
+import ../terms { Price }
 import ../volunteers { Volunteer }
 import ./board { Board }
 import ./days { Day, Person, Role }
@@ -33,9 +34,7 @@ pub fn propose(
   reshuffle_tries: Size = usual_reshuffle_tries,
 ) -> List<Crew> {
   claim every crew in result { pays_only(crew, policy.price) }
-  claim every crew in result {
-    crew.terms.price == policy.price and crew.terms.notice_days == policy.notice_days
-  }
+  claim every crew in result { crew.terms == policy.terms() }
 
   var planner = Planner.new(records, ledger, policy, reshuffle_tries)
   planner.keep_qualifications(records, ledger, policy)
@@ -47,8 +46,7 @@ pub fn propose(
   while not planner.board.is_fully_crewed() { planner.share_spare_seats() }
   while planner.uphold_an_appeal() {}
 
-  terms = Terms { price: policy.price, notice_days: policy.notice_days }
-  crews_on(planner.board).map(crew => Crew { ..crew, terms })
+  crews_on(planner.board, policy.terms())
 }
 
 fn Planner.new(records: Records, ledger: Ledger, policy: Policy, reshuffle_tries: Size) -> Planner {

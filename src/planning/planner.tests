@@ -1,6 +1,7 @@
 // Drawn railways seldom need an appeal, so these tests give a seat to the wrong person on purpose.
 import ../records { TrainingNeed }
 import ../samples { day, offer, qualified, shed_work, turn }
+import ../terms { usual_terms }
 
 const ann = 0
 const bob = 1
@@ -46,6 +47,8 @@ fn Planner.seat(edit self, person: Person, need: Need) {
   @serve([id], @share_of_tries())
 }
 
+fn Planner.only_crew(self) -> Crew { crews_on(@board, usual_terms)[0] }
+
 test "an appeal wins a seat exactly if its need is greater, and only the winner pays" {
   (holder, appellant) = each((ann, bob), (bob, ann))
   held_for = each(Need.all)
@@ -65,7 +68,7 @@ test "an appeal wins a seat exactly if its need is greater, and only the winner 
     (holder, appellant, held_for)
   }
 
-  expect crews_on(planner.board)[0].driver.name == planner.board.people[winner].name
+  expect planner.only_crew().driver.name == planner.board.people[winner].name
   expect planner.board.people[winner].credit == if need == :credit { 0 } else { 8 }
   expect planner.board.people[winner].turns == 1
   expect planner.board.people[loser] == planner_for(railway()).board.people[loser]
@@ -75,7 +78,7 @@ test "an appeal wins a seat exactly if its need is greater, and only the winner 
 
 fn Planner.hear_appeals(edit self) -> Crew {
   while @uphold_an_appeal() {}
-  crews_on(@board)[0]
+  @only_crew()
 }
 
 test "of two equal needs, an appeal goes to whoever is ahead in the queue" {

@@ -1,11 +1,13 @@
 // Reads the crews off a finished board.
-import ../crews { Award, Crew, Price, Trainee, pays_only }
+import ../crews { Award, Crew, Trainee, pays_only }
 import ../records { Grade }
+import ../terms { Price, Terms }
 import ./board { Board }
 import ./days { Day, Role }
 
-pub fn crews_on(board: Board) -> List<Crew> {
+pub fn crews_on(board: Board, terms: Terms) -> List<Crew> {
   require board.is_fully_crewed()
+  claim every crew in result { crew.terms == terms }
   claim every price: Price {
     if board.asks_only(price) {
       every crew in result { pays_only(crew, price) }
@@ -17,7 +19,8 @@ pub fn crews_on(board: Board) -> List<Crew> {
     for at, duty in day.duties {
       driver = award_for(board, day, at, :crew(:driver)) else panic("every duty has a driver")
       fireman = award_for(board, day, at, :crew(:fireman)) else panic("every duty has a fireman")
-      crews.push(Crew { turn: duty.turn, driver, fireman, trainee: trainee_for(board, day, at) })
+      trainee = trainee_for(board, day, at)
+      crews.push(Crew { turn: duty.turn, driver, fireman, trainee, terms })
     }
   }
 

@@ -6,12 +6,12 @@ pub module
 import time { Date }
 import ./src/archive
 import ./src/crews
-import ./src/denials
 import ./src/engine_changes
 import ./src/lapses
 import ./src/ledger
 import ./src/policy
 import ./src/records
+import ./src/refusals
 import ./src/report
 import ./src/roster
 import ./src/sheets
@@ -63,11 +63,11 @@ pub type Reopened = sign_offs.Reopened
 // Why a call can fail.
 pub type Mistake = records.Mistake
 pub type Spelling = records.Spelling
-pub type Refusal = ledger.Refusal
-pub type Objection = ledger.Objection
-pub type Fault = crews.Fault
-pub type Denial = denials.Denial
-pub type Cause = denials.Cause
+pub type Refusal = refusals.Refusal
+pub type Objection = refusals.Objection
+pub type Fault = refusals.Fault
+pub type Denial = refusals.Denial
+pub type Cause = refusals.Cause
 pub type BadSheet = sheets.BadSheet
 pub type Damaged = archive.Damaged
 

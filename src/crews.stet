@@ -1,6 +1,7 @@
 // A crew, and the rules that say whether it may work its turn.
 import time { Date }
 import ./records { Grade, Hours, Name, Qualification, Records, Turn }
+import ./refusals { Fault }
 import ./terms { NoticeDays, Price, Terms, unsaved_terms }
 
 // Why a volunteer was given a seat. Only `credit` costs them anything.
@@ -27,41 +28,6 @@ pub data Crew {
   trainee: Trainee? = none,
   sign_off: SignOff? = none,
   terms: Terms = unsaved_terms,
-}
-
-pub type Fault =
-  | not_on_timetable
-  | other_engine(published: Text, now: Text)
-  | two_seats
-  | unqualified(name: Text, grade: Grade)
-  | no_instructor(trainee: Text)
-  | unavailable(name: Text)
-
-Fault is Shown {
-  fn text(self) -> Text {
-    match self {
-      :not_on_timetable => "the timetable has no such turn"
-      :other_engine(published, now) =>
-        "it was published on {published}, but the timetable now has {now}"
-      :two_seats => "one person has two of its seats"
-      :unqualified(name, grade) => "{name} isn't qualified as its {grade.name} on that date"
-      :no_instructor(trainee) => "{trainee} has no instructor"
-      :unavailable(name) => "{name} isn't available"
-    }
-  }
-}
-
-// What the clerk can do about a published crew that isn't signed off.
-pub fn Fault.advice(self) -> Text {
-  remedy = match self {
-    :other_engine(_, now) => "`engine` to move the crew to {now}"
-    :unqualified(name, _) | :unavailable(name) => "`swap` to replace {name}"
-    :no_instructor(trainee) => "`swap` to bring in an instructor or take {trainee} off"
-    :not_on_timetable | :two_seats =>
-      return "Correct the records, or run `cancel` to release and refund the crew."
-  }
-
-  "Correct the records, or run {remedy}. As a last resort, `cancel` the turn to crew it again."
 }
 
 pub fn Crew.working_as(self, grade: Grade) -> read Award {

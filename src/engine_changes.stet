@@ -1,10 +1,10 @@
 // Moves a published turn to the engine that the timetable now gives it.
 import time { Date }
 import ./crews { Crew, Trainee, licenses }
-import ./denials { Denial, denial }
 import ./extensions { current_records }
 import ./ledger { Ledger, all_are_volunteers, total }
 import ./records { Grade, Mistake, Name, Records, TrainingNeed, Turn, is_sound }
+import ./refusals { Denial, denial }
 import ./swaps { Refund }
 import ./volunteers
 

@@ -59,7 +59,7 @@ test "the driver and the fireman have to be qualified on the new engine that day
     else => held.until = day(1)
   }
 
-  cause: denials.Cause = :unqualified_on("Manor", held.name, held.grade)
+  cause: refusals.Cause = :unqualified_on("Manor", held.name, held.grade)
   expect change_engine(records, edit ledger, day(2), "Early") fails Denial {
     date: day(2),
     turn_name: "Early",

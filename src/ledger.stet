@@ -1,10 +1,10 @@
 // The crews that have been awarded. This is also the only account of spent credit: what a volunteer
 // has spent is the sum of what their seats cost, so there's no balance to get out of step.
 import time { Date }
-import ./crews { Crew, Fault, SignOff, may_work, rides, seats_differ }
-import ./denials { Denial, denial }
+import ./crews { Crew, SignOff, may_work, rides, seats_differ }
 import ./extensions { current_records }
 import ./records { Hours, Mistake, Records, Turn }
+import ./refusals { Denial, Objection, Refusal, denial, not_published }
 
 pub type Ledger { pub readonly crews: List<Crew> = [] }
   // No turn is awarded twice, and nobody works two turns in one day.
@@ -14,23 +14,6 @@ pub type Ledger { pub readonly crews: List<Crew> = [] }
 
   // Nobody has two seats on one turn.
   claim every crew in @crews { seats_differ(crew) }
-
-pub type Objection = fault(Fault) | already_awarded | double_booked(Text) | overspent(Text)
-
-pub data Refusal { turn: Turn, objection: Objection }
-
-Refusal is Shown {
-  fn text(self) -> Text {
-    why = match @objection {
-      :fault(fault) => "{fault}"
-      :already_awarded => "the turn already has a crew"
-      :double_booked(name) => "{name} has another turn that day"
-      :overspent(name) => "{name} hasn't enough credit"
-    }
-
-    "the crew of {@turn.name} on {@turn.date} can't stand: {why}"
-  }
-}
 
 pub fn Ledger.new() -> Ledger {
   claim result.crews.is_empty()
@@ -133,7 +116,7 @@ pub fn Ledger.cancel(edit self, date: Date, turn_name: Str) -> Crew? fails Denia
 
 internal fn Ledger.position_of(self, date: Date, turn_name: Str) -> Size fails Denial {
   @crews.find_where(crew => crew.turn.date == date and crew.turn.name == turn_name)
-    else fail Denial { date, turn_name, cause: :not_published }
+    else fail not_published(date, turn_name)
 }
 
 // Gives a turn another crew, which refunds the seats that have gone and charges for the new ones.

@@ -4,11 +4,11 @@ import io
 import system
 import time { Date }
 import ./archive
-import ./denials { Denial }
 import ./engine_changes
-import ./ledger { Ledger, Refusal }
+import ./ledger { Ledger }
 import ./policy { Policy }
 import ./records { Name, Records }
+import ./refusals { Refusal, not_published }
 import ./report
 import ./roster { Roster }
 import ./sheets
@@ -141,10 +141,11 @@ fn run(command: Command) -> Text {
       printout("Roster", planned, options)
     })
     :cancel(target) => change_ledger(target.folder, is_new: false, (edit ledger) => {
-      crew = ledger.cancel(target.date, target.turn) else fail not_published(target)
+      crew =
+        ledger.cancel(target.date, target.turn) else fail not_published(target.date, target.turn)
       report.render_cancellation(crew)
     }) catch NoLedger(_) {
-      fail not_published(target)
+      fail not_published(target.date, target.turn)
     }
     :swap(wanted) => amend(wanted.folder, (railway, edit ledger) => {
       report.render_swap(swaps.swap(railway, edit ledger, wanted.to_swap()))
@@ -161,10 +162,6 @@ fn run(command: Command) -> Text {
       report.render_reopening(sign_offs.reopen(railway, edit ledger, target.date, target.turn))
     })
   }
-}
-
-fn not_published(target: Target) -> Denial {
-  Denial { date: target.date, turn_name: target.turn, cause: :not_published }
 }
 
 fn Substitution.to_swap(self) -> Swap {
@@ -193,14 +190,7 @@ fn draft(options: Options, earlier: Ledger) -> Roster {
   }
 
   roster.plan(read_records(options.folder), earlier, rules) catch Refusal(refusal) {
-    :fault(fault) = refusal.objection else panic("a roster is only refused for a crew's fault")
-    advice: Text = if earlier.is_signed_off(refusal.turn) {
-      "Correct the records, or reopen that turn if it was signed off by mistake."
-    } else {
-      fault.advice()
-    }
-
-    fail Advice { message: "{refusal}. {advice}" }
+    fail Advice { message: refusal.with_advice(earlier.is_signed_off(refusal.turn)) }
   }
 }
 

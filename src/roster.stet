@@ -3,10 +3,11 @@ import unicode { name_key }
 import ./crews { Crew, covers, may_work, pays_only }
 import ./extensions { current_records }
 import ./lapses { Renewal, Renewed, Risk, are_earned, lists_every_risk }
-import ./ledger { Ledger, Refusal, all_are_volunteers, hours_left, within_means }
+import ./ledger { Ledger, all_are_volunteers, hours_left, within_means }
 import ./planning/planner
 import ./policy { Policy }
 import ./records { Grade, Mistake, Name, Records, Turn, is_same_or_unlike, is_sound }
+import ./refusals { Refusal }
 import ./volunteers { Volunteer }
 
 pub type Roster {

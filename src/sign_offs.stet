@@ -1,11 +1,11 @@
 // Records that turns were worked, which renews the qualifications that they keep.
 import time { Date }
 import ./crews { Award, Crew, Extension, SignOff, licenses, may_work }
-import ./denials { Denial, denial }
 import ./extensions { current_records, extended, renewal_by }
 import ./lapses
 import ./ledger { Ledger }
 import ./records { Grade, Mistake, Qualification, Records, Turn }
+import ./refusals { Denial, denial }
 import ./terms { NoticeDays }
 
 pub type TermMonths = Int where 1 <= it <= 120

@@ -1,12 +1,12 @@
 // Changes one seat of a published crew.
 import time { Date }
 import ./crews { Award, Crew, Reason, Trainee, licenses, offered, rides, seats_differ }
-import ./denials { Denial, denial }
 import ./extensions { current_records }
 import ./lapses
 import ./ledger { Ledger, hours_left, total, within_means }
 import ./policy { Policy }
 import ./records { Grade, Hours, Mistake, Name, Offer, Records, Turn }
+import ./refusals { Denial, denial }
 import ./terms { NoticeDays, Price }
 import ./volunteers
 

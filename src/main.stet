@@ -95,19 +95,20 @@ Period is cli.Cli {
   term as "--term MONTHS"
 }
 
-data Advice { message: Text }
+// Why a run was refused, worded for the clerk.
+data Complaint { message: Text }
 
-Advice is Shown {
+Complaint is Shown {
   fn text(self) -> Text { @message }
 }
 
-data NoLedger { folder: Text }
+// Whether a command starts the ledger or carries one on. Each has its own words for a missing one.
+type Opening = new_ledger | existing(if_missing: Text)
 
-NoLedger is Shown {
-  fn text(self) -> Text {
-    "{@folder} has no published.json. "
-      + "Restore it, or add --new if this is the railway's first roster."
-  }
+// What a command has to say, once it has done its work on the ledger.
+data Outcome {
+  output: Text,
+  leaves_file_alone: Bool = false,  // Otherwise it's laid out afresh, even if no crew changed.
 }
 
 fn main() -> u8 {
@@ -126,8 +127,8 @@ fn run(command: Command) -> Text {
   claim never uses files except [files.read, change_ledger]
 
   // Only the clerk's --new starts a ledger.
-  claim before change_ledger(_, is_new, _, _) {
-    is_new == (command is :publish(_, start) and start.is_new)
+  claim before change_ledger(_, opening, _) {
+    (opening is :new_ledger) == (command is :publish(_, start) and start.is_new)
   }
 
   match command {
@@ -135,33 +136,64 @@ fn run(command: Command) -> Text {
       earlier = archive.decode(read_if_present(ledger_path(options.folder)))
       printout("Draft roster", draft(options, earlier), options)
     }
-    :publish(options, start) => change_ledger(options.folder, start.is_new, (edit ledger) => {
-      planned = draft(options, ledger)
-      ledger = planned.ledger
-      printout("Roster", planned, options)
-    })
-    :cancel(target) => change_ledger(target.folder, is_new: false, (edit ledger) => {
-      crew =
-        ledger.cancel(target.date, target.turn) else fail not_published(target.date, target.turn)
-      report.render_cancellation(crew)
-    }) catch NoLedger(_) {
-      fail not_published(target.date, target.turn)
-    }
+    :publish(options, start) => publish(options, start)
+    :cancel(target) => cancel(target)
     :swap(wanted) => amend(wanted.folder, (railway, edit ledger) => {
-      report.render_swap(swaps.swap(railway, edit ledger, wanted.to_swap()))
+      swapped = swaps.swap(railway, edit ledger, wanted.to_swap())
+      Outcome { output: report.render_swap(swapped) }
     })
-    :engine(target) => amend(target.folder, keeps_bytes: true, change: (railway, edit ledger) => {
+    :engine(target) => amend(target.folder, (railway, edit ledger) => {
       change = engine_changes.change_engine(railway, edit ledger, target.date, target.turn)
-      report.render_engine_change(change)
+      Outcome {
+        output: report.render_engine_change(change),
+        leaves_file_alone: not change.has_moved(),
+      }
     })
-    :worked(period) => amend(period.folder, (railway, edit ledger) => {
-      days = sign_offs.Period { first: period.first, last: period.last, notice_days: period.notice }
-      report.render_sign_offs(sign_offs.sign_off(railway, edit ledger, days, period.term))
+    :worked(days) => amend(days.folder, (railway, edit ledger) => {
+      signed = sign_offs.sign_off(railway, edit ledger, days.to_period(), days.term)
+      Outcome { output: report.render_sign_offs(signed) }
     })
     :reopen(target) => amend(target.folder, (railway, edit ledger) => {
-      report.render_reopening(sign_offs.reopen(railway, edit ledger, target.date, target.turn))
+      reopened = sign_offs.reopen(railway, edit ledger, target.date, target.turn)
+      Outcome { output: report.render_reopening(reopened) }
     })
   }
+}
+
+fn publish(options: Options, start: Start) -> Text {
+  if_missing = no_ledger(options.folder, "add --new if this is the railway's first roster")
+  opening: Opening = if start.is_new { :new_ledger } else { :existing(if_missing) }
+  change_ledger(options.folder, opening, (edit ledger) => {
+    planned = draft(options, ledger)
+    ledger = planned.ledger
+    Outcome { output: printout("Roster", planned, options) }
+  })
+}
+
+// This doesn't read the sheets, so it works whatever is wrong with them.
+fn cancel(target: Target) -> Text {
+  not_found = not_published(target.date, target.turn)
+  change_ledger(target.folder, :existing("{not_found}"), (edit ledger) => {
+    crew = ledger.cancel(target.date, target.turn) else fail not_found
+    Outcome { output: report.render_cancellation(crew) }
+  })
+}
+
+// Changes turns that are already published, in the light of the records.
+fn amend<E>(
+  folder: cli.File,
+  change: readonly fn(Records, edit Ledger) -> Outcome fails E,
+) -> Text {
+  opening = Opening.existing(no_ledger(folder, "publish a roster first"))
+  change_ledger(folder, opening, (edit ledger) => change(read_records(folder), edit ledger))
+}
+
+fn no_ledger(folder: cli.File, remedy: Str) -> Text {
+  "{folder.text()} has no published.json. Restore it, or {remedy}."
+}
+
+fn Period.to_period(self) -> sign_offs.Period {
+  sign_offs.Period { first: @first, last: @last, notice_days: @notice }
 }
 
 fn Substitution.to_swap(self) -> Swap {
@@ -190,7 +222,7 @@ fn draft(options: Options, earlier: Ledger) -> Roster {
   }
 
   roster.plan(read_records(options.folder), earlier, rules) catch Refusal(refusal) {
-    fail Advice { message: refusal.with_advice(earlier.is_signed_off(refusal.turn)) }
+    fail Complaint { message: refusal.with_advice(earlier.is_signed_off(refusal.turn)) }
   }
 }
 
@@ -198,48 +230,32 @@ fn printout(title: Str, planned: Roster, options: Options) -> Text {
   "{title}, {options.first} to {options.last}\n\n{report.render(planned, options.reserves)}"
 }
 
-// Changes turns that are already published, in the light of the records.
-fn amend<E>(
-  folder: cli.File,
-  change: readonly fn(Records, edit Ledger) -> Text fails E,
-  keeps_bytes: Bool = false,
-) -> Text {
-  change_ledger(folder, is_new: false, keeps_bytes: keeps_bytes, change: (edit ledger) => {
-    change(read_records(folder), edit ledger)
-  }) catch NoLedger(_) {
-    fail Advice {
-      message: "{folder.text()} has no published.json. Restore it, or publish a roster first.",
-    }
-  }
-}
-
 // Changes the ledger while other runs wait, and returns what `change` has to say once it's saved.
 // Awards and their charges are in the one file, so a crash can't keep one without the other.
 fn change_ledger<E>(
   folder: cli.File,
-  is_new: Bool,
-  change: readonly fn(edit Ledger) -> Text fails E,
-  keeps_bytes: Bool = false,  // If no crew changes, even a file that was laid out by hand stays.
+  opening: Opening,
+  change: readonly fn(edit Ledger) -> Outcome fails E,
 ) -> Text {
   // What's saved carries on from a ledger that was found, so no spending is forgotten. The
   // exception is a new ledger, which is only saved if none was found.
   claim before archive.encode(_) {
-    last archive.decode(saved) returned _ and (saved is none) == is_new
+    last archive.decode(saved) returned _ and (saved is none) == (opening is :new_ledger)
   }
 
   var output = ""
   io.update(ledger_path(folder), saved => {
     var ledger = archive.decode(saved)
-    if saved is none and not is_new { fail NoLedger { folder: folder.text() } }
-    if saved is not none and is_new {
-      fail Advice { message: "{folder.text()} already has published.json, so leave out --new" }
+    if saved is none and opening is :existing(message) { fail Complaint { message } }
+    if saved is not none and opening is :new_ledger {
+      fail Complaint { message: "{folder.text()} already has published.json, so leave out --new" }
     }
 
-    before = copy ledger.crews
-    output = change(edit ledger)
+    outcome = change(edit ledger)
+    output = outcome.output
 
     // This still syncs the file, in case an interrupted run made the change and didn't.
-    if keeps_bytes and ledger.crews == before and saved is some(bytes) { return copy bytes }
+    if outcome.leaves_file_alone and saved is some(bytes) { return copy bytes }
     archive.encode(ledger)
   })
 

@@ -12,6 +12,7 @@ import ./src/ledger
 import ./src/policy
 import ./src/records
 import ./src/refusals
+import ./src/reopenings
 import ./src/report
 import ./src/roster
 import ./src/sheets
@@ -58,7 +59,7 @@ pub type Course = volunteers.Course
 pub type Swapped = swaps.Swapped
 pub type Refund = swaps.Refund
 pub type EngineChange = engine_changes.EngineChange
-pub type Reopened = sign_offs.Reopened
+pub type Reopened = reopenings.Reopened
 
 // Why a call can fail.
 pub type Mistake = records.Mistake
@@ -104,7 +105,7 @@ pub fn worked(
 // it, or else is taken back too. If it fails, the ledger is as it was.
 pub fn reopen(railway: Records, edit awarded: Ledger, date: Date, turn_name: Str) -> Reopened
     fails Mistake | Denial {
-  sign_offs.reopen(railway, edit awarded, date, turn_name)
+  reopenings.reopen(railway, edit awarded, date, turn_name)
 }
 
 // Lays a roster out as text for the notice board.

@@ -9,6 +9,7 @@ import ./ledger { Ledger }
 import ./policy { Policy }
 import ./records { Name, Records }
 import ./refusals { Refusal, not_published }
+import ./reopenings
 import ./report
 import ./roster { Roster }
 import ./sheets
@@ -154,7 +155,7 @@ fn run(command: Command) -> Text {
       Outcome { output: report.render_sign_offs(signed) }
     })
     :reopen(target) => amend(target.folder, (railway, edit ledger) => {
-      reopened = sign_offs.reopen(railway, edit ledger, target.date, target.turn)
+      reopened = reopenings.reopen(railway, edit ledger, target.date, target.turn)
       Outcome { output: report.render_reopening(reopened) }
     })
   }

@@ -6,8 +6,8 @@ import ./crews { Award, Crew, Reason }
 import ./engine_changes { EngineChange }
 import ./lapses { Obstacle }
 import ./records { Grade, Qualification, Turn }
+import ./reopenings { Reopened }
 import ./roster { Roster }
-import ./sign_offs { Reopened }
 import ./swaps { Swapped }
 
 pub const usual_reserves_shown = 3

@@ -9,6 +9,7 @@ import ./ledger { Ledger }
 import ./policy { Policy }
 import ./railways { credit_left, draw_railway, everyone, holds, lessons_had, week, worker }
 import ./records { Grade, Hours, Offer, Qualification, Records, TrainingNeed, Turn }
+import ./reopenings
 import ./roster { plan }
 import ./samples { day }
 import ./sign_offs
@@ -332,7 +333,7 @@ fn Season.take_step(edit self, edit rng: random.Rng) {
       })
     }
     6..=8 => @expect_change(@model.reopened(turn), (sheets, edit ledger) => {
-      _ = sign_offs.reopen(sheets, edit ledger, turn.date, turn.name)
+      _ = reopenings.reopen(sheets, edit ledger, turn.date, turn.name)
     })
     else => {
       volunteers = @model.sheets.volunteers

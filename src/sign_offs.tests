@@ -1,10 +1,10 @@
 import time { Date }
 import ./samples { crew, day, offer, qualified, turn }
 
-fn summer() -> Period { Period { first: day(1), last: day(92) } }
+pub fn summer() -> Period { Period { first: day(1), last: day(92) } }
 
 // Ann drives and Bob fires on each of these days. Her qualification ends on 30 June.
-fn railway(days: [Int]) -> (Records, Ledger) {
+pub fn railway(days: [Int]) -> (Records, Ledger) {
   turns = days.map(number => turn(number, "Early"))
   records = Records {
     volunteers: ["Ann", "Bob"],
@@ -16,7 +16,7 @@ fn railway(days: [Int]) -> (Records, Ledger) {
   (records, Ledger.restore(turns.map(duty => crew(duty, "Ann", "Bob"))))
 }
 
-fn new_dates(signed: [Crew]) -> List<Date?> { signed.map(each => each.extension(:driver)?.to) }
+pub fn new_dates(signed: [Crew]) -> List<Date?> { signed.map(each => each.extension(:driver)?.to) }
 
 test "turns are signed off by date, and each follows on from the one before" {
   (records, published) = railway([40, 2, 1])
@@ -56,74 +56,4 @@ test "a renewal that would run off the calendar is refused" {
     cause: :beyond_calendar("Bob"),
     ..,
   }
-}
-
-test "a later renewal holds a sign-off in place, unless the sheet now has the date it began from" {
-  (base, published) = railway([1, 2])
-  var records = base, ledger = published
-  _ = sign_off(records, edit ledger, summer(), 1)
-  typed = each(30, 5, 60)
-  records.qualifications[0].until = day(typed)
-  if typed != 60 {
-    expect reopen(records, edit ledger, day(1), "Early") fails Denial {
-      cause: :renewal_depends(_),
-      ..,
-    }
-
-    _ = reopen(records, edit ledger, day(2), "Early")
-  }
-
-  expect new_dates([reopen(records, edit ledger, day(1), "Early").crew]) == [day(60)]
-}
-
-test "a crew that has another fault still depends on a renewal, until the sheet covers it" {
-  (base, published) = railway([1, 40])
-  var records = base, ledger = copy published
-  _ = sign_off(records, edit ledger, Period { first: day(1), last: day(1) }, 1)
-  records.offers.clear()
-  expect reopen(records, edit ledger, day(1), "Early") fails Denial { cause: :crew_depends(_), .. }
-  records.qualifications[0].until = day(60)
-  _ = reopen(records, edit ledger, day(1), "Early")
-  expect ledger.crews == published.crews
-}
-
-test "a renewal passes to the earliest turn that's within the notice it was signed off with" {
-  (records, published) = railway([20, 10, 3, 1])
-  var ledger = published
-  first_notice = each(29, 30)
-  for (number, notice_days) in [(10, 60), (20, 60), (3, 60), (1, first_notice)] {
-    _ = sign_off(
-      records,
-      edit ledger,
-      Period { first: day(number), last: day(number), notice_days },
-      12,
-    )
-  }
-
-  expect reopen(records, edit ledger, day(10), "Early").driver_heir?.date
-    == day(if first_notice == 30 { 1 } else { 3 })
-}
-
-test "a renewal can pass to a turn on its old date, but not to one after it" {
-  number = each(30, 31)
-  (records, published) = railway([1, number])
-  var ledger = published
-  _ = sign_off(records, edit ledger, summer(), 12)
-  if number == 30 {
-    _ = reopen(records, edit ledger, day(1), "Early")
-    expect new_dates(ledger.crews) == [none, day(396)]
-  } else {
-    expect reopen(records, edit ledger, day(1), "Early") fails Denial {
-      cause: :crew_depends(_),
-      ..,
-    }
-  }
-}
-
-test "a later renewal doesn't hold a sign-off in place if the one before it can pass" {
-  (records, published) = railway([1, 2, 390])
-  var ledger = published
-  _ = sign_off(records, edit ledger, Period { first: day(1), last: day(390) }, 12)
-  _ = reopen(records, edit ledger, day(1), "Early")
-  expect new_dates(ledger.crews) == [none, day(396), day(761)]
 }

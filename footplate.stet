@@ -4,6 +4,7 @@
 pub module
 
 import time { Date }
+import ./src/amendments
 import ./src/archive
 import ./src/crews
 import ./src/engine_changes
@@ -57,7 +58,7 @@ pub type Renewed = lapses.Renewed
 pub type Volunteer = volunteers.Volunteer
 pub type Course = volunteers.Course
 pub type Swapped = swaps.Swapped
-pub type Refund = swaps.Refund
+pub type Refund = amendments.Refund
 pub type EngineChange = engine_changes.EngineChange
 pub type Reopened = reopenings.Reopened
 

@@ -1,11 +1,11 @@
 // Moves a published turn to the engine that the timetable now gives it.
 import time { Date }
+import ./amendments { Refund, refunds_for_leavers, turn_to_change }
 import ./crews { Crew, Trainee, licenses }
 import ./extensions { current_records }
 import ./ledger { Ledger, all_are_volunteers, total }
 import ./records { Grade, Mistake, Name, Records, TrainingNeed, Turn, is_sound }
 import ./refusals { Denial, denial }
-import ./swaps { Refund }
 import ./volunteers
 
 // `crew` has the new engine. There's a refund for a trainee who came off, even from a free seat.
@@ -74,10 +74,7 @@ pub fn change_engine(
     }
   }
 
-  records.check()
-  ledger.check_names(records)
-
-  at = ledger.position_of(date, turn_name)
+  at = turn_to_change(records, ledger, date, turn_name)
   before = ledger.crews[at]
   old_engine = before.turn.engine
   turn = records.turns.first_where(turn => turn.date == date and turn.name == turn_name)
@@ -89,7 +86,7 @@ pub fn change_engine(
 
   crew = moved_crew(before, turn, current_records(records, ledger.crews), ledger)
   ledger.replace_crew(at, crew)
-  EngineChange { old_engine, crew, refunds: swaps.refunds(before, crew) }
+  EngineChange { old_engine, crew, refunds: refunds_for_leavers(before, crew) }
 }
 
 fn moved_crew(before: Crew, turn: Turn, records: Records, ledger: Ledger) -> Crew {

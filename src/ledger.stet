@@ -4,7 +4,7 @@ import time { Date }
 import ./crews { Crew, SignOff, may_work, rides, seats_differ }
 import ./extensions { current_records }
 import ./records { Hours, Mistake, Records, Turn }
-import ./refusals { Denial, Objection, Refusal, denial, not_published }
+import ./refusals { Denial, Objection, Refusal, denial }
 
 pub type Ledger { pub readonly crews: List<Crew> = [] }
   // No turn is awarded twice, and nobody works two turns in one day.
@@ -109,14 +109,13 @@ pub fn Ledger.cancel(edit self, date: Date, turn_name: Str) -> Crew? fails Denia
     @crews == old @crews
   }
 
-  at = try @crews.find_where(crew => crew.turn.date == date and crew.turn.name == turn_name)
+  at = try @position_of(date, turn_name)
   if @crews[at].is_signed_off() { fail denial(@crews[at].turn, :signed_off) }
   @crews.remove(at)
 }
 
-internal fn Ledger.position_of(self, date: Date, turn_name: Str) -> Size fails Denial {
+internal fn Ledger.position_of(self, date: Date, turn_name: Str) -> Size? {
   @crews.find_where(crew => crew.turn.date == date and crew.turn.name == turn_name)
-    else fail not_published(date, turn_name)
 }
 
 // Gives a turn another crew, which refunds the seats that have gone and charges for the new ones.

@@ -1,5 +1,6 @@
 // Takes back the sign-off of a published turn.
 import time { Date }
+import ./amendments { turn_to_change }
 import ./crews { Crew, Extension, SignOff, licenses }
 import ./extensions { current_records, renewal_by }
 import ./ledger { Ledger }
@@ -60,10 +61,7 @@ pub fn reopen(records: Records, edit ledger: Ledger, date: Date, turn_name: Str)
     }
   }
 
-  records.check()
-  ledger.check_names(records)
-
-  at = ledger.position_of(date, turn_name)
+  at = turn_to_change(records, ledger, date, turn_name)
   crew = ledger.crews[at]
   if not crew.is_signed_off() { fail denial(crew.turn, :not_signed_off) }
 

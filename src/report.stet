@@ -2,6 +2,7 @@
 import time { Date }
 import unicode
 import zone
+import ./amendments { Refund, refunds_for_all }
 import ./crews { Award, Crew, Reason }
 import ./engine_changes { EngineChange }
 import ./lapses { Obstacle }
@@ -50,14 +51,12 @@ pub fn render(planned: Roster, reserves_shown: Size = usual_reserves_shown) -> T
 }
 
 pub fn render_cancellation(crew: Crew) -> Text {
-  refunds: List<Row> = crew.awards().map(award => [award.name, "{crew.charge_to(award.name)}"])
-  headline("CANCELED", crew.turn) + refund_table(refunds)
+  headline("CANCELED", crew.turn) + refund_table(refunds_for_all(crew))
 }
 
 pub fn render_swap(swapped: Swapped) -> Text {
-  refunds: List<Row> = swapped.refunds.map(refund => [refund.name, "{refund.hours}"])
   new_crew = section("NEW CREW", ["Seat", "Name", "Why"], seat_rows(swapped.crew))
-  "{headline("SWAPPED", swapped.crew.turn)}{refund_table(refunds)}\n{new_crew}"
+  "{headline("SWAPPED", swapped.crew.turn)}{refund_table(swapped.refunds)}\n{new_crew}"
 }
 
 pub fn render_engine_change(change: EngineChange) -> Text {
@@ -72,7 +71,7 @@ pub fn render_engine_change(change: EngineChange) -> Text {
     [[day_text(turn.date), turn.name, change.old_engine, turn.engine]],
   )
 
-  refunds: List<Row> = change.refunds.map(refund => [refund.name, "{refund.hours}"])
+  refunds = change.refunds
   taken_off = if refunds.is_empty() { "" } else { "TAKEN OFF\n{refund_table(refunds)}\n" }
   "{moved}\n{taken_off}{section("CREW", ["Seat", "Name", "Why"], seat_rows(change.crew))}"
 }
@@ -116,8 +115,9 @@ fn headline(title: Str, turn: Turn) -> Text {
   unicode.format_table([["{title}"] + turn_cells(turn)], [])
 }
 
-fn refund_table(refunds: [Row]) -> Text {
-  unicode.format_table([["Name", "Hours refunded"]] + refunds, [:left, :right])
+fn refund_table(refunds: [Refund]) -> Text {
+  rows: List<Row> = refunds.map(refund => [refund.name, "{refund.hours}"])
+  unicode.format_table([["Name", "Hours refunded"]] + rows, [:left, :right])
 }
 
 fn section(title: Str, headings: Row, rows: [Row], alignments: [unicode.Align] = []) -> Text {

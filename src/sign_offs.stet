@@ -1,5 +1,6 @@
 // Records that turns were worked, which renews the qualifications that they keep.
 import time { Date }
+import ./amendments { check_records }
 import ./crews { Award, Crew, Extension, SignOff, licenses, may_work }
 import ./extensions { current_records, extended }
 import ./lapses
@@ -36,8 +37,7 @@ pub fn sign_off(
     }
   }
 
-  records.check()
-  ledger.check_names(records)
+  check_records(records, ledger)
 
   var signed = copy ledger, current = current_records(records, ledger.crews)
   waiting = waiting_by_date(ledger, period)

@@ -1,5 +1,6 @@
 // Changes one seat of a published crew.
 import time { Date }
+import ./amendments { Refund, refunds_for_leavers, turn_to_change }
 import ./crews { Award, Crew, Reason, Trainee, licenses, offered, rides, seats_differ }
 import ./extensions { current_records }
 import ./lapses
@@ -20,8 +21,6 @@ pub data Swap {
   price: Price? = none,
   notice_days: NoticeDays? = none,
 }
-
-pub data Refund { name: Name, hours: Hours }
 
 // There's a refund for everyone who came off, even if their seat was free.
 pub data Swapped { crew: Crew, refunds: List<Refund> }
@@ -61,16 +60,13 @@ pub fn swap(records: Records, edit ledger: Ledger, wanted: Swap) -> Swapped fail
         and within_means(old ledger.crews, ledger.crews, records, name))
   }
 
-  records.check()
-  ledger.check_names(records)
-
-  at = ledger.position_of(wanted.date, wanted.turn_name)
+  at = turn_to_change(records, ledger, wanted.date, wanted.turn_name)
   before = ledger.crews[at]
   if before.is_signed_off() { fail denial(before.turn, :signed_off) }
 
   crew = new_crew(before, wanted, current_records(records, ledger.crews), ledger)
   ledger.replace_crew(at, crew)
-  Swapped { crew, refunds: refunds(before, crew) }
+  Swapped { crew, refunds: refunds_for_leavers(before, crew) }
 }
 
 fn new_crew(before: Crew, wanted: Swap, records: Records, ledger: Ledger) -> Crew {
@@ -169,12 +165,6 @@ fn stays_qualified(
 
 fn paid_or(free: Reason, name: Name, price: Price, records: Records, ledger: Ledger) -> Reason {
   if price <= ledger.balance(name, records) { :credit(price) } else { free }
-}
-
-internal fn refunds(before: Crew, after: Crew) -> List<Refund> {
-  before.awards()
-    .filter(award => not after.has(award.name))
-    .map(award => Refund { name: award.name, hours: before.charge_to(award.name) })
 }
 
 // The rule as the claims state it.

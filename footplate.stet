@@ -38,6 +38,8 @@ pub type NoticeDays = terms.NoticeDays
 pub type Price = terms.Price
 pub type Swap = swaps.Swap
 pub type Period = sign_offs.Period
+
+// How long a renewal lasts. It's no part of a crew's `Terms`, which are its price and its notice.
 pub type TermMonths = sign_offs.TermMonths
 
 // What comes back.
@@ -50,17 +52,26 @@ pub type Reason = crews.Reason
 pub type Trainee = crews.Trainee
 pub type Terms = terms.Terms
 pub type SignOff = crews.SignOff
-pub type Extension = crews.Extension
 pub type Risk = lapses.Risk
 pub type Obstacle = lapses.Obstacle
-pub type Renewal = lapses.Renewal
-pub type Renewed = lapses.Renewed
 pub type Volunteer = volunteers.Volunteer
 pub type Course = volunteers.Course
 pub type Swapped = swaps.Swapped
 pub type Refund = amendments.Refund
 pub type EngineChange = engine_changes.EngineChange
 pub type Reopened = reopenings.Reopened
+
+// A renewal that's still to come. `turn` is awarded and keeps the qualification, but isn't signed
+// off. A roster prints these under TO RENEW ONCE THE TURN IS WORKED.
+pub type Renewal = lapses.Renewal
+
+// A renewal that's been made, which leads from one end date of a qualification to the next. It's
+// saved in the `SignOff` of the turn that earned it.
+pub type Extension = crews.Extension
+
+// A qualification that one or more extensions have carried past `sheet_until`, the date in its row.
+// `held` has the current end date. A roster prints these under RENEWED.
+pub type Renewed = lapses.Renewed
 
 // Why a call can fail.
 pub type Mistake = records.Mistake
@@ -69,9 +80,14 @@ pub type Refusal = refusals.Refusal
 pub type Objection = refusals.Objection
 pub type Fault = refusals.Fault
 pub type Denial = refusals.Denial
-pub type Cause = refusals.Cause
 pub type BadSheet = sheets.BadSheet
 pub type Damaged = archive.Damaged
+
+// Why a `Denial` was given. A turn that has left the timetable shows up in one of two ways.
+// `engine` has no engine to move it to, and fails with the cause `not_in_timetable`. `plan` and
+// `worked` judge its whole crew, and report the `Fault` `not_on_timetable`, which has other words
+// and advice.
+pub type Cause = refusals.Cause
 
 // Crews the turns on the policy's days. Keep the roster's ledger to publish it.
 pub fn plan(railway: Records, earlier: Ledger, rules: Policy) -> Roster fails Mistake | Refusal {

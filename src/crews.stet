@@ -10,7 +10,7 @@ pub type Reason = qualification | credit(Price) | training | spare
 pub data Award { name: Name, reason: Reason }
 pub data Trainee { award: Award, grade: Grade }
 
-// A renewal that's been made. It leads from one end date of a qualification to the next.
+// footplate.stet tells this apart from `Renewal` and `Renewed`.
 pub data Extension { from: Date, to: Date } where from < to, "must end later than it did before"
 
 // The clerk's word that a turn was worked, with what it renewed for the holder of each seat.

@@ -70,7 +70,7 @@ pub fn change_engine(
   // No renewal is lost, or passes to another engine.
   claim every held in records.qualifications {
     every at, was in old ledger.crews {
-      extensions.renewal_by(ledger.crews[at], held) == extensions.renewal_by(was, held)
+      extensions.extension_by(ledger.crews[at], held) == extensions.extension_by(was, held)
     }
   }
 

@@ -27,15 +27,16 @@ fn current_until(held: Qualification, awarded: [Crew]) -> Date {
   claim result >= held.until
 
   // The sheet wins, unless a renewal leads from its exact date.
-  claim (result > held.until) == any crew in awarded { renewal_by(crew, held)?.from == held.until }
+  claim (result > held.until)
+    == any crew in awarded { extension_by(crew, held)?.from == held.until }
 
   // Any later date was given by a signed-off turn of the holder's, and is the last in its line.
-  claim result == held.until or any crew in awarded { renewal_by(crew, held)?.to == result }
-  claim every crew in awarded { renewal_by(crew, held)?.from != result }
+  claim result == held.until or any crew in awarded { extension_by(crew, held)?.to == result }
+  claim every crew in awarded { extension_by(crew, held)?.from != result }
 
   // It never gains more days than those turns gave it, counting each turn once.
   claim days_from(held.until, result)
-    <= days_gained(awarded.filter_map(crew => renewal_by(crew, held)))
+    <= days_gained(awarded.filter_map(crew => extension_by(crew, held)))
 
   follow(held.until, awarded.filter_map(crew => crew.extension_of(held)))
 }
@@ -61,9 +62,9 @@ fn follow(start: Date, given: [Extension]) -> Date {
   until
 }
 
-// The terms that the claims use. They share no code with the functions above, on purpose.
+// The words that the claims use. They share no code with the functions above, on purpose.
 
-pub spec fn renewal_by(crew: Crew, held: Qualification) -> Extension? {
+pub spec fn extension_by(crew: Crew, held: Qualification) -> Extension? {
   sign_off = crew.sign_off else return none
   if crew.turn.engine != held.engine { return none }
   if held.grade == :driver and crew.driver.name == held.name { return sign_off.driver }

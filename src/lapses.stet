@@ -13,10 +13,8 @@ pub type Obstacle = lapsed | no_turn | unavailable | no_seat
 
 pub data Risk { held: Qualification, obstacle: Obstacle }
 
-// Signing off `turn` will extend the qualification.
+// footplate.stet tells these two apart, and from `Extension`.
 pub data Renewal { held: Qualification, turn: Turn }
-
-// A qualification that runs past its sheet's date. `held` has the current one.
 pub data Renewed { held: Qualification, sheet_until: time.Date }
 
 // Whether this qualification's notice has begun by the end of the roster.

@@ -212,7 +212,7 @@ pub proof fn nobody_is_refunded_twice(ledger: Ledger, crew: Crew) {
   }
 }
 
-// The terms that the claims use.
+// The words that the claims use.
 
 pub spec fn compatible(a: Crew, b: Crew) -> Bool {
   a.turn.date != b.turn.date

@@ -13,7 +13,7 @@ import ./reopenings
 import ./report
 import ./roster { Roster }
 import ./sheets
-import ./sign_offs { TermMonths }
+import ./sign_offs { Period, TermMonths }
 import ./swaps { Swap }
 import ./terms { NoticeDays, Price, usual_terms }
 
@@ -24,7 +24,7 @@ type Command =
   | cancel(Target)           // take back a published turn, and refund its crew
   | swap(Substitution)       // give one seat of a published turn to a stand-in
   | engine(Target)           // move a published turn to the engine that turns.csv now gives it
-  | worked(Period)           // sign off published turns, and renew the qualifications they keep
+  | worked(WorkedDays)       // sign off published turns, and renew the qualifications they keep
   | reopen(Target)           // take back a sign-off, and any renewal that no other turn earned
 
 data Options {
@@ -57,7 +57,7 @@ data Substitution {
   notice: NoticeDays?,  // a qualification needs a turn in its last DAYS days, if not as published
 }
 
-data Period {
+data WorkedDays {
   folder: cli.File,  // the folder that has the sheets and published.json
   first: Date,       // the first day to sign off, as in 2027-06-01
   last: Date,        // the last
@@ -88,7 +88,7 @@ Substitution is cli.Cli {
   notice as "--notice DAYS"
 }
 
-Period is cli.Cli {
+WorkedDays is cli.Cli {
   folder as "FOLDER"
   first as "FIRST"
   last as "LAST"
@@ -193,8 +193,8 @@ fn no_ledger(folder: cli.File, remedy: Str) -> Text {
   "{folder.text()} has no published.json. Restore it, or {remedy}."
 }
 
-fn Period.to_period(self) -> sign_offs.Period {
-  sign_offs.Period { first: @first, last: @last, notice_days: @notice }
+fn WorkedDays.to_period(self) -> Period {
+  Period { first: @first, last: @last, notice_days: @notice }
 }
 
 fn Substitution.to_swap(self) -> Swap {

@@ -43,6 +43,7 @@ Refusal is Shown {
   }
 }
 
+// footplate.stet says how `not_in_timetable` differs from a fault's `not_on_timetable`.
 pub type Cause =
   | not_published
   | signed_off

@@ -2,7 +2,7 @@
 import time { Date }
 import ./amendments { turn_to_change }
 import ./crews { Crew, Extension, SignOff, licenses }
-import ./extensions { current_records, renewal_by }
+import ./extensions { current_records, extension_by }
 import ./ledger { Ledger }
 import ./records { Grade, Mistake, Qualification, Records, Turn }
 import ./refusals { Denial, denial }
@@ -43,10 +43,10 @@ pub fn reopen(records: Records, edit ledger: Ledger, date: Date, turn_name: Str)
   claim every held: Qualification {
     every was in old ledger.crews {
       every other in old ledger.crews {
-        if renewal_by(was, held) is some(given)
+        if extension_by(was, held) is some(given)
             and (other.turn.date != date or other.turn.name != turn_name)
             and has_earned(other, held, given) {
-          any crew in ledger.crews { renewal_by(crew, held) == given }
+          any crew in ledger.crews { extension_by(crew, held) == given }
         }
       }
     }
@@ -84,8 +84,8 @@ pub fn reopen(records: Records, edit ledger: Ledger, date: Date, turn_name: Str)
   // Other turns keep their own renewals, and an heir has the one that passed to it.
   prove every held: Qualification {
     every other, was in ledger.crews {
-      if other != at and renewal_by(was, held) is some(given) {
-        renewal_by(amended.crews[other], held) == given
+      if other != at and extension_by(was, held) is some(given) {
+        extension_by(amended.crews[other], held) == given
       }
     }
   }
@@ -93,7 +93,7 @@ pub fn reopen(records: Records, edit ledger: Ledger, date: Date, turn_name: Str)
   prove every held: Qualification {
     every other, was in ledger.crews {
       if reopened.passed_to(held.grade) == was.turn {
-        renewal_by(amended.crews[other], held) == renewal_by(crew, held)
+        extension_by(amended.crews[other], held) == extension_by(crew, held)
       }
     }
   }
@@ -160,7 +160,7 @@ fn loses_qualification(crew: Crew, before: Records, after: Records) -> Bool {
   Grade.all.any(grade => crew.is_qualified(grade, before) and not crew.is_qualified(grade, after))
 }
 
-// The terms that the claims use.
+// The words that the claims use.
 
 // Another turn keeps its seats, its charges and its notice, and any renewal that didn't pass to it.
 spec fn gains_just_what_passed(was: Crew, now: Crew, reopened: Reopened) -> Bool {
@@ -191,7 +191,7 @@ spec fn could_take(other: Crew, crew: Crew, grade: Grade) -> Bool {
 
 // This turn gave that renewal, or was signed off in time for it and gave the holder no other.
 spec fn has_earned(crew: Crew, held: Qualification, given: Extension) -> Bool {
-  if renewal_by(crew, held) is some(own) { return own == given }
+  if extension_by(crew, held) is some(own) { return own == given }
   worker(crew, held.grade).name == held.name
     and crew.turn.engine == held.engine
     and was_in_time(crew, given)

@@ -1,4 +1,4 @@
-// The library's entry point. `plan` turns the clerk's records into a roster, and uses no files.
+// Turns the clerk's records into a roster. The planner proposes crews, and the ledger judges them.
 import unicode { name_key }
 import ./crews { Crew, covers, may_work, pays_only }
 import ./extensions { current_records }
@@ -19,7 +19,7 @@ pub type Roster {
   pub readonly crews: List<Crew>,  // Those of the roster's days, both old and new, by date.
   pub readonly uncrewed: List<Turn>,
   pub readonly at_risk: List<Risk>,
-  pub readonly renewals: List<Renewal>,  // Those that a turn will renew, once it's signed off.
+  pub readonly renewals: List<Renewal>,
   pub readonly renewed: List<Renewed>,
   pub readonly volunteers: List<Volunteer>,  // Their credit and training after this roster.
 }

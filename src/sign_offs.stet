@@ -86,13 +86,13 @@ fn earned_by(crew: Crew, current: Records, period: Period, term: TermMonths) -> 
   if crew.fault(current) is some(fault) { fail denial(crew.turn, :unfit_crew(fault)) }
   notice_days = period.notice_days else crew.terms.notice_days
   SignOff {
-    driver: extension(crew, :driver, current, notice_days, term),
-    fireman: extension(crew, :fireman, current, notice_days, term),
+    driver: earned_extension(crew, :driver, current, notice_days, term),
+    fireman: earned_extension(crew, :fireman, current, notice_days, term),
     notice_days,
   }
 }
 
-fn extension(
+fn earned_extension(
   crew: Crew,
   grade: Grade,
   current: Records,
@@ -118,7 +118,7 @@ fn extension(
   Extension { from: kept.until, to }
 }
 
-// The terms that the claims use.
+// The words that the claims use.
 
 spec fn is_waiting(crew: Crew, period: Period) -> Bool {
   crew.sign_off is none and period.first <= crew.turn.date <= period.last

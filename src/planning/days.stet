@@ -163,24 +163,25 @@ fn Day.empty_seats(self) -> List<[Person]> {
 // matching, found by augmenting paths.
 fn Day.can_be_crewed(self) -> Bool {
   empty_seats = @empty_seats()
-  var stand_ins = List<Person>(), busy = BitSet.new()
+  var candidates = List<Person>(), busy = BitSet.new()
   for booking in @bookings { busy.add(booking.person) }
   for seat in 0..empty_seats.size {
     var asked = BitSet.new()
     person =
-      find_stand_in(empty_seats, seat, edit stand_ins, edit busy, edit asked) else return false
-    stand_ins.push(person)
+      find_candidate(empty_seats, seat, edit candidates, edit busy, edit asked) else return false
+    candidates.push(person)
   }
 
   true
 }
 
-// Finds somebody for a seat, perhaps by taking another seat's stand-in and replacing them there.
-// `busy` has everyone who's booked or standing in, and `asked` the seats that were already tried.
-fn find_stand_in(
+// Finds somebody for a seat, perhaps by taking another seat's candidate and replacing them there.
+// `busy` has everyone who's booked or is a candidate, and `asked` the seats that were already
+// tried.
+fn find_candidate(
   seats: [[Person]],
   seat: Size,
-  edit stand_ins: List<Person>,
+  edit candidates: List<Person>,
   edit busy: BitSet,
   edit asked: BitSet,
 ) -> Person? {
@@ -189,10 +190,10 @@ fn find_stand_in(
   }
 
   for person in seats[seat] {
-    other = stand_ins.find(person) else continue
+    other = candidates.find(person) else continue
     if not asked.add(other) { continue }
-    stand_ins[other] =
-      find_stand_in(seats, other, edit stand_ins, edit busy, edit asked) else continue
+    candidates[other] =
+      find_candidate(seats, other, edit candidates, edit busy, edit asked) else continue
     return person
   }
 

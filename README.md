@@ -1,42 +1,42 @@
 # Turns on the Footplate
 
-A Stet library, with a small command, that shares a heritage railway's locomotive turns among its
-volunteers. It forms crews of a driver, a fireman and perhaps a trainee, and gives out seats in this
-order:
+Far more volunteers want to work a steam engine than a heritage railway's timetable can use. This
+program shares the turns among them. The roster clerk keeps a folder of CSV sheets, and the program
+gives each turn a driver, a fireman and perhaps a trainee. It's a Stet library with a small command.
 
-1. to people who need a turn to stay qualified, soonest to lapse first, for free;
-2. to people with enough shed credit, who pay for each turn;
-3. to trainees who still need turns, for free;
-4. evenly among everyone, for free.
-
-It prints the roster, the reserves, the qualifications that are still at risk, trainees' progress
-and the credit that's left. [test/demo.out](test/demo.out) is a sample, and [NOTES.md](NOTES.md) has
-the finer rules.
-
-## The command
+Run these lines from the top of the project to draft June for the demo railway:
 
     stet build
     cp -r demo tmp/railway
-    tmp/main plan tmp/railway 2027-06-01 2027-06-30           # a draft, which changes nothing
-    tmp/main publish --new tmp/railway 2027-06-01 2027-06-30  # awards turns and spends credit
-    tmp/main publish tmp/railway 2027-07-01 2027-07-31        # only the first roster takes --new
-    tmp/main cancel tmp/railway 2027-06-05 Diner              # takes back a turn and refunds it
-    tmp/main swap tmp/railway 2027-06-05 Branch "Bob Okafor" "Ann Lee"  # Ann stands in for Bob
-    tmp/main engine tmp/railway 2027-06-05 Branch             # moves a crew to its new engine
-    tmp/main worked tmp/railway 2027-06-01 2027-06-30         # signs off turns, and renews
-    tmp/main reopen tmp/railway 2027-06-05 Branch             # takes back one sign-off
+    tmp/main plan tmp/railway 2027-06-01 2027-06-30
 
-`plan` and `publish` take `--price HOURS` (8), `--notice DAYS` (60) and `--reserves N` (3). `swap`
-takes `--price` and `--notice`, and `worked` takes `--notice` and `--term MONTHS` (12, from 1 to
-120).
+The roster begins like this:
 
-Each turn keeps the price and notice of the `publish` that crewed it. `swap` and `worked` use those,
-unless you give the option, which counts for that run alone. Turns and sign-offs that an older
-version saved have 8 and 60. The lists that `plan` and `publish` print go by that run's own notice,
-and not by each turn's. So to see who `worked` will renew, give them the notice you published with.
+```text
+Draft roster, 2027-06-01 to 2027-06-30
 
-The exit code is 1 for a problem with the files or a refused change, 2 for a bad command line, and 3
-if the output was lost. After a 3, the command has still made its change.
+CREWS
+Date            Turn    Engine  Seat             Name        Why
+Sat 2027-06-05  Branch  Jinty   driver           Bob Okafor  8 h of shed credit
+                                fireman          Fay Quinn   to stay qualified
+Sat 2027-06-05  Diner   Manor   driver           Cyril Webb  to stay qualified
+                                fireman          Hana Novak  8 h of shed credit
+```
+
+It goes on to list the reserves, the qualifications that are still at risk, the trainees' progress
+and the shed credit that's left. [test/demo.out](test/demo.out) has all of it.
+
+Seats are given out in this order, and [NOTES.md](NOTES.md) has the finer rules:
+
+1. People who need a turn to stay qualified come first, soonest to lapse first. They pay nothing.
+2. People with enough credit from shed work come next, and pay for each turn.
+3. Trainees who still need turns then have free lessons.
+4. The spare seats are shared evenly among everyone, for free.
+
+Before you use it on a real railway, read the [limits](#limits-and-what-to-do-about-them) and
+[what is proved](#what-is-proved-and-what-is-only-tested).
+
+## The sheets
 
 The folder holds six CSV sheets, and perhaps a seventh. Each needs its headings, and other columns
 are ignored. No two columns may have the same heading.
@@ -51,48 +51,51 @@ are ignored. No two columns may have the same heading.
 | shed.csv | name, date, hours, job | Keep every row, even once it's spent. |
 | engines.csv | engine | Optional. Each engine once, and it may have some that nothing uses. |
 
-Spell each engine one way throughout. Two spellings that differ only in capitals are always refused.
-It's best to keep engines.csv, because without it any other slip, such as `Jintey`, is taken for
-another engine, and its drivers and trainees get no turns on the real one. With it, every engine in
-turns.csv, qualifications.csv and training.csv has to be spelled just as it's listed, even if the
-list is empty. Engines in published.json aren't checked, so a retired one can be dropped. If you
-respell an engine, do so in published.json too, or its turns there won't count toward a
-qualification or a course.
+## Planning and publishing a month
 
-`publish --new` adds published.json, even if no turn gets a crew, and is refused if the file is
-already there. It's the only record of awarded turns and spent credit, so keep it with the sheets.
-Without it, `publish` is refused, and `plan` drafts as if nothing had been published. If it's lost,
-restore the latest copy: an older one, or `--new`, lets credit be spent again.
+1. Bring the sheets up to date, and `plan` the month. That prints a draft and changes nothing, so
+   you can correct the sheets and plan again.
+2. `publish` the month. That awards the turns and spends the credit.
+3. Keep the published turns true with `swap`, `engine` and `cancel`, before the day or after it.
+4. Once the crews are those who really worked, sign them off with `worked`. That renews their
+   qualifications, so there's no need to retype `until`. Do it before you clear those days from the
+   sheets, and before you publish days that need the renewals.
 
-Publishing the same days again leaves their crews alone, and fills only turns that have none.
+The examples from here on follow from the first one, in order. Only the railway's first roster takes
+`--new`:
 
-## The clerk's routine
+    tmp/main publish --new tmp/railway 2027-06-01 2027-06-30
 
-1. `plan` the month, and then `publish` it.
-2. When somebody drops out, `swap` them for whoever stands in, before the day or after it.
-3. When the shed sends another engine, type it in turns.csv and run `engine` for that turn. Then
-   `plan` the month again, since somebody who needed the old engine may now be at risk.
-4. If a turn didn't run, `cancel` it. Until then it still counts as keeping its crew's
-   qualifications, so later rosters won't list them as at risk, and `worked` would renew them.
-5. Once the crews are those who really worked, sign them off with `worked`. Do that before you clear
-   those days from the sheets, and before you publish days that need the renewals.
-6. If a sign-off was a mistake, `reopen` the turn, put it right, and sign it off again.
+That adds published.json to the folder, even if no turn gets a crew, and is refused if the file is
+already there. It's the only record of awarded turns, spent credit and renewals, so keep it with the
+sheets. Publishing the same days again leaves their crews alone, and fills only turns that have
+none.
 
-There's no need to retype `until`. `swap`, `engine`, `worked` and `reopen` need published.json and
-sound sheets. Don't go back to an older version of the program, since it would drop the turns'
-terms, and perhaps their sign-offs.
+| Option | Commands | What it sets |
+|-|-|-|
+| `--price HOURS` | `plan`, `publish`, `swap` | A turn costs this many hours of shed work, usually 8. |
+| `--notice DAYS` | `plan`, `publish`, `swap`, `worked` | A qualification needs a turn in this many of its last days, usually 60. Those days are its *notice*. |
+| `--reserves N` | `plan`, `publish` | The roster names this many reserves for each seat, usually 3. |
+| `--term MONTHS` | `worked` | A renewal adds this many months, from 1 to 120, and usually 12. |
 
-If the records no longer allow a published crew, `plan`, `publish` and `worked` name the command that
-fits. That's `engine` if the turn now has another, `swap` if somebody can't work their seat, `cancel`
-if the turn has left the timetable, and `reopen` if it's signed off.
+Each turn keeps the price and notice of the `publish` that crewed it. `swap` and `worked` use those
+unless you give the option, which counts for that run alone. Turns and sign-offs that an older
+version saved have 8 hours and 60 days.
 
-**To suspend somebody,** first sign off the turns that they've worked, and only then type the earlier
-`until`. A suspension is just another `until`. So if you sign off a turn in the notice before that
-date afterwards, `worked` adds the term to it, which ends the suspension, and you have to type a
-different date. Don't date it before a turn that they worked: `worked` would refuse that turn, and
-any roster of its day is refused even if it's signed off already.
+The exit code is 1 for a problem with the files or a refused change, 2 for a bad command line, and 3
+if the output was lost. After a 3, the command has still made its change.
 
-**`swap FOLDER DATE TURN OUT [IN]`** gives OUT's seat to IN, and prints each refund and the new crew.
+## Changing a published turn
+
+These commands need published.json, and all but `cancel` need sheets with no mistakes in them. If
+the sheets no longer allow a crew that's published for their days, `plan`, `publish` and `worked`
+are refused, and name the command that mends it.
+
+### When somebody drops out
+
+`swap FOLDER DATE TURN OUT [IN]` gives OUT's seat to IN, and prints each refund and the new crew.
+
+    tmp/main swap tmp/railway 2027-06-05 Branch "Bob Okafor" "Ann Lee"
 
 - OUT gets back just what the seat cost. Only a trainee may leave without a stand-in.
 - IN must have offered that day, have no seat on it, and be qualified. A trainee's stand-in instead
@@ -103,33 +106,54 @@ any roster of its day is refused even if it's signed off already.
 - If IN replaces the trainee's instructor and can't instruct, the trainee comes off too, is
   refunded, and gets that turn of their course back.
 
-**`engine FOLDER DATE TURN`** moves a published turn to the engine that turns.csv now gives it, and
-prints the old and new engines, any refund and the crew. If it's on that engine already, it says so
-and changes nothing.
+### When the shed sends another engine
+
+Type the new engine in turns.csv, as `sed` does here, and then run `engine FOLDER DATE TURN`. This
+moves the Branch of 5 June from Jinty to Manor:
+
+    sed 's/06-05,Branch,Jinty/06-05,Branch,Manor/' demo/turns.csv > tmp/railway/turns.csv
+    tmp/main engine tmp/railway 2027-06-05 Branch
 
 - The crew come along, and each seat keeps its reason and its charge. From then on the turn counts
-  on the new engine only, so a seat "to stay qualified" stays free but may keep nothing.
+  on the new engine only, so `plan` the month again to see who's now at risk. Here, Fay Quinn is.
 - A trainee comes off, and gets back just what the seat cost, unless they have turns left on a
   course for that grade on the new engine, and their instructor can instruct on it.
 - It's refused if the driver or fireman isn't qualified on the new engine that day. First `swap` in
   somebody who's qualified on both engines, or else `cancel` the turn and publish it again.
-- It's refused if the turn isn't in turns.csv, or until you `reopen` one that's signed off.
+- It's refused if the turn isn't in turns.csv. If the turn is on that engine already, it says so and
+  changes nothing.
 
-**`worked FOLDER FIRST LAST`** signs off those days' published turns in date order, whatever today's
-date, and prints them and their renewals. It skips any that are signed off already. If the records
-no longer allow one of the others, it names that turn and signs off none.
+### When a turn doesn't run
+
+`cancel FOLDER DATE TURN` releases and refunds the whole crew, even for a date in the past. The next
+`publish` of that day crews the turn again, perhaps with others, unless you remove it from
+turns.csv.
+
+    tmp/main cancel tmp/railway 2027-06-12 Branch
+
+### When turns have been worked
+
+`worked FOLDER FIRST LAST` signs off those days' published turns in date order, and prints them and
+their renewals. It skips any that are signed off already. If the sheets no longer allow one of the
+others, it names that turn and signs off none.
+
+    tmp/main worked tmp/railway 2027-06-01 2027-06-30
 
 - A turn in the notice of its driver's or fireman's qualification renews it, whatever the seat was
   given for. The term is added to the current end date, and a day that the month lacks becomes its
-  last. After that the turn keeps nothing further, and can't be swapped, moved or canceled.
-- Renewals are kept in published.json, and each leads from one exact end date to the next. So if you
-  type another `until`, as for a suspension, or remove the row, the sheet wins. Typing in a renewed
-  date adds nothing.
+  last. Every rule and list then uses the new date.
+- A signed-off turn can't be swapped, moved or canceled until you reopen it.
+- Each renewal leads from one exact end date to the next. So if you type another `until`, or remove
+  the row, the sheet wins. Typing in a renewed date adds nothing.
 - The roster marks a signed-off turn "(worked)", and gives it no reserves. If any qualifications run
   past their sheet's date, it lists them under RENEWED, soonest to lapse first.
 
-**`reopen FOLDER DATE TURN`** takes back a sign-off, and prints what became of its renewals. The crew
-and its charges stay.
+### When a sign-off was a mistake
+
+`reopen FOLDER DATE TURN` takes back a sign-off, and prints what became of its renewals. The crew
+and its charges stay, so you can put the turn right and sign it off again.
+
+    tmp/main reopen tmp/railway 2027-06-05 Diner
 
 - Each renewal passes, with the same dates, to the earliest other turn that earned it. That's a
   signed-off turn of its holder's, in that grade on that engine, which renewed nothing for them. It
@@ -137,19 +161,134 @@ and its charges stay.
 - With no such turn, the renewal is taken back. But if a published crew or a later renewal depends
   on it, `reopen` is refused, and names that turn.
 
+## Limits, and what to do about them
+
+### Warnings that you may not get
+
+- **A qualification that ends in the closed season may get no warning.** Run the season's last
+  roster to the day before the line reopens.
+- **An earlier turn that fell through hides a risk.** A turn before the roster's first day still
+  counts as keeping its crew's qualifications, even if the sheets no longer allow it. Record each
+  change with `swap`, `engine` or `cancel`, or `worked` may also renew people who didn't work.
+- **A roster's lists go by that run's notice,** and not by each turn's. To see who `worked` will
+  renew, give `plan` the notice that you published with.
+- **`worked` doesn't look at today's date,** so a wrong LAST renews people early. Read the turns
+  that it prints, and `reopen` any that are still to come.
+
+### Typing in the sheets
+
+- **A volunteer's name is in published.json too.** Rename them there as well as in the sheets. Don't
+  list both names in volunteers.csv, since that gives back the credit that they've spent.
+- **A misspelled engine is taken for another engine,** so a row with `Jintey` gets no turns on
+  Jinty. Two spellings that differ only in capitals are always refused. To catch the rest, keep
+  engines.csv. Then every engine in the sheets has to be spelled just as it's listed, even if the
+  list is empty.
+- **Engines in published.json aren't checked,** so that a retired one can be dropped. If you respell
+  an engine, do so there too, or its turns won't count toward a qualification or a course.
+- **Two bare ditto marks (`"`) in a sheet swallow the rows between them,** because CSV reads that as
+  one long cell. There may be no warning, so write every cell out in full.
+- **A trainee who has qualified is still given lessons,** and may pay for them. Remove their course
+  from training.csv.
+
+### Suspensions
+
+A suspension is just an earlier `until`. After you type one, and after any later `worked`, check
+that `plan` doesn't list that qualification under RENEWED. If it does, type a different date.
+
+- **Signing off a turn in the notice before that date ends the suspension.** So sign off the turns
+  that they've worked first. Signing a reopened turn off again can end it in the same way.
+- **A suspension has no effect if a renewal led from its date,** because that renewal applies again.
+  Choose another day.
+- **A suspension can't be dated before a turn that they worked.** `worked` would refuse that turn,
+  and any roster of its day is refused even if it's signed off. Date it on that day or later.
+
+### Swapping and reopening
+
+- **The order of two swaps matters.** Swap somebody out before you swap them in elsewhere, or they
+  may pay for a turn that keeps their qualification.
+- **Two people can't exchange seats on one day directly.** Swap a free, qualified third volunteer in
+  for the first, then the first in for the second, and then the second in for the third.
+- **Nothing fills a published turn's empty trainee's seat.** You can only `cancel` the turn and
+  publish its day again, which may change the rest of the crew.
+- **A reopened turn needs its day's rows in order to be signed off again.** If you've cleared them,
+  put the turn back in turns.csv, and its crew's offers back in availability.csv.
+- **`reopen` doesn't undo a renewed date that was typed into the sheet,** even though it prints the
+  renewal as taken back. Type the old `until` again.
+
+### Looking after published.json
+
+- **If it's lost, restore the latest copy.** An older copy, or `--new`, lets credit be spent again.
+  Until then `publish` is refused, and `plan` drafts as if nothing had been published.
+- **Don't go back to an older version of the program.** It would drop each turn's price and notice,
+  and perhaps its sign-off.
+
+### Large railways
+
+- **The planner can miss a better roster on a large or crowded railway,** because it gives up
+  reshuffling after a fixed number of tries. If somebody at risk is "available, but no seat was
+  found", see whether a `swap` would give them one.
+- **Plan a month at a time if you're in a hurry.** With 500 volunteers and six turns every day, a
+  month takes a few seconds, and a year takes from 20 seconds to a minute or more. Signing off that
+  year, a swap, a change of engine or a reopening takes under a second.
+
+## What is proved, and what is only tested
+
+The proofs begin at the records and the ledger of published turns in memory, and end at the roster
+or the ledger that comes back. They cover every call that returns. It isn't proved that the planner
+always finishes, or that it never proposes a crew that stops the program. The claims in src/ have
+the exact wording, and `stet prove --list-claims` lists them.
+
+**These rules are checked on every call.** The planner only proposes crews, and the program stops
+without a roster if one breaks a rule. It's proved that no roster that breaks one gets past that
+check.
+
+- Every driver and fireman is qualified for that engine on that date, counting renewals.
+- A trainee rides only with an instructor.
+- Nobody has two turns in one day or two seats on one turn, or works a day that they didn't offer.
+- No turn is awarded twice, and earlier awards stand. Every new charge is for a seat on the roster,
+  and is paid out of hours that were earned.
+
+**These are proved.**
+
+- A roster is refused only if the records have a mistake, lack somebody who's in the ledger, or no
+  longer allow a crew that's published for its days.
+- A roster accounts for every turn and everybody's credit. A new seat is free or costs the price.
+- A qualification that runs out by the roster's last day is listed as at risk, or with a turn that
+  will renew it. A turn from before the roster's first day is taken on trust.
+- A qualification runs past its sheet's date only through its holder's signed-off turns.
+- A refused change leaves the ledger as it was. No change alters a turn's price or notice.
+- `cancel`, `swap` and `engine` change only their own turn, and never one that's signed off. Each
+  refund is just what that volunteer gets back. Only a stand-in ever pays more.
+- A stand-in has offered that day, and is qualified or has an instructor. A crew moves only to an
+  engine that its driver and fireman are qualified on.
+- `worked` and `reopen` change no seat or charge. Reopening never loses a renewal that another
+  signed-off turn earned, or costs a published driver or fireman the qualification for their seat.
+- `plan` writes no file. Only `publish --new` saves a ledger when none was found, and it never saves
+  one over a ledger that was found.
+
+**The rest is only tested.** That includes these questions:
+
+- Does the planner find crews, who gets which seat, and which seats are free? Only the order in
+  which its last step ranks two needs is proved.
+- Do the planner and `swap` give lessons only to trainees with turns left?
+- Are the reserves, the trainees' progress and the reason for each risk right?
+- Which swaps, sign-offs and reopenings go through, and which command does a refusal name?
+- Does a swap list every refund, go by the turn's notice, and take no trainee off without cause?
+- Who does `worked` renew, and to what date?
+- Are the command line and the sheets read rightly, and is the printed text right?
+- Is published.json found, refused if it's damaged, and saved whole despite a crash or a second run?
+
+The tests judge 1,500 random railways against plain models, with 40 random steps of a season each.
+On thousands of small clubs, with three running days and up to ten people, they also compare the
+planner with every possible roster that runs the same turns. None of those keeps more
+qualifications, soonest first, or meets one more need beside all the equal and greater ones. Larger
+railways have no such test.
+
 ## The library
 
 Add it to a Stet project with `stet add DIR rail/footplate`. [footplate.stet](footplate.stet) lists
-what it offers. `plan` takes the records, the ledger of earlier awards and a policy, and touches no
-files. Keep the roster's `ledger` to publish it. `read_sheets` reads CSV, and `encode_ledger` and
-`decode_ledger` save and restore a ledger. To have engines checked against a list, set the records'
-`engines`, or pass `has_engine_list: true` to `read_sheets`.
-
-`swap`, `engine`, `worked` and `reopen` take the records and edit a ledger, or fail with a `Mistake`
-or a `Denial` and leave it alone. `Ledger.cancel` fails with a `Denial` for a signed-off turn. Always
-pass the records as the sheets have them, since each call applies the ledger's renewals itself.
-`swap` takes a `Swap` and `worked` a `Period`. Leave out their `price` or `notice_days` to go by each
-crew's own `terms`. `reopen` returns a `Reopened`, which says where each renewal passed.
+and explains what it offers. `plan` takes the records, the ledger of earlier awards and a policy,
+and touches no files. Keep the roster's `ledger` to publish it.
 
 ```stet
 import time { Date }
@@ -170,137 +309,12 @@ fn main() {
 }
 ```
 
-## How sure it is
+`read_sheets` reads CSV, and `encode_ledger` and `decode_ledger` save and restore a ledger. To have
+engines checked against a list, set the records' `engines`, or pass `has_engine_list: true` to
+`read_sheets`.
 
-The proofs begin at the records and the ledger in memory, and end at the `Roster` or the ledger that
-comes back. Reading the command line and the sheets, saving the ledger and the printed text are only
-tested, but for the two rules under "Files".
-
-**Checked on every call.** The planner only proposes crews. The ledger tests each one, and the
-program stops without a roster if one fails. It's proved that no roster gets past without these:
-
-- Every driver and fireman on it is qualified for that engine on that date, counting renewals.
-- A trainee rides only with an instructor.
-- Nobody has two turns in one day or two seats on one turn, or works a day that they didn't offer.
-- No turn is awarded twice, earlier awards stand, and every new charge is for a seat on the roster.
-- No new charge takes anybody beyond the shed hours that they've earned.
-
-**Proved,** for every call that returns. It isn't proved that the planner always finishes, or that
-it never proposes a crew that stops the program.
-
-*Rosters*
-
-- A roster is refused exactly if one of these is so:
-  - The records are unsound. They have a repeated row, an unknown name, a qualification that ends
-    before it starts, two spellings of an engine that differ only in capitals, or an engine that
-    isn't on their list, if they have one. A day that's offered twice isn't a mistake.
-  - The records lack somebody who's in the ledger.
-  - The records no longer allow a crew that's published for the roster's days.
-- Each turn of the roster's days either has a crew or is listed as without one, and never both.
-- A new seat is either free or costs the clerk's price, and a new crew has the roster's price and
-  notice as its terms.
-- The roster lists each volunteer once, with the hours that they've earned less all that they've
-  been charged.
-- When the planner's last step compares two needs, it ranks them in the order at the top of this
-  page. That the greater need gets the seat is only tested.
-
-*Qualifications*
-
-- The at-risk list has each qualification that needs a turn and has none, once, and nothing else.
-- A qualification that runs out by the roster's last day is either at risk, or is listed to renew
-  with an awarded turn that keeps it.
-- For both lists, a turn counts only if the records still allow its crew. But one from before the
-  roster's first day is taken on trust, even if somebody has dropped out or its engine has changed.
-- A qualification runs past its sheet's date exactly if a signed-off turn renewed it from that date,
-  with its holder in that grade on that engine. It gains no more days than such turns gave it,
-  counting each once. With nothing signed off, the records are used as they are.
-
-*The ledger*
-
-- It accepts a crew exactly if the turn is on the timetable and the crew passes the checks above. It
-  adds the charges once, and a refusal changes nothing. Awarding a crew that's already signed off
-  stops the program.
-- A saved list of crews is accepted exactly if no turn is in it twice, and nobody has two turns in
-  one day or two seats on one turn.
-- Canceling a published turn removes its crew, refunds just what it charged, and changes nothing
-  else. It's refused exactly if the turn is signed off.
-- A refused swap, change of engine, sign-off or reopening leaves the ledger as it was. One that goes
-  through changes no turn's terms.
-
-*Swaps*
-
-- A swap changes only its own turn, and never one that's signed off.
-- OUT leaves. The stand-in has offered that day. A driver or fireman who stands in is qualified, and
-  a trainee has an instructor.
-- A trainee whose instructor is replaced stays only if the stand-in can teach.
-- Each refund that's listed is just what that volunteer gets back. Nobody but the stand-in pays
-  more, and they pay the price or nothing, out of hours that they have. It's the turn's own price,
-  unless another is given.
-
-*Changes of engine*
-
-- A change never costs anybody credit, and changes no other published turn and no renewal. Each
-  volunteer gets back just the refund that's listed for them, if any.
-- The turn moves to the timetable's engine, with the same driver and fireman, reasons and charges.
-  If it's on that engine already, the ledger is as it was.
-- The trainee stays exactly if they have turns left and an instructor on the new engine.
-- It's refused exactly if one of these is so:
-  - The records are unsound, or lack somebody who's in the ledger.
-  - The turn isn't both published and on the timetable.
-  - The engine differs, and the turn is signed off or its driver or fireman isn't qualified on the
-    new one.
-
-*Signing off and reopening*
-
-- Signing off marks just the turns of those days that weren't marked, and reopening unmarks just
-  one. Neither changes a seat or a charge, and signing off changes no other turn's renewals.
-- A sign-off records the turn's own notice, unless another is given.
-- Reopening passes each renewal, with the same dates, to the earliest other turn that earned it, if
-  there is one. No other turn's renewals change.
-- Reopening never takes a renewal out of the ledger if another signed-off turn earned it.
-- Reopening never leaves a published driver or fireman unqualified for their seat.
-
-*Files*
-
-- The `plan` command writes no file.
-- No command saves a ledger if it found no published.json, except `publish --new`, which saves none
-  if it found one. Finding the file, refusing a damaged one, and that two runs at once take turns,
-  are only tested.
-
-**Only tested.**
-
-- That the planner finds crews, who gets which seat, and which seats are free.
-- That the planner and `swap` give a lesson only to a trainee with turns left on that course.
-- The reserves, training progress and the reason given for a risk.
-- Which swaps, sign-offs and reopenings go through.
-- That a swap lists every refund, takes no trainee off without cause, and goes by the turn's notice.
-- Which command a refusal names.
-- Who `worked` renews, and to what date.
-
-The tests judge 1,500 random railways against plain models, and check each one's printed tables and
-saved ledger. Each also gets 40 random steps, with swaps, changes of engine, sign-offs and
-reopenings. Each command that saves is tried with crashes and simultaneous runs.
-
-Before the planner turns somebody down, it tries ways to reshuffle everyone who has a seat, from the
-shortest to the longest. It may move a lesson to another of the trainee's courses, or keep another
-qualification that ends on the same day. It gives up after a fixed number of tries, so on a large or
-crowded railway it can still miss a better roster. The tests compare it with every possible roster
-that runs the same turns, on thousands of clubs with three running days. Each has up to seven
-people, and some have up to three more who only train. They show that:
-
-- no roster keeps more qualifications, counting those that end soonest first;
-- no need goes unmet if it could be met beside all the equal and greater ones, on any choice of
-  their courses;
-- no spare seat could go to somebody who has two fewer free turns than its holder.
-
-On the other random railways, the tests show that:
-
-- nobody stays at risk while a seat that they could simply take goes to a lesser need;
-- no trainee who's free and has turns left stays behind while a new crew has their instructor and no
-  trainee;
-- nobody who could still pay has a new spare seat or lesson for free;
-- turns after the roster's last day have no bearing on who has waited longest.
-
-With 500 volunteers and six turns every day, a month takes a few seconds to plan. A whole year at
-once takes from 20 seconds to a minute or more, depending on how many days and courses people ask
-for. Signing off that year, a swap, a change of engine or a reopening takes under a second.
+`swap`, `engine`, `worked` and `reopen` take the records and edit a ledger, or fail with a `Mistake`
+or a `Denial` and leave it alone. Always pass the records as the sheets have them, since each call
+applies the ledger's renewals itself. Leave `price` or `notice_days` out of a `Swap` or a `Period`
+to go by each crew's own `terms`. `Ledger.cancel` fails with a `Denial` for a signed-off turn, and
+passing `Ledger.award` a crew that's already signed off stops the program.

@@ -70,7 +70,7 @@ pub fn Day.book_over(
 ) -> List<Booking>? {
   if @clashes_with(booking, must_stay) { return none }
 
-  before = copy @bookings
+  before = replace(edit @bookings, [])
   var displaced = before.filter(other => @clash(booking, other))
   @bookings = before.filter(other => not @clash(booking, other))
   if @book(booking) { return displaced }
@@ -162,8 +162,11 @@ fn Day.empty_seats(self) -> List<[Person]> {
 // Whether every empty seat could go to a different person who isn't booked. That's a bipartite
 // matching, found by augmenting paths.
 fn Day.can_be_crewed(self) -> Bool {
+  if @is_fully_crewed() { return true }  // Searches ask this very often of a full day.
+
   empty_seats = @empty_seats()
   var candidates = List<Person>(), busy = BitSet.new()
+  candidates.reserve(empty_seats.size)
   for booking in @bookings { busy.add(booking.person) }
   for seat in 0..empty_seats.size {
     var asked = BitSet.new()

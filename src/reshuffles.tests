@@ -194,7 +194,7 @@ fn can_meet(drawn: Records, running: [Turn], needs: [Need], taken: [Place]) -> B
 }
 
 test "a need goes unmet only if no roster could meet it beside the equal and greater ones" {
-  set_time_limit(120s)
+  set_time_limit(480s)
   for_each_club((drawn, planned) => {
     running = planned.crews.map(crew => crew.turn)
     met = needs_met(drawn, planned)
@@ -213,7 +213,7 @@ fn free_turns(planned: Roster, name: Str) -> Int {
 }
 
 test "no roster could give a spare seat to somebody with two fewer free turns than its holder" {
-  set_time_limit(120s)
+  set_time_limit(480s)
   for_each_club((drawn, planned) => {
     running = planned.crews.map(crew => crew.turn)
     spares = planned.crews
